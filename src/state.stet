@@ -1,11 +1,9 @@
 // The stored data, and the rules that every change to it has to follow.
 import server/saved_state { Tx }
 import server/store
+import ./plan { Name, Plan }
 
-pub type Name = Text
-  where not it.is_blank() and it.char_count() <= 60, "must have 1 to 60 characters"
-
-data Stored { name: Name, creator: Text }
+data Stored { name: Name, creator: Text, plan: Plan }
 data StoredIndexes { creator: store.Index<Text> }
 
 StoredIndexes is store.Indexes<Text, Stored> {
@@ -41,8 +39,8 @@ pub State is saved_state.Stored {
 }
 
 // Returns the new traverse's id.
-pub fn State.create(edit self, edit tx: Tx, name: Name) -> Text {
+pub fn State.create(edit self, edit tx: Tx, name: Name, plan: Plan) -> Text {
   id = tx.new_id()
-  @traverses.insert(id, Stored { name, creator: tx.user_id })
+  @traverses.insert(id, Stored { name, creator: tx.user_id, plan })
   id
 }
