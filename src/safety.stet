@@ -1,0 +1,165 @@
+// The rule that keeps the convoy safe, and the least fuel that meets it.
+//
+// The spec functions state the rule by driving forward with a given amount of fuel. The code works
+// backward from each refuge, and is proved to find exactly the least amount that passes.
+import ./burn { Drive, Kg, fuel_after, fuel_to_arrive_with }
+import ./plan { Liters, Rates }
+
+// `sled_kg` is what's hitched when the convoy leaves this point, whichever way it then goes.
+pub data Point { name: Text, is_refuge: Bool, depot: Liters, sled_kg: Kg }
+pub data Stretch { drive: Drive, may_close: Bool }
+
+// The whole route, in the direction that the convoy is heading. Stretch i joins points i and i + 1.
+pub data Course {
+  rates: Rates,
+  capacity: Liters,
+  storm: Liters,
+  points: List<Point>,
+  stretches: List<Stretch>,
+  here: Size,
+} where points.size == stretches.size + 1 and here <= stretches.size
+
+// ## The rule
+
+// A depot is loaded only after the drive to it, and only as far as the tanks hold.
+spec fn loaded(course: Course, on_arrival: Int, depot: Int) -> Int {
+  min(on_arrival + depot, course.capacity)
+}
+
+// Whether `fuel` takes the convoy back from point `at` to a refuge, with `floor` aboard throughout.
+// The depots between here and `at` were loaded on the way out, so they don't count again.
+spec fn can_retreat(course: Course, at: Int, sled_kg: Int, fuel: Int, floor: Int) -> Bool {
+  if at < 0 or at >= course.points.size or fuel < floor { return false }
+  if course.points[at].is_refuge { return true }
+  if at == 0 { return false }
+
+  left = fuel_after(course.rates, course.stretches[at - 1].drive, sled_kg, fuel)
+  depot = if at - 1 <= course.here { course.points[at - 1].depot } else { 0 }
+  left >= floor and can_retreat(course, at - 1, sled_kg, loaded(course, left, depot), floor)
+}
+
+// The same, to a refuge further on.
+spec fn can_press_on(course: Course, at: Int, fuel: Int, floor: Int) -> Bool {
+  decreases course.points.size - at
+
+  if at < 0 or at >= course.points.size or fuel < floor { return false }
+  if course.points[at].is_refuge { return true }
+  if at == course.stretches.size or course.stretches[at].may_close { return false }
+
+  left = fuel_after(course.rates, course.stretches[at].drive, course.points[at].sled_kg, fuel)
+  left >= floor
+    and can_press_on(course, at + 1, loaded(course, left, course.points[at + 1].depot), floor)
+}
+
+pub spec fn can_reach_refuge(course: Course, at: Int, fuel: Int, floor: Int) -> Bool {
+  0 <= at < course.points.size
+    and (can_retreat(course, at, course.points[at].sled_kg, fuel, floor)
+      or can_press_on(course, at, fuel, floor))
+}
+
+// Whether a convoy that leaves point `at` with `fuel` gets to the end of the course, and could
+// reach a refuge from there and from each later point, all without touching the storm reserve.
+pub spec fn is_safe_from(course: Course, at: Int, fuel: Int) -> Bool {
+  decreases course.points.size - at
+
+  if at < 0 or at >= course.points.size { return false }
+  if not can_reach_refuge(course, at, fuel, course.storm) { return false }
+  if at == course.stretches.size { return true }
+
+  left = fuel_after(course.rates, course.stretches[at].drive, course.points[at].sled_kg, fuel)
+  left >= course.storm
+    and is_safe_from(course, at + 1, loaded(course, left, course.points[at + 1].depot))
+}
+
+// ## The least fuel
+
+// A need is none if even full tanks wouldn't meet it.
+pub spec fn meets(fuel: Int, need: Liters?) -> Bool { need is some(least) and fuel >= least }
+
+fn Course.if_it_fits(self, liters: Int) -> Liters? {
+  if liters <= @capacity { Liters(liters) } else { none }
+}
+
+// The least fuel to start a drive with, so as to have `need` once the depot at its end is loaded.
+fn Course.need_before(self, drive: Drive, sled_kg: Kg, depot: Liters, need: Liters?) -> Liters? {
+  require if need is some(least) { least <= @capacity }
+  claim if result is some(least) { @storm <= least <= @capacity }
+  claim every fuel: Int {
+    if 0 <= fuel <= @capacity {
+      left = fuel_after(@rates, drive, sled_kg, fuel)
+      meets(fuel, result) == (left >= @storm and meets(loaded(self, left, depot), need))
+    }
+  }
+
+  on_arrival = max((try need) - depot, @storm)
+  @if_it_fits(try fuel_to_arrive_with(@rates, drive, sled_kg, on_arrival))
+}
+
+fn Course.need_to_retreat(self, at: Size, sled_kg: Kg) -> Liters? {
+  require at < @points.size
+  claim if result is some(least) { @storm <= least <= @capacity }
+  claim every fuel: Int {
+    if fuel <= @capacity {
+      meets(fuel, result) == can_retreat(self, at, sled_kg, fuel, @storm)
+    }
+  }
+
+  if @points[at].is_refuge { return @if_it_fits(@storm) }
+  if at == 0 { return none }
+
+  depot = if at - 1 <= @here { @points[at - 1].depot } else { 0 }
+  @need_before(@stretches[at - 1].drive, sled_kg, depot, @need_to_retreat(at - 1, sled_kg))
+}
+
+fn Course.need_to_press_on(self, at: Size) -> Liters? {
+  require at < @points.size
+  claim if result is some(least) { @storm <= least <= @capacity }
+  claim every fuel: Int {
+    if fuel <= @capacity { meets(fuel, result) == can_press_on(self, at, fuel, @storm) }
+  }
+
+  if @points[at].is_refuge { return @if_it_fits(@storm) }
+  if at == @stretches.size or @stretches[at].may_close { return none }
+
+  later = @need_to_press_on(at + 1)
+  @need_before(@stretches[at].drive, @points[at].sled_kg, @points[at + 1].depot, later)
+}
+
+pub type Way = stay | back | onward
+pub data Reserve { liters: Liters, way: Way }
+
+// The least fuel with which to reach a refuge from point `at`, including the storm reserve.
+pub fn Course.reserve_at(self, at: Size) -> Reserve? {
+  require at < @points.size
+  claim if result is some(reserve) { @storm <= reserve.liters <= @capacity }
+  claim every fuel: Int {
+    if fuel <= @capacity {
+      meets(fuel, result?.liters) == can_reach_refuge(self, at, fuel, @storm)
+    }
+  }
+
+  back = @need_to_retreat(at, @points[at].sled_kg)
+  match (back, @need_to_press_on(at)) {
+    (some(liters), _) if @points[at].is_refuge => Reserve { liters, way: :stay }
+    (some(liters), some(onward)) if liters <= onward => Reserve { liters, way: :back }
+    (_, some(liters)) => Reserve { liters, way: :onward }
+    (some(liters), none) => Reserve { liters, way: :back }
+    (none, none) => none
+  }
+}
+
+// The least fuel to leave point `at` with, so as to be safe there and at each later point.
+pub fn Course.need_from(self, at: Size) -> Liters? {
+  require at < @points.size
+  claim if result is some(least) { @storm <= least <= @capacity }
+  claim every fuel: Int {
+    if fuel <= @capacity { meets(fuel, result) == is_safe_from(self, at, fuel) }
+  }
+
+  reserve = try @reserve_at(at)
+  if at == @stretches.size { return reserve.liters }
+
+  later = @need_from(at + 1)
+  to_go_on = @need_before(@stretches[at].drive, @points[at].sled_kg, @points[at + 1].depot, later)
+  max(reserve.liters, try to_go_on)
+}
