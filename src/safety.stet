@@ -2,7 +2,9 @@
 //
 // The spec functions state the rule by driving forward with a given amount of fuel. The code works
 // backward from each refuge, and is proved to find exactly the least amount that passes.
-import ./burn { Drive, Kg, fuel_after, fuel_to_arrive_with }
+part harms
+
+import ./burn { Drive, Kg, exact_burn, fuel_after, fuel_to_arrive_with }
 import ./plan { Liters, Rates }
 
 // `sled_kg` is what's hitched when the convoy leaves this point, whichever way it then goes.
