@@ -10,12 +10,48 @@ fn is_allowed(before: State, user_id: Str, make_edit: fn(edit State, edit Tx)) -
   tx.broken_rule is none
 }
 
-test "a member creates at most 100 traverses" {
-  for count in [100, 101] {
-    allowed = is_allowed(State {}, "ann", (state, tx) => {
-      for _ in 0..count { _ = state.create(edit tx, "Pole", sample_plan()) }
-    })
+fn add_traverse(edit state: State, id: Str) {
+  state.traverses.put(id, Stored { name: "Pole", creator: "pat", plan: sample_plan() })
+}
 
-    expect allowed == (count == 100)
-  }
+fn seat(edit state: State, name: Str, role: Role) {
+  state.crew.put(("t", name), Seat { name, roles: [role] })
+}
+
+// The traverse "t", which Pat plans, Max keeps running and Lee leads.
+fn crewed() -> State {
+  var state = State {}
+  add_traverse(edit state, "t")
+  seat(edit state, "pat", :planner)
+  seat(edit state, "max", :mechanic)
+  seat(edit state, "lee", :leader)
+  state
+}
+
+test "only a planner changes the crew" {
+  user = each("pat", "max", "lee", "stranger")
+  expect is_allowed(crewed(), user, (state, _) => seat(edit state, "max", :leader))
+    == (user == "pat")
+}
+
+test "a crew has a planner" {
+  expect not is_allowed(crewed(), "pat", (state, _) => seat(edit state, "pat", :leader))
+}
+
+test "a crew has at most 100 members" {
+  size = each(100, 101)
+  allowed = is_allowed(crewed(), "pat", (state, _) => {
+    for i in 3..size { seat(edit state, "{i}", :mechanic) }
+  })
+
+  expect allowed == (size == 100)
+}
+
+test "a member creates at most 100 traverses" {
+  count = each(100, 101)
+  allowed = is_allowed(State {}, "pat", (state, _) => {
+    for i in 0..count { add_traverse(edit state, "{i}") }
+  })
+
+  expect allowed == (count == 100)
 }

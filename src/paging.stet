@@ -1,0 +1,7 @@
+import server/http
+
+pub type PageSize = Int where 1 <= it <= 200
+
+// Which page of a list to send. `from` is the `next` of the page before.
+pub data Wanted { from: Text = "", limit: PageSize = 50 }
+pub Wanted is http.Query
