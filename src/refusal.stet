@@ -2,6 +2,7 @@
 import error
 
 pub table Refusal | status: u16 | message: Literal {
+  unknown_waypoint | 400 | "The route has no such waypoint."
   not_enough_aboard   | 409 | "The books show less fuel aboard than that. Log the tank level."
   not_enough_in_depot | 409 | "The books show less fuel in the depot than that. Log its level."
   over_capacity       | 409 | "That's more than the tanks hold."

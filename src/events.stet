@@ -1,0 +1,28 @@
+// What the crew can log. Fuel moves only by one of these events.
+import json { Json }
+import ./plan { Liters, Name, max_liters }
+
+pub type Event =
+  | supply(Supply)
+  | tank_level(TankLevel)
+  | depot_level(DepotLevel)
+  | pick_up(Transfer)
+  | cache(Transfer)
+  | burn(Burn)
+
+pub Event is Json { tag = :member("type") }
+
+pub type Amount = Int where 1 <= it <= max_liters
+
+// New fuel, which goes into the tanks, or into the depot at the waypoint that's named.
+pub data Supply { liters: Amount, depot: Name? = none }
+
+pub data TankLevel { liters: Liters }
+pub data DepotLevel { depot: Name, liters: Liters }
+
+// Fuel that's moved where the convoy stands.
+pub data Transfer { liters: Amount }
+
+// Fuel that had to be burned outside the plan's legs.
+pub data Burn { liters: Amount, reason: BurnReason }
+pub type BurnReason = storm | camp | recovery
