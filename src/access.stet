@@ -19,28 +19,54 @@ fn State.has_role(self, member_id: Str, id: Str, role: Role) -> Bool {
   @crew.get((id, member_id)) is some(seat) and seat.roles.has(role)
 }
 
-// Someone outside the crew gets 404, as if the traverse didn't exist.
-fn State.check_crew(self, member_id: Str, id: Str) { _ = error.found(@crew.get((id, member_id))) }
-
-fn State.check_role(self, member_id: Str, id: Str, role: Role) {
-  @check_crew(member_id, id)
-  if not @has_role(member_id, id, role) {
-    fail error.forbidden("only a {role} may do that", code: "wrong_role")
+fn is_job_of(role: Role, event: Event) -> Bool {
+  match event {
+    :supply(_) => role == :planner
+    :depot_level(_) => role is :planner | :mechanic
+    :tank_level(_) | :pick_up(_) | :cache(_) | :burn(_) => role == :mechanic
   }
+}
+
+fn State.may_log(self, member_id: Str, id: Str, event: Event) -> Bool {
+  @crew.get((id, member_id)) is some(seat) and seat.roles.any(role => is_job_of(role, event))
+}
+
+// Someone outside the crew gets 404, as if the traverse didn't exist.
+fn State.seat_of(self, member_id: Str, id: Str) -> Seat { error.found(@crew.get((id, member_id))) }
+
+fn wrong_role() -> error.Error {
+  error.forbidden("Your role may not do that.", code: "wrong_role")
+}
+
+fn State.check_planner(self, member_id: Str, id: Str) {
+  if not @seat_of(member_id, id).roles.has(:planner) { fail wrong_role() }
 }
 
 pub fn State.traverse_for(self, caller: SignedIn<Text>, id: Str) -> Stored {
   claim if succeeds { @crew.row((id, caller.id)) is not none }
 
-  @check_crew(caller.id, id)
+  _ = @seat_of(caller.id, id)
   @traverses.get(id) else panic("a crew has a traverse")
 }
 
 pub fn State.crew_for(self, caller: SignedIn<Text>, id: Str) -> List<Seat> {
   claim if succeeds { @crew.row((id, caller.id)) is not none }
 
-  @check_crew(caller.id, id)
+  _ = @seat_of(caller.id, id)
   @crew.all().under(id).values().sorted_by(seat => seat.name[..])
+}
+
+pub fn State.log_for(
+  self,
+  caller: SignedIn<Text>,
+  id: Str,
+  from: Str,
+  limit: Int,
+) -> store.Page<Entry> {
+  claim if succeeds { @crew.row((id, caller.id)) is not none }
+
+  _ = @seat_of(caller.id, id)
+  @log.all().under(id).page(from, limit, (_, entry) => entry)
 }
 
 pub data Listed { id: Text, name: Text }
@@ -59,7 +85,7 @@ pub fn State.traverses_for(
 
 // Gives the member who has this name exactly these roles, or with none takes them off the crew.
 pub fn State.set_roles(edit self, edit tx: Tx, id: Str, name: Str, roles: Roles?) {
-  @check_role(tx.user_id, id, :planner)
+  @check_planner(tx.user_id, id)
   member = tx.members.by_name(name) else fail error.new(404, code: "unknown_member")
   match roles {
     some(given) => @crew.put((id, member.id), Seat { name: member.name, roles: given })

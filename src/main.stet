@@ -11,6 +11,7 @@ import server/members
 import server/saved_state
 import ./accounts
 import ./crew_routes
+import ./log_routes
 import ./planning_routes
 import ./state { database }
 
@@ -18,6 +19,7 @@ fn add_routes(edit router: http.Router<Text>) {
   accounts.add_routes(edit router)
   planning_routes.add_routes(edit router)
   crew_routes.add_routes(edit router)
+  log_routes.add_routes(edit router)
   router.health("/healthz", () => true)
 }
 

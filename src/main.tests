@@ -1,7 +1,8 @@
 // These tests run the real server on a simulated network, disk and clock.
+import tasks
 import server/access_test { Customer }
 import server/request_search
-import server/scenarios { TestClient, anonymous, as_user }
+import server/scenarios { Reply, TestClient, anonymous, as_user }
 import ./samples { plan_json }
 
 fn with_server(scenario: fn()) { scenarios.run(main, scenario) }
@@ -54,12 +55,65 @@ test "a planner chooses the crew, and only the crew sees the traverse" with scen
   })
 }
 
+fn Convoy.log(self, by: TestClient, event: Str) -> Reply { by.post("{@path}/events", event) }
+
+test "the log shows how the books got to where they are" with scenarios {
+  with_server(() => {
+    convoy = crewed()
+    Convoy { path, planner, mechanic, leader } = convoy
+    expect convoy.log(planner, `{"type":"supply","liters":6000}`).int_at("number") == 1
+    _ = convoy.log(planner, `{"type":"supply","liters":700,"depot":"Glacier"}`)
+    _ = convoy.log(mechanic, `{"type":"tank_level","liters":5950}`)
+
+    expect convoy.log(leader, `{"type":"tank_level","liters":9000}`).status() == 403
+    expect convoy.log(mechanic, `{"type":"tank_level","liters":-1}`).status() == 400
+    expect convoy.log(mechanic, `{"type":"tank_level","liters":10001}`).text_at("error")
+      == "over_capacity"
+
+    books = leader.get("{path}/books")
+    expect books.json_at("liters")
+      == `{"supplied":6700,"carried":5950,"cached":700,"burned":0,"delivered":0,"difference":50}`
+    expect books.int_at("depots.Glacier") == 700
+
+    first = leader.get("{path}/events?limit=2")
+    rest = leader.get("{path}/events?from={first.text_at("next")}")
+    expect first.int_at("events.size") == 2 and rest.int_at("events.size") == 1
+    expect rest.text_at("events.0.by") == "ann-mechanic"
+      and rest.int_at("events.0.liters.difference") == 50
+  })
+}
+
+fn add_liter(convoy: Convoy, i: Int) -> Reply {
+  convoy.log(
+    convoy.planner.with_header("idempotency-key", "key-{i}"),
+    `{"type":"supply","liters":1}`,
+  )
+}
+
+// This runs many times, each with a different crash, power loss, full disk or failed sync.
+test "whatever fails, an acknowledged event is kept and a retry doesn't log it twice"
+    with scenarios {
+  with_server(() => {
+    convoy = crewed()
+    replies = simulate(() => tasks.map_index(3, i => add_liter(convoy, i)))
+    acknowledged = replies.count(reply => reply.end is :status(201))
+    logged = convoy.leader.get("{convoy.path}/events").int_at("events.size")
+    expect logged >= acknowledged
+    expect convoy.leader.get("{convoy.path}/books").int_at("liters.carried") == logged
+
+    retries = tasks.map_index(3, i => add_liter(convoy, i))
+    expect retries.map(reply => reply.int_at("number")).sorted() == [1, 2, 3]
+    expect convoy.leader.get("{convoy.path}/books").int_at("liters.carried") == 3
+  })
+}
+
 // The next two tests find each route by themselves. If one of them can't make a request work, send
 // that route one here.
 fn set_up_customer(name: Str) -> Customer {
   Convoy { path, planner, mechanic, leader } = crewed(name)
   spare = sign_up("{name}-spare")
   _ = planner.put("{path}/crew/{name}-spare", `{"roles":["planner","mechanic","leader"]}`)
+  _ = planner.post("{path}/events", `{"type":"supply","liters":6000}`)
   Customer {
     people: [planner, mechanic, leader],
     leavers: [(spare, planner.new_request("DELETE", "{path}/crew/{name}-spare", ""))],

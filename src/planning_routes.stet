@@ -37,6 +37,6 @@ fn list(caller: SignedIn<Text>, request: Request, wanted: Wanted) -> Traverses {
 fn show(caller: SignedIn<Text>, request: Request, id: Str) -> TraverseView {
   database.read(request, state => {
     stored = state.traverse_for(caller, id)
-    TraverseView { id, name: stored.name, plan: stored.plan }
+    TraverseView { id, name: stored.name, plan: stored.traverse.plan }
   })
 }

@@ -1,12 +1,12 @@
 // Why a well-formed request can't be carried out. Each case's name is the error code that's sent.
 import error
 
-pub table Refusal | status: u16 | message: Literal {
-  unknown_waypoint | 400 | "The route has no such waypoint."
-  not_enough_aboard   | 409 | "The books show less fuel aboard than that. Log the tank level."
-  not_enough_in_depot | 409 | "The books show less fuel in the depot than that. Log its level."
-  over_capacity       | 409 | "That's more than the tanks hold."
-  depot_full          | 409 | "A depot holds at most 5,000,000 liters."
+pub table Refusal     | status: u16 | message: Literal {
+  unknown_waypoint    | 400         | "The route has no such waypoint."
+  not_enough_aboard   | 409         | "The books show less fuel aboard than that. Log the tank level."
+  not_enough_in_depot | 409         | "The books show less fuel in the depot than that. Log its level."
+  over_capacity       | 409         | "That's more than the tanks hold."
+  depot_full          | 409         | "A depot holds at most 5,000,000 liters."
 }
 
 pub fn Refusal.error(self) -> error.Error { error.new(@status, "{@message}", code: "{self}") }

@@ -2,23 +2,34 @@
 part access
 
 import error
+import json { Json }
 import server/http { SignedIn }
 import server/saved_state { Tx }
 import server/store
+import ./books { Line }
+import ./events { Event }
 import ./plan { Name, Plan }
+import ./traverse { Traverse }
 
-pub data Stored { name: Name, creator: Text, plan: Plan }
+pub data Stored { name: Name, creator: Text, traverse: Traverse }
 data StoredIndexes { creator: store.Index<Text> }
 
 StoredIndexes is store.Indexes<Text, Stored> {
   fn add_keys(edit self, _id: Text, stored: Stored) { @creator.add(stored.creator) }
 }
 
+// One event in a traverse's log: when it was logged, by whom, at which waypoint, and what it added
+// to the books.
+pub data Entry { number: Int, time: Moment, by: Text, at: Text, event: Event, liters: Line }
+pub Entry is Json
+
 // The tables are private, so a route reaches them only through this module.
 pub type State {
   traverses: store.Table<Text, Stored, store.InMemory, StoredIndexes> = store.Table(),
   // by traverse and member
   crew: store.Table<(Text, Text), Seat, store.InMemory, SeatIndexes> = store.Table(),
+  // by traverse and number, from 1
+  log: store.Table<(Text, Int), Entry> = store.Table(),
 }
 
 pub State is store.Tables
@@ -29,7 +40,7 @@ pub State is saved_state.Stored {
   keeps_members = true
 
   fn rules(before: State, after: State, edit tx: Tx) {
-    State { traverses, crew } = after  // A new table won't compile until it's listed here.
+    State { traverses, crew, log } = after  // A new table won't compile until it's listed here.
 
     planner_chose = crew.all_changes(before.crew, ((id, _), _, _) => {
       before.has_role(tx.user_id, id, :planner) or not before.traverses.has(id)
@@ -37,6 +48,23 @@ pub State is saved_state.Stored {
 
     kept_planner_chose = tx.keeps_rule("only a planner changes the crew", planner_chose)
     proved require kept_planner_chose
+
+    right_author = log.all_changes(before.log, ((id, _), _, entry) => {
+      entry is some(added) and before.may_log(tx.user_id, id, added.event)
+    })
+
+    kept_right_author = tx.keeps_rule("an event is logged by someone whose job it is", right_author)
+    proved require kept_right_author
+
+    log_is_fixed = log.all_old_rows(before.log, _ => false)
+    kept_log_is_fixed = tx.keeps_rule("the log is never rewritten", log_is_fixed)
+    proved require kept_log_is_fixed
+
+    explained = traverses.all_changes(
+      before.traverses,
+      (id, _, _) => after.log_explains(before, id),
+    ) and log.all_changes(before.log, ((id, _), _, _) => after.log_explains(before, id))
+    tx.guard_rule("the books change by just what's logged", explained)
 
     // A request may break the rest. Each has a message, so it gets a 409 and not a 500.
     has_planner = crew.all_changes(before.crew, ((id, _), _, _) => {
@@ -47,6 +75,9 @@ pub State is saved_state.Stored {
 
     crew_fits = crew.all_changes(before.crew, ((id, _), _, _) => crew.count_under(id) <= 100)
     tx.guard_rule("a crew has at most 100 members", crew_fits, message: "The crew is full.")
+
+    log_fits = log.all_changes(before.log, ((_, number), _, _) => number <= 1_000_000)
+    tx.guard_rule("a log has at most a million events", log_fits, message: "The log is full.")
 
     within_quota = traverses.all_new_values(
       before.traverses,
@@ -61,11 +92,45 @@ pub State is saved_state.Stored {
   }
 }
 
+// Whether a traverse's books differ from `before` by the one entry that was added, if any was.
+fn State.log_explains(self, before: State, id: Str) -> Bool {
+  stored = @traverses.get(id) else return false
+  earlier = before.traverses.get(id).map(it => it.traverse.books.totals()) else Line {}
+  count = before.log.count_under(id)
+  if @log.count_under(id) == count { return stored.traverse.books.totals() == earlier }
+
+  @log.count_under(id) == count + 1
+    and @log.get((id, count + 1)) is some(entry)
+    and stored.traverse.books.totals() == earlier.plus(entry.liters)
+}
+
 // Returns the id of a new traverse, whose creator is its first planner.
 pub fn State.create(edit self, edit tx: Tx, name: Name, plan: Plan) -> Text {
   creator = tx.members.get(tx.user_id) else panic("the caller is a member")
   id = tx.new_id()
-  @traverses.insert(id, Stored { name, creator: tx.user_id, plan })
+  @traverses.insert(id, Stored { name, creator: tx.user_id, traverse: Traverse.new(plan) })
   @crew.insert((id, tx.user_id), Seat { name: creator.name, roles: [:planner] })
   id
+}
+
+// Carries out an event, and adds it to the log.
+pub fn State.record(edit self, edit tx: Tx, id: Str, event: Event) -> Entry {
+  author = @seat_of(tx.user_id, id)
+  if not @may_log(tx.user_id, id, event) { fail wrong_role() }
+
+  var stored = @traverses.get(id) else panic("a crew has a traverse")
+  liters = stored.traverse.apply(event) catch refusal { fail refusal.error() }
+  number = @log.count_under(id) + 1
+  entry = Entry {
+    number,
+    time: tx.now,
+    by: author.name,
+    at: stored.traverse.position(),
+    event,
+    liters,
+  }
+
+  @traverses.put(id, stored)
+  @log.insert((id, number), entry)
+  entry
 }

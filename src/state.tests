@@ -1,5 +1,6 @@
 // These tests break each rule in `State.rules` on purpose. The routes never do, so nothing else
 // would notice if a rule were weakened or removed.
+import ./events { Supply }
 import ./samples { sample_plan }
 
 // Returns whether the rules let `user_id` make this edit to `before`.
@@ -11,7 +12,11 @@ fn is_allowed(before: State, user_id: Str, make_edit: fn(edit State, edit Tx)) -
 }
 
 fn add_traverse(edit state: State, id: Str) {
-  state.traverses.put(id, Stored { name: "Pole", creator: "pat", plan: sample_plan() })
+  state.traverses.put(id, Stored {
+    name: "Pole",
+    creator: "pat",
+    traverse: Traverse.new(sample_plan()),
+  })
 }
 
 fn seat(edit state: State, name: Str, role: Role) {
@@ -54,4 +59,52 @@ test "a member creates at most 100 traverses" {
   })
 
   expect allowed == (count == 100)
+}
+
+const supply = Event.supply(Supply { liters: 100 })
+
+fn supply_books(edit state: State) {
+  _ = state.traverses.update("t", stored => { _ = stored.traverse.apply(supply) })
+}
+
+fn log_supply(edit state: State, number: Int, liters: Int = 100) {
+  line = Line { supplied: liters, carried: liters }
+  entry = Entry {
+    number,
+    time: Moment.epoch(),
+    by: "pat",
+    at: "Coast",
+    event: supply,
+    liters: line,
+  }
+
+  state.log.put(("t", number), entry)
+}
+
+test "an event is logged by someone whose job it is" {
+  user = each("pat", "max", "lee", "stranger")
+  allowed = is_allowed(crewed(), user, (state, _) => {
+    supply_books(edit state)
+    log_supply(edit state, 1)
+  })
+
+  expect allowed == (user == "pat")
+}
+
+test "the books change by just what's logged" {
+  expect not is_allowed(crewed(), "pat", (state, _) => supply_books(edit state))
+  expect not is_allowed(crewed(), "pat", (state, _) => log_supply(edit state, 1))
+  expect not is_allowed(crewed(), "pat", (state, _) => state.traverses.remove("t"))
+  expect not is_allowed(crewed(), "pat", (state, _) => {
+    supply_books(edit state)
+    log_supply(edit state, 1, liters: 99)
+  })
+}
+
+test "the log is never rewritten" {
+  var before = crewed()
+  supply_books(edit before)
+  log_supply(edit before, 1)
+  expect not is_allowed(before, "pat", (state, _) => log_supply(edit state, 1, liters: 99))
+  expect not is_allowed(before, "pat", (state, _) => state.log.remove(("t", 1)))
 }
