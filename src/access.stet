@@ -23,7 +23,9 @@ fn is_job_of(role: Role, event: Event) -> Bool {
   match event {
     :supply(_) => role == :planner
     :depot_level(_) => role is :planner | :mechanic
-    :tank_level(_) | :pick_up(_) | :cache(_) | :burn(_) => role == :mechanic
+    :tank_level(_) | :pick_up(_) | :cache(_) | :burn(_) | :delivery(_) => role == :mechanic
+    :arrival(_) | :snow(_) | :sled(_) => role == :mechanic
+    :turn(_) => role == :leader
   }
 }
 

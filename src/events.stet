@@ -1,6 +1,6 @@
 // What the crew can log. Fuel moves only by one of these events.
 import json { Json }
-import ./plan { Liters, Name, max_liters }
+import ./plan { Liters, Name, Snow, max_liters }
 
 pub type Event =
   | supply(Supply)
@@ -9,6 +9,11 @@ pub type Event =
   | pick_up(Transfer)
   | cache(Transfer)
   | burn(Burn)
+  | delivery(Transfer)
+  | arrival(Arrival)
+  | snow(SnowReport)
+  | sled(SledReport)
+  | turn(Turn)
 
 pub Event is Json { tag = :member("type") }
 
@@ -26,3 +31,13 @@ pub data Transfer { liters: Amount }
 // Fuel that had to be burned outside the plan's legs.
 pub data Burn { liters: Amount, reason: BurnReason }
 pub type BurnReason = storm | camp | recovery
+
+pub data Arrival { waypoint: Name, tank_liters: Liters? = none }
+
+// A leg is known by the waypoint that it leads to in the plan, whichever way it's driven.
+pub data SnowReport { leg_to: Name, snow: Snow }
+
+pub data SledReport { name: Name, is_hitched: Bool }
+
+pub data Turn { heading: Heading }
+pub type Heading = outbound | homeward

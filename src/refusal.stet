@@ -3,6 +3,10 @@ import error
 
 pub table Refusal     | status: u16 | message: Literal {
   unknown_waypoint    | 400         | "The route has no such waypoint."
+  unknown_leg         | 400         | "No leg of the plan leads to that waypoint."
+  unknown_sled        | 400         | "The plan has no such sled."
+  not_adjacent        | 409         | "That waypoint isn't one leg from where the convoy was last logged."
+  not_at_destination  | 409         | "Fuel is delivered at the route's last waypoint. Elsewhere, cache it."
   not_enough_aboard   | 409         | "The books show less fuel aboard than that. Log the tank level."
   not_enough_in_depot | 409         | "The books show less fuel in the depot than that. Log its level."
   over_capacity       | 409         | "That's more than the tanks hold."

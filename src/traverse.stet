@@ -1,14 +1,18 @@
 // One convoy's trip: its plan, where it stands, and its books. Only an event moves its fuel.
 import server/store
 import ./books { Books, Line }
-import ./events { Event }
-import ./plan { Plan }
+import ./burn { Drive, Kg, burn }
+import ./events { Arrival, Event, Heading }
+import ./plan { Leg, Plan, Snow }
 import ./refusal { Refusal }
 
 pub type Traverse {
   pub readonly plan: Plan,
   pub readonly books: Books,
   here: Size = 0,  // the number of the waypoint where the convoy was last logged
+  pub readonly heading: Heading = :outbound,
+  snow: Map<Text, Snow> = Map(),  // the latest report on each leg, which overrides the plan
+  unhitched: Set<Text> = Set(),   // the names of sleds
 }
   claim @here <= @plan.legs.size
   claim @books.carried <= @plan.capacity_liters
@@ -21,6 +25,15 @@ pub fn Traverse.position(self) -> Text { @plan.waypoint(@here).name }
 
 fn Traverse.index_of(self, waypoint: Str) -> Int {
   @plan.index_of(waypoint) else fail Refusal.unknown_waypoint
+}
+
+fn Traverse.drive_over(self, leg: Leg) -> Drive {
+  snow = @snow.get(leg.to.name) else leg.snow
+  Drive { km: leg.km, days: leg.days, snow_percent: @plan.rates.percent_on(snow) }
+}
+
+fn Traverse.hitched_kg(self) -> Kg {
+  @plan.sleds.sum(sled => if @unhitched.has(sled.name) { 0 } else { sled.kg })
 }
 
 // Carries out an event, and returns what it added to the books.
@@ -43,8 +56,46 @@ pub fn Traverse.apply(edit self, event: Event) -> Line {
     }
     :pick_up(moved) => @post(Line { carried: moved.liters, cached: -moved.liters })
     :cache(moved) => @post(Line { carried: -moved.liters, cached: moved.liters })
-    :burn(burn) => @post(Line { carried: -burn.liters, burned: burn.liters })
+    :burn(spent) => @post(Line { carried: -spent.liters, burned: spent.liters })
+    :delivery(moved) => {
+      if @here != @plan.legs.size { fail Refusal.not_at_destination }
+      @post(Line { carried: -moved.liters, delivered: moved.liters })
+    }
+    :arrival(arrival) => @arrive(arrival)
+    :snow(report) => {
+      if @index_of(report.leg_to) == 0 { fail Refusal.unknown_leg }
+      @snow[report.leg_to] = report.snow
+      Line {}
+    }
+    :sled(report) => {
+      if not @plan.sleds.any(sled => sled.name == report.name) { fail Refusal.unknown_sled }
+      if report.is_hitched {
+        _ = @unhitched.swap_remove(report.name)
+      } else {
+        @unhitched.add(report.name)
+      }
+
+      Line {}
+    }
+    :turn(turn) => {
+      @heading = turn.heading
+      Line {}
+    }
   }
+}
+
+// The leg's calculated burn is booked as burned. Whatever else the tanks show is a difference.
+fn Traverse.arrive(edit self, arrival: Arrival) -> Line {
+  there = @index_of(arrival.waypoint)
+  if (there - @here).abs() != 1 { fail Refusal.not_adjacent }
+
+  drive = @drive_over(@plan.legs[min(there, @here)])
+  burned = burn(@plan.rates, drive, @hitched_kg(), @books.carried)
+  expected = @books.carried - burned
+  missing = if arrival.tank_liters is some(measured) { expected - measured } else { 0 }
+  line = @post(Line { carried: -burned - missing, burned, difference: missing })
+  @here = there
+  line
 }
 
 // Posts a line where the convoy stands.
