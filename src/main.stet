@@ -10,6 +10,7 @@ import server/http
 import server/members
 import server/saved_state
 import ./accounts
+import ./allowance_routes
 import ./crew_routes
 import ./log_routes
 import ./planning_routes
@@ -20,6 +21,7 @@ fn add_routes(edit router: http.Router<Text>) {
   planning_routes.add_routes(edit router)
   crew_routes.add_routes(edit router)
   log_routes.add_routes(edit router)
+  allowance_routes.add_routes(edit router)
   router.health("/healthz", () => true)
 }
 

@@ -83,6 +83,22 @@ test "the log shows how the books got to where they are" with scenarios {
   })
 }
 
+test "the allowance follows what the mechanics log" with scenarios {
+  with_server(() => {
+    convoy = crewed()
+    _ = convoy.log(convoy.planner, `{"type":"supply","liters":6000}`)
+    expect convoy.leader.get("{convoy.path}/allowance").int_at("daily_liters") == 331
+
+    _ = convoy.log(convoy.mechanic, `{"type":"arrival","waypoint":"Shelf","tank_liters":4700}`)
+    expect convoy.leader.get("{convoy.path}/allowance").int_at("spare_liters") == 1_895
+
+    _ = convoy.log(convoy.mechanic, `{"type":"snow","leg_to":"Pole","snow":"deep"}`)
+    shown = convoy.leader.get("{convoy.path}/allowance")
+    expect shown.int_at("spare_liters") == 890
+    expect shown.text_at("waypoints.0.way_to_refuge") == "back"
+  })
+}
+
 fn add_liter(convoy: Convoy, i: Int) -> Reply {
   convoy.log(
     convoy.planner.with_header("idempotency-key", "key-{i}"),

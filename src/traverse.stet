@@ -5,6 +5,7 @@ import ./burn { Drive, Kg, burn }
 import ./events { Arrival, Event, Heading }
 import ./plan { Leg, Plan, Snow }
 import ./refusal { Refusal }
+import ./safety { Course, Point, Stretch }
 
 pub type Traverse {
   pub readonly plan: Plan,
@@ -34,6 +35,43 @@ fn Traverse.drive_over(self, leg: Leg) -> Drive {
 
 fn Traverse.hitched_kg(self) -> Kg {
   @plan.sleds.sum(sled => if @unhitched.has(sled.name) { 0 } else { sled.kg })
+}
+
+// The route as it stands today, in the direction that the convoy is heading.
+pub fn Traverse.course(self) -> Course {
+  claim result.capacity == @plan.capacity_liters
+
+  last = @plan.legs.size
+  is_outbound = @heading == :outbound
+  here = if is_outbound { @here } else { last - @here }
+
+  var points = List<Point>(), sled_kg = @hitched_kg()
+  for at in 0..=last {
+    waypoint = @plan.waypoint(if is_outbound { at } else { last - at })
+
+    // A sled that should be off by now is still hauled, until it's logged as unhitched.
+    if at > here { sled_kg -= @kg_to_drop_at(waypoint.name) }
+    depot = @books.stock_at(waypoint.name)
+    points.push(Point { name: waypoint.name, is_refuge: waypoint.is_refuge, depot, sled_kg })
+  }
+
+  var stretches =
+    @plan.legs.map(leg => Stretch { drive: @drive_over(leg), may_close: leg.may_close })
+  if not is_outbound { stretches.reverse() }
+  Course {
+    rates: @plan.rates,
+    capacity: @plan.capacity_liters,
+    storm: @plan.storm_liters(),
+    points,
+    stretches,
+    here,
+  }
+}
+
+fn Traverse.kg_to_drop_at(self, waypoint: Str) -> Kg {
+  @plan.sleds.sum(sled => {
+    if sled.drop_at == waypoint and not @unhitched.has(sled.name) { sled.kg } else { 0 }
+  })
 }
 
 // Carries out an event, and returns what it added to the books.

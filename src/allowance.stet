@@ -1,0 +1,65 @@
+// The fuel that's spare once the rest of the course and its reserves are paid for.
+import json { Json }
+import ./events { Heading }
+import ./forecast { Stop, forecast }
+import ./plan { Liters }
+import ./safety { is_safe_from }
+import ./traverse { Traverse }
+
+// `needed_liters` and `shortfall_liters` are none if not even full tanks would be enough.
+pub data Allowance {
+  position: Text,
+  heading: Heading,
+  is_safe: Bool,
+  carried_liters: Liters,
+  needed_liters: Liters?,
+  shortfall_liters: Int?,
+  spare_liters: Liters,
+  days_left: Int,
+  daily_liters: Int,
+  storm_reserve_liters: Liters,
+  delivery_liters: Liters,
+  waypoints: List<Stop>,
+}
+
+pub Allowance is Json { writes_null = true }
+
+pub fn allowance(traverse: Traverse) -> Allowance {
+  spec ahead = traverse.course()
+  spec aboard = traverse.books.carried
+  claim result.is_safe == is_safe_from(ahead, ahead.here, aboard)
+  claim every liters: Int {
+    if liters >= 1 {
+      (liters <= result.spare_liters) == is_safe_from(ahead, ahead.here, aboard - liters)
+    }
+  }
+
+  claim 0 <= result.daily_liters * result.days_left <= result.spare_liters
+
+  course = traverse.course()
+  fuel = traverse.books.carried
+  needed = course.need_from(course.here)
+  spare = needed.map(least => max(fuel - least, 0)) else 0
+  tenths = course.stretches[course.here..].sum(stretch => stretch.drive.days.units)
+  days_left = max(tenths.ceil_div(10), 1)
+  stops = forecast(course, fuel)
+  Allowance {
+    position: traverse.position(),
+    heading: traverse.heading,
+    is_safe: needed is some(least) and fuel >= least,
+    carried_liters: traverse.books.carried,
+    needed_liters: needed,
+    shortfall_liters: needed.map(least => max(least - fuel, 0)),
+    spare_liters: spare,
+    days_left,
+    daily_liters: spare / days_left,
+    storm_reserve_liters: course.storm,
+    delivery_liters: delivery(traverse, stops),
+    waypoints: stops,
+  }
+}
+
+// A convoy that's heading home has nothing more to deliver.
+fn delivery(traverse: Traverse, stops: [Stop]) -> Liters {
+  if traverse.heading == :homeward { 0 } else { stops[stops.size - 1].deliverable() }
+}

@@ -1,0 +1,13 @@
+// The routes that say what the convoy can spare.
+import server/http { Request, SignedIn }
+import server/verbs { Verbs }
+import ./allowance { Allowance, allowance }
+import ./state { database }
+
+pub fn add_routes(edit router: http.Router<Text>) {
+  router.read("GET /traverses/:id/allowance", show)
+}
+
+fn show(caller: SignedIn<Text>, request: Request, id: Str) -> Allowance {
+  database.read(request, state => allowance(state.traverse_for(caller, id).traverse))
+}
