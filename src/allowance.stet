@@ -1,10 +1,11 @@
 // The fuel that's spare once the rest of the course and its reserves are paid for.
 import json { Json }
+import time
 import ./events { Heading }
 import ./forecast { Stop, forecast }
 import ./plan { Liters }
 import ./safety { is_safe_from }
-import ./traverse { Traverse }
+import ./traverse { OpenUse, Traverse }
 
 // `needed_liters` and `shortfall_liters` are none if not even full tanks would be enough.
 pub data Allowance {
@@ -12,21 +13,25 @@ pub data Allowance {
   heading: Heading,
   is_safe: Bool,
   carried_liters: Liters,
+  set_aside_liters: Int,
   needed_liters: Liters?,
   shortfall_liters: Int?,
   spare_liters: Liters,
   days_left: Int,
   daily_liters: Int,
+  approved_today_liters: Int,
+  left_today_liters: Int,
   storm_reserve_liters: Liters,
   delivery_liters: Liters,
+  open_uses: List<OpenUse>,
   waypoints: List<Stop>,
 }
 
 pub Allowance is Json { writes_null = true }
 
-pub fn allowance(traverse: Traverse) -> Allowance {
+pub fn allowance(traverse: Traverse, today: time.Date) -> Allowance {
   spec ahead = traverse.course()
-  spec aboard = traverse.books.carried
+  spec aboard = traverse.free_fuel()
   claim result.is_safe == is_safe_from(ahead, ahead.here, aboard)
   claim every liters: Int {
     if liters >= 1 {
@@ -34,27 +39,37 @@ pub fn allowance(traverse: Traverse) -> Allowance {
     }
   }
 
-  claim 0 <= result.daily_liters * result.days_left <= result.spare_liters
+  claim 0 <= result.left_today_liters <= result.spare_liters
 
   course = traverse.course()
-  fuel = traverse.books.carried
+  fuel = traverse.free_fuel()
   needed = course.need_from(course.here)
   spare = needed.map(least => max(fuel - least, 0)) else 0
   tenths = course.stretches[course.here..].sum(stretch => stretch.drive.days.units)
   days_left = max(tenths.ceil_div(10), 1)
+
+  // Today's share is of what was spare before today's uses, so that taking it uses it up.
+  approved_today = traverse.approved_on(today)
+  is_safe = needed is some(least) and fuel >= least
+  daily = if is_safe { (spare + approved_today) / days_left } else { 0 }
+
   stops = forecast(course, fuel)
   Allowance {
     position: traverse.position(),
     heading: traverse.heading,
-    is_safe: needed is some(least) and fuel >= least,
+    is_safe,
     carried_liters: traverse.books.carried,
+    set_aside_liters: traverse.set_aside(),
     needed_liters: needed,
     shortfall_liters: needed.map(least => max(least - fuel, 0)),
     spare_liters: spare,
     days_left,
-    daily_liters: spare / days_left,
+    daily_liters: daily,
+    approved_today_liters: approved_today,
+    left_today_liters: max(daily - approved_today, 0),
     storm_reserve_liters: course.storm,
     delivery_liters: delivery(traverse, stops),
+    open_uses: traverse.open_uses,
     waypoints: stops,
   }
 }

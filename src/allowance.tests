@@ -1,11 +1,11 @@
-import ./events { Arrival, Event, Supply, TankLevel, Transfer, Turn }
+import ./events { Arrival, Event, Heating, Supply, TankLevel, Transfer, Turn, UseCanceled }
 import ./forecast { Fuel }
-import ./samples { sample_plan }
+import ./samples { sample_plan, today }
 
 fn after(aboard: Int, events: [Event] = []) -> Traverse {
   var traverse = Traverse.new(sample_plan())
-  _ = traverse.apply(:supply(Supply { liters: aboard }))
-  for event in events { _ = traverse.apply(event) }
+  _ = traverse.apply(:supply(Supply { liters: aboard }), 0, today)
+  for index, event in events { _ = traverse.apply(event, index + 1, today) }
   traverse
 }
 
@@ -13,7 +13,7 @@ fn depot(waypoint: Str, liters: Int) -> Event { :supply(Supply { liters, depot: 
 fn arrival(waypoint: Str) -> Event { :arrival(Arrival { waypoint }) }
 
 test "what the legs and the storm days don't need is spare, and is shared over the days" {
-  shown = allowance(after(6_000))
+  shown = allowance(after(6_000), today)
   expect shown.is_safe and shown.needed_liters == 4_010 and shown.spare_liters == 1_990
   expect shown.days_left == 6 and shown.daily_liters == 331
 
@@ -23,20 +23,20 @@ test "what the legs and the storm days don't need is spare, and is shared over t
 }
 
 test "a convoy that's short has no allowance, and is shown where it would fall short" {
-  shown = allowance(after(4_009))
+  shown = allowance(after(4_009), today)
   expect not shown.is_safe and shown.shortfall_liters == 1
   expect shown.spare_liters == 0 and shown.daily_liters == 0 and shown.delivery_liters == 0
   expect shown.waypoints.map(stop => stop.is_safe) == [true, true, false, false]
 }
 
 test "a depot that's out of reach counts for nothing" {
-  shown = allowance(after(2_000, [depot("Glacier", 100_000)]))
+  shown = allowance(after(2_000, [depot("Glacier", 100_000)]), today)
   expect not shown.is_safe and shown.delivery_liters == 0
   expect shown.waypoints.map(stop => stop.fuel is none) == [false, false, true, true]
 }
 
 test "a depot that's in reach is loaded as far as the tanks hold" {
-  shown = allowance(after(3_000, [depot("Glacier", 100_000)]))
+  shown = allowance(after(3_000, [depot("Glacier", 100_000)]), today)
   expect shown.spare_liters == 95
   expect shown.waypoints[2].fuel
     == Fuel { burned: 1_202, on_arrival: 595, from_depot: 9_405, on_leaving: 10_000 }
@@ -44,20 +44,42 @@ test "a depot that's in reach is loaded as far as the tanks hold" {
 
 test "the depot where the convoy stands counts once it's loaded" {
   var traverse = after(2_000, [depot("Shelf", 5_000), arrival("Shelf")])
-  expect not allowance(traverse).is_safe
-  _ = traverse.apply(:pick_up(Transfer { liters: 5_000 }))
-  expect allowance(traverse).is_safe
+  expect not allowance(traverse, today).is_safe
+  _ = traverse.apply(:pick_up(Transfer { liters: 5_000 }), 3, today)
+  expect allowance(traverse, today).is_safe
 }
 
 test "fuel that's already at the destination isn't part of the delivery" {
-  expect allowance(after(6_000, [depot("Pole", 3_000)])).delivery_liters == 2_485
+  expect allowance(after(6_000, [depot("Pole", 3_000)]), today).delivery_liters == 2_485
 }
 
 test "after turning back, the allowance is for the way home" {
   turn = Event.turn(Turn { heading: :homeward })
-  shown = allowance(after(6_000, [arrival("Shelf"), arrival("Glacier"), turn]))
+  shown = allowance(after(6_000, [arrival("Shelf"), arrival("Glacier"), turn]), today)
   expect shown.waypoints.map(stop => stop.name) == ["Glacier", "Shelf", "Coast"]
 
   // The sled hasn't been logged as dropped, so it's hauled home.
   expect shown.needed_liters == 2_905 and shown.delivery_liters == 0
+}
+
+test "a use comes out of today's share, and tomorrow's is of what's left" {
+  heating = Event.heating(Heating { hours: 40 })
+  traverse = after(6_000, [heating])
+  shown = allowance(traverse, today)
+  expect shown.carried_liters == 6_000
+    and shown.set_aside_liters == 100
+    and shown.spare_liters == 1_890
+  expect shown.daily_liters == 331 and shown.left_today_liters == 231
+
+  tomorrow = today.plus_days(1) else panic("there's always tomorrow")
+  expect allowance(traverse, tomorrow).left_today_liters == 315
+
+  canceled = after(6_000, [heating, :use_canceled(UseCanceled { use: 1 })])
+  expect allowance(canceled, today) == allowance(after(6_000), today)
+}
+
+test "if fuel that was set aside goes missing, the convoy is short by that too" {
+  leak = Event.tank_level(TankLevel { liters: 40 })
+  shown = allowance(after(6_000, [:heating(Heating { hours: 40 }), leak]), today)
+  expect shown.shortfall_liters == 4_070 and shown.left_today_liters == 0
 }

@@ -1,4 +1,5 @@
 // The routes that say what the convoy can spare.
+import time
 import server/http { Request, SignedIn }
 import server/verbs { Verbs }
 import ./allowance { Allowance, allowance }
@@ -9,5 +10,6 @@ pub fn add_routes(edit router: http.Router<Text>) {
 }
 
 fn show(caller: SignedIn<Text>, request: Request, id: Str) -> Allowance {
-  database.read(request, state => allowance(state.traverse_for(caller, id).traverse))
+  today = time.date(Clock.now())
+  database.read(request, state => allowance(state.traverse_for(caller, id).traverse, today))
 }

@@ -1,6 +1,6 @@
 // What the crew can log. Fuel moves only by one of these events.
 import json { Json }
-import ./plan { Liters, Name, Snow, max_liters }
+import ./plan { Days, Km, Liters, Name, Snow, Tenths, max_liters }
 
 pub type Event =
   | supply(Supply)
@@ -14,6 +14,10 @@ pub type Event =
   | snow(SnowReport)
   | sled(SledReport)
   | turn(Turn)
+  | heating(Heating)
+  | detour(Detour)
+  | use_burned(UseBurned)
+  | use_canceled(UseCanceled)
 
 pub Event is Json { tag = :member("type") }
 
@@ -41,3 +45,17 @@ pub data SledReport { name: Name, is_hitched: Bool }
 
 pub data Turn { heading: Heading }
 pub type Heading = outbound | homeward
+
+// An optional use of fuel. It's written just like the event that approves it.
+pub type Use = heating(Heating) | detour(Detour)
+pub Use is Json { tag = :member("type") }
+
+pub type Hours = Tenths where 0.1 <= it <= 2_400
+pub data Heating { hours: Hours }
+
+// The extra distance and time, there and back.
+pub data Detour { km: Km, snow: Snow, days: Days = 0 }
+
+// `use` is the number of the event that approved it. `liters` is for when it took more or less.
+pub data UseBurned { use: Int, liters: Amount? = none }
+pub data UseCanceled { use: Int }

@@ -2,7 +2,7 @@
 import tasks
 import server/access_test { Customer }
 import server/request_search
-import server/scenarios { Reply, TestClient, anonymous, as_user }
+import server/scenarios { Reply, TestClient, anonymous, as_user, kill, start }
 import ./samples { plan_json }
 
 fn with_server(scenario: fn()) { scenarios.run(main, scenario) }
@@ -96,6 +96,27 @@ test "the allowance follows what the mechanics log" with scenarios {
     shown = convoy.leader.get("{convoy.path}/allowance")
     expect shown.int_at("spare_liters") == 890
     expect shown.text_at("waypoints.0.way_to_refuge") == "back"
+  })
+}
+
+test "only the leader approves a use, and two at once can't spend the same fuel" with scenarios {
+  with_server(() => {
+    convoy = crewed()
+    _ = convoy.log(convoy.planner, `{"type":"supply","liters":6000}`)
+    detour = `{"type":"detour","km":100,"snow":"firm"}`
+    expect convoy.log(convoy.planner, detour).status() == 403
+    expect convoy.log(convoy.mechanic, detour).status() == 403
+
+    replies = simulate(only: [], () => tasks.map_index(2, _ => convoy.log(convoy.leader, detour)))
+    expect replies.map(reply => reply.status()).sorted() == [201, 409]
+    expect replies.any(reply => reply.contains("unsafe"))
+    expect convoy.leader.get("{convoy.path}/events").int_at("events.1.set_aside_liters") == 1_106
+
+    kill()
+    start([])
+    expect convoy.leader.get("{convoy.path}/allowance").int_at("open_uses.0.liters") == 1_106
+    expect convoy.log(convoy.mechanic, `{"type":"use_burned","use":2}`).int_at("liters.burned")
+      == 1_106
   })
 }
 

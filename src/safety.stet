@@ -99,6 +99,7 @@ fn Course.need_before(self, drive: Drive, sled_kg: Kg, depot: Liters, need: Lite
 
 fn Course.need_to_retreat(self, at: Size, sled_kg: Kg) -> Liters? {
   require at < @points.size
+  claim terminates
   claim if result is some(least) { @storm <= least <= @capacity }
   claim every fuel: Int {
     if fuel <= @capacity {
@@ -110,11 +111,14 @@ fn Course.need_to_retreat(self, at: Size, sled_kg: Kg) -> Liters? {
   if at == 0 { return none }
 
   depot = if at - 1 <= @here { @points[at - 1].depot } else { 0 }
+
+  // allow(deep-input): it goes one level down for each leg, and a plan has at most 500.
   @need_before(@stretches[at - 1].drive, sled_kg, depot, @need_to_retreat(at - 1, sled_kg))
 }
 
 fn Course.need_to_press_on(self, at: Size) -> Liters? {
   require at < @points.size
+  claim terminates
   claim if result is some(least) { @storm <= least <= @capacity }
   claim every fuel: Int {
     if fuel <= @capacity { meets(fuel, result) == can_press_on(self, at, fuel, @storm) }
@@ -123,6 +127,7 @@ fn Course.need_to_press_on(self, at: Size) -> Liters? {
   if @points[at].is_refuge { return @if_it_fits(@storm) }
   if at == @stretches.size or @stretches[at].may_close { return none }
 
+  // allow(deep-input): it goes one level down for each leg, and a plan has at most 500.
   later = @need_to_press_on(at + 1)
   @need_before(@stretches[at].drive, @points[at].sled_kg, @points[at + 1].depot, later)
 }
@@ -153,6 +158,7 @@ pub fn Course.reserve_at(self, at: Size) -> Reserve? {
 // The least fuel to leave point `at` with, so as to be safe there and at each later point.
 pub fn Course.need_from(self, at: Size) -> Liters? {
   require at < @points.size
+  claim terminates
   claim if result is some(least) { @storm <= least <= @capacity }
   claim every fuel: Int {
     if fuel <= @capacity { meets(fuel, result) == is_safe_from(self, at, fuel) }
@@ -161,6 +167,7 @@ pub fn Course.need_from(self, at: Size) -> Liters? {
   reserve = try @reserve_at(at)
   if at == @stretches.size { return reserve.liters }
 
+  // allow(deep-input): it goes one level down for each leg, and a plan has at most 500.
   later = @need_from(at + 1)
   to_go_on = @need_before(@stretches[at].drive, @points[at].sled_kg, @points[at + 1].depot, later)
   max(reserve.liters, try to_go_on)

@@ -1,5 +1,6 @@
 // A small plan that the other tests share, with numbers that can be followed by hand.
 import json
+import time
 import ./plan { Plan }
 
 // Coast -100 km- Shelf -100 km- Glacier -100 km- Pole, with a refuge at each end. A leg burns
@@ -20,3 +21,5 @@ pub const plan_json = """
 pub fn sample_plan() -> Plan {
   json.try_decode<Plan>(plan_json) else panic("the sample is a plan")
 }
+
+pub const today = time.date(Moment.epoch())

@@ -3,6 +3,7 @@ part access
 
 import error
 import json { Json }
+import time
 import server/http { SignedIn }
 import server/saved_state { Tx }
 import server/store
@@ -19,8 +20,17 @@ StoredIndexes is store.Indexes<Text, Stored> {
 }
 
 // One event in a traverse's log: when it was logged, by whom, at which waypoint, and what it added
-// to the books.
-pub data Entry { number: Int, time: Moment, by: Text, at: Text, event: Event, liters: Line }
+// to the books. `set_aside_liters` is what it added to the fuel that's promised to uses.
+pub data Entry {
+  number: Int,
+  time: Moment,
+  by: Text,
+  at: Text,
+  event: Event,
+  liters: Line,
+  set_aside_liters: Int = 0,
+}
+
 pub Entry is Json
 
 // The tables are private, so a route reaches them only through this module.
@@ -119,8 +129,12 @@ pub fn State.record(edit self, edit tx: Tx, id: Str, event: Event) -> Entry {
   if not @may_log(tx.user_id, id, event) { fail wrong_role() }
 
   var stored = @traverses.get(id) else panic("a crew has a traverse")
-  liters = stored.traverse.apply(event) catch refusal { fail refusal.error() }
   number = @log.count_under(id) + 1
+  was_set_aside = stored.traverse.set_aside()
+  liters = stored.traverse.apply(event, number, time.date(tx.now)) catch refusal {
+    fail refusal.error()
+  }
+
   entry = Entry {
     number,
     time: tx.now,
@@ -128,6 +142,7 @@ pub fn State.record(edit self, edit tx: Tx, id: Str, event: Event) -> Entry {
     at: stored.traverse.position(),
     event,
     liters,
+    set_aside_liters: stored.traverse.set_aside() - was_set_aside,
   }
 
   @traverses.put(id, stored)

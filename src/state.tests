@@ -1,7 +1,7 @@
 // These tests break each rule in `State.rules` on purpose. The routes never do, so nothing else
 // would notice if a rule were weakened or removed.
 import ./events { Supply }
-import ./samples { sample_plan }
+import ./samples { sample_plan, today }
 
 // Returns whether the rules let `user_id` make this edit to `before`.
 fn is_allowed(before: State, user_id: Str, make_edit: fn(edit State, edit Tx)) -> Bool {
@@ -64,7 +64,7 @@ test "a member creates at most 100 traverses" {
 const supply = Event.supply(Supply { liters: 100 })
 
 fn supply_books(edit state: State) {
-  _ = state.traverses.update("t", stored => { _ = stored.traverse.apply(supply) })
+  _ = state.traverses.update("t", stored => { _ = stored.traverse.apply(supply, 1, today) })
 }
 
 fn log_supply(edit state: State, number: Int, liters: Int = 100) {

@@ -1,11 +1,14 @@
 // One convoy's trip: its plan, where it stands, and its books. Only an event moves its fuel.
+part uses
+
+import time
 import server/store
 import ./books { Books, Line }
 import ./burn { Drive, Kg, burn }
-import ./events { Arrival, Event, Heading }
-import ./plan { Leg, Plan, Snow }
+import ./events { Arrival, Event, Heading, Use, UseBurned }
+import ./plan { Leg, Liters, Plan, Snow }
 import ./refusal { Refusal }
-import ./safety { Course, Point, Stretch }
+import ./safety { Course, Point, Stretch, is_safe_from }
 
 pub type Traverse {
   pub readonly plan: Plan,
@@ -14,9 +17,12 @@ pub type Traverse {
   pub readonly heading: Heading = :outbound,
   snow: Map<Text, Snow> = Map(),  // the latest report on each leg, which overrides the plan
   unhitched: Set<Text> = Set(),   // the names of sleds
+  pub readonly open_uses: List<OpenUse> = [],
+  approved_by_day: Map<time.Date, Size> = Map(),  // liters, less what was canceled
 }
   claim @here <= @plan.legs.size
   claim @books.carried <= @plan.capacity_liters
+  claim @open_uses.size <= max_open_uses
 
 pub Traverse is store.Row
 
@@ -74,10 +80,16 @@ fn Traverse.kg_to_drop_at(self, waypoint: Str) -> Kg {
   })
 }
 
-// Carries out an event, and returns what it added to the books.
-pub fn Traverse.apply(edit self, event: Event) -> Line {
+// Carries out an event, and returns what it added to the books. `number` is its place in the log.
+pub fn Traverse.apply(edit self, event: Event, number: Int, today: time.Date) -> Line {
   claim if succeeds { @books.totals() == (old self).books.totals().plus(result) }
   claim if fails { identical(self, old self) }
+
+  // Whatever the event, it adds a use only if what's left is safe.
+  spec ahead = (old self).course()
+  claim if @open_uses.any(open => not (old @open_uses).has(open)) {
+    is_safe_from(ahead, ahead.here, @free_fuel())
+  }
 
   match event {
     :supply(supply) => match supply.depot {
@@ -117,6 +129,19 @@ pub fn Traverse.apply(edit self, event: Event) -> Line {
     }
     :turn(turn) => {
       @heading = turn.heading
+      Line {}
+    }
+    :heating(heating) => {
+      @approve(:heating(heating), number, today)
+      Line {}
+    }
+    :detour(detour) => {
+      @approve(:detour(detour), number, today)
+      Line {}
+    }
+    :use_burned(burned) => @burn_use(burned)
+    :use_canceled(canceled) => {
+      @cancel_use(canceled.use)
       Line {}
     }
   }

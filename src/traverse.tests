@@ -1,20 +1,26 @@
-import ./events { Burn, DepotLevel, SledReport, SnowReport, Supply, TankLevel, Transfer }
-import ./samples { sample_plan }
+import ./events {
+  Burn, DepotLevel, Detour, Heating, SledReport, SnowReport, Supply, TankLevel, Transfer,
+  UseCanceled,
+}
+import ./plan { Name }
+import ./samples { sample_plan, today }
+
+fn Traverse.log(edit self, event: Event, number: Int = 0) -> Line { @apply(event, number, today) }
 
 // At the Coast, with 6,000 L aboard.
 fn fueled() -> Traverse {
   var traverse = Traverse.new(sample_plan())
-  _ = traverse.apply(:supply(Supply { liters: 6_000 }))
+  _ = traverse.log(:supply(Supply { liters: 6_000 }))
   traverse
 }
 
 test "a measurement that differs from the books is recorded as a difference" {
   var traverse = fueled()
-  expect traverse.apply(:tank_level(TankLevel { liters: 5_900 }))
+  expect traverse.log(:tank_level(TankLevel { liters: 5_900 }))
     == Line { carried: -100, difference: 100 }
 
-  _ = traverse.apply(:supply(Supply { liters: 700, depot: "Glacier" }))
-  found_more = traverse.apply(:depot_level(DepotLevel { depot: "Glacier", liters: 730 }))
+  _ = traverse.log(:supply(Supply { liters: 700, depot: "Glacier" }))
+  found_more = traverse.log(:depot_level(DepotLevel { depot: "Glacier", liters: 730 }))
   expect found_more == Line { cached: 30, difference: -30 }
   expect traverse.books.totals()
     == Line { supplied: 6_700, carried: 5_900, cached: 730, difference: 70 }
@@ -22,27 +28,27 @@ test "a measurement that differs from the books is recorded as a difference" {
 
 test "fuel is cached and picked up only where the convoy stands" {
   var traverse = fueled()
-  _ = traverse.apply(:supply(Supply { liters: 700, depot: "Glacier" }))
-  expect traverse.apply(:pick_up(Transfer { liters: 1 })) fails :not_enough_in_depot
+  _ = traverse.log(:supply(Supply { liters: 700, depot: "Glacier" }))
+  expect traverse.log(:pick_up(Transfer { liters: 1 })) fails :not_enough_in_depot
 
-  _ = traverse.apply(:cache(Transfer { liters: 500 }))
-  _ = traverse.apply(:pick_up(Transfer { liters: 200 }))
+  _ = traverse.log(:cache(Transfer { liters: 500 }))
+  _ = traverse.log(:pick_up(Transfer { liters: 200 }))
   expect traverse.books.stock_at("Coast") == 300 and traverse.books.carried == 5_700
 }
 
 test "a burn that has happened is recorded, even if it leaves nothing" {
   var traverse = fueled()
-  expect traverse.apply(:burn(Burn { liters: 6_001, reason: :storm })) fails :not_enough_aboard
-  expect traverse.apply(:burn(Burn { liters: 6_000, reason: :storm })).burned == 6_000
+  expect traverse.log(:burn(Burn { liters: 6_001, reason: :storm })) fails :not_enough_aboard
+  expect traverse.log(:burn(Burn { liters: 6_000, reason: :storm })).burned == 6_000
 }
 
 test "a depot has to be on the route" {
   var traverse = fueled()
-  expect traverse.apply(:supply(Supply { liters: 1, depot: "Vostok" })) fails :unknown_waypoint
+  expect traverse.log(:supply(Supply { liters: 1, depot: "Vostok" })) fails :unknown_waypoint
 }
 
-fn Traverse.drive_to(edit self, waypoint: plan.Name, tank_liters: plan.Liters? = none) -> Line {
-  @apply(:arrival(Arrival { waypoint, tank_liters }))
+fn Traverse.drive_to(edit self, waypoint: Name, tank_liters: Liters? = none) -> Line {
+  @log(:arrival(Arrival { waypoint, tank_liters }))
 }
 
 test "an arrival books the calculated burn, and the rest as a difference" {
@@ -62,7 +68,7 @@ test "a convoy moves one leg at a time, in either direction" {
 
 test "a convoy that the books say ran dry has to give its tank level" {
   var traverse = fueled()
-  _ = traverse.apply(:tank_level(TankLevel { liters: 1_000 }))
+  _ = traverse.log(:tank_level(TankLevel { liters: 1_000 }))
   expect traverse.drive_to("Shelf") fails :not_enough_aboard
   expect traverse.position() == "Coast"
   expect traverse.drive_to("Shelf", 40) == Line { carried: -960, burned: 1_201, difference: -241 }
@@ -70,26 +76,63 @@ test "a convoy that the books say ran dry has to give its tank level" {
 
 test "a leg's burn follows the latest snow report and the sleds that are hitched" {
   var traverse = fueled()
-  _ = traverse.apply(:snow(SnowReport { leg_to: "Shelf", snow: :deep }))
+  _ = traverse.log(:snow(SnowReport { leg_to: "Shelf", snow: :deep }))
   expect traverse.drive_to("Shelf").burned == 2_312
 
-  _ = traverse.apply(:sled(SledReport { name: "drill", is_hitched: false }))
+  _ = traverse.log(:sled(SledReport { name: "drill", is_hitched: false }))
   expect traverse.drive_to("Coast").burned == 2_108
 
-  _ = traverse.apply(:sled(SledReport { name: "drill", is_hitched: true }))
-  _ = traverse.apply(:snow(SnowReport { leg_to: "Shelf", snow: :firm }))
+  _ = traverse.log(:sled(SledReport { name: "drill", is_hitched: true }))
+  _ = traverse.log(:snow(SnowReport { leg_to: "Shelf", snow: :firm }))
   expect traverse.drive_to("Shelf").burned == 1_202
 
-  expect traverse.apply(:snow(SnowReport { leg_to: "Coast", snow: :deep })) fails :unknown_leg
-  expect traverse.apply(:sled(SledReport { name: "hut", is_hitched: true })) fails :unknown_sled
+  expect traverse.log(:snow(SnowReport { leg_to: "Coast", snow: :deep })) fails :unknown_leg
+  expect traverse.log(:sled(SledReport { name: "hut", is_hitched: true })) fails :unknown_sled
 }
 
 test "fuel is delivered only at the destination" {
   var traverse = fueled()
   for waypoint in ["Shelf", "Glacier", "Pole"] {
-    expect traverse.apply(:delivery(Transfer { liters: 2_000 })) fails :not_at_destination
+    expect traverse.log(:delivery(Transfer { liters: 2_000 })) fails :not_at_destination
     _ = traverse.drive_to(waypoint)
   }
 
-  expect traverse.apply(:delivery(Transfer { liters: 2_000 })).delivered == 2_000
+  expect traverse.log(:delivery(Transfer { liters: 2_000 })).delivered == 2_000
+}
+
+test "a use is allowed up to the last spare liter, and no further" {
+  var traverse = fueled()  // 1,990 L are spare, and the heater burns 2.5 L an hour.
+  expect traverse.log(:heating(Heating { hours: 796.1 })) fails :unsafe
+  expect traverse.log(:heating(Heating { hours: 796 })) == Line {}
+  expect traverse.log(:heating(Heating { hours: 0.1 })) fails :unsafe
+}
+
+test "a detour is driven with the present load, on its own snow" {
+  expect fueled().liters_for(:detour(Detour { km: 50, snow: :soft, days: 1 })) == 880
+}
+
+test "a tank reading doesn't make an approved use's fuel spare again" {
+  var traverse = fueled()
+  _ = traverse.log(:heating(Heating { hours: 500 }))
+  _ = traverse.log(:tank_level(TankLevel { liters: 6_000 }))
+  expect traverse.log(:heating(Heating { hours: 500 })) fails :unsafe
+}
+
+test "an approved use is burned or canceled once" {
+  var traverse = fueled()
+  for number in 1..=3 { _ = traverse.log(:heating(Heating { hours: 40 }), number) }
+  expect traverse.log(:use_burned(UseBurned { use: 2 })) == Line { carried: -100, burned: 100 }
+  expect traverse.log(:use_burned(UseBurned { use: 1, liters: 130 })).burned == 130
+  expect traverse.log(:use_canceled(UseCanceled { use: 3 })) == Line {}
+  expect traverse.free_fuel() == 5_770
+
+  use = each(1..=4)
+  expect traverse.log(:use_burned(UseBurned { use })) fails :use_not_open
+  expect traverse.log(:use_canceled(UseCanceled { use })) fails :use_not_open
+}
+
+test "at most 1,000 uses are open at once" {
+  var traverse = fueled()
+  for number in 0..1_000 { _ = traverse.log(:heating(Heating { hours: 0.1 }), number) }
+  expect traverse.log(:heating(Heating { hours: 0.1 })) fails :too_many_open_uses
 }

@@ -1,0 +1,72 @@
+// Detours and extra heating.
+//
+// An approved use is set aside, and stays in the books as carried until it's logged as burned. If
+// it were booked as burned at once, a tank reading in between would make it spare again.
+part of traverse
+
+const max_open_uses = 1_000
+
+pub data OpenUse { number: Int, use: Use, liters: Liters, approved_on: time.Date }
+
+pub fn Traverse.set_aside(self) -> Int { @open_uses.sum(open => open.liters) }
+
+// What's aboard and not promised to a use. It's negative if promised fuel has gone missing.
+pub fn Traverse.free_fuel(self) -> Int { @books.carried - @set_aside() }
+
+pub fn Traverse.approved_on(self, day: time.Date) -> Size { @approved_by_day.get(day) else 0 }
+
+// What a use would burn, with the load that the convoy has now.
+pub fn Traverse.liters_for(self, use: Use) -> Int {
+  claim result >= 1
+
+  match use {
+    :heating(heating) =>
+      (heating.hours.units * @plan.rates.heater_liters_per_hour.units).ceil_div(10_000)
+    :detour(detour) => {
+      snow_percent = @plan.rates.percent_on(detour.snow)
+      drive = Drive { km: detour.km, days: detour.days, snow_percent }
+      burn(@plan.rates, drive, @hitched_kg(), @books.carried)
+    }
+  }
+}
+
+fn Traverse.approve(edit self, use: Use, number: Int, today: time.Date) {
+  spec ahead = (old self).course()
+  spec left = (old self).free_fuel() - (old self).liters_for(use)
+  spec has_room = (old @open_uses).size < max_open_uses
+  claim succeeds == (is_safe_from(ahead, ahead.here, left) and has_room)
+  claim if succeeds { @free_fuel() == left }
+  claim identical(self, Traverse {
+    ..old self,
+    open_uses: @open_uses,
+    approved_by_day: @approved_by_day,
+  })
+
+  claim if fails { identical(self, old self) }
+
+  course = @course()
+  liters = @liters_for(use)
+  needed = course.need_from(course.here) else fail Refusal.unsafe
+  if @free_fuel() - liters < needed { fail Refusal.unsafe }
+  if @open_uses.size >= max_open_uses { fail Refusal.too_many_open_uses }
+
+  @open_uses.push(OpenUse { number, use, liters, approved_on: today })
+  @approved_by_day[today] = @approved_on(today) + liters
+}
+
+fn Traverse.find_use(self, number: Int) -> Int {
+  @open_uses.find_where(open => open.number == number) else fail Refusal.use_not_open
+}
+
+fn Traverse.burn_use(edit self, burned: UseBurned) -> Line {
+  index = @find_use(burned.use)
+  liters: Int = burned.liters else @open_uses[index].liters
+  line = @post(Line { carried: -liters, burned: liters })
+  _ = @open_uses.remove(index)
+  line
+}
+
+fn Traverse.cancel_use(edit self, number: Int) {
+  canceled = @open_uses.remove(@find_use(number))
+  @approved_by_day[canceled.approved_on] = @approved_on(canceled.approved_on) - canceled.liters
+}
