@@ -75,6 +75,6 @@ pub fn allowance(traverse: Traverse, today: time.Date) -> Allowance {
 }
 
 // A convoy that's heading home has nothing more to deliver.
-fn delivery(traverse: Traverse, stops: [Stop]) -> Liters {
+pub fn delivery(traverse: Traverse, stops: [Stop]) -> Liters {
   if traverse.heading == :homeward { 0 } else { stops[stops.size - 1].deliverable() }
 }

@@ -2,7 +2,7 @@
 import tasks
 import server/access_test { Customer }
 import server/request_search
-import server/scenarios { Reply, TestClient, anonymous, as_user, kill, start }
+import server/scenarios { Reply, TestClient, anonymous, as_user, day, kill, start, wait }
 import ./samples { plan_json }
 
 fn with_server(scenario: fn()) { scenarios.run(main, scenario) }
@@ -117,6 +117,26 @@ test "only the leader approves a use, and two at once can't spend the same fuel"
     expect convoy.leader.get("{convoy.path}/allowance").int_at("open_uses.0.liters") == 1_106
     expect convoy.log(convoy.mechanic, `{"type":"use_burned","use":2}`).int_at("liters.burned")
       == 1_106
+  })
+}
+
+test "a quote changes nothing, and an approval does what was quoted" with scenarios {
+  with_server(() => {
+    convoy = crewed()
+    _ = convoy.log(convoy.planner, `{"type":"supply","liters":6000}`)
+    (heating, allowance) = (`{"type":"heating","hours":120}`, "{convoy.path}/allowance")
+    before = convoy.leader.get(allowance)
+    quoted = convoy.leader.post("{convoy.path}/quote", heating)
+    expect convoy.leader.get(allowance).body == before.body
+
+    expect convoy.log(convoy.leader, heating).int_at("set_aside_liters") == quoted.int_at("liters")
+    after = convoy.leader.get(allowance)
+    expect after.int_at("delivery_liters")
+      == before.int_at("delivery_liters") - quoted.int_at("takes_from_delivery_liters")
+    expect after.int_at("left_today_liters") == 31
+
+    wait(day)
+    expect convoy.leader.get(allowance).int_at("left_today_liters") == 281
   })
 }
 
