@@ -73,6 +73,7 @@ pub fn State.log_for(
 }
 
 pub data Listed { id: Text, name: Text }
+pub Listed is Json
 
 pub fn State.traverses_for(
   self,

@@ -140,6 +140,20 @@ test "a quote changes nothing, and an approval does what was quoted" with scenar
   })
 }
 
+test "a planner's new plan changes the allowance" with scenarios {
+  with_server(() => {
+    convoy = crewed()
+    _ = convoy.log(convoy.planner, `{"type":"supply","liters":6000}`)
+    (path, stormier) =
+      ("{convoy.path}/plan", plan_json.replace(`"storm_days": 5`, `"storm_days": 9`))
+    expect convoy.leader.put(path, stormier).status() == 403
+    expect convoy.planner.put(path, stormier.replace("Shelf", "Pole")).text_at("error")
+      == "repeated_waypoint"
+    expect convoy.planner.put(path, stormier).status() == 204
+    expect convoy.leader.get("{convoy.path}/allowance").int_at("spare_liters") == 1_588
+  })
+}
+
 fn add_liter(convoy: Convoy, i: Int) -> Reply {
   convoy.log(
     convoy.planner.with_header("idempotency-key", "key-{i}"),
@@ -170,7 +184,42 @@ fn set_up_customer(name: Str) -> Customer {
   Convoy { path, planner, mechanic, leader } = crewed(name)
   spare = sign_up("{name}-spare")
   _ = planner.put("{path}/crew/{name}-spare", `{"roles":["planner","mechanic","leader"]}`)
-  _ = planner.post("{path}/events", `{"type":"supply","liters":6000}`)
+
+  // The customer's name goes in the route, so that a leak of the books or the allowance shows.
+  plan = plan_json
+    .replace("Shelf", name)
+    .replace(`"days": 2}`, `"days": 2, "snow": "soft", "may_close": false}`)
+    .replace(`"Glacier"},`, `"Glacier", "is_refuge": false},`)
+    .replace(
+      `"rates": {`,
+      `"rates": {"snow_percent": {"firm": 90, "sastrugi": 99, "soft": 110, "deep": 170},`,
+    )
+  expect planner.post("/traverses", new_traverse(name, plan)).status() == 201
+  expect planner.put("{path}/plan", plan).status() == 204
+
+  for (by, event) in [
+    (planner, `{"type":"supply","liters":9000}`),
+    (planner, `{"type":"supply","liters":900,"depot":"NAME"}`),
+    (leader, `{"type":"heating","hours":4}`),
+    (leader, `{"type":"detour","km":2,"snow":"deep","days":1}`),
+    (mechanic, `{"type":"use_burned","use":3,"liters":12}`),
+    (leader, `{"type":"use_canceled","use":4}`),
+    (mechanic, `{"type":"snow","leg_to":"Pole","snow":"deep"}`),
+    (mechanic, `{"type":"arrival","waypoint":"NAME","tank_liters":7000}`),
+    (mechanic, `{"type":"depot_level","depot":"NAME","liters":800}`),
+    (mechanic, `{"type":"pick_up","liters":300}`),
+    (mechanic, `{"type":"cache","liters":100}`),
+    (mechanic, `{"type":"arrival","waypoint":"Glacier"}`),
+    (mechanic, `{"type":"sled","name":"drill","is_hitched":false}`),
+    (mechanic, `{"type":"burn","liters":100,"reason":"storm"}`),
+    (mechanic, `{"type":"arrival","waypoint":"Pole"}`),
+    (mechanic, `{"type":"tank_level","liters":4500}`),
+    (mechanic, `{"type":"delivery","liters":100}`),
+    (leader, `{"type":"turn","heading":"homeward"}`),
+  ] {
+    expect by.post("{path}/events", event.replace("NAME", name)).status() == 201
+  }
+
   Customer {
     people: [planner, mechanic, leader],
     leavers: [(spare, planner.new_request("DELETE", "{path}/crew/{name}-spare", ""))],

@@ -9,6 +9,8 @@ pub table Refusal     | status: u16 | message: Literal {
   too_many_open_uses  | 409         | "Log the earlier uses as burned or canceled first."
   use_not_open        | 409         | "No approved use with that number is waiting to be burned."
   not_adjacent        | 409         | "That waypoint isn't one leg from where the convoy was last logged."
+  convoy_off_route    | 409         | "The plan has to keep the waypoint where the convoy stands."
+  depot_off_route     | 409         | "The plan has to keep each waypoint that has fuel cached."
   not_at_destination  | 409         | "Fuel is delivered at the route's last waypoint. Elsewhere, cache it."
   not_enough_aboard   | 409         | "The books show less fuel aboard than that. Log the tank level."
   not_enough_in_depot | 409         | "The books show less fuel in the depot than that. Log its level."

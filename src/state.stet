@@ -59,6 +59,14 @@ pub State is saved_state.Stored {
     kept_planner_chose = tx.keeps_rule("only a planner changes the crew", planner_chose)
     proved require kept_planner_chose
 
+    planner_planned = traverses.all_changes(before.traverses, (id, earlier, later) => {
+      earlier is none
+        or earlier?.traverse.plan == later?.traverse.plan
+        or before.has_role(tx.user_id, id, :planner)
+    })
+
+    tx.guard_rule("only a planner changes the plan", planner_planned)
+
     right_author = log.all_changes(before.log, ((id, _), _, entry) => {
       entry is some(added) and before.may_log(tx.user_id, id, added.event)
     })
@@ -121,6 +129,13 @@ pub fn State.create(edit self, edit tx: Tx, name: Name, plan: Plan) -> Text {
   @traverses.insert(id, Stored { name, creator: tx.user_id, traverse: Traverse.new(plan) })
   @crew.insert((id, tx.user_id), Seat { name: creator.name, roles: [:planner] })
   id
+}
+
+pub fn State.replan(edit self, tx: Tx, id: Str, plan: Plan) {
+  @check_planner(tx.user_id, id)
+  var stored = @traverses.get(id) else panic("a crew has a traverse")
+  stored.traverse.replan(plan) catch refusal { fail refusal.error() }
+  @traverses.put(id, stored)
 }
 
 // Carries out an event, and adds it to the log.

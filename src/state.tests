@@ -108,3 +108,14 @@ test "the log is never rewritten" {
   expect not is_allowed(before, "pat", (state, _) => log_supply(edit state, 1, liters: 99))
   expect not is_allowed(before, "pat", (state, _) => state.log.remove(("t", 1)))
 }
+
+test "only a planner changes the plan" {
+  user = each("pat", "max", "lee", "stranger")
+  allowed = is_allowed(crewed(), user, (state, _) => {
+    _ = state.traverses.update("t", stored => {
+      stored.traverse.replan(Plan { ..sample_plan(), storm_days: 0 }) catch _ { panic("it fits") }
+    })
+  })
+
+  expect allowed == (user == "pat")
+}

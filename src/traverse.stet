@@ -15,8 +15,9 @@ pub type Traverse {
   pub readonly books: Books,
   here: Size = 0,  // the number of the waypoint where the convoy was last logged
   pub readonly heading: Heading = :outbound,
-  snow: Map<Text, Snow> = Map(),  // the latest report on each leg, which overrides the plan
-  unhitched: Set<Text> = Set(),   // the names of sleds
+  // the latest report on each leg, which overrides the plan
+  pub readonly snow: Map<Text, Snow> = Map(),
+  pub readonly unhitched: Set<Text> = Set(),  // the names of sleds
   pub readonly open_uses: List<OpenUse> = [],
   approved_by_day: Map<time.Date, Size> = Map(),  // liters, less what was canceled
 }
@@ -78,6 +79,22 @@ fn Traverse.kg_to_drop_at(self, waypoint: Str) -> Kg {
   @plan.sleds.sum(sled => {
     if sled.drop_at == waypoint and not @unhitched.has(sled.name) { sled.kg } else { 0 }
   })
+}
+
+// Replaces the plan, as when the route or the rates change on the way.
+pub fn Traverse.replan(edit self, take plan: Plan) {
+  claim identical(@books, old @books) and @open_uses == old @open_uses
+  claim @position() == (old self).position()
+
+  here = plan.index_of(@position()) else fail Refusal.convoy_off_route
+  if @books.depots.any((name, _) => plan.index_of(name) is none) { fail Refusal.depot_off_route }
+  if @books.carried > plan.capacity_liters { fail Refusal.over_capacity }
+
+  // A report on a leg that now starts somewhere else is about other ground.
+  @snow.retain((leg_to, _) => plan.start_of_leg_to(leg_to) == @plan.start_of_leg_to(leg_to))
+  @unhitched.retain(name => plan.sleds.any(sled => sled.name == name))
+  @plan = plan
+  @here = here
 }
 
 // Carries out an event, and returns what it added to the books. `number` is its place in the log.

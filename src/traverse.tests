@@ -1,9 +1,10 @@
+import json
 import ./events {
   Burn, DepotLevel, Detour, Heating, SledReport, SnowReport, Supply, TankLevel, Transfer,
   UseCanceled,
 }
 import ./plan { Name }
-import ./samples { sample_plan, today }
+import ./samples { plan_json, sample_plan, today }
 
 fn Traverse.log(edit self, event: Event, number: Int = 0) -> Line { @apply(event, number, today) }
 
@@ -135,4 +136,35 @@ test "at most 1,000 uses are open at once" {
   var traverse = fueled()
   for number in 0..1_000 { _ = traverse.log(:heating(Heating { hours: 0.1 }), number) }
   expect traverse.log(:heating(Heating { hours: 0.1 })) fails :too_many_open_uses
+}
+
+fn plan_with(part: Str, replacement: Str) -> Plan {
+  json.decode<Plan>(plan_json.replace(part, replacement))
+}
+
+test "a new plan can't strand the convoy or its fuel" {
+  var traverse = fueled()
+  _ = traverse.log(:supply(Supply { liters: 700, depot: "Glacier" }))
+  expect traverse.replan(plan_with("Coast", "Bay")) fails Refusal.convoy_off_route
+  expect traverse.replan(plan_with("Glacier", "Ridge")) fails Refusal.depot_off_route
+  expect traverse.replan(Plan {
+    ..sample_plan(),
+    capacity_liters: 5_999,
+  }) fails Refusal.over_capacity
+
+  traverse.replan(plan_with("Shelf", "Ridge"))
+}
+
+test "a new plan keeps the convoy's place, and the reports that still apply" {
+  var traverse = fueled()
+  _ = traverse.drive_to("Shelf")
+  _ = traverse.log(:sled(SledReport { name: "drill", is_hitched: false }))
+  for leg_to in ["Shelf", "Glacier"] { _ = traverse.log(:snow(SnowReport { leg_to, snow: :deep })) }
+
+  traverse.replan(plan_with(`"legs": [`, `"legs": [{"to": {"name": "Ridge"}, "km": 9, "days": 1},`))
+  expect traverse.position() == "Shelf" and traverse.snow.keys() == ["Glacier"]
+  expect traverse.drive_to("Glacier").burned == 2_110
+
+  traverse.replan(plan_with("drill", "hut"))
+  expect traverse.unhitched.is_empty()
 }
