@@ -1,0 +1,169 @@
+// A slow, plain convoy, written from README.md and NOTES.md, for the tests to compare with. It
+// drives each route and each escape with real tanks and depots, and calls none of the program's
+// functions.
+import ./events { Event }
+import ./plan { Plan, Snow }
+
+pub data Model {
+  plan: Plan,
+  at: Int = 0,
+  step: Int = 1,  // -1 when it's heading home
+  tanks: Int = 0,
+  depots: List<Int>,                // by waypoint
+  snow: List<Snow>,                 // by leg
+  hitched: List<Bool>,              // by sled
+  promised: Map<Int, Int> = Map(),  // liters, by the number of the event
+  supplied: Int = 0,
+  burned: Int = 0,
+  delivered: Int = 0,
+}
+
+pub fn Model.new(plan: Plan) -> Model {
+  Model {
+    plan,
+    depots: List.filled(plan.legs.size + 1, 0),
+    snow: plan.legs.map(leg => leg.snow),
+    hitched: List.filled(plan.sleds.size, true),
+  }
+}
+
+// The tests name waypoints and sleds by their numbers.
+fn number_of(name: Str) -> Int { name.to_int() else panic("a name is a number") }
+
+fn Model.is_refuge(self) -> Bool {
+  if @at == 0 { @plan.start.is_refuge } else { @plan.legs[@at - 1].to.is_refuge }
+}
+
+fn Model.storm(self) -> Int { @plan.storm_days * @plan.rates.storm_liters_per_day }
+
+fn Model.cost(self, km: Int, tenths_of_days: Int, snow: Snow) -> Int {
+  (rates, percents) = (@plan.rates, @plan.rates.snow_percent)
+  percent = [percents.firm, percents.sastrugi, percents.soft, percents.deep][Int(snow)]
+  var grams = @tanks * rates.fuel_kg_per_liter.units
+  for i, sled in @plan.sleds {
+    if @hitched[i] { grams += sled.kg * 1_000 }
+  }
+
+  nanoliters_per_km =
+    rates.liters_per_km.units * 1_000_000 + rates.liters_per_tonne_km.units * grams
+  camp_nanoliters = tenths_of_days * rates.camp_liters_per_day * 100_000_000
+  (km * nanoliters_per_km * percent + camp_nanoliters * 100).ceil_div(100 * 1_000_000_000)
+}
+
+fn Model.leg_cost(self, to: Int) -> Int {
+  leg = min(@at, to)
+  @cost(@plan.legs[leg].km, @plan.legs[leg].days.units, @snow[leg])
+}
+
+// Drives one leg and loads the depot there. Returns false if that would touch the storm reserve.
+fn Model.drive(edit self, step: Int) -> Bool {
+  @tanks -= @leg_cost(@at + step)
+  @at += step
+  if @tanks < @storm() { return false }
+
+  @tanks = min(@tanks + @depots[@at], @plan.capacity_liters)
+  @depots[@at] = 0  // What didn't fit isn't counted on.
+  if step == @step {
+    for i, sled in @plan.sleds {
+      if sled.drop_at == "{@at}" { @hitched[i] = false }
+    }
+  }
+
+  true
+}
+
+fn Model.has_leg(self, step: Int) -> Bool { 0 <= @at + step <= @plan.legs.size }
+
+fn Model.escapes(self, step: Int) -> Bool {
+  var convoy = copy self
+  while not convoy.is_refuge() {
+    if not convoy.has_leg(step) { return false }
+    if step == @step and @plan.legs[min(convoy.at, convoy.at + step)].may_close { return false }
+    if not convoy.drive(step) { return false }
+  }
+
+  true
+}
+
+pub fn Model.can_spare(self, liters: Int) -> Bool {
+  var convoy = copy self
+  convoy.tanks -= liters + @promised.values().sum()
+  if convoy.tanks < @storm() { return false }
+
+  loop {
+    if not convoy.escapes(1) and not convoy.escapes(-1) { return false }
+    if not convoy.has_leg(@step) { return true }
+    if not convoy.drive(@step) { return false }
+  }
+}
+
+// Returns false, and changes nothing, if the event has to be refused.
+pub fn Model.log(edit self, event: Event, number: Int) -> Bool {
+  var next = copy self
+  is_allowed = next.change(event, number)
+    and 0 <= next.tanks <= @plan.capacity_liters
+    and next.depots.all(stock => stock >= 0)
+  if is_allowed { self = next }
+  is_allowed
+}
+
+fn Model.change(edit self, event: Event, number: Int) -> Bool {
+  match event {
+    :supply(supply) => {
+      @supplied += supply.liters
+      if supply.depot is some(name) {
+        @depots[number_of(name)] += supply.liters
+      } else {
+        @tanks += supply.liters
+      }
+    }
+    :tank_level(level) => @tanks = level.liters
+    :depot_level(level) => @depots[number_of(level.depot)] = level.liters
+    :pick_up(moved) => @load(moved.liters)
+    :cache(moved) => @load(-moved.liters)
+    :burn(spent) => @spend(spent.liters)
+    :delivery(moved) => {
+      @tanks -= moved.liters
+      @delivered += moved.liters
+      return @at == @plan.legs.size
+    }
+    :arrival(arrival) => {
+      to = number_of(arrival.waypoint)
+      if to != @at + 1 and to != @at - 1 { return false }
+      @spend(@leg_cost(to))
+      @at = to
+      if arrival.tank_liters is some(measured) { @tanks = measured }
+    }
+    :snow(report) => @snow[number_of(report.leg_to) - 1] = report.snow
+    :sled(report) => @hitched[number_of(report.name)] = report.is_hitched
+    :turn(turn) => @step = if turn.heading == :outbound { 1 } else { -1 }
+    :heating(heating) => {
+      liters = (heating.hours.units * @plan.rates.heater_liters_per_hour.units).ceil_div(10 * 1_000)
+      return @promise(number, liters)
+    }
+    :detour(detour) => return @promise(number, @cost(detour.km, detour.days.units, detour.snow))
+    :use_burned(done) => {
+      approved = @promised.swap_remove(done.use) else return false
+      @spend(if done.liters is some(actual) { actual } else { approved })
+    }
+    :use_canceled(canceled) => return @promised.swap_remove(canceled.use) is not none
+  }
+
+  true
+}
+
+fn Model.load(edit self, liters: Int) {
+  @tanks += liters
+  @depots[@at] -= liters
+}
+
+fn Model.spend(edit self, liters: Int) {
+  @tanks -= liters
+  @burned += liters
+}
+
+fn Model.promise(edit self, number: Int, liters: Int) -> Bool {
+  if not @can_spare(liters) { return false }
+  @promised[number] = liters
+  true
+}
