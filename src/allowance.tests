@@ -83,3 +83,11 @@ test "if fuel that was set aside goes missing, the convoy is short by that too" 
   shown = allowance(after(6_000, [:heating(Heating { hours: 40 }), leak]), today)
   expect shown.shortfall_liters == 4_070 and shown.left_today_liters == 0
 }
+
+test "a use that's hauled on unburned is judged again, and canceling it makes up the shortfall" {
+  all_the_spare = Event.heating(Heating { hours: 796 })
+  var traverse = after(6_000, [all_the_spare, arrival("Shelf")])
+  expect allowance(traverse, today).shortfall_liters == 1
+  _ = traverse.apply(:use_canceled(UseCanceled { use: 1 }), 3, today)
+  expect allowance(traverse, today).is_safe
+}

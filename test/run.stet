@@ -1,14 +1,19 @@
-// Checks the built server, on real sockets and files.
+// Runs the largest traverse that the limits allow through the built server, on real sockets and
+// files.
 import exec
 import json { Json }
 import settings
 import web
+import /src/allowance { Allowance }
+import /src/events { Arrival, Event, Heating, Supply }
 import /src/plan { Leg, Plan, Rates, Sled, Waypoint }
 
 data Login is Json { name: Text, password: Text }
 data Joined is Json { token: Text }
 data NewTraverse is Json { name: Text, plan: Plan }
 data Listed is Json { id: Text }
+data Logged is Json { number: Int }
+data Quoted is Json { is_safe: Bool }
 
 // The longest name there is, at four bytes a character.
 fn long_name(number: Int) -> Text { "🚜".repeat(57) + number.zero_pad(3) }
@@ -47,16 +52,59 @@ fn start() -> exec.Child {
   server
 }
 
+fn put(api: web.Client, path: Url, body: Str) {
+  _ = api.request(path, web.Request {
+    method: "PUT",
+    body: :bytes("application/json", copy body.bytes),
+  })
+}
+
+fn log(api: web.Client, id: Str, event: Event) {
+  _ = api.post_json<Logged>("/traverses/{id}/events", json.encode(event))
+}
+
 fn main() {
   url = settings.url("URL") else panic("URL isn't set")
   var api = web.Client { site: web.site(url) }, server = start()
   login = Login { name: "ann", password: "a long password" }
   token = api.post_json<Joined>("/join", json.encode(login)).token
   api.auth = web.bearer_from_secret(copy token, url)
-  _ = api.post_json<Listed>("/traverses", json.encode(NewTraverse {
-    name: "Pole",
-    plan: largest_plan(),
-  }))
+  new = NewTraverse { name: "Pole", plan: largest_plan() }
+  id = api.post_json<Listed>("/traverses", json.encode(new)).id
+  put(api, "/traverses/{id}/crew/ann", `{"roles":["planner","mechanic","leader"]}`)
+  put(api, "/traverses/{id}/plan", json.encode(largest_plan()))
+
+  log(api, id, :supply(Supply { liters: 4_000_000 }))
+  for number in 1..=500 {
+    log(api, id, :supply(Supply { liters: 100, depot: long_name(number) }))
+  }
+
+  for _ in 0..1_000 { log(api, id, :heating(Heating { hours: 1 })) }
+
+  quoted =
+    api.post_json<Quoted>("/traverses/{id}/quote", `{"type":"detour","km":1000,"snow":"deep"}`)
+  if not quoted.is_safe { panic("the detour was refused") }
+
+  before = api.get_json<Allowance>("/traverses/{id}/allowance")
+  if before.waypoints.size != 501 or before.set_aside_liters != 5_000 {
+    panic("the allowance is wrong")
+  }
+
+  // It's all really on the disk.
+  _ = exec.stop(server, :kill, 0s)
+  server = start()
+  after = api.get_json<Allowance>("/traverses/{id}/allowance")
+  if after.waypoints != before.waypoints or after.open_uses != before.open_uses {
+    panic("the allowance changed")
+  }
+
+  for number in 1..=500 {
+    log(api, id, :arrival(Arrival { waypoint: long_name(number) }))
+  }
+
+  _ = api.get("/traverses/{id}")
+  _ = api.get("/traverses/{id}/books")
+  _ = api.get("/traverses/{id}/events?limit=200")
 
   if exec.stop(server, :term, 10s) is not :exited(0) { panic("the server didn't stop cleanly") }
 }
