@@ -91,3 +91,15 @@ test "a use that's hauled on unburned is judged again, and canceling it makes up
   _ = traverse.apply(:use_canceled(UseCanceled { use: 1 }), 3, today)
   expect allowance(traverse, today).is_safe
 }
+
+test "a leg that may close is counted on toward the start, whichever way the convoy is heading" {
+  var plan = sample_plan()
+  plan.legs[0].may_close = true
+  plan.legs[2].to.is_refuge = false
+  var traverse = after(10_000, [arrival("Shelf")])
+  traverse.replan(plan)
+  expect allowance(traverse, today).waypoints[0].reserve_liters == 1_702
+
+  _ = traverse.apply(:turn(Turn { heading: :homeward }), 2, today)
+  expect allowance(traverse, today).needed_liters == 1_702
+}

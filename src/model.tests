@@ -78,7 +78,7 @@ fn Model.escapes(self, step: Int) -> Bool {
   var convoy = copy self
   while not convoy.is_refuge() {
     if not convoy.has_leg(step) { return false }
-    if step == @step and @plan.legs[min(convoy.at, convoy.at + step)].may_close { return false }
+    if step == 1 and @plan.legs[convoy.at].may_close { return false }
     if not convoy.drive(step) { return false }
   }
 

@@ -54,7 +54,8 @@ pub fn Rates.percent_on(self, snow: Snow) -> Percent {
 
 pub data Waypoint { name: Name, is_refuge: Bool = false }
 
-// A leg that `may_close`, as in a crevasse field, isn't counted on as the way onward to a refuge.
+// A leg that `may_close`, as in a crevasse field, isn't counted on as the way to a refuge in the
+// outbound direction. Toward the start it is, since the convoy has crossed it by then.
 pub data Leg { to: Waypoint, km: Km, days: Days, snow: Snow = :firm, may_close: Bool = false }
 
 pub type SledKg = Int where 0 <= it <= max_sled_kg

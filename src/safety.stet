@@ -9,7 +9,9 @@ import ./plan { Liters, Rates }
 
 // `sled_kg` is what's hitched when the convoy leaves this point, whichever way it then goes.
 pub data Point { name: Text, is_refuge: Bool, depot: Liters, sled_kg: Kg }
-pub data Stretch { drive: Drive, may_close: Bool }
+
+// An escape doesn't count on a stretch in a direction in which it may be closed.
+pub data Stretch { drive: Drive, may_close_onward: Bool = false, may_close_back: Bool = false }
 
 // The whole route, in the direction that the convoy is heading. Stretch i joins points i and i + 1.
 pub data Course {
@@ -33,7 +35,7 @@ spec fn loaded(course: Course, on_arrival: Int, depot: Int) -> Int {
 spec fn can_retreat(course: Course, at: Int, sled_kg: Int, fuel: Int, floor: Int) -> Bool {
   if at < 0 or at >= course.points.size or fuel < floor { return false }
   if course.points[at].is_refuge { return true }
-  if at == 0 { return false }
+  if at == 0 or course.stretches[at - 1].may_close_back { return false }
 
   left = fuel_after(course.rates, course.stretches[at - 1].drive, sled_kg, fuel)
   depot = if at - 1 <= course.here { course.points[at - 1].depot } else { 0 }
@@ -46,7 +48,7 @@ spec fn can_press_on(course: Course, at: Int, fuel: Int, floor: Int) -> Bool {
 
   if at < 0 or at >= course.points.size or fuel < floor { return false }
   if course.points[at].is_refuge { return true }
-  if at == course.stretches.size or course.stretches[at].may_close { return false }
+  if at == course.stretches.size or course.stretches[at].may_close_onward { return false }
 
   left = fuel_after(course.rates, course.stretches[at].drive, course.points[at].sled_kg, fuel)
   left >= floor
@@ -108,7 +110,7 @@ fn Course.need_to_retreat(self, at: Size, sled_kg: Kg) -> Liters? {
   }
 
   if @points[at].is_refuge { return @if_it_fits(@storm) }
-  if at == 0 { return none }
+  if at == 0 or @stretches[at - 1].may_close_back { return none }
 
   depot = if at - 1 <= @here { @points[at - 1].depot } else { 0 }
 
@@ -125,7 +127,7 @@ fn Course.need_to_press_on(self, at: Size) -> Liters? {
   }
 
   if @points[at].is_refuge { return @if_it_fits(@storm) }
-  if at == @stretches.size or @stretches[at].may_close { return none }
+  if at == @stretches.size or @stretches[at].may_close_onward { return none }
 
   // allow(deep-input): it goes one level down for each leg, and a plan has at most 500.
   later = @need_to_press_on(at + 1)

@@ -12,7 +12,7 @@ fn course_of(layout: Str, depots: [(Int, Liters)] = [], here: Size = 0) -> Cours
     points: List.filled_by(layout.size, i => {
       Point { name: "{i}", is_refuge: layout[i] == 'R', depot: stock.get(i) else 0, sled_kg: 0 }
     }),
-    stretches: List.filled(layout.size - 1, Stretch { drive, may_close: false }),
+    stretches: List.filled(layout.size - 1, Stretch { drive }),
     here,
   }
 }
@@ -33,7 +33,7 @@ test "beyond the last refuge, the convoy needs the fuel to come all the way back
 test "a refuge beyond a leg that may close isn't counted on" {
   var course = course_of("R..R")
   expect course.need_from(0) == 3_809
-  course.stretches[2].may_close = true
+  course.stretches[2].may_close_onward = true
   expect course.reserve_at(2) == Reserve { liters: 2_705, way: :back }
   expect course.need_from(0) == 4_914
 }

@@ -62,8 +62,12 @@ pub fn Traverse.course(self) -> Course {
     points.push(Point { name: waypoint.name, is_refuge: waypoint.is_refuge, depot, sled_kg })
   }
 
-  var stretches =
-    @plan.legs.map(leg => Stretch { drive: @drive_over(leg), may_close: leg.may_close })
+  var stretches = @plan.legs.map(leg => Stretch {
+    drive: @drive_over(leg),
+    may_close_onward: leg.may_close and is_outbound,
+    may_close_back: leg.may_close and not is_outbound,
+  })
+
   if not is_outbound { stretches.reverse() }
   Course {
     rates: @plan.rates,
