@@ -47,6 +47,8 @@ pub fn Books.stock_at(self, waypoint: Str) -> Liters { @depots.get(waypoint) els
 
 pub fn Books.totals(self) -> Line {
   claim result.is_balanced()
+  claim result.carried == @carried and result.cached == @depots.values().sum()
+  claim result.supplied == @supplied and result.burned == @burned and result.delivered == @delivered
 
   Line {
     supplied: @supplied,

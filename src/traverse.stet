@@ -112,6 +112,17 @@ pub fn Traverse.apply(edit self, event: Event, number: Int, today: time.Date) ->
     is_safe_from(ahead, ahead.here, @free_fuel())
   }
 
+  // A use is approved exactly when it's safe.
+  spec before = old self
+  claim if event is :heating(heating) {
+    succeeds
+      == may_approve(before, ahead, before.free_fuel() - before.liters_for(:heating(heating)))
+  }
+
+  claim if event is :detour(detour) {
+    succeeds == may_approve(before, ahead, before.free_fuel() - before.liters_for(:detour(detour)))
+  }
+
   match event {
     :supply(supply) => match supply.depot {
       some(depot) => @post_at(depot, Line { supplied: supply.liters, cached: supply.liters })

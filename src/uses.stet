@@ -30,11 +30,14 @@ pub fn Traverse.liters_for(self, use: Use) -> Int {
   }
 }
 
+spec fn may_approve(traverse: Traverse, ahead: Course, left: Int) -> Bool {
+  is_safe_from(ahead, ahead.here, left) and traverse.open_uses.size < max_open_uses
+}
+
 fn Traverse.approve(edit self, use: Use, number: Int, today: time.Date) {
   spec ahead = (old self).course()
   spec left = (old self).free_fuel() - (old self).liters_for(use)
-  spec has_room = (old @open_uses).size < max_open_uses
-  claim succeeds == (is_safe_from(ahead, ahead.here, left) and has_room)
+  claim succeeds == may_approve(old self, ahead, left)
   claim if succeeds { @free_fuel() == left }
   claim identical(self, Traverse {
     ..old self,

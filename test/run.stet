@@ -6,7 +6,7 @@ import settings
 import web
 import /src/allowance { Allowance }
 import /src/events { Arrival, Event, Heating, Supply }
-import /src/plan { Leg, Plan, Rates, Sled, Waypoint }
+import /src/plan { Leg, Name, Plan, Rates, Sled, Waypoint }
 
 data Login is Json { name: Text, password: Text }
 data Joined is Json { token: Text }
@@ -16,7 +16,7 @@ data Logged is Json { number: Int }
 data Quoted is Json { is_safe: Bool }
 
 // The longest name there is, at four bytes a character.
-fn long_name(number: Int) -> Text { "🚜".repeat(57) + number.zero_pad(3) }
+fn long_name(number: Int) -> Name { "🚜".repeat(57) + number.zero_pad(3) }
 
 // As many legs and sleds as a plan may have. With a refuge only at each end, each waypoint's way
 // to safety is as long as it can be.
