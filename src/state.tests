@@ -119,3 +119,36 @@ test "only a planner changes the plan" {
 
   expect allowed == (user == "pat")
 }
+
+test "each event is the job of the roles that README.md lists" {
+  (event, roles) = each(
+    (`{"type":"supply","liters":1}`, "planner"),
+    (`{"type":"depot_level","depot":"A","liters":1}`, "planner mechanic"),
+    (`{"type":"tank_level","liters":1}`, "mechanic"),
+    (`{"type":"arrival","waypoint":"A"}`, "mechanic"),
+    (`{"type":"snow","leg_to":"A","snow":"firm"}`, "mechanic"),
+    (`{"type":"sled","name":"A","is_hitched":true}`, "mechanic"),
+    (`{"type":"pick_up","liters":1}`, "mechanic"),
+    (`{"type":"cache","liters":1}`, "mechanic"),
+    (`{"type":"delivery","liters":1}`, "mechanic"),
+    (`{"type":"burn","liters":1,"reason":"camp"}`, "mechanic"),
+    (`{"type":"heating","hours":1}`, "leader"),
+    (`{"type":"detour","km":1,"snow":"firm"}`, "leader"),
+    (`{"type":"use_burned","use":1}`, "mechanic leader"),
+    (`{"type":"use_canceled","use":1}`, "leader"),
+    (`{"type":"turn","heading":"homeward"}`, "leader"),
+  )
+
+  for role in Role.all {
+    expect is_job_of(role, json.decode<Event>(event)) == roles.contains(role.name)
+  }
+}
+
+test "a log has at most a million events" {
+  set_time_limit(120s)
+  number = each(1_000_000, 1_000_001)
+  var before = crewed()
+  for earlier in 1..number { log_supply(edit before, earlier, liters: 0) }
+  allowed = is_allowed(before, "pat", (state, _) => log_supply(edit state, number, liters: 0))
+  expect allowed == (number == 1_000_000)
+}
