@@ -2,9 +2,10 @@
 
 ## Open questions about the spec
 1. **May the way to a refuge lie ahead?** The spec reserves fuel for "retreat", but refuses a use only if a waypoint can't reach "a refuge". Here each waypoint's reserve is for whichever way takes less fuel, back or onward. So where the route ends at a refuge, a convoy may pass a point of no return. A planner who doesn't accept that marks a leg `may_close`, and no refuge beyond that leg is then counted on.
-2. **Is any of the delivery protected?** The spec calls the whole remainder the team's allowance, and names no least delivery. So only safety refuses a use, and the leader is told what it takes from the delivery.
+2. **Is any of the delivery protected?** The spec calls the whole remainder the team's allowance, and names no least delivery. So only safety refuses a use, and the leader is told what it takes from the delivery. Nor is fuel held for the trip home from a destination that's a refuge.
 3. **Is the daily allowance a cap?** Here it's advice: the spare fuel, shared over the days that are left. A use that's over it but safe is allowed.
-4. **Is the burn formula the right one?** The spec gives none. The one in README.md is linear in distance and load, with the planner's rates. Someone who knows the tractors should check it before a crew relies on it.
+4. **Is the burn formula the right one?** The spec gives none. The one in README.md is linear in distance and load, with the planner's rates. Someone who knows the tractors should check it, and the default snow percentages, before a crew relies on it.
+5. **May a use be approved for later in the trip?** Here it's judged as if it's burned at the waypoint where the convoy stands. If it's hauled on unburned, its weight and its room in the tanks can leave the convoy short. The allowance then shows that, and the leader can cancel it.
 
 ## Rules that must always hold
 1. We're never allowed a detour or extra heating that leaves us, here or at any waypoint ahead, without the fuel to reach a refuge and sit out the storm days on the way.
@@ -13,3 +14,30 @@
 4. Every liter is carried, cached, burned, delivered or an explicit measuring difference, and the log shows how it got there.
 5. What we've logged is never lost or rewritten, and a retry doesn't log it twice.
 6. Only our crew can see our traverse, and only our leader can approve a use.
+
+## Other rules
+**The forecast**
+- The storm reserve stays aboard everywhere, even at a refuge and on reaching a depot. So it isn't part of the expected delivery.
+- A depot ahead is taken to be loaded as far as the tanks hold. What wouldn't fit isn't counted on for a retreat until the convoy has reached that depot.
+- The depot where the convoy stands counts for the way on only once a `pick_up` is logged, since the crew may mean to leave it. Depots here and behind count for a retreat.
+- A sled is taken to be dropped at a `drop_at` that's ahead. Once the convoy is there, it's hauled until it's logged as unhitched.
+- A leg that `may_close` is still counted on toward the start.
+- After a `turn` homeward, the route ahead runs back to the start, and the expected delivery is 0. To stop at a nearer refuge, a planner shortens the route.
+- The expected delivery is what the convoy hauls to the last waypoint, less the reserve there. It leaves out what has been delivered already, and a depot that's already there.
+- A day is a UTC day. Today's allowance is the spare fuel plus what was approved today, divided by the days of the legs ahead (rounded up, and at least 1). It's 0 while the convoy isn't safe.
+
+**The books**
+- An approved use is set aside, and stays in the books as carried until it's logged as burned. Log that before the next tank level, or its fuel is taken off twice until the level after.
+- An arrival books the leg's calculated burn. Anything else that a measurement shows is a difference, which is positive for missing fuel.
+- A convoy is always at a waypoint, and arrives only at the next or the previous one.
+- A burn, a cache or a delivery has already happened, so it's recorded even if it leaves the convoy unsafe. It's refused only if the books don't have that fuel, or it doesn't fit. Fuel is delivered only at the last waypoint.
+- An entry can't be undone. A wrong amount is put right by a measurement, and shows as a difference.
+
+**Plans and crews**
+- Waypoints have different names, as do sleds, and at least one waypoint is a refuge.
+- A new plan has to keep the convoy's waypoint and each depot that has fuel, and hold what's aboard. A snow report overrides the plan's snow until that leg's ends change. Changes of plan aren't in the log.
+- Anyone who can reach the server may sign up. A planner may put any member on the crew, in any roles, including themselves. A crew always has a planner, and an account can't be deleted.
+
+**Limits**
+- A plan has up to 500 legs of up to 1,000 whole km and 100 days, and 100 sleds of up to 100 tonnes. The tanks and each depot hold up to 5,000,000 liters. A request has up to 256 KiB.
+- A member creates up to 100 traverses, each with up to 100 crew, 1,000 open uses and a million events.

@@ -1,3 +1,90 @@
 # Traverse Fuel Allowance
 
-An HTTP service that gives an Antarctic tractor convoy its daily spare fuel, after setting aside enough to reach safety from every point ahead.
+An HTTP service that gives an Antarctic tractor convoy its daily spare fuel, after setting aside enough to reach safety from every point ahead. Planners enter the route, mechanics log what happens, and the leader learns what a detour or extra heating would take from the delivery. NOTES.md has the open questions and the finer rules.
+
+## Running it
+    stet build
+    tmp/main
+
+It listens on `HOST` and `PORT` (127.0.0.1:8080), and saves its data in the folder `DATA` (data/). Set `HOSTS` to the names that it's called by.
+
+In another shell, Ann signs up, plans a traverse, takes all three roles, and logs the fuel:
+
+```sh
+api=http://127.0.0.1:8080
+token=$(curl -s $api/join --json '{"name": "ann", "password": "a long password"}' | sed 's/.*"token":"//; s/".*//')
+call() { curl -s -w '\n' -H "Authorization: Bearer $token" "$@"; }
+
+trip=$api/traverses/$(call $api/traverses --json @example/traverse.json | cut -d'"' -f 4)
+call -X PUT $trip/crew/ann --json '{"roles": ["planner", "mechanic", "leader"]}'
+call $trip/events --json '{"type": "supply", "liters": 150000}'
+call $trip/events --json '{"type": "supply", "liters": 10000, "depot": "Shelf Depot"}'
+call $trip/allowance
+
+call $trip/quote --json '{"type": "detour", "km": 40, "snow": "soft", "days": 1}'
+call $trip/events --json '{"type": "heating", "hours": 24}'                # approved
+call $trip/events --json '{"type": "detour", "km": 900, "snow": "deep"}'   # refused as unsafe
+call $trip/books
+```
+
+## The calculation
+A leg or a detour burns this much, rounded up to a liter:
+
+    km × snow percent / 100 × (liters_per_km + liters_per_tonne_km × tonnes) + days × camp_liters_per_day
+
+`tonnes` is the hitched sleds and the fuel aboard as the drive begins, so each leg costs less as the load lightens. The *storm reserve* is `storm_days × storm_liters_per_day`. A waypoint's *reserve* is the least fuel that gets from there to a refuge, back or onward, with the storm reserve still aboard.
+
+The convoy is *safe* if it can drive the rest of its route, holding the reserve here and at every waypoint ahead. Its *spare* fuel is the most that it could burn now and still be safe. The *daily allowance* shares that over the days that are left.
+
+## The API
+Bodies are JSON, and amounts are whole liters. An error has a code and a message, as in `{"error": "unsafe", "message": "…"}`. Send an `Idempotency-Key` header to make a write safe to retry. Lists take `?limit=` and `?from=`, which is the last page's `next`.
+
+| Route | Who | What it does |
+|-|-|-|
+| `POST /join`, `/login` | anyone | Takes a `name` and `password`, and returns a bearer `token`. `POST /logout` ends it |
+| `POST /traverses` | any member | Creates one from a `name` and `plan`, as in example/traverse.json. Its creator is its planner |
+| `GET /traverses`, `/traverses/:id` | crew | Lists yours, or shows one's plan, snow reports and unhitched sleds |
+| `PUT /traverses/:id/plan` | planner | Replaces the plan |
+| `GET /traverses/:id/crew` | crew | Lists the crew |
+| `PUT`, `DELETE /traverses/:id/crew/:name` | planner | Sets a member's `roles`, or removes them |
+| `GET /traverses/:id/allowance` | crew | The spare fuel, today's allowance, the expected delivery, and each waypoint's fuel and reserve |
+| `POST /traverses/:id/quote` | crew | What a `heating` or `detour` would burn and take from the delivery, and whether it's safe. It saves nothing |
+| `POST /traverses/:id/events` | see below | Logs an event, and returns its `number` and what it added to the books |
+| `GET /traverses/:id/events` | crew | The log, oldest first |
+| `GET /traverses/:id/books` | crew | Liters supplied, carried, cached, burned, delivered, and the measuring difference |
+
+| Event `type` | Who | Fields (`?` is optional) |
+|-|-|-|
+| `supply` | planner | `liters` of new fuel, in the tanks or at the waypoint `depot?` |
+| `depot_level` | planner, mechanic | `depot`, `liters` as measured |
+| `tank_level` | mechanic | `liters` as measured |
+| `arrival` | mechanic | `waypoint`, `tank_liters?` as measured before any depot is loaded |
+| `snow` | mechanic | `leg_to` (a waypoint), `snow`: `firm`, `sastrugi`, `soft` or `deep` |
+| `sled` | mechanic | `name`, `is_hitched` |
+| `pick_up`, `cache`, `delivery` | mechanic | `liters`, where the convoy stands |
+| `burn` | mechanic | `liters` that had to be burned, `reason`: `storm`, `camp` or `recovery` |
+| `heating` | leader | `hours`. Approves it, or gets 409 `unsafe` |
+| `detour` | leader | `km` there and back, `snow`, `days?`. Approves it, or gets 409 `unsafe` |
+| `use_burned` | mechanic, leader | `use` (the approval's number), `liters?` if it took more or less |
+| `use_canceled` | leader | `use` |
+| `turn` | leader | `heading`: `outbound` or `homeward` |
+
+A plan's `rates` may also set `fuel_kg_per_liter` (0.82) and `snow_percent` (`{"firm": 100, "sastrugi": 120, "soft": 150, "deep": 200}`).
+
+## What's proved, and what isn't
+**Proved,** for every route, load and amount of fuel:
+- A drive burns what the formula above says.
+- A use is approved exactly when the fuel that's left is safe, unless 1,000 are already open. No other event adds a use.
+- The spare fuel that's shown is exactly the most that's safe to use, and what's left for today is never more than that. A quote calls a use safe by the same rule.
+- A convoy that holds a waypoint's reserve, and then burns its whole storm reserve there, still reaches a refuge.
+- A safe convoy can pay for the drive to each waypoint ahead from what's aboard and the depots before it, counting each once.
+- The liters supplied always equal those carried, cached, burned and delivered, plus the measuring difference. A refused event changes nothing, and a new plan moves no fuel.
+- No route rewrites the log, logs an event for a role that may not, or lets anyone but a planner change an existing crew.
+
+The safety proofs start from the route as it stands today. Putting that together from the plan, the snow reports, the sleds, the depots and the heading is only tested.
+
+**Checked at every save:** the books change by just what the log says, and only a planner changes the plan.
+
+**Only tested:** which accounts each event moves fuel between, what a use costs, the forecast for each waypoint, the delivery, the daily share, which role logs what, that crews can't see each other's traverses, and that crashes and retries neither lose nor repeat an event. Random trips are compared with a separate, plain model of a convoy.
+
+None of this shows that the planner's rates are true of real tractors.
