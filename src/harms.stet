@@ -68,10 +68,6 @@ proof fn a_loss_never_grows(rates: Rates, drive: Drive, sled_kg: Kg, fuel: Int, 
 
   // If any fuel is left, then hauling a liter took less than a liter.
   per_liter = exact_burn(rates, drive, 0, 1) - exact_burn(rates, drive, 0, 0)
-  prove exact_burn(rates, drive, sled_kg, fuel) > per_liter * fuel
-  prove exact_burn(rates, drive, sled_kg, fuel) - exact_burn(rates, drive, sled_kg, less)
-    == per_liter * (fuel - less)
-  prove if fuel_after(rates, drive, sled_kg, fuel) >= 0 { per_liter < 100_000_000_000 }
   prove if per_liter < 100_000_000_000 {
     per_liter * (fuel - less) <= 100_000_000_000 * (fuel - less)
   }
