@@ -80,10 +80,24 @@ pub Plan is Json
 
 // Waypoints are numbered from 0, the start, to `legs.size`, the destination.
 pub fn Plan.waypoint(self, index: Int) -> read Waypoint {
+  claim result == ([@start] + @legs.map(leg => leg.to))[index]
+
   if index == 0 { @start } else { @legs[index - 1].to }
 }
 
+// Depots are known by name, so a name that came twice would have its depot counted twice.
+pub spec fn Plan.has_distinct_waypoints(self) -> Bool {
+  every j in 0..=@legs.size {
+    every i in 0..j { @waypoint(i).name != @waypoint(j).name }
+  }
+}
+
 pub fn Plan.index_of(self, name: Str) -> Int? {
+  claim if result is some(index) { 0 <= index <= @legs.size and @waypoint(index).name == name }
+  claim if result is none {
+    every i in 0..=@legs.size { @waypoint(i).name != name }
+  }
+
   if @start.name == name { return 0 }
   (try @legs.find_where(leg => leg.to.name == name)) + 1
 }
@@ -98,6 +112,8 @@ pub type Flaw = repeated_waypoint | repeated_sled | no_refuge | sled_dropped_off
 
 // Returns why this plan can't be used, or none if it can.
 pub fn Plan.flaw(self) -> Flaw? {
+  claim (result == :repeated_waypoint) == not @has_distinct_waypoints()
+
   names = Set.of(@legs.map(leg => leg.to.name))
   if names.size < @legs.size or names.has(@start.name) { return :repeated_waypoint }
   if Set.of(@sleds.map(sled => sled.name)).size < @sleds.size { return :repeated_sled }

@@ -124,6 +124,8 @@ fn State.log_explains(self, before: State, id: Str) -> Bool {
 
 // Returns the id of a new traverse, whose creator is its first planner.
 pub fn State.create(edit self, edit tx: Tx, name: Name, plan: Plan) -> Text {
+  proved require plan.has_distinct_waypoints()
+
   creator = tx.members.get(tx.user_id) else panic("the caller is a member")
   id = tx.new_id()
   @traverses.insert(id, Stored { name, creator: tx.user_id, traverse: Traverse.new(plan) })
@@ -132,6 +134,8 @@ pub fn State.create(edit self, edit tx: Tx, name: Name, plan: Plan) -> Text {
 }
 
 pub fn State.replan(edit self, tx: Tx, id: Str, plan: Plan) {
+  proved require plan.has_distinct_waypoints()
+
   @check_planner(tx.user_id, id)
   var stored = @traverses.get(id) else panic("a crew has a traverse")
   stored.traverse.replan(plan) catch refusal { fail refusal.error() }

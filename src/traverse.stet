@@ -22,12 +22,17 @@ pub type Traverse {
   approved_by_day: Map<time.Date, Size> = Map(),  // liters, less what was canceled
 }
   claim @here <= @plan.legs.size
+  claim @plan.has_distinct_waypoints()
   claim @books.carried <= @plan.capacity_liters
   claim @open_uses.size <= max_open_uses
 
 pub Traverse is store.Row
 
-pub fn Traverse.new(take plan: Plan) -> Traverse { Traverse { plan, books: Books.new() } }
+pub fn Traverse.new(take plan: Plan) -> Traverse {
+  proved require plan.has_distinct_waypoints()
+
+  Traverse { plan, books: Books.new() }
+}
 
 pub fn Traverse.position(self) -> Text { @plan.waypoint(@here).name }
 
@@ -87,6 +92,7 @@ fn Traverse.kg_to_drop_at(self, waypoint: Str) -> Kg {
 
 // Replaces the plan, as when the route or the rates change on the way.
 pub fn Traverse.replan(edit self, take plan: Plan) {
+  proved require plan.has_distinct_waypoints()
   claim identical(@books, old @books) and @open_uses == old @open_uses
   claim @position() == (old self).position()
 
