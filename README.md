@@ -74,14 +74,13 @@ A plan's `rates` may also set `fuel_kg_per_liter` (0.82) and `snow_percent` (`{"
 ## What's proved, and what isn't
 **Proved,** for every route, load and amount of fuel:
 - A drive burns what the formula above says.
+- The route that's judged has the plan's rates, storm reserve, refuges and legs, in the direction that the convoy is heading, with the latest snow reports, the books' depots, and the sleds that are hauled from each waypoint.
 - A use is approved exactly when the fuel that's left is safe, unless 1,000 are already open. No other event adds a use.
 - The spare fuel that's shown is exactly the most that's safe to use, and what's left for today is never more than that. A quote calls a use safe by the same rule.
 - A convoy that holds a waypoint's reserve, and then burns its whole storm reserve there, still reaches a refuge.
 - A safe convoy can pay for the drive to each waypoint ahead from what's aboard and the depots before it, counting each once.
 - The liters supplied always equal those carried, cached, burned and delivered, plus the measuring difference. A refused event changes nothing, and a new plan moves no fuel.
 - No route rewrites the log, logs an event for a role that may not, or lets anyone but a planner change an existing crew.
-
-The safety proofs start from the route as it stands today. Putting that together from the plan, the snow reports, the sleds, the depots and the heading is only tested.
 
 **Checked at every save:** the books change by just what the log says, and only a planner changes the plan.
 

@@ -1,12 +1,12 @@
 // One convoy's trip: its plan, where it stands, and its books. Only an event moves its fuel.
-part uses
+part route, uses
 
 import time
 import server/store
 import ./books { Books, Line }
 import ./burn { Drive, Kg, burn }
 import ./events { Arrival, Event, Heading, Use, UseBurned }
-import ./plan { Leg, Liters, Plan, Snow }
+import ./plan { Leg, Liters, Percent, Plan, Rates, Sled, Snow }
 import ./refusal { Refusal }
 import ./safety { Course, Point, Stretch, is_safe_from }
 
@@ -38,56 +38,6 @@ pub fn Traverse.position(self) -> Text { @plan.waypoint(@here).name }
 
 fn Traverse.index_of(self, waypoint: Str) -> Int {
   @plan.index_of(waypoint) else fail Refusal.unknown_waypoint
-}
-
-fn Traverse.drive_over(self, leg: Leg) -> Drive {
-  snow = @snow.get(leg.to.name) else leg.snow
-  Drive { km: leg.km, days: leg.days, snow_percent: @plan.rates.percent_on(snow) }
-}
-
-fn Traverse.hitched_kg(self) -> Kg {
-  @plan.sleds.sum(sled => if @unhitched.has(sled.name) { 0 } else { sled.kg })
-}
-
-// The route as it stands today, in the direction that the convoy is heading.
-pub fn Traverse.course(self) -> Course {
-  claim result.capacity == @plan.capacity_liters
-
-  last = @plan.legs.size
-  is_outbound = @heading == :outbound
-  here = if is_outbound { @here } else { last - @here }
-
-  var points = List<Point>(), sled_kg = @hitched_kg()
-  for at in 0..=last {
-    waypoint = @plan.waypoint(if is_outbound { at } else { last - at })
-
-    // A sled that should be off by now is still hauled, until it's logged as unhitched.
-    if at > here { sled_kg -= @kg_to_drop_at(waypoint.name) }
-    depot = @books.stock_at(waypoint.name)
-    points.push(Point { name: waypoint.name, is_refuge: waypoint.is_refuge, depot, sled_kg })
-  }
-
-  var stretches = @plan.legs.map(leg => Stretch {
-    drive: @drive_over(leg),
-    may_close_onward: leg.may_close and is_outbound,
-    may_close_back: leg.may_close and not is_outbound,
-  })
-
-  if not is_outbound { stretches.reverse() }
-  Course {
-    rates: @plan.rates,
-    capacity: @plan.capacity_liters,
-    storm: @plan.storm_liters(),
-    points,
-    stretches,
-    here,
-  }
-}
-
-fn Traverse.kg_to_drop_at(self, waypoint: Str) -> Kg {
-  @plan.sleds.sum(sled => {
-    if sled.drop_at == waypoint and not @unhitched.has(sled.name) { sled.kg } else { 0 }
-  })
 }
 
 // Replaces the plan, as when the route or the rates change on the way.
