@@ -73,7 +73,7 @@ A plan's `rates` may also set `fuel_kg_per_liter` (0.82) and `snow_percent` (`{"
 
 ## What's proved, and what isn't
 **Proved,** for every route, load and amount of fuel:
-- A drive burns what the formula above says.
+- A leg or a detour burns what the formula above says, and heating burns its hours at the heater's rate, rounded up.
 - The route that's judged has the plan's rates, storm reserve, refuges and legs, in the direction that the convoy is heading, with the latest snow reports, the books' depots, and the sleds that are hauled from each waypoint.
 - A use is approved exactly when the fuel that's left is safe, unless 1,000 are already open. No other event adds a use.
 - The spare fuel that's shown is exactly the most that's safe to use, and what's left for today is never more than that. A quote calls a use safe by the same rule.
@@ -84,6 +84,6 @@ A plan's `rates` may also set `fuel_kg_per_liter` (0.82) and `snow_percent` (`{"
 
 **Checked at every save:** the books change by just what the log says, and only a planner changes the plan.
 
-**Only tested:** which accounts each event moves fuel between, what a use costs, the forecast for each waypoint, the delivery, the daily share, which role logs what, that crews can't see each other's traverses, and that crashes and retries neither lose nor repeat an event. Random trips are compared with a separate, plain model of a convoy.
+**Only tested:** which accounts each event moves fuel between, the forecast for each waypoint, the delivery, the daily share, which role logs what, that crews can't see each other's traverses, and that crashes and retries neither lose nor repeat an event. Random trips are compared with a separate, plain model of a convoy.
 
 None of this shows that the planner's rates are true of real tractors.

@@ -33,6 +33,12 @@ spec fn kg_now(traverse: Traverse) -> Int {
   traverse.plan.sleds.filter(sled => not traverse.unhitched.has(sled.name)).sum(sled => sled.kg)
 }
 
+// What a drive would burn with the sleds and the fuel that the convoy has now.
+spec fn burn_now(traverse: Traverse, drive: Drive) -> Int {
+  aboard = traverse.books.carried
+  aboard - fuel_after(traverse.plan.rates, drive, kg_now(traverse), aboard)
+}
+
 // A sled that's hitched now is hauled from `place`, unless the convoy comes to its `drop_at` first.
 spec fn is_hauled_from(traverse: Traverse, sled: Sled, place: Int) -> Bool {
   not traverse.unhitched.has(sled.name) and every i in 0..=traverse.plan.legs.size {

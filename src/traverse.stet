@@ -4,7 +4,7 @@ part route, uses
 import time
 import server/store
 import ./books { Books, Line }
-import ./burn { Drive, Kg, burn }
+import ./burn { Drive, Kg, burn, fuel_after }
 import ./events { Arrival, Event, Heading, Use, UseBurned }
 import ./plan { Leg, Liters, Percent, Plan, Rates, Sled, Snow }
 import ./refusal { Refusal }

@@ -11,13 +11,28 @@ pub data OpenUse { number: Int, use: Use, liters: Liters, approved_on: time.Date
 pub fn Traverse.set_aside(self) -> Int { @open_uses.sum(open => open.liters) }
 
 // What's aboard and not promised to a use. It's negative if promised fuel has gone missing.
-pub fn Traverse.free_fuel(self) -> Int { @books.carried - @set_aside() }
+pub fn Traverse.free_fuel(self) -> Int {
+  claim result + @open_uses.sum(open => open.liters) == @books.carried
+
+  @books.carried - @set_aside()
+}
 
 pub fn Traverse.approved_on(self, day: time.Date) -> Size { @approved_by_day.get(day) else 0 }
 
 // What a use would burn, with the load that the convoy has now.
 pub fn Traverse.liters_for(self, use: Use) -> Int {
   claim result >= 1
+
+  // Heating takes its hours at the heater's rate, rounded up. Those have 1 and 3 decimal places.
+  claim if use is :heating(heating) {
+    exact = heating.hours.units * @plan.rates.heater_liters_per_hour.units
+    (result - 1) * 10_000 < exact <= result * 10_000
+  }
+
+  claim if use is :detour(detour) {
+    snow_percent = percent_for(@plan.rates, detour.snow)
+    result == burn_now(self, Drive { km: detour.km, days: detour.days, snow_percent })
+  }
 
   match use {
     :heating(heating) =>
