@@ -80,10 +80,11 @@ A plan's `rates` may also set `fuel_kg_per_liter` (0.82) and `snow_percent` (`{"
 - A convoy that holds a waypoint's reserve, and then burns its whole storm reserve there, still reaches a refuge.
 - A safe convoy can pay for the drive to each waypoint ahead from what's aboard and the depots before it, counting each once.
 - The liters supplied always equal those carried, cached, burned and delivered, plus the measuring difference. A refused event changes nothing, and a new plan moves no fuel.
+- Each event moves the right number of liters between the right accounts, and touches no other account or depot.
 - No route rewrites the log, logs an event for a role that may not, or lets anyone but a planner change an existing crew.
 
 **Checked at every save:** the books change by just what the log says, and only a planner changes the plan.
 
-**Only tested:** which accounts each event moves fuel between, the forecast for each waypoint, the delivery, the daily share, which role logs what, that crews can't see each other's traverses, and that crashes and retries neither lose nor repeat an event. Random trips are compared with a separate, plain model of a convoy.
+**Only tested:** the forecast for each waypoint, the delivery, the daily share, which role logs what, that crews can't see each other's traverses, and that crashes and retries neither lose nor repeat an event. Random trips are compared with a separate, plain model of a convoy.
 
 None of this shows that the planner's rates are true of real tractors.

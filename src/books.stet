@@ -67,6 +67,7 @@ pub fn Books.post(edit self, line: Line, depot: Str, capacity: Liters) {
     == (0 <= old @carried + line.carried <= capacity
       and 0 <= (old self).stock_at(depot) + line.cached <= max_liters)
   claim if succeeds { @totals() == (old self).totals().plus(line) }
+  claim if succeeds { @stock_at(depot) == (old self).stock_at(depot) + line.cached }
   claim every other: Text {
     if other != depot { @stock_at(other) == (old self).stock_at(other) }
   }

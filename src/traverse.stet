@@ -1,5 +1,5 @@
 // One convoy's trip: its plan, where it stands, and its books. Only an event moves its fuel.
-part route, uses
+part moves, route, uses
 
 import time
 import server/store
@@ -61,6 +61,13 @@ pub fn Traverse.replan(edit self, take plan: Plan) {
 pub fn Traverse.apply(edit self, event: Event, number: Int, today: time.Date) -> Line {
   claim if succeeds { @books.totals() == (old self).books.totals().plus(result) }
   claim if fails { identical(self, old self) }
+
+  // Fuel moves between the right accounts, and no other account or depot changes.
+  claim if succeeds {
+    every account: Account {
+      balance(@books, account) == balance(old @books, account) + gain(account, old self, event)
+    }
+  }
 
   // Whatever the event, it adds a use only if what's left is safe.
   spec ahead = (old self).course()
