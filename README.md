@@ -81,6 +81,7 @@ A plan's `rates` may also set `fuel_kg_per_liter` (0.82) and `snow_percent` (`{"
 - A safe convoy can pay for the drive to each waypoint ahead from what's aboard and the depots before it, counting each once.
 - The liters supplied always equal those carried, cached, burned and delivered, plus the measuring difference. A refused event changes nothing, and a new plan moves no fuel.
 - Each event moves the right number of liters between the right accounts, and touches no other account or depot.
+- An event changes the convoy's position, heading, snow reports, sleds and open uses just as it says. Any event but a use is accepted exactly when what it names exists and is in reach, and the fuel is there and fits.
 - No route rewrites the log, logs an event for a role that may not, or lets anyone but a planner change an existing crew.
 
 **Checked at every save:** the books change by just what the log says, and only a planner changes the plan.

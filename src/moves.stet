@@ -1,6 +1,8 @@
-// Which accounts each event moves fuel between. Only `Traverse.apply`'s claims use this. It's
-// written as moves from one account to another, and not as the lines that the code posts.
+// What each event does, and when it's accepted. Only `Traverse.apply`'s claims use this.
 part of traverse
+
+// ## Where its fuel goes
+// This is written as moves from one account to another, and not as the lines that the code posts.
 
 // Supplies come from `outside`, so its balance is never positive.
 spec type Account = outside | tanks | depot(Text) | burned | delivered | difference
@@ -59,4 +61,82 @@ spec fn leg_to(traverse: Traverse, waypoint: Text) -> Leg? {
   if here < plan.legs.size and plan.legs[here].to.name == waypoint { return plan.legs[here] }
   if here > 0 and plan.waypoint(here - 1).name == waypoint { return plan.legs[here - 1] }
   none
+}
+
+// ## What else it changes
+
+spec fn is_position_after(after: Traverse, before: Traverse, event: Event) -> Bool {
+  if event is :arrival(arrival) {
+    after.plan.waypoint(after.here).name == arrival.waypoint
+  } else {
+    after.here == before.here
+  }
+}
+
+spec fn heading_after(before: Traverse, event: Event) -> Heading {
+  if event is :turn(turn) { turn.heading } else { before.heading }
+}
+
+spec fn snow_after(before: Traverse, event: Event, leg: Text) -> Snow? {
+  if event is :snow(report) and report.leg_to == leg { report.snow } else { before.snow.get(leg) }
+}
+
+spec fn is_unhitched_after(before: Traverse, event: Event, sled: Text) -> Bool {
+  if event is :sled(report) and report.name == sled { return not report.is_hitched }
+  before.unhitched.has(sled)
+}
+
+// Fuel stays set aside until that very use is burned or canceled.
+spec fn are_uses_after(uses: [OpenUse], before: Traverse, event: Event, number: Int) -> Bool {
+  match event {
+    :heating(heating) => has_opened(uses, before, :heating(heating), number)
+    :detour(detour) => has_opened(uses, before, :detour(detour), number)
+    :use_burned(done) => has_closed(uses, before, done.use)
+    :use_canceled(canceled) => has_closed(uses, before, canceled.use)
+    else => uses == before.open_uses
+  }
+}
+
+spec fn has_opened(uses: [OpenUse], before: Traverse, use: Use, number: Int) -> Bool {
+  uses.last() is some(new)
+    and uses == before.open_uses + [new]
+    and new.number == number
+    and new.use == use
+    and new.liters == before.liters_for(use)
+}
+
+spec fn has_closed(uses: [OpenUse], before: Traverse, number: Int) -> Bool {
+  before.open_uses.find_where(open => open.number == number) is some(index)
+    and uses == before.open_uses.without(index)
+}
+
+// ## When it's accepted
+
+spec fn is_on_route(plan: Plan, waypoint: Text) -> Bool {
+  plan.start.name == waypoint or plan.legs.any(leg => leg.to.name == waypoint)
+}
+
+// Whether the event is about something that exists, and could happen where the convoy stands.
+spec fn makes_sense(before: Traverse, event: Event) -> Bool {
+  plan = before.plan
+  match event {
+    :supply(supply) => if supply.depot is some(name) { is_on_route(plan, name) } else { true }
+    :depot_level(level) => is_on_route(plan, level.depot)
+    :delivery(_) => before.here == plan.legs.size
+    :arrival(arrival) => leg_to(before, arrival.waypoint) is not none
+    :snow(report) => plan.legs.any(leg => leg.to.name == report.leg_to)
+    :sled(report) => plan.sleds.any(sled => sled.name == report.name)
+    :use_burned(done) => before.open_uses.any(open => open.number == done.use)
+    :use_canceled(canceled) => before.open_uses.any(open => open.number == canceled.use)
+    :tank_level(_) | :pick_up(_) | :cache(_) | :burn(_) | :turn(_) => true
+    :heating(_) | :detour(_) => true
+  }
+}
+
+// Whether the books have the fuel that the event takes, and room for what it adds.
+spec fn fits(before: Traverse, event: Event) -> Bool {
+  0 <= before.books.carried + gain(:tanks, before, event) <= before.plan.capacity_liters
+    and every name: Text {
+      0 <= balance(before.books, :depot(name)) + gain(:depot(name), before, event) <= max_liters
+    }
 }

@@ -6,7 +6,7 @@ import server/store
 import ./books { Books, Line }
 import ./burn { Drive, Kg, burn, fuel_after }
 import ./events { Arrival, Event, Heading, Use, UseBurned }
-import ./plan { Leg, Liters, Percent, Plan, Rates, Sled, Snow }
+import ./plan { Leg, Liters, Percent, Plan, Rates, Sled, Snow, max_liters }
 import ./refusal { Refusal }
 import ./safety { Course, Point, Stretch, is_safe_from }
 
@@ -44,7 +44,8 @@ fn Traverse.index_of(self, waypoint: Str) -> Int {
 pub fn Traverse.replan(edit self, take plan: Plan) {
   proved require plan.has_distinct_waypoints()
   claim identical(@books, old @books) and @open_uses == old @open_uses
-  claim @position() == (old self).position()
+  claim @position() == (old self).position() and @heading == old @heading
+  claim if succeeds { @plan == old plan } else { identical(self, old self) }
 
   here = plan.index_of(@position()) else fail Refusal.convoy_off_route
   if @books.depots.any((name, _) => plan.index_of(name) is none) { fail Refusal.depot_off_route }
@@ -67,6 +68,23 @@ pub fn Traverse.apply(edit self, event: Event, number: Int, today: time.Date) ->
     every account: Account {
       balance(@books, account) == balance(old @books, account) + gain(account, old self, event)
     }
+  }
+
+  // What was reported is what the next course is built from.
+  claim @plan == old @plan
+  claim if succeeds { is_position_after(self, old self, event) }
+  claim if succeeds { @heading == heading_after(old self, event) }
+  claim if succeeds { are_uses_after(@open_uses, old self, event, number) }
+  claim if succeeds {
+    every name: Text {
+      @snow.get(name) == snow_after(old self, event, name)
+        and @unhitched.has(name) == is_unhitched_after(old self, event, name)
+    }
+  }
+
+  // What has happened is recorded if it's possible, whether or not it was safe.
+  claim if event is not :heating(_) | :detour(_) {
+    succeeds == (makes_sense(old self, event) and fits(old self, event))
   }
 
   // Whatever the event, it adds a use only if what's left is safe.

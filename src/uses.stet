@@ -53,7 +53,10 @@ fn Traverse.approve(edit self, use: Use, number: Int, today: time.Date) {
   spec ahead = (old self).course()
   spec left = (old self).free_fuel() - (old self).liters_for(use)
   claim succeeds == may_approve(old self, ahead, left)
-  claim if succeeds { @free_fuel() == left }
+  claim if succeeds {
+    @free_fuel() == left and has_opened(@open_uses, old self, use, number)
+  }
+
   claim identical(self, Traverse {
     ..old self,
     open_uses: @open_uses,
