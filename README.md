@@ -78,7 +78,8 @@ A plan's `rates` may also set `fuel_kg_per_liter` (0.82) and `snow_percent` (`{"
 - A use is approved exactly when the fuel that's left is safe, unless 1,000 are already open. No other event adds a use.
 - The spare fuel that's shown is exactly the most that's safe to use, and what's left for today is never more than that. A quote calls a use safe by the same rule.
 - A convoy that holds a waypoint's reserve, and then burns its whole storm reserve there, still reaches a refuge.
-- A safe convoy can pay for the drive to each waypoint ahead from what's aboard and the depots before it, counting each once.
+- A safe convoy can pay for hauling its sleds to each waypoint ahead from what's aboard and the depots before it. Where the only way to a refuge is back, it can pay for the retreat as well. Each depot counts once, even if it's passed twice.
+- The way to a refuge that's shown leads to one, crosses no leg that may be closed, and is paid for by the reserve that's shown.
 - The liters supplied always equal those carried, cached, burned and delivered, plus the measuring difference. A refused event changes nothing, and a new plan moves no fuel.
 - Each event moves the right number of liters between the right accounts, and touches no other account or depot.
 - An event changes the convoy's position, heading, snow reports, sleds and open uses just as it says. Any event but a use is accepted exactly when what it names exists and is in reach, and the fuel is there and fits.

@@ -73,20 +73,175 @@ proof fn a_loss_never_grows(rates: Rates, drive: Drive, sled_kg: Kg, fuel: Int, 
   }
 }
 
-// What a stretch burns even with no sleds and empty tanks.
-spec fn bare_burn(rates: Rates, stretch: Stretch) -> Int { -fuel_after(rates, stretch.drive, 0, 0) }
+// ## Only real fuel counts
+// These claims add up fuel and burns, where the rule drives one stretch at a time.
+
+// The least that a stretch can burn: with these sleds, and nothing aboard but the storm reserve.
+spec fn least_burn(course: Course, stretch: Stretch, sled_kg: Int) -> Int {
+  course.storm - fuel_after(course.rates, stretch.drive, sled_kg, course.storm)
+}
+
+spec fn burn_onward(course: Course, from: Int, to: Int) -> Int {
+  range_list(from, to).sum(i => least_burn(course, course.stretches[i], course.points[i].sled_kg))
+}
+
+spec fn burn_back(course: Course, from: Int, to: Int, sled_kg: Int) -> Int {
+  course.stretches[to..from].sum(stretch => least_burn(course, stretch, sled_kg))
+}
+
+// The fuel in the depots between two points, and not at either.
+spec fn stock_between(course: Course, first: Int, last: Int) -> Int {
+  if first < last { course.points[first + 1..last].sum(point => point.depot) } else { 0 }
+}
 
 // To be called safe, a convoy has to be able to pay for the drive to each later point `to` out of
 // what's aboard and the depots before that point, counting each once. So a depot never pays for
 // the drive to itself, and nor does one further on.
 pub proof fn only_real_fuel_counts(course: Course, at: Size, to: Size, fuel: Int) {
   require at < to < course.points.size and is_safe_from(course, at, fuel)
-  claim fuel + course.points[at + 1..to].sum(point => point.depot)
-    >= course.stretches[at..to].sum(stretch => bare_burn(course.rates, stretch)) + course.storm
+  claim fuel + stock_between(course, at, to) >= burn_onward(course, at, to) + course.storm
   decreases to - at
 
   left = fuel_after(course.rates, course.stretches[at].drive, course.points[at].sled_kg, fuel)
+  a_loss_never_grows(
+    course.rates,
+    course.stretches[at].drive,
+    course.points[at].sled_kg,
+    fuel,
+    course.storm,
+  )
   if at + 1 < to {
     only_real_fuel_counts(course, at + 1, to, loaded(course, left, course.points[at + 1].depot))
+  }
+}
+
+// Whether no refuge lies between two points, or at the first.
+spec fn is_on_way_back(course: Course, from: Int, to: Int) -> Bool {
+  0 <= to <= from and every i in to + 1..from + 1 { not course.points[i].is_refuge }
+}
+
+// There's a refuge behind, no stretch on the way to it may be closed, and `fuel` pays for the drive
+// to each point on that way. It's helped only by depots that it has passed, and that weren't
+// loaded on the way out.
+spec fn is_real_way_back(course: Course, at: Int, sled_kg: Int, fuel: Int) -> Bool {
+  (any i in 0..at + 1 { course.points[i].is_refuge }) and every to in 0..at + 1 {
+    if is_on_way_back(course, at, to) {
+      (to == at or not course.stretches[to].may_close_back)
+        and fuel + stock_between(course, to, min(at, course.here + 1))
+          >= burn_back(course, at, to, sled_kg) + course.storm
+    }
+  }
+}
+
+proof fn a_retreat_is_real(course: Course, at: Size, sled_kg: Kg, fuel: Int) {
+  require can_retreat(course, at, sled_kg, fuel, course.storm)
+  claim is_real_way_back(course, at, sled_kg, fuel)
+
+  if not course.points[at].is_refuge {
+    drive = course.stretches[at - 1].drive
+    depot = if at - 1 <= course.here { course.points[at - 1].depot } else { 0 }
+    left = fuel_after(course.rates, drive, sled_kg, fuel)
+    a_loss_never_grows(course.rates, drive, sled_kg, fuel, course.storm)
+    a_retreat_is_real(course, at - 1, sled_kg, loaded(course, left, depot))
+  }
+}
+
+spec fn is_on_way_on(course: Course, from: Int, to: Int) -> Bool {
+  from <= to < course.points.size and every i in from..to { not course.points[i].is_refuge }
+}
+
+// The same, for a refuge ahead.
+spec fn is_real_way_on(course: Course, at: Int, fuel: Int) -> Bool {
+  (any i in at..course.points.size { course.points[i].is_refuge })
+    and every to in at..course.points.size {
+      if is_on_way_on(course, at, to) {
+        (to == at or not course.stretches[to - 1].may_close_onward)
+          and fuel + stock_between(course, at, to) >= burn_onward(course, at, to) + course.storm
+      }
+    }
+}
+
+proof fn a_way_on_is_real(course: Course, at: Size, fuel: Int) {
+  require can_press_on(course, at, fuel, course.storm)
+  claim is_real_way_on(course, at, fuel)
+  decreases course.points.size - at
+
+  if not course.points[at].is_refuge {
+    (drive, sled_kg) = (course.stretches[at].drive, course.points[at].sled_kg)
+    left = fuel_after(course.rates, drive, sled_kg, fuel)
+    a_loss_never_grows(course.rates, drive, sled_kg, fuel, course.storm)
+    a_way_on_is_real(course, at + 1, loaded(course, left, course.points[at + 1].depot))
+  }
+}
+
+// A crew that holds the reserve that it's shown, and goes the way that it's shown, finds a refuge.
+pub proof fn the_reserve_pays_for_its_way(course: Course, at: Size) {
+  require at < course.points.size
+
+  spec point = course.points[at]
+  claim if course.reserve_at(at) is some(reserve) {
+    match reserve.way {
+      :stay => point.is_refuge
+      :back => is_real_way_back(course, at, point.sled_kg, reserve.liters)
+      :onward => is_real_way_on(course, at, reserve.liters)
+    }
+  }
+
+  if course.reserve_at(at) is some(reserve) {
+    if reserve.way == :back { a_retreat_is_real(course, at, point.sled_kg, reserve.liters) }
+    if reserve.way == :onward { a_way_on_is_real(course, at, reserve.liters) }
+  }
+}
+
+spec fn has_open_way_on(course: Course, at: Int) -> Bool {
+  any refuge in at..course.points.size {
+    course.points[refuge].is_refuge
+      and every i in at..refuge { not course.stretches[i].may_close_onward }
+  }
+}
+
+// Where the only way to a refuge is back, a safe convoy can pay for the drive out to that point
+// and for the whole retreat from it. A depot that it passes twice counts once.
+pub proof fn no_depot_counts_twice(course: Course, turn: Size, to: Size, fuel: Int) {
+  require course.here <= turn < course.points.size and is_safe_from(course, course.here, fuel)
+  require not has_open_way_on(course, turn) and is_on_way_back(course, turn, to)
+  claim fuel + stock_between(course, min(to, course.here), turn + 1)
+    >= burn_onward(course, course.here, turn)
+      + burn_back(course, turn, to, course.points[turn].sled_kg)
+      + course.storm
+
+  out_and_back(course, course.here, turn, to, fuel)
+}
+
+proof fn out_and_back(course: Course, at: Size, turn: Size, to: Size, fuel: Int) {
+  require at <= turn < course.points.size and is_safe_from(course, at, fuel)
+  require not has_open_way_on(course, turn) and is_on_way_back(course, turn, to)
+  claim fuel
+      + stock_between(course, at, turn + 1)
+      + stock_between(course, to, min(turn, course.here + 1))
+    >= burn_onward(course, at, turn)
+      + burn_back(course, turn, to, course.points[turn].sled_kg)
+      + course.storm
+  decreases turn - at
+
+  sled_kg = course.points[at].sled_kg
+  if at == turn {
+    pressing_on_needs_an_open_way(course, at, fuel)
+    a_retreat_is_real(course, at, sled_kg, fuel)
+  } else {
+    drive = course.stretches[at].drive
+    left = fuel_after(course.rates, drive, sled_kg, fuel)
+    a_loss_never_grows(course.rates, drive, sled_kg, fuel, course.storm)
+    out_and_back(course, at + 1, turn, to, loaded(course, left, course.points[at + 1].depot))
+  }
+}
+
+proof fn pressing_on_needs_an_open_way(course: Course, at: Size, fuel: Int) {
+  claim if can_press_on(course, at, fuel, course.storm) { has_open_way_on(course, at) }
+  decreases course.points.size - at
+
+  if at < course.stretches.size {
+    left = fuel_after(course.rates, course.stretches[at].drive, course.points[at].sled_kg, fuel)
+    pressing_on_needs_an_open_way(course, at + 1, loaded(course, left, course.points[at + 1].depot))
   }
 }

@@ -137,6 +137,15 @@ fn Course.need_to_press_on(self, at: Size) -> Liters? {
 pub type Way = stay | back | onward
 pub data Reserve { liters: Liters, way: Way }
 
+// Whether a reserve is enough for the way that it names.
+pub spec fn leads_to_refuge(course: Course, at: Int, reserve: Reserve) -> Bool {
+  match reserve.way {
+    :stay => course.points[at].is_refuge
+    :back => can_retreat(course, at, course.points[at].sled_kg, reserve.liters, course.storm)
+    :onward => can_press_on(course, at, reserve.liters, course.storm)
+  }
+}
+
 // The least fuel with which to reach a refuge from point `at`, including the storm reserve.
 pub fn Course.reserve_at(self, at: Size) -> Reserve? {
   require at < @points.size
@@ -146,6 +155,8 @@ pub fn Course.reserve_at(self, at: Size) -> Reserve? {
       meets(fuel, result?.liters) == can_reach_refuge(self, at, fuel, @storm)
     }
   }
+
+  claim if result is some(reserve) { leads_to_refuge(self, at, reserve) }
 
   back = @need_to_retreat(at, @points[at].sled_kg)
   match (back, @need_to_press_on(at)) {
