@@ -2,7 +2,7 @@
 import json { Json }
 import time
 import ./events { Heading }
-import ./forecast { Stop, forecast }
+import ./forecast { Stop, forecast, is_forecast }
 import ./plan { Liters }
 import ./safety { is_safe_from }
 import ./traverse { OpenUse, Traverse }
@@ -40,6 +40,8 @@ pub fn allowance(traverse: Traverse, today: time.Date) -> Allowance {
   }
 
   claim 0 <= result.left_today_liters <= result.spare_liters
+  claim is_forecast(result.waypoints, ahead, aboard)
+  claim result.is_safe == result.waypoints.all(stop => stop.is_safe)
 
   course = traverse.course()
   fuel = traverse.free_fuel()

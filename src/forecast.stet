@@ -1,7 +1,7 @@
 // What a convoy that follows its course will have at each waypoint, and what it can deliver.
-import ./burn { burn }
+import ./burn { burn, fuel_after }
 import ./plan { Liters }
-import ./safety { Course, Way }
+import ./safety { Course, Way, can_reach_refuge, is_safe_from, loaded }
 
 // One waypoint of a forecast. The fuel is none if the convoy would run dry before it got there, and
 // the reserve is none if not even full tanks would reach a refuge.
@@ -15,11 +15,66 @@ pub data Stop {
 
 pub data Fuel { burned: Int = 0, on_arrival: Liters, from_depot: Liters = 0, on_leaving: Liters }
 
+// What a convoy that has `aboard` now will leave point `at` with. It's negative if it has run dry.
+spec fn leaves_with(course: Course, at: Int, aboard: Int) -> Int {
+  if at <= course.here or at >= course.points.size { return aboard }
+
+  left = after_stretch(course, at - 1, leaves_with(course, at - 1, aboard))
+  if left < 0 { left } else { loaded(course, left, course.points[at].depot) }
+}
+
+// The same, before the depot there is loaded.
+spec fn arrives_with(course: Course, at: Int, aboard: Int) -> Int {
+  if at <= course.here or at >= course.points.size { return aboard }
+  after_stretch(course, at - 1, leaves_with(course, at - 1, aboard))
+}
+
+spec fn after_stretch(course: Course, from: Int, fuel: Int) -> Int {
+  if fuel < 0 { return fuel }
+  fuel_after(course.rates, course.stretches[from].drive, course.points[from].sled_kg, fuel)
+}
+
+spec fn is_fuel_at(fuel: Fuel?, course: Course, at: Int, aboard: Int) -> Bool {
+  has = fuel else return arrives_with(course, at, aboard) < 0
+  has.on_arrival == arrives_with(course, at, aboard)
+    and has.on_leaving == leaves_with(course, at, aboard)
+    and has.burned == leaves_with(course, at - 1, aboard) - has.on_arrival
+    and has.from_depot == has.on_leaving - has.on_arrival
+}
+
+spec fn is_safe_at(course: Course, at: Int, aboard: Int) -> Bool {
+  arrives_with(course, at, aboard) >= course.storm
+    and can_reach_refuge(course, at, leaves_with(course, at, aboard), course.storm)
+}
+
+spec fn is_stop_at(stop: Stop, course: Course, at: Size, aboard: Int) -> Bool {
+  stop.name == course.points[at].name
+    and is_fuel_at(stop.fuel, course, at, aboard)
+    and stop.reserve_liters == course.reserve_at(at)?.liters
+    and stop.way_to_refuge == course.reserve_at(at)?.way
+    and stop.is_safe == is_safe_at(course, at, aboard)
+}
+
+pub spec fn is_forecast(stops: [Stop], course: Course, aboard: Int) -> Bool {
+  stops.size == course.points.size - course.here
+    and every i, stop in stops { is_stop_at(stop, course, course.here + i, aboard) }
+}
+
 // The first stop is where the convoy stands, with `aboard`. A depot there counts once it's loaded.
 pub fn forecast(course: Course, aboard: Int) -> List<Stop> {
+  proved require aboard <= course.capacity
+  claim is_forecast(result, course, aboard)
+
+  // The waypoints never all look safe for a convoy that isn't, or the other way round.
+  claim result.all(stop => stop.is_safe) == is_safe_from(course, course.here, aboard)
+
   var stops = List<Stop>()
   var fuel = Liters.of(aboard).map(liters => Fuel { on_arrival: liters, on_leaving: liters })
   for at in course.here..course.points.size {
+    invariant stops.size == at - course.here
+    invariant every i, stop in stops { is_stop_at(stop, course, course.here + i, aboard) }
+    invariant at == course.points.size or is_fuel_at(fuel, course, at, aboard)
+
     reserve = course.reserve_at(at)
     stops.push(Stop {
       name: course.points[at].name,
@@ -37,7 +92,18 @@ pub fn forecast(course: Course, aboard: Int) -> List<Stop> {
     }
   }
 
+  proof safe_means_safe_at_each(course, course.here, aboard)
   stops
+}
+
+proof fn safe_means_safe_at_each(course: Course, from: Size, aboard: Int) {
+  require course.here <= from < course.points.size
+  claim (every at in from..course.points.size { is_safe_at(course, at, aboard) })
+    == (arrives_with(course, from, aboard) >= course.storm
+      and is_safe_from(course, from, leaves_with(course, from, aboard)))
+  decreases course.points.size - from
+
+  if from < course.stretches.size { safe_means_safe_at_each(course, from + 1, aboard) }
 }
 
 fn drive_on(course: Course, from: Int, aboard: Liters) -> Fuel? {

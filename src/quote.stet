@@ -25,6 +25,7 @@ pub fn quote(traverse: Traverse, use: Use, today: time.Date) -> Quote {
   spec ahead = traverse.course()
   claim result.liters == traverse.liters_for(use)
   claim result.is_safe == is_safe_from(ahead, ahead.here, traverse.free_fuel() - result.liters)
+  claim result.is_safe == (result.first_unsafe_waypoint is none)
   claim if result.is_within_today { result.is_safe }
 
   liters = traverse.liters_for(use)

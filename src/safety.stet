@@ -26,7 +26,7 @@ pub data Course {
 // ## The rule
 
 // A depot is loaded only after the drive to it, and only as far as the tanks hold.
-spec fn loaded(course: Course, on_arrival: Int, depot: Int) -> Int {
+pub spec fn loaded(course: Course, on_arrival: Int, depot: Int) -> Int {
   min(on_arrival + depot, course.capacity)
 }
 
