@@ -81,6 +81,7 @@ A plan's `rates` may also set `fuel_kg_per_liter` (0.82) and `snow_percent` (`{"
 - A safe convoy can pay for hauling its sleds to each waypoint ahead from what's aboard and the depots before it. Where the only way to a refuge is back, it can pay for the retreat as well. Each depot counts once, even if it's passed twice.
 - The way to a refuge that's shown leads to one, crosses no leg that may be closed, and is paid for by the reserve that's shown.
 - The forecast shows the fuel that the convoy will have at each waypoint, and the least reserve there. Its waypoints are all safe exactly when the convoy is.
+- The expected delivery is the most that the convoy could hand over at the last waypoint and still hold the reserve there. A quote shows how much less that would be after a use. That's never negative, and for a safe use it's at most what the use burns.
 - The liters supplied always equal those carried, cached, burned and delivered, plus the measuring difference. A refused event changes nothing, and a new plan moves no fuel.
 - Each event moves the right number of liters between the right accounts, and touches no other account or depot.
 - An event changes the convoy's position, heading, snow reports, sleds and open uses just as it says. Any event but a use is accepted exactly when what it names exists and is in reach, and the fuel is there and fits.
@@ -88,6 +89,6 @@ A plan's `rates` may also set `fuel_kg_per_liter` (0.82) and `snow_percent` (`{"
 
 **Checked at every save:** the books change by just what the log says, and only a planner changes the plan.
 
-**Only tested:** the delivery, the daily share, which role logs what, that crews can't see each other's traverses, and that crashes and retries neither lose nor repeat an event. Random trips are compared with a separate, plain model of a convoy.
+**Only tested:** the daily share, which role logs what, that crews can't see each other's traverses, and that crashes and retries neither lose nor repeat an event. Random trips are compared with a separate, plain model of a convoy.
 
 None of this shows that the planner's rates are true of real tractors.

@@ -2,7 +2,7 @@
 import json { Json }
 import time
 import ./events { Heading }
-import ./forecast { Stop, forecast, is_forecast }
+import ./forecast { Stop, can_deliver, forecast, is_forecast }
 import ./plan { Liters }
 import ./safety { is_safe_from }
 import ./traverse { OpenUse, Traverse }
@@ -42,6 +42,7 @@ pub fn allowance(traverse: Traverse, today: time.Date) -> Allowance {
   claim 0 <= result.left_today_liters <= result.spare_liters
   claim is_forecast(result.waypoints, ahead, aboard)
   claim result.is_safe == result.waypoints.all(stop => stop.is_safe)
+  claim is_delivery(result.delivery_liters, traverse, aboard)
 
   course = traverse.course()
   fuel = traverse.free_fuel()
@@ -73,6 +74,16 @@ pub fn allowance(traverse: Traverse, today: time.Date) -> Allowance {
     delivery_liters: delivery(traverse, stops),
     open_uses: traverse.open_uses,
     waypoints: stops,
+  }
+}
+
+// Whether `delivery` is the most that the convoy could hand over, if it had `aboard` now.
+pub spec fn is_delivery(delivery: Int, traverse: Traverse, aboard: Int) -> Bool {
+  every liters: Int {
+    if liters >= 1 {
+      (liters <= delivery)
+        == (traverse.heading == :outbound and can_deliver(traverse.course(), aboard, liters))
+    }
   }
 }
 

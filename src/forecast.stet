@@ -1,7 +1,7 @@
 // What a convoy that follows its course will have at each waypoint, and what it can deliver.
 import ./burn { burn, fuel_after }
 import ./plan { Liters }
-import ./safety { Course, Way, can_reach_refuge, is_safe_from, loaded }
+import ./safety { Course, Way, a_loss_never_grows, can_reach_refuge, is_safe_from, loaded }
 
 // One waypoint of a forecast. The fuel is none if the convoy would run dry before it got there, and
 // the reserve is none if not even full tanks would reach a refuge.
@@ -113,9 +113,38 @@ fn drive_on(course: Course, from: Int, aboard: Liters) -> Fuel? {
   Fuel { burned, on_arrival, from_depot: on_leaving - on_arrival, on_leaving }
 }
 
+// Whether a convoy that has `aboard` now gets to the end of its course with `liters` to hand over,
+// and could still reach a refuge afterward.
+pub spec fn can_deliver(course: Course, aboard: Int, liters: Int) -> Bool {
+  end = course.stretches.size
+  liters <= arrives_with(course, end, aboard)
+    and can_reach_refuge(course, end, leaves_with(course, end, aboard) - liters, course.storm)
+}
+
 // How much of what it hauls to this stop the convoy could hand over, and still hold its reserve.
 pub fn Stop.deliverable(self) -> Liters {
   fuel = @fuel else return 0
   reserve = @reserve_liters else return 0
   max(min(fuel.on_arrival, fuel.on_leaving - reserve), 0)
+}
+
+// Setting out with less never leaves more at a later point. Nor does it cost more there than was
+// left out, unless the convoy runs dry.
+pub proof fn a_use_costs_at_most_itself(course: Course, at: Size, aboard: Int, less: Int) {
+  require at < course.points.size and less <= aboard
+  claim if arrives_with(course, at, less) >= 0 {
+    0 <= arrives_with(course, at, aboard) - arrives_with(course, at, less) <= aboard - less
+      and 0 <= leaves_with(course, at, aboard) - leaves_with(course, at, less) <= aboard - less
+  }
+
+  if at > course.here and arrives_with(course, at, less) >= 0 {
+    a_use_costs_at_most_itself(course, at - 1, aboard, less)
+    a_loss_never_grows(
+      course.rates,
+      course.stretches[at - 1].drive,
+      course.points[at - 1].sled_kg,
+      leaves_with(course, at - 1, aboard),
+      leaves_with(course, at - 1, less),
+    )
+  }
 }

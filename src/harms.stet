@@ -58,11 +58,12 @@ proof fn way_on_outlasts_storm(course: Course, at: Size, fuel: Int, less: Int) {
 }
 
 // Setting out with less fuel means arriving with less, but by no more than that.
-proof fn a_loss_never_grows(rates: Rates, drive: Drive, sled_kg: Kg, fuel: Int, less: Int) {
+pub proof fn a_loss_never_grows(rates: Rates, drive: Drive, sled_kg: Kg, fuel: Int, less: Int) {
   require 0 <= less <= fuel
   claim fuel_after(rates, drive, sled_kg, less)
     >= fuel_after(rates, drive, sled_kg, fuel) - (fuel - less)
-  claim if fuel_after(rates, drive, sled_kg, fuel) >= 0 {
+  claim if max(fuel_after(rates, drive, sled_kg, fuel), fuel_after(rates, drive, sled_kg, less))
+      >= 0 {
     fuel_after(rates, drive, sled_kg, less) <= fuel_after(rates, drive, sled_kg, fuel)
   }
 

@@ -1,9 +1,9 @@
 // What a detour or extra heating would cost, for a leader who hasn't decided yet.
 import json { Json }
 import time
-import ./allowance { allowance, delivery }
+import ./allowance { allowance, delivery, is_delivery }
 import ./events { Use }
-import ./forecast { forecast }
+import ./forecast { a_use_costs_at_most_itself, forecast }
 import ./plan { Liters }
 import ./safety { is_safe_from }
 import ./traverse { Traverse }
@@ -28,10 +28,25 @@ pub fn quote(traverse: Traverse, use: Use, today: time.Date) -> Quote {
   claim result.is_safe == (result.first_unsafe_waypoint is none)
   claim if result.is_within_today { result.is_safe }
 
+  // What it takes is the difference between the most that can be delivered without it and with it.
+  spec after = result.delivery_after_liters
+  claim is_delivery(after, traverse, traverse.free_fuel() - result.liters)
+  claim is_delivery(after + result.takes_from_delivery_liters, traverse, traverse.free_fuel())
+
+  // A use never seems to add to the delivery, and a safe one takes no more than it burns.
+  claim result.takes_from_delivery_liters >= 0
+  claim if result.is_safe { result.takes_from_delivery_liters <= result.liters }
+
   liters = traverse.liters_for(use)
   without = allowance(traverse, today)
   stops = forecast(traverse.course(), traverse.free_fuel() - liters)
   delivery_after = delivery(traverse, stops)
+  proof a_use_costs_at_most_itself(
+    ahead,
+    ahead.stretches.size,
+    traverse.free_fuel(),
+    traverse.free_fuel() - liters,
+  )
   Quote {
     liters,
     is_safe: liters <= without.spare_liters,
