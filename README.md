@@ -82,6 +82,8 @@ A plan's `rates` may also set `fuel_kg_per_liter` (0.82) and `snow_percent` (`{"
 - The way to a refuge that's shown leads to one, crosses no leg that may be closed, and is paid for by the reserve that's shown.
 - The forecast shows the fuel that the convoy will have at each waypoint, and the least reserve there. Its waypoints are all safe exactly when the convoy is.
 - The expected delivery is the most that the convoy could hand over at the last waypoint and still hold the reserve there. A quote shows how much less that would be after a use. That's never negative, and for a safe use it's at most what the use burns.
+- Approving a use leaves the spare fuel and the delivery that its quote foretold.
+- The daily allowance is the spare fuel, with what was approved today, shared over the days that are left.
 - The liters supplied always equal those carried, cached, burned and delivered, plus the measuring difference. A refused event changes nothing, and a new plan moves no fuel.
 - Each event moves the right number of liters between the right accounts, and touches no other account or depot.
 - An event changes the convoy's position, heading, snow reports, sleds and open uses just as it says. Any event but a use is accepted exactly when what it names exists and is in reach, and the fuel is there and fits.
@@ -89,6 +91,6 @@ A plan's `rates` may also set `fuel_kg_per_liter` (0.82) and `snow_percent` (`{"
 
 **Checked at every save:** the books change by just what the log says, and only a planner changes the plan.
 
-**Only tested:** the daily share, which role logs what, that crews can't see each other's traverses, and that crashes and retries neither lose nor repeat an event. Random trips are compared with a separate, plain model of a convoy.
+**Only tested:** adding up what was approved each day, which role logs what, that crews can't see each other's traverses, and that crashes and retries neither lose nor repeat an event. Random trips are compared with a separate, plain model of a convoy.
 
 None of this shows that the planner's rates are true of real tractors.

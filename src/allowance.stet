@@ -4,7 +4,7 @@ import time
 import ./events { Heading }
 import ./forecast { Stop, can_deliver, forecast, is_forecast }
 import ./plan { Liters }
-import ./safety { is_safe_from }
+import ./safety { Course, is_safe_from, meets }
 import ./traverse { OpenUse, Traverse }
 
 // `needed_liters` and `shortfall_liters` are none if not even full tanks would be enough.
@@ -39,7 +39,23 @@ pub fn allowance(traverse: Traverse, today: time.Date) -> Allowance {
     }
   }
 
+  // What's needed is the least that's safe, and the shortfall is what it takes to get to that.
+  claim every liters: Int {
+    if liters <= ahead.capacity {
+      meets(liters, result.needed_liters) == is_safe_from(ahead, ahead.here, liters)
+    }
+  }
+
+  claim match (result.needed_liters, result.shortfall_liters) {
+    (some(needed), some(short)) =>
+      aboard + short - result.spare_liters == needed and short * result.spare_liters == 0
+    (none, none) => true
+    else => false
+  }
+
   claim 0 <= result.left_today_liters <= result.spare_liters
+  claim is_daily_share(result, ahead)
+    and result.approved_today_liters == traverse.approved_on(today)
   claim is_forecast(result.waypoints, ahead, aboard)
   claim result.is_safe == result.waypoints.all(stop => stop.is_safe)
   claim is_delivery(result.delivery_liters, traverse, aboard)
@@ -75,6 +91,17 @@ pub fn allowance(traverse: Traverse, today: time.Date) -> Allowance {
     open_uses: traverse.open_uses,
     waypoints: stops,
   }
+}
+
+// The days left are the fewest whole days that cover the legs ahead. The daily allowance is the
+// most that could be taken on each of them, counting what has been approved today.
+spec fn is_daily_share(shown: Allowance, course: Course) -> Bool {
+  tenths = course.stretches[course.here..].sum(stretch => stretch.drive.days.units)
+  (days, daily) = (shown.days_left, shown.daily_liters)
+  to_share = if shown.is_safe { shown.spare_liters + shown.approved_today_liters } else { 0 }
+  (days - 1) * 10 < max(tenths, 1) <= days * 10
+    and daily * days <= to_share < (daily + 1) * days
+    and shown.left_today_liters == max(daily - shown.approved_today_liters, 0)
 }
 
 // Whether `delivery` is the most that the convoy could hand over, if it had `aboard` now.
