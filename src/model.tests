@@ -10,7 +10,7 @@ pub data Model {
   step: Int = 1,  // -1 when it's heading home
   tanks: Int = 0,
   depots: List<Int>,                // by waypoint
-  snow: List<Snow>,                 // by leg
+  reports: List<Snow?>,             // by leg
   hitched: List<Bool>,              // by sled
   promised: Map<Int, Int> = Map(),  // liters, by the number of the event
   supplied: Int = 0,
@@ -22,13 +22,22 @@ pub fn Model.new(plan: Plan) -> Model {
   Model {
     plan,
     depots: List.filled(plan.legs.size + 1, 0),
-    snow: plan.legs.map(leg => leg.snow),
+    reports: List.filled(plan.legs.size, none),
     hitched: List.filled(plan.sleds.size, true),
   }
 }
 
-// The tests name waypoints and sleds by their numbers.
-fn number_of(name: Str) -> Int { name.to_int() else panic("a name is a number") }
+pub fn waypoint_names(plan: Plan) -> List<Text> {
+  [plan.start.name] + plan.legs.map(leg => leg.to.name)
+}
+
+pub fn Model.position(self) -> Text { waypoint_names(@plan)[@at] }
+
+fn Model.find(self, waypoint: Str) -> Int? {
+  waypoint_names(@plan).find_where(name => name == waypoint)
+}
+
+fn Model.find_sled(self, name: Str) -> Int? { @plan.sleds.find_where(sled => sled.name == name) }
 
 fn Model.is_refuge(self) -> Bool {
   if @at == 0 { @plan.start.is_refuge } else { @plan.legs[@at - 1].to.is_refuge }
@@ -51,8 +60,8 @@ fn Model.cost(self, km: Int, tenths_of_days: Int, snow: Snow) -> Int {
 }
 
 fn Model.leg_cost(self, to: Int) -> Int {
-  leg = min(@at, to)
-  @cost(@plan.legs[leg].km, @plan.legs[leg].days.units, @snow[leg])
+  (leg, report) = (@plan.legs[min(@at, to)], @reports[min(@at, to)])
+  @cost(leg.km, leg.days.units, report else leg.snow)
 }
 
 // Drives one leg and loads the depot there. Returns false if that would touch the storm reserve.
@@ -65,7 +74,7 @@ fn Model.drive(edit self, step: Int) -> Bool {
   @depots[@at] = 0  // What didn't fit isn't counted on.
   if step == @step {
     for i, sled in @plan.sleds {
-      if sled.drop_at == "{@at}" { @hitched[i] = false }
+      if sled.drop_at == @position() { @hitched[i] = false }
     }
   }
 
@@ -112,13 +121,13 @@ fn Model.change(edit self, event: Event, number: Int) -> Bool {
     :supply(supply) => {
       @supplied += supply.liters
       if supply.depot is some(name) {
-        @depots[number_of(name)] += supply.liters
+        @depots[@find(name) else return false] += supply.liters
       } else {
         @tanks += supply.liters
       }
     }
     :tank_level(level) => @tanks = level.liters
-    :depot_level(level) => @depots[number_of(level.depot)] = level.liters
+    :depot_level(level) => @depots[@find(level.depot) else return false] = level.liters
     :pick_up(moved) => @load(moved.liters)
     :cache(moved) => @load(-moved.liters)
     :burn(spent) => @spend(spent.liters)
@@ -128,14 +137,17 @@ fn Model.change(edit self, event: Event, number: Int) -> Bool {
       return @at == @plan.legs.size
     }
     :arrival(arrival) => {
-      to = number_of(arrival.waypoint)
+      to = @find(arrival.waypoint) else return false
       if to != @at + 1 and to != @at - 1 { return false }
       @spend(@leg_cost(to))
       @at = to
       if arrival.tank_liters is some(measured) { @tanks = measured }
     }
-    :snow(report) => @snow[number_of(report.leg_to) - 1] = report.snow
-    :sled(report) => @hitched[number_of(report.name)] = report.is_hitched
+    :snow(report) => {
+      leg = @plan.legs.find_where(leg => leg.to.name == report.leg_to) else return false
+      @reports[leg] = report.snow
+    }
+    :sled(report) => @hitched[@find_sled(report.name) else return false] = report.is_hitched
     :turn(turn) => @step = if turn.heading == :outbound { 1 } else { -1 }
     :heating(heating) => {
       liters = (heating.hours.units * @plan.rates.heater_liters_per_hour.units).ceil_div(10 * 1_000)
@@ -149,6 +161,39 @@ fn Model.change(edit self, event: Event, number: Int) -> Bool {
     :use_canceled(canceled) => return @promised.swap_remove(canceled.use) is not none
   }
 
+  true
+}
+
+// Returns false, and changes nothing, if the plan has to be refused.
+pub fn Model.replan(edit self, plan: Plan) -> Bool {
+  fresh = Model.new(plan)
+  var next = Model {
+    ..self,
+    plan,
+    depots: fresh.depots,
+    reports: fresh.reports,
+    hitched: fresh.hitched,
+  }
+
+  next.at = next.find(@position()) else return false
+  if @tanks > plan.capacity_liters { return false }
+
+  names = waypoint_names(@plan)
+  for i, name in names {
+    if @depots[i] > 0 { next.depots[next.find(name) else return false] = @depots[i] }
+  }
+
+  for i, report in @reports {
+    if next.find(names[i]) is some(start) and next.find(names[i + 1]) == start + 1 {
+      next.reports[start] = report
+    }
+  }
+
+  for i, sled in @plan.sleds {
+    if next.find_sled(sled.name) is some(kept) { next.hitched[kept] = @hitched[i] }
+  }
+
+  self = next
   true
 }
 

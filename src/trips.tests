@@ -6,29 +6,49 @@ import ./events {
   Arrival, Burn, DepotLevel, Detour, Event, Heating, SledReport, SnowReport, Supply, TankLevel,
   Transfer, Turn, UseBurned, UseCanceled,
 }
-import ./model { Model }
-import ./plan { Leg, Plan, Rates, Sled, Snow, Tenths, Waypoint }
-import ./samples { sample_plan, today }
+import ./model { Model, waypoint_names }
+import ./plan { Leg, Plan, Rates, Sled, Snow, SnowPercents, Tenths, Thousandths, Waypoint }
+import ./samples { today }
 import ./traverse { Traverse }
 
 fn any_snow(edit rng: Rng) -> Snow { Snow.all[rng.below(Snow.all.size)] }
 
-fn any_plan(edit rng: Rng) -> Plan {
-  size = 1 + rng.below(6)
-  sure_refuge = rng.below(size + 1)
-  waypoints = List.filled_by(size + 1, i => Waypoint {
-    name: "{i}",
-    is_refuge: i == sure_refuge or rng.below(3) == 0,
-  })
+// There are few names, so a new plan often has some of the last one's.
+const place_names: List<Text> = ["A", "B", "C", "D", "E", "F", "G", "H"]
+const sled_names: List<Text> = ["hut", "drill", "spares"]
 
+fn any_of(edit rng: Rng, names: [Text]) -> Text { names[rng.below(names.size)] }
+
+fn any_rates(edit rng: Rng) -> Rates {
+  percents = List.filled_by(4, _ => 50 + rng.below(200))
+  Rates {
+    liters_per_km: Thousandths.units(2_000 + rng.below(13_000)),
+    liters_per_tonne_km: Thousandths.units(1 + rng.below(200)),
+    camp_liters_per_day: rng.below(150),
+    storm_liters_per_day: rng.below(200),
+    heater_liters_per_hour: Thousandths.units(1 + rng.below(5_000)),
+    fuel_kg_per_liter: Thousandths.units(500 + rng.below(501)),
+    snow_percent: SnowPercents {
+      firm: percents[0],
+      sastrugi: percents[1],
+      soft: percents[2],
+      deep: percents[3],
+    },
+  }
+}
+
+fn any_plan(edit rng: Rng, route: [Text]) -> Plan {
+  sure_refuge = any_of(edit rng, route)
+  waypoints =
+    route.map(name => Waypoint { name, is_refuge: name == sure_refuge or rng.below(3) == 0 })
   Plan {
     capacity_liters: 4_000 + rng.below(12_000),
     storm_days: rng.below(6),
-    rates: Rates { ..sample_plan().rates, liters_per_tonne_km: 0.1, fuel_kg_per_liter: 0.82 },
-    sleds: List.filled_by(2, i => Sled {
-      name: "{i}",
+    rates: any_rates(edit rng),
+    sleds: sled_names.filter(_ => rng.below(4) > 0).map(name => Sled {
+      name,
       kg: rng.below(60_000),
-      drop_at: "{rng.below(size + 1)}",
+      drop_at: if rng.below(4) == 0 { none } else { any_of(edit rng, route) },
     }),
     start: waypoints[0],
     legs: waypoints[1..].map(to => Leg {
@@ -41,9 +61,30 @@ fn any_plan(edit rng: Rng) -> Plan {
   }
 }
 
+// The same waypoints, or with one left out, one moved or added, or all of them reversed.
+fn any_change_of(edit rng: Rng, take route: List<Text>) -> List<Text> {
+  name = any_of(edit rng, place_names)
+  match rng.below(6) {
+    0 | 1 => if route.size > 2 { _ = route.remove(rng.below(route.size)) }
+    2 | 3 => {
+      route.retain(other => other != name)
+      route.insert(rng.below(route.size + 1), name)
+    }
+    4 => route.reverse()
+    else => {}
+  }
+
+  route
+}
+
 fn any_event(edit rng: Rng, model: Model, number: Int) -> Event {
-  (legs, liters) = (model.plan.legs.size, 1 + rng.below(3_000))
-  waypoint = "{rng.below(legs + 1)}"
+  (route, liters) = (waypoint_names(model.plan), 1 + rng.below(3_000))
+  waypoint = if rng.below(10) == 0 {
+    any_of(edit rng, place_names)
+  } else {
+    any_of(edit rng, route)
+  }
+
   use = rng.choice(model.promised.keys() + [number]) else panic("it isn't empty")
   match rng.below(18) {
     0 => :supply(Supply { liters })
@@ -54,13 +95,17 @@ fn any_event(edit rng: Rng, model: Model, number: Int) -> Event {
     6 => :cache(Transfer { liters })
     7 => :burn(Burn { liters, reason: :storm })
     8 => :delivery(Transfer { liters })
-    9 => :arrival(Arrival { waypoint: "{min(model.at + 1, legs)}" })
+    9 => :arrival(Arrival { waypoint: route[min(model.at + 1, route.size - 1)] })
     10 => :arrival(Arrival { waypoint, tank_liters: liters * 3 })
-    11 => :snow(SnowReport { leg_to: "{1 + rng.below(legs)}", snow: any_snow(edit rng) })
-    12 => :sled(SledReport { name: "{rng.below(2)}", is_hitched: rng.below(2) == 0 })
+    11 => :snow(SnowReport { leg_to: waypoint, snow: any_snow(edit rng) })
+    12 => :sled(SledReport { name: any_of(edit rng, sled_names), is_hitched: rng.below(2) == 0 })
     13 => :turn(Turn { heading: if rng.below(2) == 0 { :outbound } else { :homeward } })
     14 => :heating(Heating { hours: Tenths.units(liters * 2) })
-    15 => :detour(Detour { km: 1 + rng.below(80), snow: any_snow(edit rng), days: 0.5 })
+    15 => :detour(Detour {
+      km: 1 + rng.below(80),
+      snow: any_snow(edit rng),
+      days: Tenths.units(rng.below(20)),
+    })
     16 => :use_burned(UseBurned { use, liters: if rng.below(2) == 0 { none } else { liters } })
     else => :use_canceled(UseCanceled { use })
   }
@@ -71,16 +116,29 @@ fn accepts(edit traverse: Traverse, event: Event, number: Int) -> Bool {
   true
 }
 
-// Sets out with full tanks, and calls `check` after each of 40 random events.
+fn accepts_plan(edit traverse: Traverse, plan: Plan) -> Bool {
+  expect plan.flaw() is none
+  traverse.replan(plan) catch _ { return false }
+  true
+}
+
+// Sets out with full tanks, and calls `check` after each of 40 random events. Now and then the plan
+// changes too.
 fn take_trip(seed: u64, check: fn(Traverse, Model)) {
   var rng = random.new(seed)
-  plan = any_plan(edit rng)
-  var traverse = Traverse.new(plan), model = Model.new(plan)
+  first_plan = any_plan(edit rng, place_names[..2 + rng.below(6)])
+  var traverse = Traverse.new(first_plan), model = Model.new(first_plan)
   for number in 0..40 {
-    fill_up = Event.supply(Supply { liters: plan.capacity_liters })
+    fill_up = Event.supply(Supply { liters: first_plan.capacity_liters })
     event = if number == 0 { fill_up } else { any_event(edit rng, model, number) }
     expect accepts(edit traverse, event, number) == model.log(event, number)
     check(traverse, model)
+
+    if rng.below(8) == 0 {
+      plan = any_plan(edit rng, any_change_of(edit rng, waypoint_names(model.plan)))
+      expect accepts_plan(edit traverse, plan) == model.replan(plan)
+      check(traverse, model)
+    }
   }
 }
 
@@ -95,6 +153,10 @@ test "the books agree with a plain convoy's" (seed: u64) {
       delivered: model.delivered,
       difference: model.supplied - model.tanks - cached - model.burned - model.delivered,
     }
+
+    expect waypoint_names(model.plan).map(name => Int(traverse.books.stock_at(name)))
+      == model.depots
+    expect traverse.position() == model.position()
   })
 }
 
@@ -152,4 +214,19 @@ test "the trips reach safe and unsafe states, in both directions" {
   }
 
   expect seen.size == 4 and seen.all((_, count) => count >= 100)
+}
+
+test "the trips change plans that have depots, snow reports and open uses" {
+  var changes = 0
+  for seed in 0..50 {
+    var last: Plan? = none
+    take_trip(u64(seed), (traverse, model) => {
+      has_much_to_keep =
+        model.depots.sum() > 0 and not traverse.snow.is_empty() and not model.promised.is_empty()
+      if has_much_to_keep and last != model.plan { changes += 1 }
+      last = model.plan
+    })
+  }
+
+  expect changes >= 10
 }
