@@ -1,8 +1,12 @@
 // A slow, plain convoy, written from README.md and NOTES.md, for the tests to compare with. It
 // drives each route and each escape with real tanks and depots, and calls none of the program's
 // functions.
-import ./events { Event }
+import time
+import ./events { Event, Use }
 import ./plan { Plan, Snow }
+import ./samples
+
+pub data Approval { number: Int, day: time.Date, liters: Int }
 
 pub data Model {
   plan: Plan,
@@ -13,6 +17,8 @@ pub data Model {
   reports: List<Snow?>,             // by leg
   hitched: List<Bool>,              // by sled
   promised: Map<Int, Int> = Map(),  // liters, by the number of the event
+  approvals: List<Approval> = [],   // all but those that were canceled
+  today: time.Date = samples.today,
   supplied: Int = 0,
   burned: Int = 0,
   delivered: Int = 0,
@@ -64,12 +70,12 @@ fn Model.leg_cost(self, to: Int) -> Int {
   @cost(leg.km, leg.days.units, report else leg.snow)
 }
 
-// Drives one leg and loads the depot there. Returns false if that would touch the storm reserve.
-fn Model.drive(edit self, step: Int) -> Bool {
+fn Model.haul(edit self, step: Int) {
   @tanks -= @leg_cost(@at + step)
   @at += step
-  if @tanks < @storm() { return false }
+}
 
+fn Model.load_and_drop(edit self, step: Int) {
   @tanks = min(@tanks + @depots[@at], @plan.capacity_liters)
   @depots[@at] = 0  // What didn't fit isn't counted on.
   if step == @step {
@@ -77,7 +83,14 @@ fn Model.drive(edit self, step: Int) -> Bool {
       if sled.drop_at == @position() { @hitched[i] = false }
     }
   }
+}
 
+// Drives one leg and loads the depot there. Returns false if that would touch the storm reserve.
+fn Model.drive(edit self, step: Int) -> Bool {
+  @haul(step)
+  if @tanks < @storm() { return false }
+
+  @load_and_drop(step)
   true
 }
 
@@ -94,15 +107,59 @@ fn Model.escapes(self, step: Int) -> Bool {
   true
 }
 
-pub fn Model.can_spare(self, liters: Int) -> Bool {
-  var convoy = copy self
-  convoy.tanks -= liters + @promised.values().sum()
-  if convoy.tanks < @storm() { return false }
+fn Model.holds_reserve(self) -> Bool { @tanks >= @storm() and (@escapes(1) or @escapes(-1)) }
 
-  loop {
-    if not convoy.escapes(1) and not convoy.escapes(-1) { return false }
-    if not convoy.has_leg(@step) { return true }
-    if not convoy.drive(@step) { return false }
+// The convoy once it has burned `liters`, and all that it has promised.
+fn Model.after_using(self, liters: Int) -> Model {
+  Model { ..self, tanks: @tanks - liters - @promised.values().sum(), promised: Map() }
+}
+
+pub fn Model.first_unsafe_waypoint(self, liters: Int) -> Text? {
+  var convoy = @after_using(liters)
+  while convoy.holds_reserve() {
+    if not convoy.has_leg(@step) { return none }
+    if not convoy.drive(@step) { break }
+  }
+
+  convoy.position()
+}
+
+pub fn Model.can_spare(self, liters: Int) -> Bool { @first_unsafe_waypoint(liters) is none }
+
+// Drives to the end, and searches for the most that can be handed over there.
+pub fn Model.delivery_after(self, liters: Int) -> Int {
+  if @step == -1 { return 0 }
+
+  var convoy = @after_using(liters), hauled = convoy.tanks
+  while hauled >= 0 and convoy.has_leg(1) {
+    convoy.haul(1)
+    hauled = convoy.tanks
+    convoy.load_and_drop(1)
+  }
+
+  var enough = 0, too_much = hauled + 1
+  while too_much - enough > 1 {
+    tried = (enough + too_much) / 2
+    if convoy.after_using(tried).holds_reserve() { enough = tried } else { too_much = tried }
+  }
+
+  enough
+}
+
+pub fn Model.days_left(self) -> Int {
+  ahead = if @step == 1 { @plan.legs[@at..] } else { @plan.legs[..@at] }
+  max((ahead.sum(leg => leg.days.units) + 9) / 10, 1)
+}
+
+pub fn Model.approved_today(self) -> Int {
+  @approvals.filter(approval => approval.day == @today).sum(approval => approval.liters)
+}
+
+pub fn Model.liters_for(self, use: Use) -> Int {
+  match use {
+    :heating(heating) =>
+      (heating.hours.units * @plan.rates.heater_liters_per_hour.units).ceil_div(10 * 1_000)
+    :detour(detour) => @cost(detour.km, detour.days.units, detour.snow)
   }
 }
 
@@ -149,16 +206,16 @@ fn Model.change(edit self, event: Event, number: Int) -> Bool {
     }
     :sled(report) => @hitched[@find_sled(report.name) else return false] = report.is_hitched
     :turn(turn) => @step = if turn.heading == :outbound { 1 } else { -1 }
-    :heating(heating) => {
-      liters = (heating.hours.units * @plan.rates.heater_liters_per_hour.units).ceil_div(10 * 1_000)
-      return @promise(number, liters)
-    }
-    :detour(detour) => return @promise(number, @cost(detour.km, detour.days.units, detour.snow))
+    :heating(heating) => return @promise(number, @liters_for(:heating(heating)))
+    :detour(detour) => return @promise(number, @liters_for(:detour(detour)))
     :use_burned(done) => {
       approved = @promised.swap_remove(done.use) else return false
       @spend(if done.liters is some(actual) { actual } else { approved })
     }
-    :use_canceled(canceled) => return @promised.swap_remove(canceled.use) is not none
+    :use_canceled(canceled) => {
+      _ = @promised.swap_remove(canceled.use) else return false
+      @approvals.retain(approval => approval.number != canceled.use)
+    }
   }
 
   true
@@ -210,5 +267,6 @@ fn Model.spend(edit self, liters: Int) {
 fn Model.promise(edit self, number: Int, liters: Int) -> Bool {
   if not @can_spare(liters) { return false }
   @promised[number] = liters
+  @approvals.push(Approval { number, day: @today, liters })
   true
 }

@@ -1,13 +1,15 @@
 // Random trips, in which the fuel is tight enough that a convoy is often safe and often not.
 import random { Rng }
+import time
 import ./allowance { allowance }
 import ./books { Line }
 import ./events {
   Arrival, Burn, DepotLevel, Detour, Event, Heating, SledReport, SnowReport, Supply, TankLevel,
-  Transfer, Turn, UseBurned, UseCanceled,
+  Transfer, Turn, Use, UseBurned, UseCanceled,
 }
-import ./model { Model, waypoint_names }
+import ./model { Approval, Model, waypoint_names }
 import ./plan { Leg, Plan, Rates, Sled, Snow, SnowPercents, Tenths, Thousandths, Waypoint }
+import ./quote { Quote, quote }
 import ./samples { today }
 import ./traverse { Traverse }
 
@@ -77,6 +79,16 @@ fn any_change_of(edit rng: Rng, take route: List<Text>) -> List<Text> {
   route
 }
 
+fn any_heating(edit rng: Rng) -> Heating { Heating { hours: Tenths.units(1 + rng.below(6_000)) } }
+
+fn any_detour(edit rng: Rng) -> Detour {
+  Detour { km: 1 + rng.below(80), snow: any_snow(edit rng), days: Tenths.units(rng.below(20)) }
+}
+
+fn any_use(edit rng: Rng) -> Use {
+  if rng.below(2) == 0 { :heating(any_heating(edit rng)) } else { :detour(any_detour(edit rng)) }
+}
+
 fn any_event(edit rng: Rng, model: Model, number: Int) -> Event {
   (route, liters) = (waypoint_names(model.plan), 1 + rng.below(3_000))
   waypoint = if rng.below(10) == 0 {
@@ -100,19 +112,15 @@ fn any_event(edit rng: Rng, model: Model, number: Int) -> Event {
     11 => :snow(SnowReport { leg_to: waypoint, snow: any_snow(edit rng) })
     12 => :sled(SledReport { name: any_of(edit rng, sled_names), is_hitched: rng.below(2) == 0 })
     13 => :turn(Turn { heading: if rng.below(2) == 0 { :outbound } else { :homeward } })
-    14 => :heating(Heating { hours: Tenths.units(liters * 2) })
-    15 => :detour(Detour {
-      km: 1 + rng.below(80),
-      snow: any_snow(edit rng),
-      days: Tenths.units(rng.below(20)),
-    })
+    14 => :heating(any_heating(edit rng))
+    15 => :detour(any_detour(edit rng))
     16 => :use_burned(UseBurned { use, liters: if rng.below(2) == 0 { none } else { liters } })
     else => :use_canceled(UseCanceled { use })
   }
 }
 
-fn accepts(edit traverse: Traverse, event: Event, number: Int) -> Bool {
-  _ = traverse.apply(event, number, today) catch _ { return false }
+fn accepts(edit traverse: Traverse, event: Event, number: Int, day: time.Date = today) -> Bool {
+  _ = traverse.apply(event, number, day) catch _ { return false }
   true
 }
 
@@ -123,7 +131,7 @@ fn accepts_plan(edit traverse: Traverse, plan: Plan) -> Bool {
 }
 
 // Sets out with full tanks, and calls `check` after each of 40 random events. Now and then the plan
-// changes too.
+// changes too, or a new day begins.
 fn take_trip(seed: u64, check: fn(Traverse, Model)) {
   var rng = random.new(seed)
   first_plan = any_plan(edit rng, place_names[..2 + rng.below(6)])
@@ -131,7 +139,11 @@ fn take_trip(seed: u64, check: fn(Traverse, Model)) {
   for number in 0..40 {
     fill_up = Event.supply(Supply { liters: first_plan.capacity_liters })
     event = if number == 0 { fill_up } else { any_event(edit rng, model, number) }
-    expect accepts(edit traverse, event, number) == model.log(event, number)
+    if rng.below(10) == 0 {
+      model.today = model.today.plus_days(1) else panic("there's always tomorrow")
+    }
+
+    expect accepts(edit traverse, event, number, model.today) == model.log(event, number)
     check(traverse, model)
 
     if rng.below(8) == 0 {
@@ -167,6 +179,40 @@ test "the spare fuel is the most that a plain convoy can do without" (seed: u64)
     expect shown.is_safe == model.can_spare(shown.spare_liters)
     expect not model.can_spare(shown.spare_liters + 1)
     expect shown.is_safe == shown.waypoints.all(stop => stop.is_safe)
+  })
+}
+
+// The test above checks the spare fuel that this starts from.
+fn daily_liters(traverse: Traverse, model: Model) -> Int {
+  if not model.can_spare(0) { return 0 }
+  (allowance(traverse, model.today).spare_liters + model.approved_today()) / model.days_left()
+}
+
+test "each day's share counts that day's uses, less those that were canceled" (seed: u64) {
+  take_trip(seed, (traverse, model) => {
+    shown = allowance(traverse, model.today)
+    expect shown.days_left == model.days_left()
+    expect shown.approved_today_liters == model.approved_today()
+    expect shown.daily_liters == daily_liters(traverse, model)
+    expect shown.left_today_liters == max(shown.daily_liters - model.approved_today(), 0)
+  })
+}
+
+test "a quote says what a plain convoy would lose from its delivery" (seed: u64) {
+  var rng = random.new(~seed)
+  take_trip(seed, (traverse, model) => {
+    use = any_use(edit rng)
+    liters = model.liters_for(use)
+    (without, with_use) = (model.delivery_after(0), model.delivery_after(liters))
+    expect allowance(traverse, model.today).delivery_liters == without
+    expect quote(traverse, use, model.today) == Quote {
+      liters,
+      is_safe: model.can_spare(liters),
+      first_unsafe_waypoint: model.first_unsafe_waypoint(liters),
+      is_within_today: model.approved_today() + liters <= daily_liters(traverse, model),
+      takes_from_delivery_liters: without - with_use,
+      delivery_after_liters: with_use,
+    }
   })
 }
 
@@ -229,4 +275,33 @@ test "the trips change plans that have depots, snow reports and open uses" {
   }
 
   expect changes >= 10
+}
+
+test "the trips reach uses that take none, part or all of what they burn from a delivery" {
+  var seen = Map<Text, Int>()
+  for seed in 0..50 {
+    take_trip(u64(seed), (_, model) => {
+      if model.can_spare(100) and model.delivery_after(0) > 0 {
+        taken = model.delivery_after(0) - model.delivery_after(100)
+        seen.increment(if taken == 0 { "none" } else if taken < 100 { "part" } else { "all" })
+      }
+    })
+  }
+
+  expect seen.size == 3 and seen.all((_, count) => count >= 10)
+}
+
+test "the trips cancel a use on a later day than it was approved" {
+  var cancellations = 0
+  for seed in 0..50 {
+    var earlier = List<Approval>()
+    take_trip(u64(seed), (_, model) => {
+      cancellations += earlier.count(
+        approval => approval.day != model.today and not model.approvals.has(approval)
+      )
+      earlier = model.approvals
+    })
+  }
+
+  expect cancellations >= 5
 }
