@@ -5,7 +5,7 @@
 2. **Is any of the delivery protected?** The spec calls the whole remainder the team's allowance, and names no least delivery. So only safety refuses a use, and the leader is told what it takes from the delivery. Nor is fuel held for the trip home from a destination that's a refuge.
 3. **Is the daily allowance a cap?** Here it's advice: the spare fuel, shared over the days that are left. A use that's over it but safe is allowed.
 4. **Is the burn formula the right one?** The spec gives none. The one in README.md is linear in distance and load, with the planner's rates. Someone who knows the tractors should check it, and the default snow percentages, before a crew relies on it.
-5. **May a use be approved for later in the trip?** Here it's judged as if it's burned at the waypoint where the convoy stands. If it's hauled on unburned, its weight and its room in the tanks can leave the convoy short. The allowance then shows that, and the leader can cancel it.
+5. **May a use be approved for later in the trip?** Here it's judged as if it's burned at the waypoint where the convoy stands. If it's hauled on unburned, as heating on the move would be, its weight and its room in the tanks can leave the convoy short, and rule 1 then isn't kept. README.md has an example. The allowance shows the shortfall at the next arrival, and the leader can cancel what hasn't been burned. Judging each use as hauled to the end would close this gap, but would refuse some uses that are safe to burn at once, which rule 3 forbids. Which should give way?
 
 ## Rules that must always hold
 1. We're never allowed a detour or extra heating that leaves us, here or at any waypoint ahead, without the fuel to reach a refuge and sit out the storm days on the way.

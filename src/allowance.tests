@@ -1,5 +1,9 @@
-import ./events { Arrival, Event, Heating, Supply, TankLevel, Transfer, Turn, UseCanceled }
+import json { Json }
+import ./events {
+  Arrival, Event, Heating, Supply, TankLevel, Transfer, Turn, UseBurned, UseCanceled,
+}
 import ./forecast { Fuel }
+import ./plan { Plan }
 import ./samples { sample_plan, today }
 
 fn after(aboard: Int, events: [Event] = []) -> Traverse {
@@ -90,6 +94,28 @@ test "a use that's hauled on unburned is judged again, and canceling it makes up
   expect allowance(traverse, today).shortfall_liters == 1
   _ = traverse.apply(:use_canceled(UseCanceled { use: 1 }), 3, today)
   expect allowance(traverse, today).is_safe
+}
+
+const example_json: [u8] = embed "../example/traverse.json"
+data Example is Json { plan: Plan }
+
+fn shortfall_after(take traverse: Traverse, events: [Event]) -> Int? {
+  for event in events { _ = traverse.apply(event, 0, today) }
+  allowance(traverse, today).shortfall_liters
+}
+
+// README.md gives these figures.
+test "the example's largest use is safe if it's burned before the drive, and not if it's after" {
+  var traverse = Traverse.new(json.decode<Example>(example_json).plan)
+  _ = traverse.apply(:supply(Supply { liters: 105_000 }), 1, today)
+  expect traverse.apply(:heating(Heating { hours: 1_744 }), 2, today) fails :unsafe
+  _ = traverse.apply(:heating(Heating { hours: 1_743 }), 2, today)
+
+  (burn, drive) = (Event.use_burned(UseBurned { use: 2 }), arrival("Shelf Depot"))
+  expect shortfall_after(traverse, [burn, drive]) == 0
+  expect shortfall_after(traverse, [drive]) == 833
+  expect shortfall_after(traverse, [drive, burn]) == 833
+  expect shortfall_after(traverse, [drive, :use_canceled(UseCanceled { use: 2 })]) == 0
 }
 
 test "a leg that may close is counted on toward the start, whichever way the convoy is heading" {

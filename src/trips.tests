@@ -7,6 +7,7 @@ import ./events {
   Arrival, Burn, DepotLevel, Detour, Event, Heating, SledReport, SnowReport, Supply, TankLevel,
   Transfer, Turn, Use, UseBurned, UseCanceled,
 }
+import ./forecast { Stop }
 import ./model { Approval, Model, waypoint_names }
 import ./plan { Leg, Plan, Rates, Sled, Snow, SnowPercents, Tenths, Thousandths, Waypoint }
 import ./quote { Quote, quote }
@@ -216,6 +217,20 @@ test "a quote says what a plain convoy would lose from its delivery" (seed: u64)
   })
 }
 
+// Drives to the next stop of a forecast, and loads and drops what the forecast expects.
+fn follow(edit traverse: Traverse, stop: Stop) {
+  fuel = stop.fuel else panic("a safe convoy gets there")
+  expect accepts(edit traverse, :arrival(Arrival { waypoint: stop.name }), 0)
+  expect traverse.books.carried == fuel.on_arrival
+  if fuel.from_depot > 0 {
+    expect accepts(edit traverse, :pick_up(Transfer { liters: fuel.from_depot }), 0)
+  }
+
+  for sled in traverse.plan.sleds.filter(sled => sled.drop_at == stop.name) {
+    expect accepts(edit traverse, :sled(SledReport { name: sled.name, is_hitched: false }), 0)
+  }
+}
+
 test "a crew that burns all its spare fuel, and then follows the forecast, stays safe" (seed: u64) {
   take_trip(seed, (start, _) => {
     if not allowance(start, today).is_safe { return }
@@ -232,23 +247,33 @@ test "a crew that burns all its spare fuel, and then follows the forecast, stays
 
     promised = allowance(traverse, today)
     for stop in promised.waypoints[1..] {
-      fuel = stop.fuel else panic("a safe convoy gets there")
-      expect accepts(edit traverse, :arrival(Arrival { waypoint: stop.name }), 0)
-      expect traverse.books.carried == fuel.on_arrival
-      if fuel.from_depot > 0 {
-        expect accepts(edit traverse, :pick_up(Transfer { liters: fuel.from_depot }), 0)
-      }
-
-      for sled in start.plan.sleds.filter(sled => sled.drop_at == stop.name) {
-        expect accepts(edit traverse, :sled(SledReport { name: sled.name, is_hitched: false }), 0)
-      }
-
+      follow(edit traverse, stop)
       expect allowance(traverse, today).is_safe
     }
 
     if promised.delivery_liters > 0 {
       expect accepts(edit traverse, :delivery(Transfer { liters: promised.delivery_liters }), 0)
       expect allowance(traverse, today).is_safe
+    }
+  })
+}
+
+fn with_uses_canceled(take traverse: Traverse) -> Traverse {
+  for open in copy traverse.open_uses {
+    expect accepts(edit traverse, :use_canceled(UseCanceled { use: open.number }), 0)
+  }
+
+  traverse
+}
+
+test "a crew that hauls its uses on unburned is safe again wherever it cancels them" (seed: u64) {
+  take_trip(seed, (start, _) => {
+    if start.open_uses.is_empty() or not allowance(start, today).is_safe { return }
+
+    var traverse = copy start
+    for stop in allowance(with_uses_canceled(start), today).waypoints[1..] {
+      follow(edit traverse, stop)
+      expect allowance(with_uses_canceled(traverse), today).is_safe
     }
   })
 }
