@@ -3,6 +3,7 @@ import tasks
 import server/access_test { Customer }
 import server/request_search
 import server/scenarios { Reply, TestClient, anonymous, as_user, day, kill, start, wait }
+import server/two_worlds
 import ./samples { plan_json }
 
 fn with_server(scenario: fn()) { scenarios.run(main, scenario) }
@@ -175,6 +176,51 @@ test "whatever fails, an acknowledged event is kept and a retry doesn't log it t
     retries = tasks.map_index(3, i => add_liter(convoy, i))
     expect retries.map(reply => reply.int_at("number")).sorted() == [1, 2, 3]
     expect convoy.leader.get("{convoy.path}/books").int_at("liters.carried") == 3
+  })
+}
+
+// two_worlds tries each value that it has seen in each input, so this plan has as few as it can.
+const tiny_plan = """
+  \{"capacity_liters": 1, "storm_days": 1,
+   "rates": \{"liters_per_km": 1, "liters_per_tonne_km": 1, "camp_liters_per_day": 1,
+     "storm_liters_per_day": 1, "heater_liters_per_hour": 1},
+   "start": \{"name": "ann", "is_refuge": true},
+   "legs": [\{"to": \{"name": "bo"}, "km": 1, "days": 1}]}
+  """
+
+// The requests that two_worlds can't make up, or whose answer could turn on the fuel aboard.
+fn pry(outsider: TestClient, path: Str) {
+  _ = outsider.put("{path}/plan", tiny_plan.replace(`"capacity_liters": 1`, `"capacity_liters": 0`))
+  _ = outsider.post("{path}/quote", `{"type":"heating","hours":1}`)
+  _ = outsider.post("{path}/events", `{"type":"supply","liters":1}`)
+}
+
+test "an outsider can't tell that a traverse exists" with scenarios {
+  set_time_limit(2m)
+  two_worlds.run(with_server, worlds => {
+    (ann, bo) = (sign_up("ann"), sign_up("bo"))
+    created = worlds.secretly(
+      owner: ann,
+      outsiders: [bo],
+      () => ann.post("/traverses", new_traverse("ann", tiny_plan)),
+    )
+    pry(bo, "/traverses/" + created.text_at("id"))
+  })
+}
+
+test "someone who has left a crew can't tell what it logs" with scenarios {
+  set_time_limit(2m)
+  two_worlds.run(with_server, worlds => {
+    (ann, bo) = (sign_up("ann"), sign_up("bo"))
+    path = "/traverses/" + ann.post("/traverses", new_traverse("ann", tiny_plan)).text_at("id")
+    expect ann.put("{path}/crew/bo", `{"roles":["planner"]}`).status() == 204
+    expect ann.delete("{path}/crew/bo").status() == 204
+    _ = worlds.secretly(
+      owner: ann,
+      outsiders: [bo],
+      () => ann.post("{path}/events", `{"type":"supply","liters":1}`),
+    )
+    pry(bo, path)
   })
 }
 

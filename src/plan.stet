@@ -80,6 +80,7 @@ pub Plan is Json
 
 // Waypoints are numbered from 0, the start, to `legs.size`, the destination.
 pub fn Plan.waypoint(self, index: Int) -> read Waypoint {
+  require 0 <= index <= @legs.size
   claim result == ([@start] + @legs.map(leg => leg.to))[index]
 
   if index == 0 { @start } else { @legs[index - 1].to }
@@ -87,8 +88,8 @@ pub fn Plan.waypoint(self, index: Int) -> read Waypoint {
 
 // Depots are known by name, so a name that came twice would have its depot counted twice.
 pub spec fn Plan.has_distinct_waypoints(self) -> Bool {
-  every j in 0..=@legs.size {
-    every i in 0..j { @waypoint(i).name != @waypoint(j).name }
+  every j in 0..@legs.size {
+    @legs[j].to.name != @start.name and every i in 0..j { @legs[i].to.name != @legs[j].to.name }
   }
 }
 
