@@ -87,12 +87,12 @@ A plan's `rates` may also set `fuel_kg_per_liter` (0.82) and `snow_percent` (`{"
 - The liters supplied always equal those carried, cached, burned and delivered, plus the measuring difference. A refused event changes nothing, and a new plan moves no fuel.
 - Each event moves the right number of liters between the right accounts, and touches no other account or depot.
 - An event changes the convoy's position, heading, snow reports, sleds and open uses just as it says. Any event but a use is accepted exactly when what it names exists and is in reach, and the fuel is there and fits.
-- No route rewrites the log, logs an event for a role that may not, or lets anyone but a planner change an existing crew.
+- No route rewrites the log, changes the books by anything but what it logs, or logs an event for a role that may not. Only a leader sets fuel aside for a use, and only a planner changes a plan or an existing crew.
 - Someone outside a crew who asks for its traverse, crew or log gets just the refusal that an unknown id gets.
 
 **An approval is proved safe only if the use is burned before the convoy drives on.** Hauled on unburned, it costs fuel to haul and takes up room in the tanks, and the approval allows for neither. On example/traverse.json with 105,000 liters aboard, 1,743 hours of heating are approved, and the arrival at Shelf Depot then shows the convoy 833 liters short. So read the allowance after each arrival. If it's short, cancel the use and ask again, since once the use is burned the shortfall is real. That canceling restores safety is only tested.
 
-**Checked at every save:** the books change by just what the log says, and only a planner changes the plan.
+**Checked at every save:** a crew has a planner, and the limits on crews, logs and traverses.
 
 **Only tested:** adding up what was approved each day, which role logs what, that writes and the list of traverses reveal nothing outside a crew, and that crashes and retries neither lose nor repeat an event. Random trips are compared with a separate, plain model of a convoy.
 

@@ -65,7 +65,16 @@ pub State is saved_state.Stored {
         or before.has_role(tx.user_id, id, :planner)
     })
 
-    tx.guard_rule("only a planner changes the plan", planner_planned)
+    kept_planner_planned = tx.keeps_rule("only a planner changes the plan", planner_planned)
+    proved require kept_planner_planned
+
+    // This looks at the fuel that's set aside, so it holds whatever `is_job_of` says.
+    leader_approved = traverses.all_changes(before.traverses, (id, earlier, later) => {
+      set_aside(later) <= set_aside(earlier) or before.has_role(tx.user_id, id, :leader)
+    })
+
+    kept_leader_approved = tx.keeps_rule("only a leader approves a use", leader_approved)
+    proved require kept_leader_approved
 
     right_author = log.all_changes(before.log, ((id, _), _, entry) => {
       entry is some(added) and before.may_log(tx.user_id, id, added.event)
@@ -82,7 +91,8 @@ pub State is saved_state.Stored {
       before.traverses,
       (id, _, _) => after.log_explains(before, id),
     ) and log.all_changes(before.log, ((id, _), _, _) => after.log_explains(before, id))
-    tx.guard_rule("the books change by just what's logged", explained)
+    kept_explained = tx.keeps_rule("the books change by just what's logged", explained)
+    proved require kept_explained
 
     // A request may break the rest. Each has a message, so it gets a 409 and not a 500.
     has_planner = crew.all_changes(before.crew, ((id, _), _, _) => {
@@ -109,6 +119,8 @@ pub State is saved_state.Stored {
     )
   }
 }
+
+fn set_aside(stored: Stored?) -> Int { stored.map(it => it.traverse.set_aside()) else 0 }
 
 // Whether a traverse's books differ from `before` by the one entry that was added, if any was.
 fn State.log_explains(self, before: State, id: Str) -> Bool {

@@ -1,6 +1,6 @@
 // These tests break each rule in `State.rules` on purpose. The routes never do, so nothing else
 // would notice if a rule were weakened or removed.
-import ./events { Supply }
+import ./events { Heating, Supply }
 import ./samples { sample_plan, today }
 
 // Returns whether the rules let `user_id` make this edit to `before`.
@@ -118,6 +118,22 @@ test "only a planner changes the plan" {
   })
 
   expect allowed == (user == "pat")
+}
+
+test "only a leader approves a use" {
+  var before = crewed()
+  _ = before.traverses.update("t", stored => {
+    _ = stored.traverse.apply(:supply(Supply { liters: 6_000 }), 1, today)
+  })
+
+  user = each("pat", "max", "lee", "stranger")
+  allowed = is_allowed(before, user, (state, _) => {
+    _ = state.traverses.update("t", stored => {
+      _ = stored.traverse.apply(:heating(Heating { hours: 1 }), 2, today)
+    })
+  })
+
+  expect allowed == (user == "lee")
 }
 
 test "each event is the job of the roles that README.md lists" {
