@@ -75,7 +75,7 @@ A plan's `rates` may also set `fuel_kg_per_liter` (0.82) and `snow_percent` (`{"
 **Proved,** for every route, load and amount of fuel:
 - A leg or a detour burns what the formula above says, and heating burns its hours at the heater's rate, rounded up.
 - The route that's judged has the plan's rates, storm reserve, refuges and legs, in the direction that the convoy is heading, with the latest snow reports, the books' depots, and the sleds that are hauled from each waypoint.
-- A use is approved exactly when the fuel that's left is safe, unless 1,000 are already open. No other event adds a use.
+- A use is approved exactly when the fuel that's left is safe, unless 1,000 are already open. Nothing else sets fuel aside.
 - The spare fuel that's shown is exactly the most that's safe to use, and what's left for today is never more than that. A quote calls a use safe by the same rule.
 - A convoy that holds a waypoint's reserve, and then burns its whole storm reserve there, still reaches a refuge.
 - A safe convoy can pay for hauling its sleds to each waypoint ahead from what's aboard and the depots before it. Where the only way to a refuge is back, it can pay for the retreat as well. Each depot counts once, even if it's passed twice.

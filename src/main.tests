@@ -121,6 +121,26 @@ test "only the leader approves a use, and two at once can't spend the same fuel"
   })
 }
 
+test "approvals that race with a low tank reading never set aside more than is spare"
+    with scenarios {
+  with_server(() => {
+    ann = sign_up("ann")
+    path = "/traverses/" + ann.post("/traverses", new_traverse("Pole")).text_at("id")
+    _ = ann.put("{path}/crew/ann", `{"roles":["planner","mechanic","leader"]}`)
+    _ = ann.post("{path}/events", `{"type":"supply","liters":6000}`)
+
+    // Before the reading, there's enough for either use but not both. After it, there's none.
+    heating = `{"type":"heating","hours":400}`
+    events = [`{"type":"tank_level","liters":4500}`, heating, heating]
+    replies = simulate(only: [], () => tasks.map(events, event => ann.post("{path}/events", event)))
+    approvals = replies[0].int_at("number") - 2
+    expect approvals <= 1
+    expect replies[1..].count(reply => reply.status() == 201) == approvals
+    expect replies[1..].count(reply => reply.contains("unsafe")) == 2 - approvals
+    expect ann.get("{path}/allowance").int_at("set_aside_liters") == approvals * 1_000
+  })
+}
+
 test "a quote changes nothing, and an approval does what was quoted" with scenarios {
   with_server(() => {
     convoy = crewed()

@@ -25,6 +25,11 @@ pub type Traverse {
   claim @plan.has_distinct_waypoints()
   claim @books.carried <= @plan.capacity_liters
   claim @open_uses.size <= max_open_uses
+  // No method, even one that's added later, sets more fuel aside unless what's left is safe.
+  claim every method {
+    ahead = @course()
+    @set_aside() <= (old self).set_aside() or is_safe_from(ahead, ahead.here, @free_fuel())
+  }
 
 pub Traverse is store.Row
 
