@@ -261,6 +261,8 @@ fn set_up_customer(name: Str) -> Customer {
       `"rates": {"snow_percent": {"firm": 90, "sastrugi": 99, "soft": 110, "deep": 170},`,
     )
   expect planner.post("/traverses", new_traverse(name, plan)).status() == 201
+  starts_in_the_field = plan.replace(`"Coast", "is_refuge": true`, `"Coast", "is_refuge": false`)
+  expect planner.post("/traverses", new_traverse(name, starts_in_the_field)).status() == 201
   expect planner.put("{path}/plan", plan).status() == 204
 
   for (by, event) in [
