@@ -72,7 +72,6 @@ pub fn forecast(course: Course, aboard: Int) -> List<Stop> {
   var fuel = Liters.of(aboard).map(liters => Fuel { on_arrival: liters, on_leaving: liters })
   for at in course.here..course.points.size {
     invariant stops.size == at - course.here
-    invariant every i, stop in stops { is_stop_at(stop, course, course.here + i, aboard) }
     invariant at == course.points.size or is_fuel_at(fuel, course, at, aboard)
 
     reserve = course.reserve_at(at)

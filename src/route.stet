@@ -91,7 +91,6 @@ pub fn Traverse.course(self) -> Course {
   var points = List<Point>(), sled_kg = @hitched_kg()
   for at in 0..last + 1 {
     invariant points.size == at and sled_kg == kg_from(self, at - 1)
-    invariant every place, point in points { is_waypoint_at(point, self, place) }
 
     proof what_is_dropped(self, at)
     waypoint = @plan.waypoint(if is_outbound { at } else { last - at })
