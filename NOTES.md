@@ -23,7 +23,7 @@
 - A sled is taken to be dropped at a `drop_at` that's ahead. Once the convoy is there, it's hauled until it's logged as unhitched.
 - A leg that `may_close` is still counted on toward the start.
 - After a `turn` homeward, the route ahead runs back to the start, and the expected delivery is 0. To stop at a nearer refuge, a planner shortens the route.
-- The expected delivery is what the convoy hauls to the last waypoint, less the reserve there. It leaves out what has been delivered already, and a depot that's already there.
+- The expected delivery is what the convoy hauls to the last waypoint, less the reserve there. It leaves out what has been delivered already. A depot that's already there isn't part of it, but can supply the reserve.
 - A day is a UTC day. Today's allowance is the spare fuel plus what was approved today, divided by the days of the legs ahead (rounded up, and at least 1). It's 0 while the convoy isn't safe.
 
 **The books**

@@ -72,28 +72,43 @@ Bodies are JSON, and amounts are whole liters. An error has a code and a message
 A plan's `rates` may also set `fuel_kg_per_liter` (0.82) and `snow_percent` (`{"firm": 100, "sastrugi": 120, "soft": 150, "deep": 200}`).
 
 ## What's proved, and what isn't
-**Proved,** for every route, load and amount of fuel:
+**Proved about safety,** for every route, load and amount of fuel:
 - A leg or a detour burns what the formula above says, and heating burns its hours at the heater's rate, rounded up.
-- The route that's judged has the plan's rates, storm reserve, refuges and legs, in the direction that the convoy is heading, with the latest snow reports, the books' depots, and the sleds that are hauled from each waypoint.
+- The route that's judged has the plan's rates, storm reserve, refuges and legs, in the direction that the convoy is heading. It has the latest snow reports, the books' depots, and the sleds that are hauled from each waypoint. No waypoint is on it twice.
 - A use is approved exactly when the fuel that's left is safe, unless 1,000 are already open. Nothing else sets fuel aside.
 - The spare fuel that's shown is exactly the most that's safe to use, and what's left for today is never more than that. A quote calls a use safe by the same rule.
 - A convoy that holds a waypoint's reserve, and then burns its whole storm reserve there, still reaches a refuge.
 - A safe convoy can pay for hauling its sleds to each waypoint ahead from what's aboard and the depots before it. Where the only way to a refuge is back, it can pay for the retreat as well. Each depot counts once, even if it's passed twice.
-- The way to a refuge that's shown leads to one, crosses no leg that may be closed, and is paid for by the reserve that's shown.
-- The forecast shows the fuel that the convoy will have at each waypoint, and the least reserve there. Its waypoints are all safe exactly when the convoy is.
-- The expected delivery is the most that the convoy could hand over at the last waypoint and still hold the reserve there. A quote shows how much less that would be after a use. That's never negative, and for a safe use it's at most what the use burns.
-- Approving a use leaves the spare fuel and the delivery that its quote foretold.
-- The daily allowance is the spare fuel, with what was approved today, shared over the days that are left.
-- The liters supplied always equal those carried, cached, burned and delivered, plus the measuring difference. A refused event changes nothing, and a new plan moves no fuel.
-- Each event moves the right number of liters between the right accounts, and touches no other account or depot.
-- An event changes the convoy's position, heading, snow reports, sleds and open uses just as it says. Any event but a use is accepted exactly when what it names exists and is in reach, and the fuel is there and fits.
-- No route rewrites the log, changes the books by anything but what it logs, or logs an event for a role that may not. Only a leader sets fuel aside for a use, and only a planner changes a plan or an existing crew.
-- Someone outside a crew who asks for its traverse, crew or log gets just the refusal that an unknown id gets.
+- The way to a refuge that's shown leads to one, is paid for by the reserve that's shown, and crosses no `may_close` leg in the outbound direction.
 
 **An approval is proved safe only if the use is burned before the convoy drives on.** Hauled on unburned, it costs fuel to haul and takes up room in the tanks, and the approval allows for neither. On example/traverse.json with 105,000 liters aboard, 1,743 hours of heating are approved, and the arrival at Shelf Depot then shows the convoy 833 liters short. So read the allowance after each arrival. If it's short, cancel the use and ask again, since once the use is burned the shortfall is real. That canceling restores safety is only tested.
 
-**Checked at every save:** a crew has a planner, and the limits on crews, logs and traverses.
+**Proved about the forecast:**
+- It shows the fuel that the convoy will have at each waypoint, and the least reserve there. Its waypoints are all safe exactly when the convoy is.
+- An outbound convoy's expected delivery is the most of what it hauls to the last waypoint that it could hand over, and still hold the reserve there.
+- A quote shows how much less that would be after a use. That's never negative, and for a safe use it's at most what the use burns. Approving the use leaves the delivery that was quoted, and takes just its liters from the spare fuel.
+- A safe convoy's daily allowance is the spare fuel, plus what was approved today, shared over the days that are left. Adding up what was approved today is only tested.
 
-**Only tested:** adding up what was approved each day, which role logs what, that writes and the list of traverses reveal nothing outside a crew, and that crashes and retries neither lose nor repeat an event. Random trips are compared with a separate, plain model of a convoy.
+**Proved about the books and the crew:**
+- The liters supplied always equal those carried, cached, burned and delivered, plus the measuring difference. A refused event changes nothing, and a new plan moves no fuel.
+- Each event moves the right number of liters between the right accounts, and touches no other account or depot. It changes the convoy's position, heading, snow reports, sleds and open uses just as it says.
+- The books take any event but a use exactly when what it names exists and is in reach, and the fuel is there and fits.
+- No route rewrites the log, or changes the books' totals by anything but the liters that it logs.
+- Only a leader sets fuel aside for a use, and only a planner changes a plan or an existing crew. No event is logged by a role that may not. That those roles are the ones in the table above is only tested.
+- Someone outside a crew who asks for its traverse, crew or log gets just the refusal that an unknown id gets.
+
+The rules about the log and the roles are proved for every route, and checked at every save too. The other proofs are about the functions that the routes call. They take the store's word that it returns what was saved.
+
+**Checked at every save, and not proved:** a crew has a planner, and the limits on crews, logs and traverses hold.
+
+**Only tested:**
+- Each route passes on the right caller, date and event, and sends back the answer.
+- A convoy that follows its forecast is still judged safe after each arrival.
+- Which snow and sled reports a new plan keeps, and when a plan is refused.
+- Which waypoint a quote names as the first unsafe one, and whether the use is within today's allowance.
+- Writes and the list of traverses reveal nothing outside a crew.
+- Crashes and retries neither lose nor repeat an event, and requests at the same time don't spend the same fuel.
+
+Random trips, with their own rates, changes of plan, days and quotes, are compared with a separate, plain model of a convoy.
 
 None of this shows that the planner's rates are true of real tractors.
