@@ -118,6 +118,20 @@ test "the example's largest use is safe if it's burned before the drive, and not
   expect shortfall_after(traverse, [drive, :use_canceled(UseCanceled { use: 2 })]) == 0
 }
 
+test "heating isn't approved if hauling its fuel would leave a later waypoint short" {
+  var traverse = Traverse.new(json.decode<Example>(example_json).plan)
+  _ = traverse.apply(:supply(Supply { liters: 105_000 }), 1, today)
+  expect traverse.apply(:heating(Heating { hours: 1_743 }), 2, today) fails :unsafe
+}
+
+test "heating isn't approved if its fuel would leave no room for a depot that's needed" {
+  var traverse = after(3_000, [depot("Shelf", 50_000)])
+  traverse.replan(Plan { ..sample_plan(), capacity_liters: 3_000 })
+
+  // The Shelf has to be left with 2,805 L. With 1,000 L set aside, the tanks have room for 2,000.
+  expect traverse.apply(:heating(Heating { hours: 400 }), 2, today) fails :unsafe
+}
+
 test "a leg that may close is counted on toward the start, whichever way the convoy is heading" {
   var plan = sample_plan()
   plan.legs[0].may_close = true
