@@ -278,6 +278,40 @@ test "a crew that hauls its uses on unburned is safe again wherever it cancels t
   })
 }
 
+// Asks for less and less heating, until not even the least would be approved.
+fn approve_all_the_heating(edit traverse: Traverse) {
+  for power in reverse 0..15 {
+    heating = Heating { hours: Tenths.units(1 << power) }
+    _ = accepts(edit traverse, :heating(heating), 100 + power)
+  }
+}
+
+fn close_some_uses(edit rng: Rng, edit traverse: Traverse) {
+  for open in copy traverse.open_uses {
+    match rng.below(8) {
+      0 | 1 => expect accepts(edit traverse, :use_burned(UseBurned { use: open.number }), 0)
+      2 => expect accepts(edit traverse, :use_canceled(UseCanceled { use: open.number }), 0)
+      else => {}
+    }
+  }
+}
+
+test "a crew that takes all it's allowed stays safe, wherever it burns it" (seed: u64) {
+  var rng = random.new(~seed)
+  take_trip(seed, (start, _) => {
+    if not allowance(start, today).is_safe { return }
+
+    var traverse = copy start
+    approve_all_the_heating(edit traverse)
+    while allowance(traverse, today).waypoints.get(1) is some(next) {
+      follow(edit traverse, next)
+      expect allowance(traverse, today).is_safe
+      close_some_uses(edit rng, edit traverse)
+      expect allowance(traverse, today).is_safe
+    }
+  })
+}
+
 test "the trips reach safe and unsafe states, in both directions" {
   var seen = Map<(Bool, Int), Int>()
   for seed in 0..50 {
