@@ -5,12 +5,12 @@
 2. **Is any of the delivery protected?** The spec calls the whole remainder the team's allowance, and names no least delivery. So only safety refuses a use, and the leader is told what it takes from the delivery. Nor is fuel held for the trip home from a destination that's a refuge.
 3. **Is the daily allowance a cap?** Here it's advice: the spare fuel, shared over the days that are left. A use that's over it but safe is allowed.
 4. **Is the burn formula the right one?** The spec gives none. The one in README.md is linear in distance and load, with the planner's rates. Someone who knows the tractors should check it, and the default snow percentages, before a crew relies on it.
-5. **May a use be approved for later in the trip?** Here it's judged as if it's burned at the waypoint where the convoy stands. If it's hauled on unburned, as heating on the move would be, its weight and its room in the tanks can leave the convoy short, and rule 1 then isn't kept. README.md has an example. The allowance shows the shortfall at the next arrival, and the leader can cancel what hasn't been burned. Judging each use as hauled to the end would close this gap, but would refuse some uses that are safe to burn at once, which rule 3 forbids. Which should give way?
+5. **Should a leader say where a use will be burned?** Here they don't, so for safety its fuel is judged as hauled all the way. That refuses some uses that would be safe if burned at once. On example/traverse.json with 105,000 liters aboard, 8,752 are spare, though 11,333 could be burned at the Coast. The gap is widest before a depot that has to fill the tanks. The alternative is a use that's tied to a waypoint, and lapses when the convoy leaves it.
 
 ## Rules that must always hold
 1. We're never allowed a detour or extra heating that leaves us, here or at any waypoint ahead, without the fuel to reach a refuge and sit out the storm days on the way.
 2. We never count on fuel in a depot that we can't get to, and never count on the same liter twice.
-3. The spare fuel that we're shown is exactly what we can safely use: a use that fits in it is allowed.
+3. The spare fuel that we're shown is exactly what we can safely use, wherever on the way we burn it: a use that fits in it is allowed.
 4. Every liter is carried, cached, burned, delivered or an explicit measuring difference, and the log shows how it got there.
 5. What we've logged is never lost or rewritten, and a retry doesn't log it twice.
 6. Only our crew can see our traverse, and only our leader can approve a use.
@@ -24,6 +24,7 @@
 - A leg that `may_close` is still counted on toward the start.
 - After a `turn` homeward, the route ahead runs back to the start, and the expected delivery is 0. To stop at a nearer refuge, a planner shortens the route.
 - The expected delivery is what the convoy hauls to the last waypoint, less the reserve there. It leaves out what has been delivered already. A depot that's already there isn't part of it, but can supply the reserve.
+- The expected delivery and a quote's cost to it take uses as burned before the convoy drives on. Hauled further, a use can take up to all its liters. Each waypoint's fuel and reserve, and `needed_liters`, include what's set aside.
 - A day is a UTC day. Today's allowance is the spare fuel plus what was approved today, divided by the days of the legs ahead (rounded up, and at least 1). It's 0 while the convoy isn't safe.
 
 **The books**

@@ -32,9 +32,9 @@ A leg or a detour burns this much, rounded up to a liter:
 
     km × snow percent / 100 × (liters_per_km + liters_per_tonne_km × tonnes) + days × camp_liters_per_day
 
-`tonnes` is the hitched sleds and the fuel aboard as the drive begins, so each leg costs less as the load lightens. The *storm reserve* is `storm_days × storm_liters_per_day`. A waypoint's *reserve* is the least fuel that gets from there to a refuge, back or onward, with the storm reserve still aboard.
+`tonnes` is the hitched sleds and the fuel aboard as the drive begins, so each leg costs less as the load lightens. The *storm reserve* is `storm_days × storm_liters_per_day`. A waypoint's *reserve* is the least fuel that gets from there to a refuge, back or onward, with the storm reserve and any fuel that's set aside for approved uses still aboard.
 
-The convoy is *safe* if it can drive the rest of its route, holding the reserve here and at every waypoint ahead. Its *spare* fuel is the most that it could burn now and still be safe. The *daily allowance* shares that over the days that are left.
+The convoy is *safe* if it can drive the rest of its route, holding the reserve here and at every waypoint ahead. Its *spare* fuel is the most that it could set aside and still be safe. That allows for its weight and its room in the tanks, so it may be burned anywhere on the way. The *daily allowance* shares that over the days that are left.
 
 ## The API
 Bodies are JSON, and amounts are whole liters. An error has a code and a message, as in `{"error": "unsafe", "message": "…"}`. Send an `Idempotency-Key` header to make a write safe to retry. Lists take `?limit=` and `?from=`, which is the last page's `next`.
@@ -75,17 +75,16 @@ A plan's `rates` may also set `fuel_kg_per_liter` (0.82) and `snow_percent` (`{"
 **Proved about safety,** for every route, load and amount of fuel:
 - A leg or a detour burns what the formula above says, and heating burns its hours at the heater's rate, rounded up.
 - The route that's judged has the plan's rates, storm reserve, refuges and legs, in the direction that the convoy is heading. It has the latest snow reports, the books' depots, and the sleds that are hauled from each waypoint. No waypoint is on it twice.
-- A use is approved exactly when the fuel that's left is safe, unless 1,000 are already open. Nothing else sets fuel aside.
-- The spare fuel that's shown is exactly the most that's safe to use, and what's left for today is never more than that. A quote calls a use safe by the same rule.
+- A use is approved exactly when the convoy is safe with its fuel set aside, unless 1,000 are already open. Nothing else sets fuel aside.
+- On its route, a safe convoy may burn what's set aside here, at later waypoints, a little at each or never, and still reach a refuge from each with its whole storm reserve.
+- The spare fuel that's shown is exactly the most that's safe to set aside, and what's left for today is never more than that. A quote calls a use safe by the same rule.
 - A convoy that holds a waypoint's reserve, and then burns its whole storm reserve there, still reaches a refuge.
 - A safe convoy can pay for hauling its sleds to each waypoint ahead from what's aboard and the depots before it. Where the only way to a refuge is back, it can pay for the retreat as well. Each depot counts once, even if it's passed twice.
 - The way to a refuge that's shown leads to one, is paid for by the reserve that's shown, and crosses no `may_close` leg in the outbound direction.
 
-**An approval is proved safe only if the use is burned before the convoy drives on.** Hauled on unburned, it costs fuel to haul and takes up room in the tanks, and the approval allows for neither. On example/traverse.json with 105,000 liters aboard, 1,743 hours of heating are approved, and the arrival at Shelf Depot then shows the convoy 833 liters short. So read the allowance after each arrival. If it's short, cancel the use and ask again, since once the use is burned the shortfall is real. That canceling restores safety is only tested.
-
 **Proved about the forecast:**
 - It shows the fuel that the convoy will have at each waypoint, and the least reserve there. Its waypoints are all safe exactly when the convoy is.
-- An outbound convoy's expected delivery is the most of what it hauls to the last waypoint that it could hand over, and still hold the reserve there.
+- An outbound convoy's expected delivery is the most of what it hauls to the last waypoint that it could hand over, and still hold the reserve there, if its approved uses are burned before it drives on.
 - A quote shows how much less that would be after a use. That's never negative, and for a safe use it's at most what the use burns. Approving the use leaves the delivery that was quoted, and takes just its liters from the spare fuel.
 - A safe convoy's daily allowance is the spare fuel, plus what was approved today, shared over the days that are left. Adding up what was approved today is only tested.
 
@@ -103,7 +102,7 @@ The rules about the log and the roles are proved for every route, and checked at
 
 **Only tested:**
 - Each route passes on the right caller, date and event, and sends back the answer.
-- A convoy that follows its forecast is still judged safe after each arrival.
+- A convoy that follows its forecast is still judged safe after each arrival, and after each use is logged as burned or canceled.
 - Which snow and sled reports a new plan keeps, and when a plan is refused.
 - Which waypoint a quote names as the first unsafe one, and whether the use is within today's allowance.
 - Writes and the list of traverses reveal nothing outside a crew.

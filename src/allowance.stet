@@ -2,7 +2,7 @@
 import json { Json }
 import time
 import ./events { Heading }
-import ./forecast { Stop, can_deliver, forecast, is_forecast }
+import ./forecast { Stop, can_deliver, deliverable, forecast, is_forecast }
 import ./plan { Liters }
 import ./safety { Course, is_safe_from, meets }
 import ./traverse { OpenUse, Traverse }
@@ -31,24 +31,28 @@ pub Allowance is Json { writes_null = true }
 
 pub fn allowance(traverse: Traverse, today: time.Date) -> Allowance {
   spec ahead = traverse.course()
-  spec aboard = traverse.free_fuel()
-  claim result.is_safe == is_safe_from(ahead, ahead.here, aboard)
+  spec aboard = traverse.books.carried
+  spec kept = ahead.storm + traverse.set_aside()
+  claim result.is_safe == traverse.can_spare(ahead, 0)
   claim every liters: Int {
     if liters >= 1 {
-      (liters <= result.spare_liters) == is_safe_from(ahead, ahead.here, aboard - liters)
+      (liters <= result.spare_liters) == traverse.can_spare(ahead, liters)
     }
   }
 
   // What's needed is the least that's safe, and the shortfall is what it takes to get to that.
   claim every liters: Int {
     if liters <= ahead.capacity {
-      meets(liters, result.needed_liters) == is_safe_from(ahead, ahead.here, liters)
+      meets(liters, result.needed_liters) == is_safe_from(ahead, ahead.here, liters, kept)
     }
   }
 
   claim match (result.needed_liters, result.shortfall_liters) {
-    (some(needed), some(short)) =>
-      aboard + short - result.spare_liters == needed and short * result.spare_liters == 0
+    (some(needed), some(short)) => if result.is_safe {
+      short == 0
+    } else {
+      aboard + short == needed
+    }
     (none, none) => true
     else => false
   }
@@ -56,14 +60,16 @@ pub fn allowance(traverse: Traverse, today: time.Date) -> Allowance {
   claim 0 <= result.left_today_liters <= result.spare_liters
   claim is_daily_share(result, ahead)
     and result.approved_today_liters == traverse.approved_on(today)
-  claim is_forecast(result.waypoints, ahead, aboard)
+  claim is_forecast(result.waypoints, ahead, aboard, kept)
   claim result.is_safe == result.waypoints.all(stop => stop.is_safe)
-  claim is_delivery(result.delivery_liters, traverse, aboard)
+  claim is_delivery(result.delivery_liters, traverse, traverse.free_fuel())
 
   course = traverse.course()
-  fuel = traverse.free_fuel()
-  needed = course.need_from(course.here)
-  spare = needed.map(least => max(fuel - least, 0)) else 0
+  (fuel, floor) = (traverse.books.carried, traverse.floor())
+  needed = course.need_from(course.here, floor)
+
+  // This can be less than `fuel - needed`, since spare fuel has to be hauled until it's burned.
+  spare = course.lowest_from(course.here, fuel).map(lowest => max(lowest - floor, 0)) else 0
   tenths = course.stretches[course.here..].sum(stretch => stretch.drive.days.units)
   days_left = max(tenths.ceil_div(10), 1)
 
@@ -72,7 +78,6 @@ pub fn allowance(traverse: Traverse, today: time.Date) -> Allowance {
   is_safe = needed is some(least) and fuel >= least
   daily = if is_safe { (spare + approved_today) / days_left } else { 0 }
 
-  stops = forecast(course, fuel)
   Allowance {
     position: traverse.position(),
     heading: traverse.heading,
@@ -87,9 +92,9 @@ pub fn allowance(traverse: Traverse, today: time.Date) -> Allowance {
     approved_today_liters: approved_today,
     left_today_liters: max(daily - approved_today, 0),
     storm_reserve_liters: course.storm,
-    delivery_liters: delivery(traverse, stops),
+    delivery_liters: delivery(traverse.heading, course, traverse.free_fuel()),
     open_uses: traverse.open_uses,
-    waypoints: stops,
+    waypoints: forecast(course, fuel, floor),
   }
 }
 
@@ -115,6 +120,8 @@ pub spec fn is_delivery(delivery: Int, traverse: Traverse, aboard: Int) -> Bool 
 }
 
 // A convoy that's heading home has nothing more to deliver.
-pub fn delivery(traverse: Traverse, stops: [Stop]) -> Liters {
-  if traverse.heading == :homeward { 0 } else { stops[stops.size - 1].deliverable() }
+pub fn delivery(heading: Heading, course: Course, aboard: Int) -> Liters {
+  proved require aboard <= course.capacity
+
+  if heading == :homeward { 0 } else { deliverable(course, aboard) }
 }

@@ -1,6 +1,6 @@
 import json { Json }
 import ./events {
-  Arrival, Event, Heating, Supply, TankLevel, Transfer, Turn, UseBurned, UseCanceled,
+  Arrival, Event, Heating, SledReport, Supply, TankLevel, Transfer, Turn, UseBurned, UseCanceled,
 }
 import ./forecast { Fuel }
 import ./plan { Plan }
@@ -18,8 +18,8 @@ fn arrival(waypoint: Str) -> Event { :arrival(Arrival { waypoint }) }
 
 test "what the legs and the storm days don't need is spare, and is shared over the days" {
   shown = allowance(after(6_000), today)
-  expect shown.is_safe and shown.needed_liters == 4_010 and shown.spare_liters == 1_990
-  expect shown.days_left == 6 and shown.daily_liters == 331
+  expect shown.is_safe and shown.needed_liters == 4_010 and shown.spare_liters == 1_985
+  expect shown.days_left == 6 and shown.daily_liters == 330
 
   // The load lightens on each leg, and the sled is dropped before the last.
   expect shown.waypoints.map(stop => stop.fuel?.burned) == [0, 1_206, 1_205, 1_104]
@@ -72,11 +72,11 @@ test "a use comes out of today's share, and tomorrow's is of what's left" {
   shown = allowance(traverse, today)
   expect shown.carried_liters == 6_000
     and shown.set_aside_liters == 100
-    and shown.spare_liters == 1_890
-  expect shown.daily_liters == 331 and shown.left_today_liters == 231
+    and shown.spare_liters == 1_885
+  expect shown.daily_liters == 330 and shown.left_today_liters == 230
 
   tomorrow = today.plus_days(1) else panic("there's always tomorrow")
-  expect allowance(traverse, tomorrow).left_today_liters == 315
+  expect allowance(traverse, tomorrow).left_today_liters == 314
 
   canceled = after(6_000, [heating, :use_canceled(UseCanceled { use: 1 })])
   expect allowance(canceled, today) == allowance(after(6_000), today)
@@ -88,12 +88,21 @@ test "if fuel that was set aside goes missing, the convoy is short by that too" 
   expect shown.shortfall_liters == 4_070 and shown.left_today_liters == 0
 }
 
-test "a use that's hauled on unburned is judged again, and canceling it makes up the shortfall" {
-  all_the_spare = Event.heating(Heating { hours: 796 })
-  var traverse = after(6_000, [all_the_spare, arrival("Shelf")])
-  expect allowance(traverse, today).shortfall_liters == 1
-  _ = traverse.apply(:use_canceled(UseCanceled { use: 1 }), 3, today)
-  expect allowance(traverse, today).is_safe
+test "a use that's hauled to the end leaves just the storm reserve, as the forecast said" {
+  all_the_spare = Event.heating(Heating { hours: 794 })
+  pole = allowance(after(6_000, [all_the_spare]), today).waypoints[3]
+  expect pole.fuel?.on_arrival == 2_485 and pole.reserve_liters == 2_485
+
+  traverse = after(6_000, [
+    all_the_spare,
+    arrival("Shelf"),
+    arrival("Glacier"),
+    :sled(SledReport { name: "drill", is_hitched: false }),
+    arrival("Pole"),
+    :use_burned(UseBurned { use: 1 }),
+  ])
+
+  expect traverse.books.carried == 500 and allowance(traverse, today).is_safe
 }
 
 const example_json: [u8] = embed "../example/traverse.json"
@@ -104,17 +113,16 @@ fn shortfall_after(take traverse: Traverse, events: [Event]) -> Int? {
   allowance(traverse, today).shortfall_liters
 }
 
-// README.md gives these figures.
-test "the example's largest use is safe if it's burned before the drive, and not if it's after" {
+test "the example's largest use is safe whether it's burned before the drive or after" {
   var traverse = Traverse.new(json.decode<Example>(example_json).plan)
   _ = traverse.apply(:supply(Supply { liters: 105_000 }), 1, today)
-  expect traverse.apply(:heating(Heating { hours: 1_744 }), 2, today) fails :unsafe
-  _ = traverse.apply(:heating(Heating { hours: 1_743 }), 2, today)
+  expect traverse.apply(:heating(Heating { hours: 1_347 }), 2, today) fails :unsafe
+  _ = traverse.apply(:heating(Heating { hours: 1_346 }), 2, today)
 
   (burn, drive) = (Event.use_burned(UseBurned { use: 2 }), arrival("Shelf Depot"))
   expect shortfall_after(traverse, [burn, drive]) == 0
-  expect shortfall_after(traverse, [drive]) == 833
-  expect shortfall_after(traverse, [drive, burn]) == 833
+  expect shortfall_after(traverse, [drive]) == 0
+  expect shortfall_after(traverse, [drive, burn]) == 0
   expect shortfall_after(traverse, [drive, :use_canceled(UseCanceled { use: 2 })]) == 0
 }
 

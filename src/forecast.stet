@@ -42,39 +42,39 @@ spec fn is_fuel_at(fuel: Fuel?, course: Course, at: Int, aboard: Int) -> Bool {
     and has.from_depot == has.on_leaving - has.on_arrival
 }
 
-spec fn is_safe_at(course: Course, at: Int, aboard: Int) -> Bool {
-  arrives_with(course, at, aboard) >= course.storm
-    and can_reach_refuge(course, at, leaves_with(course, at, aboard), course.storm)
+spec fn is_safe_at(course: Course, at: Int, aboard: Int, floor: Size) -> Bool {
+  arrives_with(course, at, aboard) >= floor
+    and can_reach_refuge(course, at, leaves_with(course, at, aboard), floor)
 }
 
-spec fn is_stop_at(stop: Stop, course: Course, at: Size, aboard: Int) -> Bool {
+spec fn is_stop_at(stop: Stop, course: Course, at: Size, aboard: Int, floor: Size) -> Bool {
   stop.name == course.points[at].name
     and is_fuel_at(stop.fuel, course, at, aboard)
-    and stop.reserve_liters == course.reserve_at(at)?.liters
-    and stop.way_to_refuge == course.reserve_at(at)?.way
-    and stop.is_safe == is_safe_at(course, at, aboard)
+    and stop.reserve_liters == course.reserve_at(at, floor)?.liters
+    and stop.way_to_refuge == course.reserve_at(at, floor)?.way
+    and stop.is_safe == is_safe_at(course, at, aboard, floor)
 }
 
-pub spec fn is_forecast(stops: [Stop], course: Course, aboard: Int) -> Bool {
+pub spec fn is_forecast(stops: [Stop], course: Course, aboard: Int, floor: Size) -> Bool {
   stops.size == course.points.size - course.here
-    and every i, stop in stops { is_stop_at(stop, course, course.here + i, aboard) }
+    and every i, stop in stops { is_stop_at(stop, course, course.here + i, aboard, floor) }
 }
 
 // The first stop is where the convoy stands, with `aboard`. A depot there counts once it's loaded.
-pub fn forecast(course: Course, aboard: Int) -> List<Stop> {
+pub fn forecast(course: Course, aboard: Int, floor: Size) -> List<Stop> {
   proved require aboard <= course.capacity
-  claim is_forecast(result, course, aboard)
+  claim is_forecast(result, course, aboard, floor)
 
   // The waypoints never all look safe for a convoy that isn't, or the other way round.
-  claim result.all(stop => stop.is_safe) == is_safe_from(course, course.here, aboard)
+  claim result.all(stop => stop.is_safe) == is_safe_from(course, course.here, aboard, floor)
 
   var stops = List<Stop>()
-  var fuel = Liters.of(aboard).map(liters => Fuel { on_arrival: liters, on_leaving: liters })
+  var fuel = fuel_now(aboard)
   for at in course.here..course.points.size {
     invariant stops.size == at - course.here
     invariant at == course.points.size or is_fuel_at(fuel, course, at, aboard)
 
-    reserve = course.reserve_at(at)
+    reserve = course.reserve_at(at, floor)
     stops.push(Stop {
       name: course.points[at].name,
       fuel,
@@ -82,7 +82,7 @@ pub fn forecast(course: Course, aboard: Int) -> List<Stop> {
       way_to_refuge: reserve?.way,
       is_safe: fuel is some(has)
         and reserve is some(needs)
-        and has.on_arrival >= course.storm
+        and has.on_arrival >= floor
         and has.on_leaving >= needs.liters,
     })
 
@@ -91,18 +91,22 @@ pub fn forecast(course: Course, aboard: Int) -> List<Stop> {
     }
   }
 
-  proof safe_means_safe_at_each(course, course.here, aboard)
+  proof safe_means_safe_at_each(course, course.here, aboard, floor)
   stops
 }
 
-proof fn safe_means_safe_at_each(course: Course, from: Size, aboard: Int) {
+pub proof fn safe_means_safe_at_each(course: Course, from: Size, aboard: Int, floor: Size) {
   require course.here <= from < course.points.size
-  claim (every at in from..course.points.size { is_safe_at(course, at, aboard) })
-    == (arrives_with(course, from, aboard) >= course.storm
-      and is_safe_from(course, from, leaves_with(course, from, aboard)))
+  claim (every at in from..course.points.size { is_safe_at(course, at, aboard, floor) })
+    == (arrives_with(course, from, aboard) >= floor
+      and is_safe_from(course, from, leaves_with(course, from, aboard), floor))
   decreases course.points.size - from
 
-  if from < course.stretches.size { safe_means_safe_at_each(course, from + 1, aboard) }
+  if from < course.stretches.size { safe_means_safe_at_each(course, from + 1, aboard, floor) }
+}
+
+fn fuel_now(aboard: Int) -> Fuel? {
+  Liters.of(aboard).map(liters => Fuel { on_arrival: liters, on_leaving: liters })
 }
 
 fn drive_on(course: Course, from: Int, aboard: Liters) -> Fuel? {
@@ -120,11 +124,24 @@ pub spec fn can_deliver(course: Course, aboard: Int, liters: Int) -> Bool {
     and can_reach_refuge(course, end, leaves_with(course, end, aboard) - liters, course.storm)
 }
 
-// How much of what it hauls to this stop the convoy could hand over, and still hold its reserve.
-pub fn Stop.deliverable(self) -> Liters {
-  fuel = @fuel else return 0
-  reserve = @reserve_liters else return 0
-  max(min(fuel.on_arrival, fuel.on_leaving - reserve), 0)
+// How much of what it hauls to the end the convoy could hand over, and still hold its reserve.
+pub fn deliverable(course: Course, aboard: Int) -> Liters {
+  proved require aboard <= course.capacity
+  claim every liters: Int {
+    if liters >= 1 { (liters <= result) == can_deliver(course, aboard, liters) }
+  }
+
+  end = course.stretches.size
+  var fuel = fuel_now(aboard)
+  for at in course.here..end {
+    invariant is_fuel_at(fuel, course, at, aboard)
+
+    if fuel is some(has) { fuel = drive_on(course, at, has.on_leaving) }
+  }
+
+  at_end = fuel else return 0
+  reserve = course.reserve_at(end, course.storm) else return 0
+  max(min(at_end.on_arrival, at_end.on_leaving - reserve.liters), 0)
 }
 
 // Setting out with less never leaves more at a later point. Nor does it cost more there than was

@@ -7,51 +7,140 @@ pub proof fn a_storm_never_strands_the_convoy(course: Course, at: Size, fuel: In
   require can_reach_refuge(course, at, fuel, course.storm)
   claim can_reach_refuge(course, at, fuel - course.storm, 0)
 
-  retreat_outlasts_storm(course, at, course.points[at].sled_kg, fuel, fuel - course.storm)
-  way_on_outlasts_storm(course, at, fuel, fuel - course.storm)
+  retreat_outlasts_loss(
+    course,
+    at,
+    course.points[at].sled_kg,
+    fuel,
+    course.storm,
+    fuel - course.storm,
+    0,
+  )
+  way_on_outlasts_loss(course, at, fuel, course.storm, fuel - course.storm, 0)
 }
 
-proof fn retreat_outlasts_storm(course: Course, at: Size, sled_kg: Kg, fuel: Int, less: Int) {
-  require at < course.points.size and fuel - course.storm <= less <= fuel
-  claim if can_retreat(course, at, sled_kg, fuel, course.storm) {
-    can_retreat(course, at, sled_kg, less, 0)
+// Whether a convoy that burns `burns[0]` at point `at`, `burns[1]` at the next, and so on, is safe
+// with its whole storm reserve after each of them.
+spec fn stays_safe(course: Course, at: Int, fuel: Int, burns: [Liters]) -> Bool {
+  decreases burns.size
+
+  aboard = fuel - (burns.first() else 0)
+  if at < 0 or not is_safe_from(course, at, aboard, course.storm) { return false }
+  if burns.is_empty() or at >= course.stretches.size { return true }
+
+  left = fuel_after(course.rates, course.stretches[at].drive, course.points[at].sled_kg, aboard)
+  stays_safe(course, at + 1, loaded(course, left, course.points[at + 1].depot), burns[1..])
+}
+
+// What's been set aside may be burned here, at later points, a little at each, or never.
+pub proof fn uses_are_safe_wherever_burned(
+  course: Course,
+  at: Size,
+  fuel: Int,
+  set_aside: Int,
+  burns: [Liters],
+) {
+  require is_safe_from(course, at, fuel, course.storm + set_aside) and burns.sum() <= set_aside
+  claim stays_safe(course, at, fuel, burns)
+  decreases burns.size
+
+  burned = burns.first() else 0
+  (aboard, floor) = (fuel - burned, course.storm + set_aside)
+  safety_outlasts_loss(course, at, fuel, floor, aboard, course.storm)
+  safety_outlasts_loss(course, at, fuel, floor, aboard, floor - burned)
+  if not burns.is_empty() and at < course.stretches.size {
+    left = fuel_after(course.rates, course.stretches[at].drive, course.points[at].sled_kg, aboard)
+    next = loaded(course, left, course.points[at + 1].depot)
+    uses_are_safe_wherever_burned(course, at + 1, next, set_aside - burned, burns[1..])
+  }
+}
+
+// A safe convoy that loses some fuel is still safe, with a floor that's at least that much lower.
+pub proof fn safety_outlasts_loss(
+  course: Course,
+  at: Size,
+  fuel: Int,
+  floor: Int,
+  less: Int,
+  lower: Int,
+) {
+  require is_safe_from(course, at, fuel, floor)
+  require lower >= 0 and 0 <= fuel - less <= floor - lower
+  claim is_safe_from(course, at, less, lower)
+  decreases course.points.size - at
+
+  sled_kg = course.points[at].sled_kg
+  retreat_outlasts_loss(course, at, sled_kg, fuel, floor, less, lower)
+  way_on_outlasts_loss(course, at, fuel, floor, less, lower)
+  if at < course.stretches.size {
+    (drive, depot) = (course.stretches[at].drive, course.points[at + 1].depot)
+    a_loss_never_grows(course.rates, drive, sled_kg, fuel, less)
+    next = loaded(course, fuel_after(course.rates, drive, sled_kg, fuel), depot)
+    less_next = loaded(course, fuel_after(course.rates, drive, sled_kg, less), depot)
+    safety_outlasts_loss(course, at + 1, next, floor, less_next, lower)
+  }
+}
+
+proof fn retreat_outlasts_loss(
+  course: Course,
+  at: Size,
+  sled_kg: Kg,
+  fuel: Int,
+  floor: Int,
+  less: Int,
+  lower: Int,
+) {
+  require at < course.points.size and lower >= 0 and 0 <= fuel - less <= floor - lower
+  claim if can_retreat(course, at, sled_kg, fuel, floor) {
+    can_retreat(course, at, sled_kg, less, lower)
   }
 
-  if at > 0 and fuel >= course.storm {
+  if at > 0 and fuel >= floor {
     drive = course.stretches[at - 1].drive
     depot = if at - 1 <= course.here { course.points[at - 1].depot } else { 0 }
     a_loss_never_grows(course.rates, drive, sled_kg, fuel, less)
     left = fuel_after(course.rates, drive, sled_kg, fuel)
     less_left = fuel_after(course.rates, drive, sled_kg, less)
     if left >= 0 {
-      retreat_outlasts_storm(
+      retreat_outlasts_loss(
         course,
         at - 1,
         sled_kg,
         loaded(course, left, depot),
+        floor,
         loaded(course, less_left, depot),
+        lower,
       )
     }
   }
 }
 
-proof fn way_on_outlasts_storm(course: Course, at: Size, fuel: Int, less: Int) {
-  require at < course.points.size and fuel - course.storm <= less <= fuel
-  claim if can_press_on(course, at, fuel, course.storm) { can_press_on(course, at, less, 0) }
+proof fn way_on_outlasts_loss(
+  course: Course,
+  at: Size,
+  fuel: Int,
+  floor: Int,
+  less: Int,
+  lower: Int,
+) {
+  require at < course.points.size and lower >= 0 and 0 <= fuel - less <= floor - lower
+  claim if can_press_on(course, at, fuel, floor) { can_press_on(course, at, less, lower) }
   decreases course.points.size - at
 
-  if at < course.stretches.size and fuel >= course.storm {
+  if at < course.stretches.size and fuel >= floor {
     drive = course.stretches[at].drive
     (sled_kg, depot) = (course.points[at].sled_kg, course.points[at + 1].depot)
     a_loss_never_grows(course.rates, drive, sled_kg, fuel, less)
     left = fuel_after(course.rates, drive, sled_kg, fuel)
     less_left = fuel_after(course.rates, drive, sled_kg, less)
     if left >= 0 {
-      way_on_outlasts_storm(
+      way_on_outlasts_loss(
         course,
         at + 1,
         loaded(course, left, depot),
+        floor,
         loaded(course, less_left, depot),
+        lower,
       )
     }
   }
@@ -99,7 +188,7 @@ spec fn stock_between(course: Course, first: Int, last: Int) -> Int {
 // what's aboard and the depots before that point, counting each once. So a depot never pays for
 // the drive to itself, and nor does one further on.
 pub proof fn only_real_fuel_counts(course: Course, at: Size, to: Size, fuel: Int) {
-  require at < to < course.points.size and is_safe_from(course, at, fuel)
+  require at < to < course.points.size and is_safe_from(course, at, fuel, course.storm)
   claim fuel + stock_between(course, at, to) >= burn_onward(course, at, to) + course.storm
   decreases to - at
 
@@ -134,8 +223,8 @@ spec fn is_real_way_back(course: Course, at: Int, sled_kg: Int, fuel: Int) -> Bo
   }
 }
 
-proof fn a_retreat_is_real(course: Course, at: Size, sled_kg: Kg, fuel: Int) {
-  require can_retreat(course, at, sled_kg, fuel, course.storm)
+proof fn a_retreat_is_real(course: Course, at: Size, sled_kg: Kg, fuel: Int, floor: Int) {
+  require can_retreat(course, at, sled_kg, fuel, floor) and floor >= course.storm
   claim is_real_way_back(course, at, sled_kg, fuel)
 
   if not course.points[at].is_refuge {
@@ -143,7 +232,7 @@ proof fn a_retreat_is_real(course: Course, at: Size, sled_kg: Kg, fuel: Int) {
     depot = if at - 1 <= course.here { course.points[at - 1].depot } else { 0 }
     left = fuel_after(course.rates, drive, sled_kg, fuel)
     a_loss_never_grows(course.rates, drive, sled_kg, fuel, course.storm)
-    a_retreat_is_real(course, at - 1, sled_kg, loaded(course, left, depot))
+    a_retreat_is_real(course, at - 1, sled_kg, loaded(course, left, depot), floor)
   }
 }
 
@@ -162,8 +251,8 @@ spec fn is_real_way_on(course: Course, at: Int, fuel: Int) -> Bool {
     }
 }
 
-proof fn a_way_on_is_real(course: Course, at: Size, fuel: Int) {
-  require can_press_on(course, at, fuel, course.storm)
+proof fn a_way_on_is_real(course: Course, at: Size, fuel: Int, floor: Int) {
+  require can_press_on(course, at, fuel, floor) and floor >= course.storm
   claim is_real_way_on(course, at, fuel)
   decreases course.points.size - at
 
@@ -171,16 +260,16 @@ proof fn a_way_on_is_real(course: Course, at: Size, fuel: Int) {
     (drive, sled_kg) = (course.stretches[at].drive, course.points[at].sled_kg)
     left = fuel_after(course.rates, drive, sled_kg, fuel)
     a_loss_never_grows(course.rates, drive, sled_kg, fuel, course.storm)
-    a_way_on_is_real(course, at + 1, loaded(course, left, course.points[at + 1].depot))
+    a_way_on_is_real(course, at + 1, loaded(course, left, course.points[at + 1].depot), floor)
   }
 }
 
 // A crew that holds the reserve that it's shown, and goes the way that it's shown, finds a refuge.
-pub proof fn the_reserve_pays_for_its_way(course: Course, at: Size) {
-  require at < course.points.size
+pub proof fn the_reserve_pays_for_its_way(course: Course, at: Size, floor: Size) {
+  require at < course.points.size and floor >= course.storm
 
   spec point = course.points[at]
-  claim if course.reserve_at(at) is some(reserve) {
+  claim if course.reserve_at(at, floor) is some(reserve) {
     match reserve.way {
       :stay => point.is_refuge
       :back => is_real_way_back(course, at, point.sled_kg, reserve.liters)
@@ -188,9 +277,12 @@ pub proof fn the_reserve_pays_for_its_way(course: Course, at: Size) {
     }
   }
 
-  if course.reserve_at(at) is some(reserve) {
-    if reserve.way == :back { a_retreat_is_real(course, at, point.sled_kg, reserve.liters) }
-    if reserve.way == :onward { a_way_on_is_real(course, at, reserve.liters) }
+  if course.reserve_at(at, floor) is some(reserve) {
+    if reserve.way == :back {
+      a_retreat_is_real(course, at, point.sled_kg, reserve.liters, floor)
+    }
+
+    if reserve.way == :onward { a_way_on_is_real(course, at, reserve.liters, floor) }
   }
 }
 
@@ -204,7 +296,8 @@ spec fn has_open_way_on(course: Course, at: Int) -> Bool {
 // Where the only way to a refuge is back, a safe convoy can pay for the drive out to that point
 // and for the whole retreat from it. A depot that it passes twice counts once.
 pub proof fn no_depot_counts_twice(course: Course, turn: Size, to: Size, fuel: Int) {
-  require course.here <= turn < course.points.size and is_safe_from(course, course.here, fuel)
+  require course.here <= turn < course.points.size
+  require is_safe_from(course, course.here, fuel, course.storm)
   require not has_open_way_on(course, turn) and is_on_way_back(course, turn, to)
   claim fuel + stock_between(course, min(to, course.here), turn + 1)
     >= burn_onward(course, course.here, turn)
@@ -215,7 +308,7 @@ pub proof fn no_depot_counts_twice(course: Course, turn: Size, to: Size, fuel: I
 }
 
 proof fn out_and_back(course: Course, at: Size, turn: Size, to: Size, fuel: Int) {
-  require at <= turn < course.points.size and is_safe_from(course, at, fuel)
+  require at <= turn < course.points.size and is_safe_from(course, at, fuel, course.storm)
   require not has_open_way_on(course, turn) and is_on_way_back(course, turn, to)
   claim fuel
       + stock_between(course, at, turn + 1)
@@ -228,7 +321,7 @@ proof fn out_and_back(course: Course, at: Size, turn: Size, to: Size, fuel: Int)
   sled_kg = course.points[at].sled_kg
   if at == turn {
     pressing_on_needs_an_open_way(course, at, fuel)
-    a_retreat_is_real(course, at, sled_kg, fuel)
+    a_retreat_is_real(course, at, sled_kg, fuel, course.storm)
   } else {
     drive = course.stretches[at].drive
     left = fuel_after(course.rates, drive, sled_kg, fuel)

@@ -88,14 +88,14 @@ test "the allowance follows what the mechanics log" with scenarios {
   with_server(() => {
     convoy = crewed()
     _ = convoy.log(convoy.planner, `{"type":"supply","liters":6000}`)
-    expect convoy.leader.get("{convoy.path}/allowance").int_at("daily_liters") == 331
+    expect convoy.leader.get("{convoy.path}/allowance").int_at("daily_liters") == 330
 
     _ = convoy.log(convoy.mechanic, `{"type":"arrival","waypoint":"Shelf","tank_liters":4700}`)
-    expect convoy.leader.get("{convoy.path}/allowance").int_at("spare_liters") == 1_895
+    expect convoy.leader.get("{convoy.path}/allowance").int_at("spare_liters") == 1_891
 
     _ = convoy.log(convoy.mechanic, `{"type":"snow","leg_to":"Pole","snow":"deep"}`)
     shown = convoy.leader.get("{convoy.path}/allowance")
-    expect shown.int_at("spare_liters") == 890
+    expect shown.int_at("spare_liters") == 888
     expect shown.text_at("waypoints.0.way_to_refuge") == "back"
   })
 }
@@ -154,10 +154,10 @@ test "a quote changes nothing, and an approval does what was quoted" with scenar
     after = convoy.leader.get(allowance)
     expect after.int_at("delivery_liters")
       == before.int_at("delivery_liters") - quoted.int_at("takes_from_delivery_liters")
-    expect after.int_at("left_today_liters") == 31
+    expect after.int_at("left_today_liters") == 30
 
     wait(day)
-    expect convoy.leader.get(allowance).int_at("left_today_liters") == 281
+    expect convoy.leader.get(allowance).int_at("left_today_liters") == 280
   })
 }
 
@@ -171,7 +171,7 @@ test "a planner's new plan changes the allowance" with scenarios {
     expect convoy.planner.put(path, stormier.replace("Shelf", "Pole")).text_at("error")
       == "repeated_waypoint"
     expect convoy.planner.put(path, stormier).status() == 204
-    expect convoy.leader.get("{convoy.path}/allowance").int_at("spare_liters") == 1_588
+    expect convoy.leader.get("{convoy.path}/allowance").int_at("spare_liters") == 1_585
   })
 }
 

@@ -49,7 +49,10 @@ fn Model.is_refuge(self) -> Bool {
   if @at == 0 { @plan.start.is_refuge } else { @plan.legs[@at - 1].to.is_refuge }
 }
 
-fn Model.storm(self) -> Int { @plan.storm_days * @plan.rates.storm_liters_per_day }
+// What the tractors may not burn: the storm reserve, and all that's promised.
+fn Model.kept(self) -> Int {
+  @plan.storm_days * @plan.rates.storm_liters_per_day + @promised.values().sum()
+}
 
 fn Model.cost(self, km: Int, tenths_of_days: Int, snow: Snow) -> Int {
   (rates, percents) = (@plan.rates, @plan.rates.snow_percent)
@@ -85,10 +88,10 @@ fn Model.load_and_drop(edit self, step: Int) {
   }
 }
 
-// Drives one leg and loads the depot there. Returns false if that would touch the storm reserve.
+// Drives one leg and loads the depot there. Returns false if that would touch what's kept.
 fn Model.drive(edit self, step: Int) -> Bool {
   @haul(step)
-  if @tanks < @storm() { return false }
+  if @tanks < @kept() { return false }
 
   @load_and_drop(step)
   true
@@ -107,15 +110,17 @@ fn Model.escapes(self, step: Int) -> Bool {
   true
 }
 
-fn Model.holds_reserve(self) -> Bool { @tanks >= @storm() and (@escapes(1) or @escapes(-1)) }
+fn Model.holds_reserve(self) -> Bool { @tanks >= @kept() and (@escapes(1) or @escapes(-1)) }
 
 // The convoy once it has burned `liters`, and all that it has promised.
 fn Model.after_using(self, liters: Int) -> Model {
   Model { ..self, tanks: @tanks - liters - @promised.values().sum(), promised: Map() }
 }
 
+// Drives on with `liters` more promised, under a number that no event has, and none of it burned.
 pub fn Model.first_unsafe_waypoint(self, liters: Int) -> Text? {
-  var convoy = @after_using(liters)
+  var convoy = copy self
+  convoy.promised[-1] = liters
   while convoy.holds_reserve() {
     if not convoy.has_leg(@step) { return none }
     if not convoy.drive(@step) { break }

@@ -3,13 +3,13 @@ import json { Json }
 import time
 import ./allowance { allowance, delivery, is_delivery }
 import ./events { Event, Use }
-import ./forecast { a_use_costs_at_most_itself, forecast }
+import ./forecast { a_use_costs_at_most_itself, forecast, safe_means_safe_at_each }
 import ./plan { Liters }
-import ./safety { is_safe_from }
+import ./safety { is_safe_from, safety_outlasts_loss }
 import ./traverse { Traverse }
 
-// The delivery may lose less than the use burns, since fuel that's gone isn't hauled, and a depot
-// may refill the tanks.
+// The delivery is for a use that's burned before the convoy drives on. It may lose less than the
+// use burns, since fuel that's gone isn't hauled, and a depot may refill the tanks.
 pub data Quote {
   liters: Int,
   is_safe: Bool,
@@ -24,7 +24,7 @@ pub Quote is Json { writes_null = true }
 pub fn quote(traverse: Traverse, use: Use, today: time.Date) -> Quote {
   spec ahead = traverse.course()
   claim result.liters == traverse.liters_for(use)
-  claim result.is_safe == is_safe_from(ahead, ahead.here, traverse.free_fuel() - result.liters)
+  claim result.is_safe == traverse.can_spare(ahead, result.liters)
   claim result.is_safe == (result.first_unsafe_waypoint is none)
   claim if result.is_within_today { result.is_safe }
 
@@ -39,14 +39,20 @@ pub fn quote(traverse: Traverse, use: Use, today: time.Date) -> Quote {
 
   liters = traverse.liters_for(use)
   without = allowance(traverse, today)
-  stops = forecast(traverse.course(), traverse.free_fuel() - liters)
-  delivery_after = delivery(traverse, stops)
-  proof a_use_costs_at_most_itself(
-    ahead,
-    ahead.stretches.size,
-    traverse.free_fuel(),
-    traverse.free_fuel() - liters,
-  )
+  course = traverse.course()
+  (carried, floor) = (traverse.books.carried, traverse.floor() + liters)
+  stops = forecast(course, carried, floor)
+  left = traverse.free_fuel() - liters
+  delivery_after = delivery(traverse.heading, course, left)
+
+  prove if liters <= without.spare_liters {
+    is_safe_from(ahead, ahead.here, left, ahead.storm)
+  } by {
+    safety_outlasts_loss(ahead, ahead.here, carried, floor, left, ahead.storm)
+  }
+
+  proof safe_means_safe_at_each(ahead, ahead.here, left, ahead.storm)
+  proof a_use_costs_at_most_itself(ahead, ahead.stretches.size, traverse.free_fuel(), left)
   Quote {
     liters,
     is_safe: liters <= without.spare_liters,

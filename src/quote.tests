@@ -30,7 +30,7 @@ test "a use takes nothing from the delivery if a depot then fills the tanks" {
 test "a quote for an unsafe use names the first waypoint that it would endanger" {
   traverse = supplied([Supply { liters: 6_000 }])
   (hours, waypoint) =
-    each((Hours(797), "Glacier"), (Hours(1_400), "Shelf"), (Hours(2_400), "Coast"))
+    each((Hours(795), "Glacier"), (Hours(1_400), "Shelf"), (Hours(2_400), "Coast"))
   quoted = quote(traverse, heating(hours), today)
   expect not quoted.is_safe and quoted.first_unsafe_waypoint == waypoint
 }

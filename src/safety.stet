@@ -2,9 +2,12 @@
 //
 // The spec functions state the rule by driving forward with a given amount of fuel. The code works
 // backward from each refuge, and is proved to find exactly the least amount that passes.
-part harms
+//
+// A `floor` is fuel that has to stay aboard all the way: the storm reserve, and any that's set
+// aside for uses. It's hauled and takes up room like the rest, but no drive may burn it.
+part harms, margin
 
-import ./burn { Drive, Kg, exact_burn, fuel_after, fuel_to_arrive_with }
+import ./burn { Drive, Kg, burn, exact_burn, fuel_after, fuel_to_arrive_with }
 import ./plan { Liters, Rates }
 
 // `sled_kg` is what's hitched when the convoy leaves this point, whichever way it then goes.
@@ -62,17 +65,17 @@ pub spec fn can_reach_refuge(course: Course, at: Int, fuel: Int, floor: Int) -> 
 }
 
 // Whether a convoy that leaves point `at` with `fuel` gets to the end of the course, and could
-// reach a refuge from there and from each later point, all without touching the storm reserve.
-pub spec fn is_safe_from(course: Course, at: Int, fuel: Int) -> Bool {
+// reach a refuge from there and from each later point, all without touching `floor`.
+pub spec fn is_safe_from(course: Course, at: Int, fuel: Int, floor: Int) -> Bool {
   decreases course.points.size - at
 
   if at < 0 or at >= course.points.size { return false }
-  if not can_reach_refuge(course, at, fuel, course.storm) { return false }
+  if not can_reach_refuge(course, at, fuel, floor) { return false }
   if at == course.stretches.size { return true }
 
   left = fuel_after(course.rates, course.stretches[at].drive, course.points[at].sled_kg, fuel)
-  left >= course.storm
-    and is_safe_from(course, at + 1, loaded(course, left, course.points[at + 1].depot))
+  left >= floor
+    and is_safe_from(course, at + 1, loaded(course, left, course.points[at + 1].depot), floor)
 }
 
 // ## The least fuel
@@ -85,81 +88,89 @@ fn Course.if_it_fits(self, liters: Int) -> Liters? {
 }
 
 // The least fuel to start a drive with, so as to have `need` once the depot at its end is loaded.
-fn Course.need_before(self, drive: Drive, sled_kg: Kg, depot: Liters, need: Liters?) -> Liters? {
+fn Course.need_before(
+  self,
+  drive: Drive,
+  sled_kg: Kg,
+  depot: Liters,
+  need: Liters?,
+  floor: Size,
+) -> Liters? {
   require if need is some(least) { least <= @capacity }
-  claim if result is some(least) { @storm <= least <= @capacity }
+  claim if result is some(least) { floor <= least <= @capacity }
   claim every fuel: Int {
     if 0 <= fuel <= @capacity {
       left = fuel_after(@rates, drive, sled_kg, fuel)
-      meets(fuel, result) == (left >= @storm and meets(loaded(self, left, depot), need))
+      meets(fuel, result) == (left >= floor and meets(loaded(self, left, depot), need))
     }
   }
 
-  on_arrival = max((try need) - depot, @storm)
+  on_arrival = max((try need) - depot, floor)
   @if_it_fits(try fuel_to_arrive_with(@rates, drive, sled_kg, on_arrival))
 }
 
-fn Course.need_to_retreat(self, at: Size, sled_kg: Kg) -> Liters? {
+fn Course.need_to_retreat(self, at: Size, sled_kg: Kg, floor: Size) -> Liters? {
   require at < @points.size
   claim terminates
-  claim if result is some(least) { @storm <= least <= @capacity }
+  claim if result is some(least) { floor <= least <= @capacity }
   claim every fuel: Int {
     if fuel <= @capacity {
-      meets(fuel, result) == can_retreat(self, at, sled_kg, fuel, @storm)
+      meets(fuel, result) == can_retreat(self, at, sled_kg, fuel, floor)
     }
   }
 
-  if @points[at].is_refuge { return @if_it_fits(@storm) }
+  if @points[at].is_refuge { return @if_it_fits(floor) }
   if at == 0 or @stretches[at - 1].may_close_back { return none }
 
   depot = if at - 1 <= @here { @points[at - 1].depot } else { 0 }
 
   // allow(deep-input): it goes one level down for each leg, and a plan has at most 500.
-  @need_before(@stretches[at - 1].drive, sled_kg, depot, @need_to_retreat(at - 1, sled_kg))
+  from_there = @need_to_retreat(at - 1, sled_kg, floor)
+  @need_before(@stretches[at - 1].drive, sled_kg, depot, from_there, floor)
 }
 
-fn Course.need_to_press_on(self, at: Size) -> Liters? {
+fn Course.need_to_press_on(self, at: Size, floor: Size) -> Liters? {
   require at < @points.size
   claim terminates
-  claim if result is some(least) { @storm <= least <= @capacity }
+  claim if result is some(least) { floor <= least <= @capacity }
   claim every fuel: Int {
-    if fuel <= @capacity { meets(fuel, result) == can_press_on(self, at, fuel, @storm) }
+    if fuel <= @capacity { meets(fuel, result) == can_press_on(self, at, fuel, floor) }
   }
 
-  if @points[at].is_refuge { return @if_it_fits(@storm) }
+  if @points[at].is_refuge { return @if_it_fits(floor) }
   if at == @stretches.size or @stretches[at].may_close_onward { return none }
 
   // allow(deep-input): it goes one level down for each leg, and a plan has at most 500.
-  later = @need_to_press_on(at + 1)
-  @need_before(@stretches[at].drive, @points[at].sled_kg, @points[at + 1].depot, later)
+  later = @need_to_press_on(at + 1, floor)
+  @need_before(@stretches[at].drive, @points[at].sled_kg, @points[at + 1].depot, later, floor)
 }
 
 pub type Way = stay | back | onward
 pub data Reserve { liters: Liters, way: Way }
 
 // Whether a reserve is enough for the way that it names.
-pub spec fn leads_to_refuge(course: Course, at: Int, reserve: Reserve) -> Bool {
+pub spec fn leads_to_refuge(course: Course, at: Int, reserve: Reserve, floor: Int) -> Bool {
   match reserve.way {
     :stay => course.points[at].is_refuge
-    :back => can_retreat(course, at, course.points[at].sled_kg, reserve.liters, course.storm)
-    :onward => can_press_on(course, at, reserve.liters, course.storm)
+    :back => can_retreat(course, at, course.points[at].sled_kg, reserve.liters, floor)
+    :onward => can_press_on(course, at, reserve.liters, floor)
   }
 }
 
-// The least fuel with which to reach a refuge from point `at`, including the storm reserve.
-pub fn Course.reserve_at(self, at: Size) -> Reserve? {
+// The least fuel with which to reach a refuge from point `at`, including `floor`.
+pub fn Course.reserve_at(self, at: Size, floor: Size) -> Reserve? {
   require at < @points.size
-  claim if result is some(reserve) { @storm <= reserve.liters <= @capacity }
+  claim if result is some(reserve) { floor <= reserve.liters <= @capacity }
   claim every fuel: Int {
     if fuel <= @capacity {
-      meets(fuel, result?.liters) == can_reach_refuge(self, at, fuel, @storm)
+      meets(fuel, result?.liters) == can_reach_refuge(self, at, fuel, floor)
     }
   }
 
-  claim if result is some(reserve) { leads_to_refuge(self, at, reserve) }
+  claim if result is some(reserve) { leads_to_refuge(self, at, reserve, floor) }
 
-  back = @need_to_retreat(at, @points[at].sled_kg)
-  match (back, @need_to_press_on(at)) {
+  back = @need_to_retreat(at, @points[at].sled_kg, floor)
+  match (back, @need_to_press_on(at, floor)) {
     (some(liters), _) if @points[at].is_refuge => Reserve { liters, way: :stay }
     (some(liters), some(onward)) if liters <= onward => Reserve { liters, way: :back }
     (_, some(liters)) => Reserve { liters, way: :onward }
@@ -169,19 +180,20 @@ pub fn Course.reserve_at(self, at: Size) -> Reserve? {
 }
 
 // The least fuel to leave point `at` with, so as to be safe there and at each later point.
-pub fn Course.need_from(self, at: Size) -> Liters? {
+pub fn Course.need_from(self, at: Size, floor: Size) -> Liters? {
   require at < @points.size
   claim terminates
-  claim if result is some(least) { @storm <= least <= @capacity }
+  claim if result is some(least) { floor <= least <= @capacity }
   claim every fuel: Int {
-    if fuel <= @capacity { meets(fuel, result) == is_safe_from(self, at, fuel) }
+    if fuel <= @capacity { meets(fuel, result) == is_safe_from(self, at, fuel, floor) }
   }
 
-  reserve = try @reserve_at(at)
+  reserve = try @reserve_at(at, floor)
   if at == @stretches.size { return reserve.liters }
 
   // allow(deep-input): it goes one level down for each leg, and a plan has at most 500.
-  later = @need_from(at + 1)
-  to_go_on = @need_before(@stretches[at].drive, @points[at].sled_kg, @points[at + 1].depot, later)
+  later = @need_from(at + 1, floor)
+  to_go_on =
+    @need_before(@stretches[at].drive, @points[at].sled_kg, @points[at + 1].depot, later, floor)
   max(reserve.liters, try to_go_on)
 }

@@ -25,10 +25,9 @@ pub type Traverse {
   claim @plan.has_distinct_waypoints()
   claim @books.carried <= @plan.capacity_liters
   claim @open_uses.size <= max_open_uses
-  // No method, even one that's added later, sets more fuel aside unless what's left is safe.
+  // No method, even one that's added later, sets more fuel aside unless the convoy is then safe.
   claim every method {
-    ahead = @course()
-    @set_aside() <= (old self).set_aside() or is_safe_from(ahead, ahead.here, @free_fuel())
+    @set_aside() <= (old self).set_aside() or @can_spare(@course(), 0)
   }
 
 pub Traverse is store.Row
@@ -92,21 +91,18 @@ pub fn Traverse.apply(edit self, event: Event, number: Int, today: time.Date) ->
     succeeds == (makes_sense(old self, event) and fits(old self, event))
   }
 
-  // Whatever the event, it adds a use only if what's left is safe.
+  // Whatever the event, it adds a use only if the convoy is then safe.
   spec ahead = (old self).course()
-  claim if @open_uses.any(open => not (old @open_uses).has(open)) {
-    is_safe_from(ahead, ahead.here, @free_fuel())
-  }
+  claim if @open_uses.any(open => not (old @open_uses).has(open)) { @can_spare(ahead, 0) }
 
   // A use is approved exactly when it's safe.
   spec before = old self
   claim if event is :heating(heating) {
-    succeeds
-      == may_approve(before, ahead, before.free_fuel() - before.liters_for(:heating(heating)))
+    succeeds == may_approve(before, ahead, before.liters_for(:heating(heating)))
   }
 
   claim if event is :detour(detour) {
-    succeeds == may_approve(before, ahead, before.free_fuel() - before.liters_for(:detour(detour)))
+    succeeds == may_approve(before, ahead, before.liters_for(:detour(detour)))
   }
 
   match event {

@@ -102,9 +102,9 @@ test "fuel is delivered only at the destination" {
 }
 
 test "a use is allowed up to the last spare liter, and no further" {
-  var traverse = fueled()  // 1,990 L are spare, and the heater burns 2.5 L an hour.
-  expect traverse.log(:heating(Heating { hours: 796.1 })) fails :unsafe
-  expect traverse.log(:heating(Heating { hours: 796 })) == Line {}
+  var traverse = fueled()  // 1,985 L are spare, and the heater burns 2.5 L an hour.
+  expect traverse.log(:heating(Heating { hours: 794.1 })) fails :unsafe
+  expect traverse.log(:heating(Heating { hours: 794 })) == Line {}
   expect traverse.log(:heating(Heating { hours: 0.1 })) fails :unsafe
 }
 

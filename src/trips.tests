@@ -231,7 +231,7 @@ fn follow(edit traverse: Traverse, stop: Stop) {
   }
 }
 
-test "a crew that burns all its spare fuel, and then follows the forecast, stays safe" (seed: u64) {
+test "a crew that keeps only what it needs, and then follows the forecast, stays safe" (seed: u64) {
   take_trip(seed, (start, _) => {
     if not allowance(start, today).is_safe { return }
 
@@ -240,9 +240,10 @@ test "a crew that burns all its spare fuel, and then follows the forecast, stays
       expect accepts(edit traverse, :use_burned(UseBurned { use: open.number }), 0)
     }
 
-    spare = allowance(traverse, today).spare_liters
-    if spare > 0 {
-      expect accepts(edit traverse, :burn(Burn { liters: spare, reason: :camp }), 0)
+    needed = allowance(traverse, today).needed_liters else panic("it's safe")
+    extra = traverse.books.carried - needed
+    if extra > 0 {
+      expect accepts(edit traverse, :burn(Burn { liters: extra, reason: :camp }), 0)
     }
 
     promised = allowance(traverse, today)

@@ -2,6 +2,7 @@
 //
 // An approved use is set aside, and stays in the books as carried until it's logged as burned. If
 // it were booked as burned at once, a tank reading in between would make it spare again.
+// Nothing says where it will be burned, so it's judged as hauled all the way: the worst case.
 part of traverse
 
 const max_open_uses = 1_000
@@ -15,6 +16,15 @@ pub fn Traverse.free_fuel(self) -> Int {
   claim result + @open_uses.sum(open => open.liters) == @books.carried
 
   @books.carried - @set_aside()
+}
+
+// The fuel that no drive may burn.
+pub fn Traverse.floor(self) -> Size { @plan.storm_liters() + @set_aside() }
+
+// Whether the convoy would be safe on its course `ahead`, with `liters` more set aside.
+pub spec fn Traverse.can_spare(self, ahead: Course, liters: Int) -> Bool {
+  set_aside = @open_uses.sum(open => open.liters) + liters
+  is_safe_from(ahead, ahead.here, @books.carried, ahead.storm + set_aside)
 }
 
 pub fn Traverse.approved_on(self, day: time.Date) -> Size { @approved_by_day.get(day) else 0 }
@@ -45,16 +55,16 @@ pub fn Traverse.liters_for(self, use: Use) -> Int {
   }
 }
 
-spec fn may_approve(traverse: Traverse, ahead: Course, left: Int) -> Bool {
-  is_safe_from(ahead, ahead.here, left) and traverse.open_uses.size < max_open_uses
+spec fn may_approve(traverse: Traverse, ahead: Course, liters: Int) -> Bool {
+  traverse.can_spare(ahead, liters) and traverse.open_uses.size < max_open_uses
 }
 
 fn Traverse.approve(edit self, use: Use, number: Int, today: time.Date) {
   spec ahead = (old self).course()
-  spec left = (old self).free_fuel() - (old self).liters_for(use)
-  claim succeeds == may_approve(old self, ahead, left)
+  spec asked = (old self).liters_for(use)
+  claim succeeds == may_approve(old self, ahead, asked)
   claim if succeeds {
-    @free_fuel() == left and has_opened(@open_uses, old self, use, number)
+    @set_aside() == (old self).set_aside() + asked and has_opened(@open_uses, old self, use, number)
   }
 
   claim identical(self, Traverse {
@@ -67,8 +77,8 @@ fn Traverse.approve(edit self, use: Use, number: Int, today: time.Date) {
 
   course = @course()
   liters = @liters_for(use)
-  needed = course.need_from(course.here) else fail Refusal.unsafe
-  if @free_fuel() - liters < needed { fail Refusal.unsafe }
+  needed = course.need_from(course.here, @floor() + liters) else fail Refusal.unsafe
+  if @books.carried < needed { fail Refusal.unsafe }
   if @open_uses.size >= max_open_uses { fail Refusal.too_many_open_uses }
 
   @open_uses.push(OpenUse { number, use, liters, approved_on: today })

@@ -1,0 +1,77 @@
+// The highest floor that a convoy is safe with. Its fuel at each point is the same whatever the
+// floor, so that's just the lowest that its tanks would get.
+part of safety
+
+// A lowest level is none if the convoy would run dry, or has no way to a refuge.
+pub spec fn is_under(floor: Int, lowest: Liters?) -> Bool {
+  lowest is some(level) and floor <= level
+}
+
+fn Course.left_after(self, drive: Drive, sled_kg: Kg, fuel: Liters) -> Liters? {
+  Liters.of(fuel - burn(@rates, drive, sled_kg, fuel))
+}
+
+fn Course.lowest_on_retreat(self, at: Size, sled_kg: Kg, fuel: Liters) -> Liters? {
+  require at < @points.size
+  claim terminates
+  claim every floor: Int {
+    if floor >= 0 {
+      is_under(floor, result) == can_retreat(self, at, sled_kg, fuel, floor)
+    }
+  }
+
+  if @points[at].is_refuge { return fuel }
+  if at == 0 or @stretches[at - 1].may_close_back { return none }
+
+  left = try @left_after(@stretches[at - 1].drive, sled_kg, fuel)
+  depot = if at - 1 <= @here { @points[at - 1].depot } else { 0 }
+
+  // allow(deep-input): it goes one level down for each leg, and a plan has at most 500.
+  min(left, try @lowest_on_retreat(at - 1, sled_kg, min(left + depot, @capacity)))
+}
+
+fn Course.lowest_on_way_on(self, at: Size, fuel: Liters) -> Liters? {
+  require at < @points.size
+  claim terminates
+  claim every floor: Int {
+    if floor >= 0 {
+      is_under(floor, result) == can_press_on(self, at, fuel, floor)
+    }
+  }
+
+  if @points[at].is_refuge { return fuel }
+  if at == @stretches.size or @stretches[at].may_close_onward { return none }
+
+  left = try @left_after(@stretches[at].drive, @points[at].sled_kg, fuel)
+
+  // allow(deep-input): it goes one level down for each leg, and a plan has at most 500.
+  min(left, try @lowest_on_way_on(at + 1, min(left + @points[at + 1].depot, @capacity)))
+}
+
+fn Course.lowest_to_refuge(self, at: Size, fuel: Liters) -> Liters? {
+  require at < @points.size
+
+  onward = @lowest_on_way_on(at, fuel)
+  back = @lowest_on_retreat(at, @points[at].sled_kg, fuel) else return onward
+  max(back, onward else back)
+}
+
+// The lowest level on the rest of the course, or on the better way to a refuge from any point.
+pub fn Course.lowest_from(self, at: Size, fuel: Liters) -> Liters? {
+  require at < @points.size
+  claim terminates
+  claim every floor: Int {
+    if floor >= 0 {
+      is_under(floor, result) == is_safe_from(self, at, fuel, floor)
+    }
+  }
+
+  to_refuge = try @lowest_to_refuge(at, fuel)
+  if at == @stretches.size { return to_refuge }
+
+  left = try @left_after(@stretches[at].drive, @points[at].sled_kg, fuel)
+
+  // allow(deep-input): it goes one level down for each leg, and a plan has at most 500.
+  later = try @lowest_from(at + 1, min(left + @points[at + 1].depot, @capacity))
+  min(to_refuge, min(left, later))
+}
