@@ -82,6 +82,13 @@ test "a use comes out of today's share, and tomorrow's is of what's left" {
   expect allowance(canceled, today) == allowance(after(6_000), today)
 }
 
+test "a use comes out of today's share at what it really burned" {
+  (burned, left) = each((1, 329), (100, 230), (500, 0))
+  done = Event.use_burned(UseBurned { use: 1, liters: burned })
+  shown = allowance(after(6_000, [:heating(Heating { hours: 40 }), done]), today)
+  expect (shown.daily_liters, shown.left_today_liters) == (330, left)
+}
+
 test "if fuel that was set aside goes missing, the convoy is short by that too" {
   leak = Event.tank_level(TankLevel { liters: 40 })
   shown = allowance(after(6_000, [:heating(Heating { hours: 40 }), leak]), today)
