@@ -215,7 +215,10 @@ fn Model.change(edit self, event: Event, number: Int) -> Bool {
     :detour(detour) => return @promise(number, @liters_for(:detour(detour)))
     :use_burned(done) => {
       approved = @promised.swap_remove(done.use) else return false
-      @spend(if done.liters is some(actual) { actual } else { approved })
+      liters = if done.liters is some(actual) { actual } else { approved }
+      @spend(liters)
+      @approvals =
+        @approvals.map(it => if it.number == done.use { Approval { ..it, liters } } else { it })
     }
     :use_canceled(canceled) => {
       _ = @promised.swap_remove(canceled.use) else return false

@@ -110,6 +110,23 @@ spec fn has_closed(uses: [OpenUse], before: Traverse, number: Int) -> Bool {
     and uses == before.open_uses.without(index)
 }
 
+// ## What each day is charged
+
+// The day on which the use that an event is about was approved.
+spec fn day_of_use(before: Traverse, event: Event, today: time.Date) -> time.Date? {
+  match event {
+    :heating(_) | :detour(_) => today
+    :use_burned(done) => before.open_uses.first_where(open => open.number == done.use)?.approved_on
+    :use_canceled(canceled) =>
+      before.open_uses.first_where(open => open.number == canceled.use)?.approved_on
+    else => none
+  }
+}
+
+spec fn burned_or_set_aside(traverse: Traverse) -> Int {
+  balance(traverse.books, :burned) + traverse.open_uses.sum(open => open.liters)
+}
+
 // ## When it's accepted
 
 spec fn is_on_route(plan: Plan, waypoint: Text) -> Bool {

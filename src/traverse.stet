@@ -86,6 +86,15 @@ pub fn Traverse.apply(edit self, event: Event, number: Int, today: time.Date) ->
     }
   }
 
+  // A day is charged just what its uses have burned or still have set aside.
+  claim if succeeds {
+    every day: time.Date {
+      taken = burned_or_set_aside(self) - burned_or_set_aside(old self)
+      @approved_on(day) - (old self).approved_on(day)
+        == if day_of_use(old self, event, today) == day { taken } else { 0 }
+    }
+  }
+
   // What has happened is recorded if it's possible, whether or not it was safe.
   claim if event is not :heating(_) | :detour(_) {
     succeeds == (makes_sense(old self, event) and fits(old self, event))
