@@ -25,7 +25,7 @@
 - After a `turn` homeward, the route ahead runs back to the start, and the expected delivery is 0. To stop at a nearer refuge, a planner shortens the route.
 - The expected delivery is what the convoy hauls to the last waypoint, less the reserve there. It leaves out what has been delivered already. A depot that's already there isn't part of it, but can supply the reserve.
 - The expected delivery and a quote's cost to it take uses as burned before the convoy drives on. Hauled further, a use can take up to all its liters. Each waypoint's fuel and reserve, and `needed_liters`, include what's set aside.
-- A day is a UTC day. Today's allowance is the spare fuel plus what was approved today, divided by the days of the legs ahead (rounded up, and at least 1). It's 0 while the convoy isn't safe.
+- A day is a UTC day. Today's allowance is the spare fuel plus what was approved today, divided by the days of the legs ahead (rounded up, and at least 1). It's 0 while the convoy isn't safe. A use counts on the day that it was approved: at what it really burned once that's logged, and not at all if it's canceled.
 
 **The books**
 - An approved use is set aside, and stays in the books as carried until it's logged as burned. Log that before the next tank level, or its fuel is taken off twice until the level after.

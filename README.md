@@ -86,7 +86,7 @@ A plan's `rates` may also set `fuel_kg_per_liter` (0.82) and `snow_percent` (`{"
 - It shows the fuel that the convoy will have at each waypoint, and the least reserve there. Its waypoints are all safe exactly when the convoy is.
 - An outbound convoy's expected delivery is the most of what it hauls to the last waypoint that it could hand over, and still hold the reserve there, if its approved uses are burned before it drives on.
 - A quote shows how much less that would be after a use. That's never negative, and for a safe use it's at most what the use burns. Approving the use leaves the delivery that was quoted, and takes just its liters from the spare fuel.
-- A safe convoy's daily allowance is the spare fuel, plus what was approved today, shared over the days that are left. Adding up what was approved today is only tested.
+- A safe convoy's daily allowance is the spare fuel, plus today's uses, shared over the days that are left. An event changes a day's total by just what that day's uses burn or set aside.
 
 **Proved about the books and the crew:**
 - The liters supplied always equal those carried, cached, burned and delivered, plus the measuring difference. A refused event changes nothing, and a new plan moves no fuel.
@@ -103,7 +103,7 @@ The rules about the log and the roles are proved for every route, and checked at
 **Only tested:**
 - Each route passes on the right caller, date and event, and sends back the answer.
 - A convoy that follows its forecast is still judged safe after each arrival, and after each use is logged as burned or canceled.
-- Which snow and sled reports a new plan keeps, and when a plan is refused.
+- Which snow and sled reports a new plan keeps, that it keeps each day's total, and when a plan is refused.
 - Which waypoint a quote names as the first unsafe one, and whether the use is within today's allowance.
 - Writes and the list of traverses reveal nothing outside a crew.
 - Crashes and retries neither lose nor repeat an event, and requests at the same time don't spend the same fuel.

@@ -19,7 +19,7 @@ pub type Traverse {
   pub readonly snow: Map<Text, Snow> = Map(),
   pub readonly unhitched: Set<Text> = Set(),  // the names of sleds
   pub readonly open_uses: List<OpenUse> = [],
-  approved_by_day: Map<time.Date, Size> = Map(),  // liters, less what was canceled
+  approved_by_day: Map<time.Date, Size> = Map(),  // liters burned or still set aside
 }
   claim @here <= @plan.legs.size
   claim @plan.has_distinct_waypoints()

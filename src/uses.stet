@@ -27,6 +27,7 @@ pub spec fn Traverse.can_spare(self, ahead: Course, liters: Int) -> Bool {
   is_safe_from(ahead, ahead.here, @books.carried, ahead.storm + set_aside)
 }
 
+// What the uses that were approved on `day` have burned, or still have set aside.
 pub fn Traverse.approved_on(self, day: time.Date) -> Size { @approved_by_day.get(day) else 0 }
 
 // What a use would burn, with the load that the convoy has now.
@@ -93,7 +94,8 @@ fn Traverse.burn_use(edit self, burned: UseBurned) -> Line {
   index = @find_use(burned.use)
   liters: Int = burned.liters else @open_uses[index].liters
   line = @post(Line { carried: -liters, burned: liters })
-  _ = @open_uses.remove(index)
+  closed = @open_uses.remove(index)
+  @approved_by_day[closed.approved_on] = @approved_on(closed.approved_on) - closed.liters + liters
   line
 }
 
