@@ -199,6 +199,23 @@ test "whatever fails, an acknowledged event is kept and a retry doesn't log it t
   })
 }
 
+test "a retry doesn't log an event twice, even after months out of touch" with scenarios {
+  days = each(2, 364)
+  with_server(() => {
+    convoy = crewed()
+    first = add_liter(convoy, 0)
+    wait(day * days)
+    kill()
+    start([])
+
+    login = anonymous().post("/login", "name=ann&password=ann+password", :form)
+    planner = as_user("ann").with_login(login)
+    retry = add_liter(Convoy { ..convoy, planner }, 0)
+    expect planner.get("{convoy.path}/books").int_at("liters.carried") == 1
+    expect retry.body == first.body
+  })
+}
+
 // two_worlds tries each value that it has seen in each input, so this plan has as few as it can.
 const tiny_plan = """
   \{"capacity_liters": 1, "storm_days": 1,
