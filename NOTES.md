@@ -12,7 +12,7 @@
 2. We never count on fuel in a depot that we can't get to, and never count on the same liter twice.
 3. The spare fuel that we're shown is exactly what we can safely use, wherever on the way we burn it: a use that fits in it is allowed.
 4. Every liter is carried, cached, burned, delivered or an explicit measuring difference, and the log shows how it got there.
-5. What we've logged is never lost or rewritten, and a retry doesn't log it twice.
+5. What we've logged is never lost or rewritten, and a retry with the same key within 365 days doesn't log it twice.
 6. Only our crew can see our traverse, and only our leader can approve a use.
 
 ## Other rules
@@ -41,4 +41,4 @@
 
 **Limits**
 - A plan has up to 500 legs of up to 1,000 whole km and 100 days, and 100 sleds of up to 100 tonnes. The tanks and each depot hold up to 5,000,000 liters. A request has up to 256 KiB.
-- A member creates up to 100 traverses, each with up to 100 crew, 1,000 open uses and a million events.
+- A member creates up to 100 traverses, each with up to 100 crew, 1,000 open uses and a million events. They may use a million idempotency keys in 365 days.

@@ -29,6 +29,13 @@ fn sign_in(request: http.SignInRequest) -> auth.SignIn<Text> {
   members.identify_caller(request, database.members())
 }
 
+// A convoy may be out of touch for weeks before it retries a write, so a key outlasts a season.
+// One member has enough keys to fill a log in that time.
+const store_options = saved_state.Options {
+  idempotency_key_ttl: 24h * 365,
+  max_idempotency_keys_per_caller: 1_000_000,
+}
+
 // HOSTS lists the names that the server answers to, and DATA is the folder for its data.
 fn main() {
   system.private_file_modes()  // so that this machine's other users can't read what it saves
@@ -38,7 +45,7 @@ fn main() {
 
   // Check the settings first, since opening the data may upgrade it, and that can't be undone.
   http_config.validate(host)
-  with saved_state.Store = database.open() {
+  with saved_state.Store = database.open(store_options) {
     cores.each(config.core_count(port), _ => {
       http.serve(
         host,
