@@ -216,6 +216,25 @@ test "a retry doesn't log an event twice, even after months out of touch" with s
   })
 }
 
+test "a retry shows its entry only to someone who's still on the crew" with scenarios {
+  with_server(() => {
+    (convoy, other) = (crewed(), crewed("bo"))
+    _ = convoy.log(convoy.planner, `{"type":"supply","liters":6000}`)
+    leader = convoy.leader.with_header("idempotency-key", "key")
+    heating = `{"type":"heating","hours":4}`
+    first = convoy.log(leader, heating)
+
+    // Being taken off a crew that they were never on changes nothing.
+    expect other.planner.delete("{other.path}/crew/ann-leader").status() == 204
+    expect convoy.log(leader, heating).body == first.body
+
+    expect convoy.planner.delete("{convoy.path}/crew/ann-leader").status() == 204
+    retry = convoy.log(leader, heating)
+    expect retry.status() == 409 and retry.text_at("error") == "already_done"
+    expect convoy.planner.get("{convoy.path}/events").int_at("events.size") == 2
+  })
+}
+
 // two_worlds tries each value that it has seen in each input, so this plan has as few as it can.
 const tiny_plan = """
   \{"capacity_liters": 1, "storm_days": 1,
