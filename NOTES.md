@@ -38,6 +38,7 @@
 - Waypoints have different names, as do sleds, and at least one waypoint is a refuge.
 - A new plan has to keep the convoy's waypoint and each depot that has fuel, and hold what's aboard. A snow report overrides the plan's snow until that leg's ends change. Changes of plan aren't in the log.
 - Anyone who can reach the server may sign up. A planner may put any member on the crew, in any roles, including themselves. A crew always has a planner, and an account can't be deleted.
+- Once a member is taken off a crew, their retry of any earlier write, to any traverse, gets 409 `already_done` in place of its first answer.
 
 **Limits**
 - A plan has up to 500 legs of up to 1,000 whole km and 100 days, and 100 sleds of up to 100 tonnes. The tanks and each depot hold up to 5,000,000 liters. A request has up to 256 KiB.

@@ -93,6 +93,9 @@ pub fn State.set_roles(edit self, edit tx: Tx, id: Str, name: Str, roles: Roles?
   member = tx.members.by_name(name) else fail error.new(404, code: "unknown_member")
   match roles {
     some(given) => @crew.put((id, member.id), Seat { name: member.name, roles: given })
-    none => @crew.remove((id, member.id))
+    none => if @crew.has((id, member.id)) {
+      @crew.remove((id, member.id))
+      tx.withhold_stored_responses(member.id)  // or a retry would still show them its entry
+    }
   }
 }
