@@ -6,9 +6,12 @@
 3. **Is the daily allowance a cap?** Here it's advice: the spare fuel, shared over the days that are left. A use that's over it but safe is allowed.
 4. **Is the burn formula the right one?** The spec gives none. The one in README.md is linear in distance and load, with the planner's rates. Someone who knows the tractors should check it, and the default snow percentages, before a crew relies on it.
 5. **Should a leader say where a use will be burned?** Here they don't, so for safety its fuel is judged as hauled all the way. That refuses some uses that would be safe if burned at once. On example/traverse.json with 105,000 liters aboard, 8,752 are spare, though 11,333 could be burned at the Coast. The gap is widest before a depot that has to fill the tanks. The alternative is a use that's tied to a waypoint, and lapses when the convoy leaves it.
+6. **Should an open use be priced again?** Here it keeps the liters that it was approved at, even if the load or the plan's rates change. On the example with 105,000 liters, a firm detour of 100 km sets aside 3,874. After a pick-up of 100,000 at Shelf Depot it takes 4,562, and nothing warns of that. So a leader has to cancel it and approve it again. The alternatives are to price open uses afresh after each change, or to let them lapse as in question 5.
+7. **Which is right, a snow report or a newer plan?** Here the report is, even if it says firm and a planner has since entered deep. Yet a report is dropped when its leg is split or reversed, so a leg reported as deep goes back to the plan's snow. Either can overstate the spare fuel. The alternative is to take the worse of the two until a mechanic reports again.
+8. **Who may sign up?** Here anyone who can reach the server may. All data is in memory and none is ever deleted, so one account within the limits below can use several gigabytes, and then every crew's writes get 507. A planner can also put anyone on a crew unasked, and a password can't be changed. That suits a private network. A public one needs invitations, and a way to remove accounts and traverses.
 
 ## Rules that must always hold
-1. We're never allowed a detour or extra heating that leaves us, here or at any waypoint ahead, without the fuel to reach a refuge and sit out the storm days on the way.
+1. We're never allowed a detour or extra heating that leaves us, here or at any waypoint ahead, without the fuel to reach a refuge and sit out the storm days on the way. A use is priced with the load and rates that we have when it's approved.
 2. We never count on fuel in a depot that we can't get to, and never count on the same liter twice.
 3. The spare fuel that we're shown is exactly what we can safely use, wherever on the way we burn it: a use that fits in it is allowed.
 4. Every liter is carried, cached, burned, delivered or an explicit measuring difference, and the log shows how it got there.

@@ -76,7 +76,7 @@ A plan's `rates` may also set `fuel_kg_per_liter` (0.82) and `snow_percent` (`{"
 - A leg or a detour burns what the formula above says, and heating burns its hours at the heater's rate, rounded up.
 - The route that's judged has the plan's rates, storm reserve, refuges and legs, in the direction that the convoy is heading. It has the latest snow reports, the books' depots, and the sleds that are hauled from each waypoint. No waypoint is on it twice.
 - A use is approved exactly when the convoy is safe with its fuel set aside, unless 1,000 are already open. Nothing else sets fuel aside.
-- On its route, a safe convoy may burn what's set aside here, at later waypoints, a little at each or never, and still reach a refuge from each with its whole storm reserve.
+- On its route, a safe convoy may burn what's set aside here, at later waypoints, a little at each or never, and still reach a refuge from each with its whole storm reserve. That covers just the liters set aside: a detour that's put off until the load is heavier burns more, so cancel it and approve it again.
 - The spare fuel that's shown is exactly the most that's safe to set aside, and what's left for today is never more than that. A quote calls a use safe by the same rule.
 - A convoy that holds a waypoint's reserve, and then burns its whole storm reserve there, still reaches a refuge.
 - A safe convoy can pay for hauling its sleds to each waypoint ahead from what's aboard and the depots before it. Where the only way to a refuge is back, it can pay for the retreat as well. Each depot counts once, even if it's passed twice.
@@ -105,7 +105,7 @@ The rules about the log and the roles are proved for every route, and checked at
 - A convoy that follows its forecast is still judged safe after each arrival, and after each use is logged as burned or canceled.
 - Which snow and sled reports a new plan keeps, that it keeps each day's total, and when a plan is refused.
 - Which waypoint a quote names as the first unsafe one, and whether the use is within today's allowance.
-- Writes and the list of traverses reveal nothing outside a crew.
+- Writes, retries and the list of traverses reveal nothing outside a crew.
 - Crashes and retries neither lose nor repeat an event, and requests at the same time don't spend the same fuel.
 
 Random trips, with their own rates, changes of plan, days and quotes, are compared with a separate, plain model of a convoy.
