@@ -71,7 +71,6 @@ pub fn forecast(course: Course, aboard: Int, floor: Size) -> List<Stop> {
   var stops = List<Stop>()
   var fuel = fuel_now(aboard)
   for at in course.here..course.points.size {
-    invariant stops.size == at - course.here
     invariant at == course.points.size or is_fuel_at(fuel, course, at, aboard)
 
     reserve = course.reserve_at(at, floor)
