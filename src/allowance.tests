@@ -1,10 +1,9 @@
-import json { Json }
 import ./events {
   Arrival, Event, Heating, SledReport, Supply, TankLevel, Transfer, Turn, UseBurned, UseCanceled,
 }
 import ./forecast { Fuel }
 import ./plan { Plan }
-import ./samples { sample_plan, today }
+import ./samples { example_plan, sample_plan, today }
 
 fn after(aboard: Int, events: [Event] = []) -> Traverse {
   var traverse = Traverse.new(sample_plan())
@@ -112,16 +111,13 @@ test "a use that's hauled to the end leaves just the storm reserve, as the forec
   expect traverse.books.carried == 500 and allowance(traverse, today).is_safe
 }
 
-const example_json: [u8] = embed "../example/traverse.json"
-data Example is Json { plan: Plan }
-
 fn shortfall_after(take traverse: Traverse, events: [Event]) -> Int? {
   for event in events { _ = traverse.apply(event, 0, today) }
   allowance(traverse, today).shortfall_liters
 }
 
 test "the example's largest use is safe whether it's burned before the drive or after" {
-  var traverse = Traverse.new(json.decode<Example>(example_json).plan)
+  var traverse = Traverse.new(example_plan())
   _ = traverse.apply(:supply(Supply { liters: 105_000 }), 1, today)
   expect traverse.apply(:heating(Heating { hours: 1_347 }), 2, today) fails :unsafe
   _ = traverse.apply(:heating(Heating { hours: 1_346 }), 2, today)
@@ -134,7 +130,7 @@ test "the example's largest use is safe whether it's burned before the drive or 
 }
 
 test "heating isn't approved if hauling its fuel would leave a later waypoint short" {
-  var traverse = Traverse.new(json.decode<Example>(example_json).plan)
+  var traverse = Traverse.new(example_plan())
   _ = traverse.apply(:supply(Supply { liters: 105_000 }), 1, today)
   expect traverse.apply(:heating(Heating { hours: 1_743 }), 2, today) fails :unsafe
 }

@@ -1,10 +1,11 @@
 // These tests run the real server on a simulated network, disk and clock.
+import json
 import tasks
 import server/access_test { Customer }
 import server/request_search
 import server/scenarios { Reply, TestClient, anonymous, as_user, day, kill, start, wait }
 import server/two_worlds
-import ./samples { plan_json }
+import ./samples { example_plan, plan_json }
 
 fn with_server(scenario: fn()) { scenarios.run(main, scenario) }
 
@@ -172,6 +173,95 @@ test "a planner's new plan changes the allowance" with scenarios {
       == "repeated_waypoint"
     expect convoy.planner.put(path, stormier).status() == 204
     expect convoy.leader.get("{convoy.path}/allowance").int_at("spare_liters") == 1_585
+  })
+}
+
+// A traverse on the example's plan, on which Ann has every role.
+data Trip { path: Text, ann: TestClient }
+
+fn example_trip(aboard: Int) -> Trip {
+  ann = sign_up("ann")
+  created = ann.post("/traverses", new_traverse("Pole", json.encode(example_plan())))
+  trip = Trip { path: "/traverses/" + created.text_at("id"), ann }
+  expect ann.put("{trip.path}/crew/ann", `{"roles":["planner","mechanic","leader"]}`).status()
+    == 204
+  _ = trip.log("\{\"type\":\"supply\",\"liters\":{aboard}}")
+  trip
+}
+
+fn Trip.log(self, event: Str) -> Reply {
+  reply = @ann.post("{@path}/events", event)
+  expect reply.status() == 201
+  reply
+}
+
+fn Trip.allowance(self) -> Reply { @ann.get("{@path}/allowance") }
+
+// Puts Bo on the crew, with just this role.
+fn Trip.add_member(self, role: Str) -> TestClient {
+  bo = sign_up("bo")
+  expect @ann.put("{@path}/crew/bo", "\{\"roles\":[\"{role}\"]}").status() == 204
+  bo
+}
+
+// A detour is approved at the Coast as use 2, and then a mechanic picks up a large depot.
+fn detour_after_pick_up() -> Trip {
+  trip = example_trip(105_000)
+  approval = trip.log(`{"type":"detour","km":100,"snow":"firm"}`)
+  expect approval.int_at("number") == 2 and approval.int_at("set_aside_liters") == 3_874
+
+  _ = trip.log(`{"type":"supply","liters":100000,"depot":"Shelf Depot"}`)
+  _ = trip.log(`{"type":"arrival","waypoint":"Shelf Depot"}`)
+  expect trip.allowance().int_at("open_uses.0.liters") == 3_874
+
+  mechanic = trip.add_member("mechanic")
+  pick_up = mechanic.post("{trip.path}/events", `{"type":"pick_up","liters":100000}`)
+  expect pick_up.status() == 201 and pick_up.int_at("set_aside_liters") == 688
+  trip
+}
+
+test "a detour holds what it takes with a heavier load, and is booked at that" with scenarios {
+  with_server(() => {
+    trip = detour_after_pick_up()
+    shown = trip.allowance()
+    expect shown.int_at("open_uses.0.liters") == 4_562
+    expect shown.int_at("open_uses.0.approved_liters") == 3_874
+    expect shown.int_at("spare_liters") == 87_574 and shown.int_at("delivery_liters") == 112_663
+    expect shown.int_at("approved_today_liters") == 3_874
+
+    expect trip.log(`{"type":"use_burned","use":2}`).int_at("liters.burned") == 4_562
+    expect trip.allowance().int_at("carried_liters") == 170_339
+    expect trip.allowance().int_at("approved_today_liters") == 4_562
+  })
+}
+
+test "a detour falls back to its approved liters when the load is light again" with scenarios {
+  with_server(() => {
+    trip = detour_after_pick_up()
+    expect trip.log(`{"type":"cache","liters":100000}`).int_at("set_aside_liters") == -688
+    expect trip.allowance().int_at("open_uses.0.liters") == 3_874
+    expect trip.allowance().int_at("spare_liters") == 24_671
+  })
+}
+
+test "heating holds what it takes at a new rate, even if the convoy is then unsafe" with scenarios {
+  with_server(() => {
+    trip = example_trip(105_000)
+    _ = trip.log(`{"type":"heating","hours":1000}`)
+    var plan = example_plan()
+    plan.rates.heater_liters_per_hour = 10
+    expect trip.add_member("planner").put("{trip.path}/plan", json.encode(plan)).status() == 204
+
+    short = trip.allowance()
+    expect short.int_at("set_aside_liters") == 10_000 and short.json_at("is_safe") == "false"
+    expect short.int_at("spare_liters") == 0 and short.int_at("shortfall_liters") == 1_616
+    more = trip.ann.post("{trip.path}/events", `{"type":"heating","hours":200}`)
+    expect more.status() == 409 and more.text_at("error") == "unsafe"
+
+    expect trip.log(`{"type":"use_canceled","use":2}`).int_at("set_aside_liters") == -10_000
+    safe = trip.allowance()
+    expect safe.json_at("is_safe") == "true" and safe.int_at("spare_liters") == 8_752
+    expect safe.int_at("approved_today_liters") == 0
   })
 }
 

@@ -1,5 +1,5 @@
-// A small plan that the other tests share, with numbers that can be followed by hand.
-import json
+// The plans that the other tests share. The sample's numbers can be followed by hand.
+import json { Json }
 import time
 import ./plan { Plan }
 
@@ -20,6 +20,13 @@ pub const plan_json = """
 
 pub fn sample_plan() -> Plan {
   json.try_decode<Plan>(plan_json) else panic("the sample is a plan")
+}
+
+const example_json: Str = embed "../example/traverse.json"
+data Example is Json { plan: Plan }
+
+pub fn example_plan() -> Plan {
+  json.try_decode<Example>(example_json)?.plan else panic("the example has a plan")
 }
 
 pub const today = time.date(Moment.epoch())
