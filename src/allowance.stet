@@ -40,6 +40,15 @@ pub fn allowance(traverse: Traverse, today: time.Date) -> Allowance {
     }
   }
 
+  // Each open use is shown, and the fuel that's kept for it is never less than it would take now.
+  claim result.open_uses.size == traverse.open_uses.size
+  claim every i, shown in result.open_uses {
+    shown.use == traverse.open_uses[i].use and shown.liters >= traverse.liters_for(shown.use)
+  }
+
+  claim result.set_aside_liters == traverse.set_aside()
+    and result.set_aside_liters == result.open_uses.sum(shown => shown.liters)
+
   // What's needed is the least that's safe, and the shortfall is what it takes to get to that.
   claim every liters: Int {
     if liters <= ahead.capacity {

@@ -6,7 +6,7 @@ import ./events { Event, Use }
 import ./plan { Plan, Snow }
 import ./samples
 
-pub data Approval { number: Int, day: time.Date, liters: Int }
+pub data Approval { number: Int, use: Use, day: time.Date, liters: Int }
 
 pub data Model {
   plan: Plan,
@@ -16,7 +16,7 @@ pub data Model {
   depots: List<Int>,                // by waypoint
   reports: List<Snow?>,             // by leg
   hitched: List<Bool>,              // by sled
-  promised: Map<Int, Int> = Map(),  // liters, by the number of the event
+  promised: Map<Int, Int> = Map(),  // the liters that are held, by the number of the event
   approvals: List<Approval> = [],   // all but those that were canceled
   today: time.Date = samples.today,
   supplied: Int = 0,
@@ -174,8 +174,21 @@ pub fn Model.log(edit self, event: Event, number: Int) -> Bool {
   is_allowed = next.change(event, number)
     and 0 <= next.tanks <= @plan.capacity_liters
     and next.depots.all(stock => stock >= 0)
-  if is_allowed { self = next }
+  if is_allowed {
+    self = next
+    @price_promises()
+  }
+
   is_allowed
+}
+
+// This is only done after a real change, since a forecast doesn't predict a rise.
+fn Model.price_promises(edit self) {
+  for approval in copy @approvals {
+    if @promised.has(approval.number) {
+      @promised[approval.number] = max(approval.liters, @liters_for(approval.use))
+    }
+  }
 }
 
 fn Model.change(edit self, event: Event, number: Int) -> Bool {
@@ -211,11 +224,11 @@ fn Model.change(edit self, event: Event, number: Int) -> Bool {
     }
     :sled(report) => @hitched[@find_sled(report.name) else return false] = report.is_hitched
     :turn(turn) => @step = if turn.heading == :outbound { 1 } else { -1 }
-    :heating(heating) => return @promise(number, @liters_for(:heating(heating)))
-    :detour(detour) => return @promise(number, @liters_for(:detour(detour)))
+    :heating(heating) => return @promise(number, :heating(heating))
+    :detour(detour) => return @promise(number, :detour(detour))
     :use_burned(done) => {
-      approved = @promised.swap_remove(done.use) else return false
-      liters = if done.liters is some(actual) { actual } else { approved }
+      held = @promised.swap_remove(done.use) else return false
+      liters = if done.liters is some(actual) { actual } else { held }
       @spend(liters)
       @approvals =
         @approvals.map(it => if it.number == done.use { Approval { ..it, liters } } else { it })
@@ -259,6 +272,7 @@ pub fn Model.replan(edit self, plan: Plan) -> Bool {
   }
 
   self = next
+  @price_promises()
   true
 }
 
@@ -272,9 +286,10 @@ fn Model.spend(edit self, liters: Int) {
   @burned += liters
 }
 
-fn Model.promise(edit self, number: Int, liters: Int) -> Bool {
+fn Model.promise(edit self, number: Int, use: Use) -> Bool {
+  liters = @liters_for(use)
   if not @can_spare(liters) { return false }
   @promised[number] = liters
-  @approvals.push(Approval { number, day: @today, liters })
+  @approvals.push(Approval { number, use, day: @today, liters })
   true
 }

@@ -173,6 +173,14 @@ test "the books agree with a plain convoy's" (seed: u64) {
   })
 }
 
+test "each open use holds what a plain convoy holds for it" (seed: u64) {
+  take_trip(seed, (traverse, model) => {
+    shown = allowance(traverse, today)
+    expect Map.of(shown.open_uses, open => (open.number, Int(open.liters))) == model.promised
+    expect shown.set_aside_liters == model.promised.values().sum()
+  })
+}
+
 test "the spare fuel is the most that a plain convoy can do without" (seed: u64) {
   take_trip(seed, (traverse, model) => {
     shown = allowance(traverse, today)
@@ -349,6 +357,24 @@ test "the trips reach uses that take none, part or all of what they burn from a 
   }
 
   expect seen.size == 3 and seen.all((_, count) => count >= 10)
+}
+
+test "the trips reach open uses that rise, and that fall again" {
+  var rises = 0, falls = 0
+  for seed in 0..50 {
+    var earlier = Map<Int, Int>()
+    take_trip(u64(seed), (_, model) => {
+      rises += model.promised.count(
+        (number, held) => earlier.get(number) is some(was) and held > was
+      )
+      falls += model.promised.count(
+        (number, held) => earlier.get(number) is some(was) and held < was
+      )
+      earlier = model.promised
+    })
+  }
+
+  expect rises >= 10 and falls >= 10
 }
 
 test "the trips cancel a use on a later day than it was approved" {
