@@ -6,17 +6,17 @@
 3. **Is the daily allowance a cap?** Here it's advice: the spare fuel, shared over the days that are left. A use that's over it but safe is allowed.
 4. **Is the burn formula the right one?** The spec gives none. The one in README.md is linear in distance and load, with the planner's rates. Someone who knows the tractors should check it, and the default snow percentages, before a crew relies on it.
 5. **Should a leader say where a use will be burned?** Here they don't, so for safety its fuel is judged as hauled all the way. That refuses some uses that would be safe if burned at once. On example/traverse.json with 105,000 liters aboard, 8,752 are spare, though 11,333 could be burned at the Coast. The gap is widest before a depot that has to fill the tanks. The alternative is a use that's tied to a waypoint, and lapses when the convoy leaves it.
-6. **Should an open use be priced again?** Here it keeps the liters that it was approved at, even if the load or the plan's rates change. On the example with 105,000 liters, a firm detour of 100 km sets aside 3,874. After a pick-up of 100,000 at Shelf Depot it takes 4,562, and nothing warns of that. So a leader has to cancel it and approve it again. The alternatives are to price open uses afresh after each change, or to let them lapse as in question 5.
-7. **Which is right, a snow report or a newer plan?** Here the report is, even if it says firm and a planner has since entered deep. Yet a report is dropped when its leg is split or reversed, so a leg reported as deep goes back to the plan's snow. Either can overstate the spare fuel. The alternative is to take the worse of the two until a mechanic reports again.
-8. **Who may sign up?** Here anyone who can reach the server may. All data is in memory and none is ever deleted, so one account within the limits below can use several gigabytes, and then every crew's writes get 507. A planner can also put anyone on a crew unasked, and a password can't be changed. That suits a private network. A public one needs invitations, and a way to remove accounts and traverses.
+6. **Which is right, a snow report or a newer plan?** Here the report is, even if it says firm and a planner has since entered deep. Yet a report is dropped when its leg is split or reversed, so a leg reported as deep goes back to the plan's snow. Either can overstate the spare fuel. The alternative is to take the worse of the two until a mechanic reports again.
+7. **Who may sign up?** Here anyone who can reach the server may. All data is in memory and none is ever deleted, so one account within the limits below can use several gigabytes, and then every crew's writes get 507. A planner can also put anyone on a crew unasked, and a password can't be changed. That suits a private network. A public one needs invitations, and a way to remove accounts and traverses.
 
 ## Rules that must always hold
-1. We're never allowed a detour or extra heating that leaves us, here or at any waypoint ahead, without the fuel to reach a refuge and sit out the storm days on the way. A use is priced with the load and rates that we have when it's approved.
+1. We're never allowed a detour or extra heating that leaves us, here or at any waypoint ahead, without the fuel to reach a refuge and sit out the storm days on the way. That's judged with the load and rates that we have when we ask.
 2. We never count on fuel in a depot that we can't get to, and never count on the same liter twice.
-3. The spare fuel that we're shown is exactly what we can safely use, wherever on the way we burn it: a use that fits in it is allowed.
+3. The spare fuel that we're shown is exactly what we can safely use, wherever on the way we burn it: a use that fits in it is allowed. It doesn't foresee that a use may get dearer.
 4. Every liter is carried, cached, burned, delivered or an explicit measuring difference, and the log shows how it got there.
 5. What we've logged is never lost or rewritten, and a retry with the same key within 365 days doesn't log it twice.
 6. Only our crew can see our traverse, and only our leader can approve a use.
+7. The fuel held for an open use is never less than it would take now, and only a leader opens one.
 
 ## Other rules
 **The forecast**
@@ -28,10 +28,11 @@
 - After a `turn` homeward, the route ahead runs back to the start, and the expected delivery is 0. To stop at a nearer refuge, a planner shortens the route.
 - The expected delivery is what the convoy hauls to the last waypoint, less the reserve there. It leaves out what has been delivered already. A depot that's already there isn't part of it, but can supply the reserve.
 - The expected delivery and a quote's cost to it take uses as burned before the convoy drives on. Hauled further, a use can take up to all its liters. Each waypoint's fuel and reserve, and `needed_liters`, include what's set aside.
-- A day is a UTC day. Today's allowance is the spare fuel plus what was approved today, divided by the days of the legs ahead (rounded up, and at least 1). It's 0 while the convoy isn't safe. A use counts on the day that it was approved: at what it really burned once that's logged, and not at all if it's canceled.
+- A day is a UTC day. Today's allowance is the spare fuel plus what was approved today, divided by the days of the legs ahead (rounded up, and at least 1). It's 0 while the convoy isn't safe. A use counts on the day that it was approved: at its approved liters while it's open, at what it really burned once that's logged, and not at all if it's canceled.
 
 **The books**
 - An approved use is set aside, and stays in the books as carried until it's logged as burned. Log that before the next tank level, or its fuel is taken off twice until the level after.
+- A use can come to hold more than is aboard. `use_burned` then needs its `liters`.
 - An arrival books the leg's calculated burn. Anything else that a measurement shows is a difference, which is positive for missing fuel.
 - A convoy is always at a waypoint, and arrives only at the next or the previous one.
 - A burn, a cache or a delivery has already happened, so it's recorded even if it leaves the convoy unsafe. It's refused only if the books don't have that fuel, or it doesn't fit. Fuel is delivered only at the last waypoint.
@@ -39,7 +40,7 @@
 
 **Plans and crews**
 - Waypoints have different names, as do sleds, and at least one waypoint is a refuge.
-- A new plan has to keep the convoy's waypoint and each depot that has fuel, and hold what's aboard. A snow report overrides the plan's snow until that leg's ends change. Changes of plan aren't in the log.
+- A new plan has to keep the convoy's waypoint and each depot that has fuel, and hold what's aboard. A snow report overrides the plan's snow until that leg's ends change. Changes of plan aren't in the log, so no entry's `set_aside_liters` has the rise or fall that one causes.
 - Anyone who can reach the server may sign up. A planner may put any member on the crew, in any roles, including themselves. A crew always has a planner, and an account can't be deleted.
 - Once a member is taken off a crew, their retry of any earlier write, to any traverse, gets 409 `already_done` in place of its first answer.
 

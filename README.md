@@ -36,6 +36,8 @@ A leg or a detour burns this much, rounded up to a liter:
 
 The convoy is *safe* if it can drive the rest of its route, holding the reserve here and at every waypoint ahead. Its *spare* fuel is the most that it could set aside and still be safe. That allows for its weight and its room in the tanks, so it may be burned anywhere on the way. The *daily allowance* shares that over the days that are left.
 
+An approved use is *open* until it's logged as burned or canceled. It *holds* the greater of its approved liters and what it would be quoted now, with the present fuel, sleds and rates, and that's what is set aside. In the allowance's `open_uses`, `liters` is what's held and `approved_liters` is what was approved. An entry's `set_aside_liters` is the change in all that's held. Nothing is refused for making a use dearer, and the forecast doesn't predict it, so a pick-up or a new plan can leave the convoy unsafe.
+
 ## The API
 Bodies are JSON, and amounts are whole liters. An error has a code and a message, as in `{"error": "unsafe", "message": "…"}`. Send an `Idempotency-Key` header to make a write safe to retry for 365 days. Lists take `?limit=` and `?from=`, which is the last page's `next`.
 
@@ -65,7 +67,7 @@ Bodies are JSON, and amounts are whole liters. An error has a code and a message
 | `burn` | mechanic | `liters` that had to be burned, `reason`: `storm`, `camp` or `recovery` |
 | `heating` | leader | `hours`. Approves it, or gets 409 `unsafe` |
 | `detour` | leader | `km` there and back, `snow`, `days?`. Approves it, or gets 409 `unsafe` |
-| `use_burned` | mechanic, leader | `use` (the approval's number), `liters?` if it took more or less |
+| `use_burned` | mechanic, leader | `use` (the approval's number), `liters?` if it took more or less than it holds |
 | `use_canceled` | leader | `use` |
 | `turn` | leader | `heading`: `outbound` or `homeward` |
 
@@ -75,8 +77,9 @@ A plan's `rates` may also set `fuel_kg_per_liter` (0.82) and `snow_percent` (`{"
 **Proved about safety,** for every route, load and amount of fuel:
 - A leg or a detour burns what the formula above says, and heating burns its hours at the heater's rate, rounded up.
 - The route that's judged has the plan's rates, storm reserve, refuges and legs, in the direction that the convoy is heading. It has the latest snow reports, the books' depots, and the sleds that are hauled from each waypoint. No waypoint is on it twice.
-- A use is approved exactly when the convoy is safe with its fuel set aside, unless 1,000 are already open. Nothing else sets fuel aside.
-- On its route, a safe convoy may burn what's set aside here, at later waypoints, a little at each or never, and still reach a refuge from each with its whole storm reserve. That covers just the liters set aside: a detour that's put off until the load is heavier burns more, so cancel it and approve it again.
+- A use is approved exactly when the convoy is safe with its fuel set aside, unless 1,000 are already open. Nothing else opens a use.
+- Each open use holds the greater of its approved liters and what it would be quoted now. The allowance, quotes and approvals count that, and `use_burned` without `liters` books it.
+- On its route, a safe convoy may burn what's set aside here, at later waypoints, a little at each or never, and still reach a refuge from each with its whole storm reserve. That covers just the liters that are held now, and not a later rise.
 - The spare fuel that's shown is exactly the most that's safe to set aside, and what's left for today is never more than that. A quote calls a use safe by the same rule.
 - A convoy that holds a waypoint's reserve, and then burns its whole storm reserve there, still reaches a refuge.
 - A safe convoy can pay for hauling its sleds to each waypoint ahead from what's aboard and the depots before it. Where the only way to a refuge is back, it can pay for the retreat as well. Each depot counts once, even if it's passed twice.
@@ -86,14 +89,14 @@ A plan's `rates` may also set `fuel_kg_per_liter` (0.82) and `snow_percent` (`{"
 - It shows the fuel that the convoy will have at each waypoint, and the least reserve there. Its waypoints are all safe exactly when the convoy is.
 - An outbound convoy's expected delivery is the most of what it hauls to the last waypoint that it could hand over, and still hold the reserve there, if its approved uses are burned before it drives on.
 - A quote shows how much less that would be after a use. That's never negative, and for a safe use it's at most what the use burns. Approving the use leaves the delivery that was quoted, and takes just its liters from the spare fuel.
-- A safe convoy's daily allowance is the spare fuel, plus today's uses, shared over the days that are left. An event changes a day's total by just what that day's uses burn or set aside.
+- A safe convoy's daily allowance is the spare fuel, plus today's uses, shared over the days that are left. An event changes a day's total by just what that day's uses burn or are approved at.
 
 **Proved about the books and the crew:**
 - The liters supplied always equal those carried, cached, burned and delivered, plus the measuring difference. A refused event changes nothing, and a new plan moves no fuel.
 - Each event moves the right number of liters between the right accounts, and touches no other account or depot. It changes the convoy's position, heading, snow reports, sleds and open uses just as it says.
 - The books take any event but a use exactly when what it names exists and is in reach, and the fuel is there and fits.
 - No route rewrites the log, or changes the books' totals by anything but the liters that it logs.
-- Only a leader sets fuel aside for a use, and only a planner changes a plan or an existing crew. No event is logged by a role that may not. That those roles are the ones in the table above is only tested.
+- Only a leader opens a use, and only a planner changes a plan or an existing crew. No event is logged by a role that may not. That those roles are the ones in the table above is only tested.
 - Someone outside a crew who asks for its traverse, crew or log gets just the refusal that an unknown id gets.
 
 The rules about the log and the roles are proved for every route, and checked at every save too. The other proofs are about the functions that the routes call. They take the store's word that it returns what was saved.
@@ -102,7 +105,7 @@ The rules about the log and the roles are proved for every route, and checked at
 
 **Only tested:**
 - Each route passes on the right caller, date and event, and sends back the answer.
-- A convoy that follows its forecast is still judged safe after each arrival, and after each use is logged as burned or canceled.
+- A convoy that follows its forecast is still judged safe after each arrival, and after each use is logged as burned or canceled, unless a pick-up has made a detour dearer.
 - Which snow and sled reports a new plan keeps, that it keeps each day's total, and when a plan is refused.
 - Which waypoint a quote names as the first unsafe one, and whether the use is within today's allowance.
 - Writes, retries and the list of traverses reveal nothing outside a crew.

@@ -5,7 +5,7 @@ import ./events { Heading }
 import ./forecast { Stop, can_deliver, deliverable, forecast, is_forecast }
 import ./plan { Liters }
 import ./safety { Course, is_safe_from, meets }
-import ./traverse { OpenUse, Traverse }
+import ./traverse { HeldUse, Traverse }
 
 // `needed_liters` and `shortfall_liters` are none if not even full tanks would be enough.
 pub data Allowance {
@@ -23,7 +23,7 @@ pub data Allowance {
   left_today_liters: Int,
   storm_reserve_liters: Liters,
   delivery_liters: Liters,
-  open_uses: List<OpenUse>,
+  open_uses: List<HeldUse>,
   waypoints: List<Stop>,
 }
 
@@ -43,7 +43,11 @@ pub fn allowance(traverse: Traverse, today: time.Date) -> Allowance {
   // Each open use is shown, and the fuel that's kept for it is never less than it would take now.
   claim result.open_uses.size == traverse.open_uses.size
   claim every i, shown in result.open_uses {
-    shown.use == traverse.open_uses[i].use and shown.liters >= traverse.liters_for(shown.use)
+    open = traverse.open_uses[i]
+    shown.liters >= traverse.liters_for(shown.use)
+      and shown.liters == traverse.held_for(open)
+      and (shown.number, shown.use, shown.approved_liters)
+        == (open.number, open.use, open.approved_liters)
   }
 
   claim result.set_aside_liters == traverse.set_aside()
@@ -102,7 +106,7 @@ pub fn allowance(traverse: Traverse, today: time.Date) -> Allowance {
     left_today_liters: max(daily - approved_today, 0),
     storm_reserve_liters: course.storm,
     delivery_liters: delivery(traverse.heading, course, traverse.free_fuel()),
-    open_uses: traverse.open_uses,
+    open_uses: traverse.held_uses(),
     waypoints: forecast(course, fuel, floor),
   }
 }

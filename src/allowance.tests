@@ -1,5 +1,6 @@
 import ./events {
-  Arrival, Event, Heating, SledReport, Supply, TankLevel, Transfer, Turn, UseBurned, UseCanceled,
+  Arrival, Detour, Event, Heating, SledReport, Supply, TankLevel, Transfer, Turn, UseBurned,
+  UseCanceled,
 }
 import ./forecast { Fuel }
 import ./plan { Plan }
@@ -92,6 +93,22 @@ test "if fuel that was set aside goes missing, the convoy is short by that too" 
   leak = Event.tank_level(TankLevel { liters: 40 })
   shown = allowance(after(6_000, [:heating(Heating { hours: 40 }), leak]), today)
   expect shown.shortfall_liters == 4_070 and shown.left_today_liters == 0
+}
+
+test "a use may come to hold more than any tanks do, and can still be closed" {
+  var plan = Plan { ..sample_plan(), capacity_liters: 5_000_000 }
+  var traverse = Traverse.new(plan)
+  _ = traverse.apply(:supply(Supply { liters: 5_000_000 }), 1, today)
+  _ = traverse.apply(:detour(Detour { km: 1_000, snow: :deep }), 2, today)
+  plan.rates.liters_per_tonne_km = 1
+  traverse.replan(plan)
+
+  shown = allowance(traverse, today)
+  expect shown.open_uses[0].liters == 10_220_000 and shown.open_uses[0].approved_liters == 122_000
+  expect not shown.is_safe and shown.needed_liters is none and shown.delivery_liters == 0
+  expect traverse.apply(:use_burned(UseBurned { use: 2 }), 3, today) fails :not_enough_aboard
+  _ = traverse.apply(:use_burned(UseBurned { use: 2, liters: 130_000 }), 3, today)
+  expect allowance(traverse, today).approved_today_liters == 130_000
 }
 
 test "a use that's hauled to the end leaves just the storm reserve, as the forecast said" {

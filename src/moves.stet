@@ -49,7 +49,7 @@ spec fn gain(account: Account, before: Traverse, event: Event) -> Int {
     }
     :use_burned(done) => {
       open = before.open_uses.first_where(open => open.number == done.use) else return 0
-      moved(account, done.liters else open.liters, :tanks, :burned)
+      moved(account, done.liters else before.held_for(open), :tanks, :burned)
     }
     :snow(_) | :sled(_) | :turn(_) | :heating(_) | :detour(_) | :use_canceled(_) => 0
   }
@@ -102,7 +102,7 @@ spec fn has_opened(uses: [OpenUse], before: Traverse, use: Use, number: Int) -> 
     and uses == before.open_uses + [new]
     and new.number == number
     and new.use == use
-    and new.liters == before.liters_for(use)
+    and new.approved_liters == before.liters_for(use)
 }
 
 spec fn has_closed(uses: [OpenUse], before: Traverse, number: Int) -> Bool {
@@ -123,8 +123,8 @@ spec fn day_of_use(before: Traverse, event: Event, today: time.Date) -> time.Dat
   }
 }
 
-spec fn burned_or_set_aside(traverse: Traverse) -> Int {
-  balance(traverse.books, :burned) + traverse.open_uses.sum(open => open.liters)
+spec fn burned_or_approved(traverse: Traverse) -> Int {
+  balance(traverse.books, :burned) + traverse.open_uses.sum(open => open.approved_liters)
 }
 
 // ## When it's accepted

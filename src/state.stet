@@ -20,7 +20,7 @@ StoredIndexes is store.Indexes<Text, Stored> {
 }
 
 // One event in a traverse's log: when it was logged, by whom, at which waypoint, and what it added
-// to the books. `set_aside_liters` is what it added to the fuel that's promised to uses.
+// to the books. `set_aside_liters` is what it added to all that the open uses hold.
 pub data Entry {
   number: Int,
   time: Moment,
@@ -68,9 +68,10 @@ pub State is saved_state.Stored {
     kept_planner_planned = tx.keeps_rule("only a planner changes the plan", planner_planned)
     proved require kept_planner_planned
 
-    // This looks at the fuel that's set aside, so it holds whatever `is_job_of` says.
+    // This looks at the open uses, so it holds whatever `is_job_of` says. Anyone may make one
+    // dearer.
     leader_approved = traverses.all_changes(before.traverses, (id, earlier, later) => {
-      set_aside(later) <= set_aside(earlier) or before.has_role(tx.user_id, id, :leader)
+      approved_liters(later) <= approved_liters(earlier) or before.has_role(tx.user_id, id, :leader)
     })
 
     kept_leader_approved = tx.keeps_rule("only a leader approves a use", leader_approved)
@@ -120,7 +121,9 @@ pub State is saved_state.Stored {
   }
 }
 
-fn set_aside(stored: Stored?) -> Int { stored.map(it => it.traverse.set_aside()) else 0 }
+fn approved_liters(stored: Stored?) -> Int {
+  stored.map(it => it.traverse.approved_liters()) else 0
+}
 
 // Whether a traverse's books differ from `before` by the one entry that was added, if any was.
 fn State.log_explains(self, before: State, id: Str) -> Bool {

@@ -19,15 +19,15 @@ pub type Traverse {
   pub readonly snow: Map<Text, Snow> = Map(),
   pub readonly unhitched: Set<Text> = Set(),  // the names of sleds
   pub readonly open_uses: List<OpenUse> = [],
-  approved_by_day: Map<time.Date, Size> = Map(),  // liters burned or still set aside
+  approved_by_day: Map<time.Date, Size> = Map(),  // liters burned, or approved and still open
 }
   claim @here <= @plan.legs.size
   claim @plan.has_distinct_waypoints()
   claim @books.carried <= @plan.capacity_liters
   claim @open_uses.size <= max_open_uses
-  // No method, even one that's added later, sets more fuel aside unless the convoy is then safe.
+  // No method, even one that's added later, approves more fuel unless the convoy is then safe.
   claim every method {
-    @set_aside() <= (old self).set_aside() or @can_spare(@course(), 0)
+    @approved_liters() <= (old self).approved_liters() or @can_spare(@course(), 0)
   }
 
 pub Traverse is store.Row
@@ -86,10 +86,10 @@ pub fn Traverse.apply(edit self, event: Event, number: Int, today: time.Date) ->
     }
   }
 
-  // A day is charged just what its uses have burned or still have set aside.
+  // A day is charged just what its uses have burned, or were approved at if they're open.
   claim if succeeds {
     every day: time.Date {
-      taken = burned_or_set_aside(self) - burned_or_set_aside(old self)
+      taken = burned_or_approved(self) - burned_or_approved(old self)
       @approved_on(day) - (old self).approved_on(day)
         == if day_of_use(old self, event, today) == day { taken } else { 0 }
     }

@@ -119,6 +119,20 @@ test "a tank reading doesn't make an approved use's fuel spare again" {
   expect traverse.log(:heating(Heating { hours: 500 })) fails :unsafe
 }
 
+test "a use rises with the sleds and the rates, and never falls below what was approved" {
+  var traverse = fueled()
+  _ = traverse.log(:sled(SledReport { name: "drill", is_hitched: false }))
+  _ = traverse.log(:detour(Detour { km: 100, snow: :firm }))
+  expect traverse.set_aside() == 1_006
+
+  _ = traverse.log(:sled(SledReport { name: "drill", is_hitched: true }))
+  expect traverse.set_aside() == 1_106
+  traverse.replan(plan_with(`"liters_per_km": 10`, `"liters_per_km": 12`))
+  expect traverse.set_aside() == 1_306
+  traverse.replan(plan_with(`"liters_per_km": 10`, `"liters_per_km": 1`))
+  expect traverse.set_aside() == 1_006
+}
+
 test "an approved use is burned or canceled once" {
   var traverse = fueled()
   for number in 1..=3 { _ = traverse.log(:heating(Heating { hours: 40 }), number) }

@@ -176,7 +176,7 @@ test "the books agree with a plain convoy's" (seed: u64) {
 test "each open use holds what a plain convoy holds for it" (seed: u64) {
   take_trip(seed, (traverse, model) => {
     shown = allowance(traverse, today)
-    expect Map.of(shown.open_uses, open => (open.number, Int(open.liters))) == model.promised
+    expect Map.of(shown.open_uses, open => (open.number, open.liters)) == model.promised
     expect shown.set_aside_liters == model.promised.values().sum()
   })
 }
@@ -305,6 +305,19 @@ fn close_some_uses(edit rng: Rng, edit traverse: Traverse) {
   }
 }
 
+// A forecast doesn't predict that a depot's fuel will make a detour dearer than it `was`. The
+// convoy has to be safe but for that rise, and then the detour is canceled.
+fn cancel_dearer_detours(edit traverse: Traverse, was: Map<Int, Int>) {
+  (course, uses) = (traverse.course(), traverse.held_uses())
+  foreseen = uses.sum(open => min(open.liters, was[open.number]))
+  expect course.need_from(course.here, course.storm + foreseen) is some(needed)
+    and needed <= traverse.books.carried
+
+  for open in uses.filter(open => open.use is :detour(_) and open.liters > was[open.number]) {
+    expect accepts(edit traverse, :use_canceled(UseCanceled { use: open.number }), 0)
+  }
+}
+
 test "a crew that takes all it's allowed stays safe, wherever it burns it" (seed: u64) {
   var rng = random.new(~seed)
   take_trip(seed, (start, _) => {
@@ -312,8 +325,10 @@ test "a crew that takes all it's allowed stays safe, wherever it burns it" (seed
 
     var traverse = copy start
     approve_all_the_heating(edit traverse)
+    held = Map.of(traverse.held_uses(), open => (open.number, open.liters))
     while allowance(traverse, today).waypoints.get(1) is some(next) {
       follow(edit traverse, next)
+      if next.fuel?.from_depot != 0 { cancel_dearer_detours(edit traverse, held) }
       expect allowance(traverse, today).is_safe
       close_some_uses(edit rng, edit traverse)
       expect allowance(traverse, today).is_safe
