@@ -5,6 +5,7 @@ import server/access_test { Customer }
 import server/request_search
 import server/scenarios { Reply, TestClient, anonymous, as_user, day, kill, start, wait }
 import server/two_worlds
+import ./plan { Leg, Plan, Snow, Waypoint }
 import ./samples { example_plan, plan_json }
 
 fn with_server(scenario: fn()) { scenarios.run(main, scenario) }
@@ -262,6 +263,70 @@ test "heating holds what it takes at a new rate, even if the convoy is then unsa
     safe = trip.allowance()
     expect safe.json_at("is_safe") == "true" and safe.int_at("spare_liters") == 8_752
     expect safe.int_at("approved_today_liters") == 0
+  })
+}
+
+fn Trip.report_to_glacier(self, snow: Snow) {
+  _ = @log("\{\"type\":\"snow\",\"leg_to\":\"Glacier Foot\",\"snow\":\"{snow}\"}")
+}
+
+fn Trip.replan(self, plan: Plan) {
+  expect @ann.put("{@path}/plan", json.encode(plan)).status() == 204
+}
+
+fn Trip.snow_reports(self) -> Text { @ann.get(@path).json_at("snow_reports") }
+
+test "a leg that's newly planned as deep is deep, until a mechanic reports again" with scenarios {
+  with_server(() => {
+    trip = example_trip(150_000)
+    trip.report_to_glacier(:firm)
+    var plan = example_plan()
+    plan.legs[1].snow = :deep
+    trip.replan(plan)
+    expect trip.snow_reports() == `{}` and trip.allowance().int_at("spare_liters") == 8_097
+
+    trip.report_to_glacier(:firm)
+    expect trip.allowance().int_at("spare_liters") == 43_506
+    trip.replan(plan)
+    expect trip.snow_reports() == `{"Glacier Foot":"firm"}`
+    expect trip.allowance().int_at("spare_liters") == 43_506
+  })
+}
+
+test "both halves of a leg that's split have its report" with scenarios {
+  with_server(() => {
+    trip = example_trip(150_000)
+    trip.report_to_glacier(:deep)
+    var plan = example_plan()
+    plan.legs[1] = Leg { to: plan.legs[1].to, km: 260, days: 3.5 }
+    plan.legs.insert(1, Leg { to: Waypoint { name: "Midway" }, km: 260, days: 3.5 })
+    trip.replan(plan)
+
+    expect trip.snow_reports() == `{"Midway":"deep","Glacier Foot":"deep"}`
+    shown = trip.allowance()
+    expect shown.int_at("spare_liters") == 9_908 and shown.int_at("delivery_liters") == 47_030
+  })
+}
+
+test "a report stays with its ground when the route is reversed" with scenarios {
+  with_server(() => {
+    trip = example_trip(150_000)
+    trip.report_to_glacier(:deep)
+    plan = example_plan()
+    legs = List.filled_by(4, i => Leg { ..plan.legs[i], to: plan.waypoint(i) }).reversed()
+    trip.replan(Plan { ..plan, start: plan.waypoint(4), legs })
+    expect trip.snow_reports() == `{"Shelf Depot":"deep"}`
+  })
+}
+
+test "a report that loses one of its ends is dropped" with scenarios {
+  with_server(() => {
+    trip = example_trip(150_000)
+    trip.report_to_glacier(:deep)
+    var plan = example_plan()
+    plan.legs[1].to.name = "East Ramp"
+    trip.replan(plan)
+    expect trip.snow_reports() == `{}` and trip.allowance().int_at("spare_liters") == 43_506
   })
 }
 
