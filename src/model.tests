@@ -54,9 +54,13 @@ fn Model.kept(self) -> Int {
   @plan.storm_days * @plan.rates.storm_liters_per_day + @promised.values().sum()
 }
 
+fn Model.percent(self, snow: Snow) -> Int {
+  percents = @plan.rates.snow_percent
+  [percents.firm, percents.sastrugi, percents.soft, percents.deep][Int(snow)]
+}
+
 fn Model.cost(self, km: Int, tenths_of_days: Int, snow: Snow) -> Int {
-  (rates, percents) = (@plan.rates, @plan.rates.snow_percent)
-  percent = [percents.firm, percents.sastrugi, percents.soft, percents.deep][Int(snow)]
+  (rates, percent) = (@plan.rates, @percent(snow))
   var grams = @tanks * rates.fuel_kg_per_liter.units
   for i, sled in @plan.sleds {
     if @hitched[i] { grams += sled.kg * 1_000 }
@@ -261,9 +265,20 @@ pub fn Model.replan(edit self, plan: Plan) -> Bool {
     if @depots[i] > 0 { next.depots[next.find(name) else return false] = @depots[i] }
   }
 
-  for i, report in @reports {
-    if next.find(names[i]) is some(start) and next.find(names[i + 1]) == start + 1 {
-      next.reports[start] = report
+  // Each report is laid over the legs between its ends. The last kind goes first, to win its ties.
+  for snow in Snow.all.reversed() {
+    for i, report in @reports {
+      if report == snow and next.find(names[i]) is some(a) and next.find(names[i + 1]) is some(b) {
+        for leg in min(a, b)..max(a, b) { next.worsen(leg, snow) }
+      }
+    }
+  }
+
+  // Then each leg that hasn't changed gets back what it had.
+  for i, leg in @plan.legs {
+    start = next.find(names[i]) else continue
+    if next.find(leg.to.name) == start + 1 and plan.legs[start].snow == leg.snow {
+      next.reports[start] = @reports[i]
     }
   }
 
@@ -274,6 +289,10 @@ pub fn Model.replan(edit self, plan: Plan) -> Bool {
   self = next
   @price_promises()
   true
+}
+
+fn Model.worsen(edit self, leg: Int, snow: Snow) {
+  if @percent(snow) > @percent(@reports[leg] else @plan.legs[leg].snow) { @reports[leg] = snow }
 }
 
 fn Model.load(edit self, liters: Int) {

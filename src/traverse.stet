@@ -1,5 +1,5 @@
 // One convoy's trip: its plan, where it stands, and its books. Only an event moves its fuel.
-part moves, route, uses
+part moves, route, snow, uses
 
 import time
 import server/store
@@ -50,6 +50,11 @@ pub fn Traverse.replan(edit self, take plan: Plan) {
   claim identical(@books, old @books) and @open_uses == old @open_uses
   claim @position() == (old self).position() and @heading == old @heading
   claim if succeeds { @plan == old plan } else { identical(self, old self) }
+
+  // A leg that's changed never counts on better snow than was planned or reported there.
+  claim if succeeds {
+    every i in 0..@plan.legs.size { is_unchanged(old self, @plan, i) or hides_no_snow(self, old self, i) }
+  }
 
   here = plan.index_of(@position()) else fail Refusal.convoy_off_route
   if @books.depots.any((name, _) => plan.index_of(name) is none) { fail Refusal.depot_off_route }

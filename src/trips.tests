@@ -181,6 +181,31 @@ test "each open use holds what a plain convoy holds for it" (seed: u64) {
   })
 }
 
+// A trip seldom has two reports that cover one leg, or two kinds of snow that tie. These often do.
+test "a new plan has the snow reports that a plain convoy's has" (seed: u64) {
+  var rng = random.new(seed)
+  var plan = any_plan(edit rng, place_names)
+  var traverse = Traverse.new(plan), model = Model.new(plan)
+  for _ in 0..20 {
+    for leg in model.plan.legs.filter(_ => rng.below(2) == 0) {
+      report = Event.snow(SnowReport { leg_to: leg.to.name, snow: any_snow(edit rng) })
+      expect accepts(edit traverse, report, 0) and model.log(report, 0)
+    }
+
+    plan = any_plan(edit rng, any_change_of(edit rng, waypoint_names(model.plan)))
+    percents = List.filled_by(3, _ => 50 * (1 + rng.below(3)))
+    plan.rates.snow_percent = SnowPercents {
+      sastrugi: percents[0],
+      soft: percents[1],
+      deep: percents[2],
+    }
+
+    expect accepts_plan(edit traverse, plan) == model.replan(plan)
+    expect model.plan.legs.map(leg => traverse.snow.get(leg.to.name)) == model.reports
+    expect traverse.snow.size == model.reports.count(report => report is not none)
+  }
+}
+
 test "the spare fuel is the most that a plain convoy can do without" (seed: u64) {
   take_trip(seed, (traverse, model) => {
     shown = allowance(traverse, today)
