@@ -6,8 +6,7 @@
 3. **Is the daily allowance a cap?** Here it's advice: the spare fuel, shared over the days that are left. A use that's over it but safe is allowed.
 4. **Is the burn formula the right one?** The spec gives none. The one in README.md is linear in distance and load, with the planner's rates. Someone who knows the tractors should check it, and the default snow percentages, before a crew relies on it.
 5. **Should a leader say where a use will be burned?** Here they don't, so for safety its fuel is judged as hauled all the way. That refuses some uses that would be safe if burned at once. On example/traverse.json with 105,000 liters aboard, 8,752 are spare, though 11,333 could be burned at the Coast. The gap is widest before a depot that has to fill the tanks. The alternative is a use that's tied to a waypoint, and lapses when the convoy leaves it.
-6. **Which is right, a snow report or a newer plan?** Here the report is, even if it says firm and a planner has since entered deep. Yet a report is dropped when its leg is split or reversed, so a leg reported as deep goes back to the plan's snow. Either can overstate the spare fuel. The alternative is to take the worse of the two until a mechanic reports again.
-7. **Who may sign up?** Here anyone who can reach the server may. All data is in memory and none is ever deleted, so one account within the limits below can use several gigabytes, and then every crew's writes get 507. A planner can also put anyone on a crew unasked, and a password can't be changed. That suits a private network. A public one needs invitations, and a way to remove accounts and traverses.
+6. **Who may sign up?** Here anyone who can reach the server may. All data is in memory and none is ever deleted, so one account within the limits below can use several gigabytes, and then every crew's writes get 507. A planner can also put anyone on a crew unasked, and a password can't be changed. That suits a private network. A public one needs invitations, and a way to remove accounts and traverses.
 
 ## Rules that must always hold
 1. We're never allowed a detour or extra heating that leaves us, here or at any waypoint ahead, without the fuel to reach a refuge and sit out the storm days on the way. That's judged with the load and rates that we have when we ask.
@@ -17,6 +16,7 @@
 5. What we've logged is never lost or rewritten, and a retry with the same key within 365 days doesn't log it twice.
 6. Only our crew can see our traverse, and only our leader can approve a use.
 7. The fuel held for an open use is never less than it would take now, and only a leader opens one.
+8. A new plan that changes a leg never counts on better snow there than the planner entered, or than a report that covers it.
 
 ## Other rules
 **The forecast**
@@ -40,7 +40,8 @@
 
 **Plans and crews**
 - Waypoints have different names, as do sleds, and at least one waypoint is a refuge.
-- A new plan has to keep the convoy's waypoint and each depot that has fuel, and hold what's aboard. A snow report overrides the plan's snow until that leg's ends change. Changes of plan aren't in the log, so no entry's `set_aside_liters` has the rise or fall that one causes.
+- A new plan has to keep the convoy's waypoint and each depot that has fuel, and hold what's aboard. Changes of plan aren't in the log, so no entry's `set_aside_liters` has the rise or fall that one causes.
+- A leg whose `km`, `days` or `may_close` changes is still the same leg, and keeps its report. A report that a new plan drops is gone, so going back to the old plan doesn't restore it.
 - Anyone who can reach the server may sign up. A planner may put any member on the crew, in any roles, including themselves. A crew always has a planner, and an account can't be deleted.
 - Once a member is taken off a crew, their retry of any earlier write, to any traverse, gets 409 `already_done` in place of its first answer.
 

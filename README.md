@@ -38,6 +38,14 @@ The convoy is *safe* if it can drive the rest of its route, holding the reserve 
 
 An approved use is *open* until it's logged as burned or canceled. It *holds* the greater of its approved liters and what it would be quoted now, with the present fuel, sleds and rates, and that's what is set aside. In the allowance's `open_uses`, `liters` is what's held and `approved_liters` is what was approved. An entry's `set_aside_liters` is the change in all that's held. Nothing is refused for making a use dearer, and the forecast doesn't predict it, so a pick-up or a new plan can leave the convoy unsafe.
 
+### Snow reports and new plans
+A mechanic's report overrides the plan's snow, for better or worse. When the plan is replaced:
+- A leg with the same start, end and planned snow as before keeps its report, or its lack of one.
+- Any other leg takes the worst of its planned snow and each old report that covers it. A report covers the legs between its old leg's two ends, in either order.
+- Worst means the highest percent in the new plan. The planned snow wins a tie, and the leg then has no report. Between tied reports, the later of `firm`, `sastrugi`, `soft` and `deep` wins.
+
+**A report is dropped if either of its ends leaves the route,** as when a waypoint is renamed or two legs are joined. The spare fuel may then be too high, until the planner enters that snow or a mechanic reports it again.
+
 ## The API
 Bodies are JSON, and amounts are whole liters. An error has a code and a message, as in `{"error": "unsafe", "message": "…"}`. Send an `Idempotency-Key` header to make a write safe to retry for 365 days. Lists take `?limit=` and `?from=`, which is the last page's `next`.
 
@@ -77,6 +85,7 @@ A plan's `rates` may also set `fuel_kg_per_liter` (0.82) and `snow_percent` (`{"
 **Proved about safety,** for every route, load and amount of fuel:
 - A leg or a detour burns what the formula above says, and heating burns its hours at the heater's rate, rounded up.
 - The route that's judged has the plan's rates, storm reserve, refuges and legs, in the direction that the convoy is heading. It has the latest snow reports, the books' depots, and the sleds that are hauled from each waypoint. No waypoint is on it twice.
+- A new plan has just the snow reports that the rules above give it. So a leg that it changes is never judged on better snow than the planner entered, or than a report that covers it.
 - A use is approved exactly when the convoy is safe with its fuel set aside, unless 1,000 are already open. Nothing else opens a use.
 - Each open use holds the greater of its approved liters and what it would be quoted now. The allowance, quotes and approvals count that, and `use_burned` without `liters` books it.
 - On its route, a safe convoy may burn what's set aside here, at later waypoints, a little at each or never, and still reach a refuge from each with its whole storm reserve. That covers just the liters that are held now, and not a later rise.
@@ -106,7 +115,7 @@ The rules about the log and the roles are proved for every route, and checked at
 **Only tested:**
 - Each route passes on the right caller, date and event, and sends back the answer.
 - A convoy that follows its forecast is still judged safe after each arrival, and after each use is logged as burned or canceled, unless a pick-up has made a detour dearer.
-- Which snow and sled reports a new plan keeps, that it keeps each day's total, and when a plan is refused.
+- Which sled reports a new plan keeps, that it keeps each day's total, and when a plan is refused.
 - Which waypoint a quote names as the first unsafe one, and whether the use is within today's allowance.
 - Writes, retries and the list of traverses reveal nothing outside a crew.
 - Crashes and retries neither lose nor repeat an event, and requests at the same time don't spend the same fuel.

@@ -103,10 +103,6 @@ pub fn Plan.index_of(self, name: Str) -> Int? {
   (try @legs.find_where(leg => leg.to.name == name)) + 1
 }
 
-pub fn Plan.start_of_leg_to(self, name: Str) -> Text? {
-  @waypoint(try @legs.find_where(leg => leg.to.name == name)).name
-}
-
 pub fn Plan.storm_liters(self) -> Liters { @storm_days * @rates.storm_liters_per_day }
 
 pub type Flaw = repeated_waypoint | repeated_sled | no_refuge | sled_dropped_off_route

@@ -51,17 +51,20 @@ pub fn Traverse.replan(edit self, take plan: Plan) {
   claim @position() == (old self).position() and @heading == old @heading
   claim if succeeds { @plan == old plan } else { identical(self, old self) }
 
+  claim if succeeds { are_reports_for(@snow, old self, @plan) }
+
   // A leg that's changed never counts on better snow than was planned or reported there.
   claim if succeeds {
-    every i in 0..@plan.legs.size { is_unchanged(old self, @plan, i) or hides_no_snow(self, old self, i) }
+    every i in 0..@plan.legs.size {
+      is_unchanged(old self, @plan, i) or hides_no_snow(self, old self, i)
+    }
   }
 
   here = plan.index_of(@position()) else fail Refusal.convoy_off_route
   if @books.depots.any((name, _) => plan.index_of(name) is none) { fail Refusal.depot_off_route }
   if @books.carried > plan.capacity_liters { fail Refusal.over_capacity }
 
-  // A report on a leg that now starts somewhere else is about other ground.
-  @snow.retain((leg_to, _) => plan.start_of_leg_to(leg_to) == @plan.start_of_leg_to(leg_to))
+  @snow = @reports_for(plan)
   @unhitched.retain(name => plan.sleds.any(sled => sled.name == name))
   @plan = plan
   @here = here

@@ -3,7 +3,7 @@ import ./events {
   Burn, DepotLevel, Detour, Heating, SledReport, SnowReport, Supply, TankLevel, Transfer,
   UseCanceled,
 }
-import ./plan { Name }
+import ./plan { Name, SnowPercents }
 import ./samples { plan_json, sample_plan, today }
 
 fn Traverse.log(edit self, event: Event, number: Int = 0) -> Line { @apply(event, number, today) }
@@ -176,9 +176,23 @@ test "a new plan keeps the convoy's place, and the reports that still apply" {
   for leg_to in ["Shelf", "Glacier"] { _ = traverse.log(:snow(SnowReport { leg_to, snow: :deep })) }
 
   traverse.replan(plan_with(`"legs": [`, `"legs": [{"to": {"name": "Ridge"}, "km": 9, "days": 1},`))
-  expect traverse.position() == "Shelf" and traverse.snow.keys() == ["Glacier"]
+  expect traverse.position() == "Shelf" and traverse.snow.keys() == ["Ridge", "Shelf", "Glacier"]
   expect traverse.drive_to("Glacier").burned == 2_110
 
   traverse.replan(plan_with("drill", "hut"))
   expect traverse.unhitched.is_empty()
+}
+
+test "the worst snow is by the new plan's percents, and a tie goes to the plan or the later kind" {
+  (sastrugi, soft, worst) = each((160, 150, "sastrugi"), (150, 150, "soft"), (100, 90, "no report"))
+  var traverse = fueled()
+  _ = traverse.log(:snow(SnowReport { leg_to: "Shelf", snow: :soft }))
+  _ = traverse.log(:snow(SnowReport { leg_to: "Glacier", snow: :sastrugi }))
+
+  // Both reports cover the new leg from the Glacier to the Shelf, which is planned as firm.
+  var plan = sample_plan()
+  plan.legs.swap(0, 1)
+  plan.rates.snow_percent = SnowPercents { sastrugi, soft }
+  traverse.replan(plan)
+  expect (traverse.snow.get("Shelf")?.name else "no report") == worst
 }

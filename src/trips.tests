@@ -80,6 +80,17 @@ fn any_change_of(edit rng: Rng, take route: List<Text>) -> List<Text> {
   route
 }
 
+// Many of its legs are planned with the same snow as before, so that they keep their reports.
+fn any_plan_after(edit rng: Rng, last: Plan) -> Plan {
+  var plan = any_plan(edit rng, any_change_of(edit rng, waypoint_names(last)))
+  for edit leg in plan.legs {
+    was = last.legs.first_where(it => it.to.name == leg.to.name) else continue
+    if rng.below(2) == 0 { leg.snow = was.snow }
+  }
+
+  plan
+}
+
 fn any_heating(edit rng: Rng) -> Heating { Heating { hours: Tenths.units(1 + rng.below(6_000)) } }
 
 fn any_detour(edit rng: Rng) -> Detour {
@@ -148,7 +159,7 @@ fn take_trip(seed: u64, check: fn(Traverse, Model)) {
     check(traverse, model)
 
     if rng.below(8) == 0 {
-      plan = any_plan(edit rng, any_change_of(edit rng, waypoint_names(model.plan)))
+      plan = any_plan_after(edit rng, model.plan)
       expect accepts_plan(edit traverse, plan) == model.replan(plan)
       check(traverse, model)
     }
@@ -192,7 +203,7 @@ test "a new plan has the snow reports that a plain convoy's has" (seed: u64) {
       expect accepts(edit traverse, report, 0) and model.log(report, 0)
     }
 
-    plan = any_plan(edit rng, any_change_of(edit rng, waypoint_names(model.plan)))
+    plan = any_plan_after(edit rng, model.plan)
     percents = List.filled_by(3, _ => 50 * (1 + rng.below(3)))
     plan.rates.snow_percent = SnowPercents {
       sastrugi: percents[0],
@@ -387,7 +398,7 @@ test "the trips change plans that have depots, snow reports and open uses" {
 
 test "the trips reach uses that take none, part or all of what they burn from a delivery" {
   var seen = Map<Text, Int>()
-  for seed in 0..50 {
+  for seed in 0..100 {
     take_trip(u64(seed), (_, model) => {
       if model.can_spare(100) and model.delivery_after(0) > 0 {
         taken = model.delivery_after(0) - model.delivery_after(100)
@@ -396,7 +407,7 @@ test "the trips reach uses that take none, part or all of what they burn from a 
     })
   }
 
-  expect seen.size == 3 and seen.all((_, count) => count >= 10)
+  expect seen.size == 3 and seen.all((_, count) => count >= 20)
 }
 
 test "the trips reach open uses that rise, and that fall again" {
