@@ -330,6 +330,21 @@ test "a report that loses one of its ends is dropped" with scenarios {
   })
 }
 
+test "taking a member off the crew leaves the convoy as it was" with scenarios {
+  with_server(() => {
+    trip = example_trip(150_000)
+    _ = trip.log(`{"type":"arrival","waypoint":"Shelf Depot"}`)
+    _ = trip.log(`{"type":"turn","heading":"homeward"}`)
+    before = trip.allowance()
+    _ = trip.add_member("mechanic")
+    expect trip.ann.delete("{trip.path}/crew/bo").status() == 204
+
+    after = trip.allowance()
+    expect after.text_at("heading") == "homeward" and after.body == before.body
+    expect trip.ann.get("{trip.path}/events").int_at("events.size") == 3
+  })
+}
+
 fn add_liter(convoy: Convoy, i: Int) -> Reply {
   convoy.log(
     convoy.planner.with_header("idempotency-key", "key-{i}"),

@@ -1,6 +1,6 @@
 // These tests break each rule in `State.rules` on purpose. The routes never do, so nothing else
 // would notice if a rule were weakened or removed.
-import ./events { Heating, Supply }
+import ./events { Heating, Supply, Turn }
 import ./samples { sample_plan, today }
 
 // Returns whether the rules let `user_id` make this edit to `before`.
@@ -63,9 +63,11 @@ test "a member creates at most 100 traverses" {
 
 const supply = Event.supply(Supply { liters: 100 })
 
-fn supply_books(edit state: State) {
-  _ = state.traverses.update("t", stored => { _ = stored.traverse.apply(supply, 1, today) })
+fn apply_unlogged(edit state: State, event: Event, number: Int = 1) {
+  _ = state.traverses.update("t", stored => { _ = stored.traverse.apply(event, number, today) })
 }
+
+fn supply_books(edit state: State) { apply_unlogged(edit state, supply) }
 
 fn log_supply(edit state: State, number: Int, liters: Int = 100) {
   line = Line { supplied: liters, carried: liters }
@@ -98,6 +100,15 @@ test "the books change by just what's logged" {
   expect not is_allowed(crewed(), "pat", (state, _) => {
     supply_books(edit state)
     log_supply(edit state, 1, liters: 99)
+  })
+}
+
+test "a convoy can't be turned around, unlogged, as a member is removed" {
+  var before = crewed()
+  apply_unlogged(edit before, :turn(Turn { heading: :homeward }))
+  expect not is_allowed(before, "pat", (state, _) => {
+    state.crew.remove(("t", "max"))
+    apply_unlogged(edit state, :turn(Turn { heading: :outbound }))
   })
 }
 
