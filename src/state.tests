@@ -1,6 +1,6 @@
 // These tests break each rule in `State.rules` on purpose. The routes never do, so nothing else
 // would notice if a rule were weakened or removed.
-import ./events { Heating, Supply, Turn }
+import ./events { Burn, Heating, Supply, Turn }
 import ./samples { sample_plan, today }
 
 // Returns whether the rules let `user_id` make this edit to `before`.
@@ -63,8 +63,8 @@ test "a member creates at most 100 traverses" {
 
 const supply = Event.supply(Supply { liters: 100 })
 
-fn apply_unlogged(edit state: State, event: Event, number: Int = 1) {
-  _ = state.traverses.update("t", stored => { _ = stored.traverse.apply(event, number, today) })
+fn apply_unlogged(edit state: State, event: Event) {
+  _ = state.traverses.update("t", stored => { _ = stored.traverse.apply(event, 1, today) })
 }
 
 fn supply_books(edit state: State) { apply_unlogged(edit state, supply) }
@@ -112,6 +112,85 @@ test "a convoy can't be turned around, unlogged, as a member is removed" {
   })
 }
 
+// Carries out an event, and logs it as a route would.
+fn apply_and_log(edit state: State, event_json: Str) {
+  (event, number) = (json.decode<Event>(event_json), state.log.count_under("t") + 1)
+  var stored = state.traverses.get("t") else panic("there's a traverse")
+  was_set_aside = stored.traverse.set_aside()
+  liters = stored.traverse.apply(event, number, today)
+  (at, set_aside_liters) = (stored.traverse.position(), stored.traverse.set_aside() - was_set_aside)
+  entry = Entry { number, time: Moment.epoch(), by: "ann", at, event, liters, set_aside_liters }
+  state.traverses.put("t", stored)
+  state.log.put(("t", number), entry)
+}
+
+// Ann has every role. There's fuel aboard and at the Shelf, and use 3 is open.
+fn under_way() -> State {
+  var state = crewed()
+  state.crew.put(("t", "ann"), Seat { name: "ann", roles: [:planner, :mechanic, :leader] })
+  apply_and_log(edit state, `{"type":"supply","liters":6000}`)
+  apply_and_log(edit state, `{"type":"supply","liters":700,"depot":"Shelf"}`)
+  apply_and_log(edit state, `{"type":"heating","hours":4}`)
+  state
+}
+
+fn drop_storm_days(edit state: State) {
+  _ = state.traverses.update("t", stored => {
+    stored.traverse.replan(Plan { ..sample_plan(), storm_days: 0 }) catch _ { panic("it fits") }
+  })
+}
+
+type FairChange = no_change | new_crew | new_plan | new_entry
+
+// None of these changes the books' totals.
+test "nothing happens to a convoy unlogged, whatever else the change does" {
+  fair = each(FairChange.all)
+  hidden = each(
+    `[{"type":"turn","heading":"homeward"}]`,
+    `[{"type":"snow","leg_to":"Pole","snow":"deep"}]`,
+    `[{"type":"sled","name":"drill","is_hitched":false}]`,
+    `[{"type":"heating","hours":1}]`,
+    `[{"type":"use_canceled","use":3}]`,
+    `[{"type":"use_canceled","use":3},{"type":"heating","hours":4}]`,
+    `[{"type":"depot_level","depot":"Shelf","liters":0},`
+      + `{"type":"depot_level","depot":"Pole","liters":700}]`,
+  )
+
+  is_hiding = each(false, true)
+  allowed = is_allowed(under_way(), "ann", (state, _) => {
+    match fair {
+      :no_change => {}
+      :new_crew => state.crew.remove(("t", "max"))
+      :new_plan => drop_storm_days(edit state)
+      :new_entry => apply_and_log(edit state, `{"type":"tank_level","liters":5900}`)
+    }
+
+    if is_hiding {
+      for event in json.decode<List<Event>>(hidden) { apply_unlogged(edit state, event) }
+    }
+  })
+
+  expect allowed == not is_hiding
+}
+
+test "a convoy doesn't move by an entry that only says that the same liters were burned" {
+  allowed = is_allowed(under_way(), "ann", (state, _) => {
+    apply_and_log(edit state, `{"type":"arrival","waypoint":"Shelf"}`)
+    _ = state.log.update(("t", 4), entry => {
+      entry.event = :burn(Burn { liters: entry.liters.burned, reason: :camp })
+    })
+  })
+
+  expect not allowed
+}
+
+test "nothing has happened to a new traverse" {
+  expect not is_allowed(State {}, "pat", (state, _) => {
+    add_traverse(edit state, "t")
+    apply_unlogged(edit state, :turn(Turn { heading: :homeward }))
+  })
+}
+
 test "the log is never rewritten" {
   var before = crewed()
   supply_books(edit before)
@@ -122,13 +201,7 @@ test "the log is never rewritten" {
 
 test "only a planner changes the plan" {
   user = each("pat", "max", "lee", "stranger")
-  allowed = is_allowed(crewed(), user, (state, _) => {
-    _ = state.traverses.update("t", stored => {
-      stored.traverse.replan(Plan { ..sample_plan(), storm_days: 0 }) catch _ { panic("it fits") }
-    })
-  })
-
-  expect allowed == (user == "pat")
+  expect is_allowed(crewed(), user, (state, _) => drop_storm_days(edit state)) == (user == "pat")
 }
 
 test "only a leader approves a use" {
