@@ -17,6 +17,7 @@
 6. Only our crew can see our traverse, and only our leader can approve a use.
 7. The fuel held for an open use is never less than it would take now, and only a leader opens one.
 8. A new plan that changes a leg never counts on better snow there than the planner entered, or than a report that covers it.
+9. Our position, heading, depots and open uses never change behind the log's back. Snow reports and unhitched sleds change only by a logged event or a new plan.
 
 ## Other rules
 **The forecast**

@@ -105,6 +105,7 @@ A plan's `rates` may also set `fuel_kg_per_liter` (0.82) and `snow_percent` (`{"
 - Each event moves the right number of liters between the right accounts, and touches no other account or depot. It changes the convoy's position, heading, snow reports, sleds and open uses just as it says.
 - The books take any event but a use exactly when what it names exists and is in reach, and the fuel is there and fits.
 - No route rewrites the log, or changes the books' totals by anything but the liters that it logs.
+- No route changes the convoy's position, heading, depots or which uses are open, except as the one event that it logs says. Snow reports and unhitched sleds change only by that event, or by a new plan.
 - Only a leader opens a use, and only a planner changes a plan or an existing crew. No event is logged by a role that may not. That those roles are the ones in the table above is only tested.
 - Someone outside a crew who asks for its traverse, crew or log gets just the refusal that an unknown id gets.
 
@@ -115,6 +116,7 @@ The rules about the log and the roles are proved for every route, and checked at
 **Only tested:**
 - Each route passes on the right caller, date and event, and sends back the answer.
 - A convoy that follows its forecast is still judged safe after each arrival, and after each use is logged as burned or canceled, unless a pick-up has made a detour dearer.
+- An entry's `at` and `set_aside_liters`.
 - Which sled reports a new plan keeps, that it keeps each day's total, and when a plan is refused.
 - Which waypoint a quote names as the first unsafe one, and whether the use is within today's allowance.
 - Writes, retries and the list of traverses reveal nothing outside a crew.

@@ -95,6 +95,11 @@ pub State is saved_state.Stored {
     kept_explained = tx.keeps_rule("the books change by just what's logged", explained)
     proved require kept_explained
 
+    replays = traverses.all_changes(before.traverses, (id, _, _) => after.replays(before, id))
+      and log.all_changes(before.log, ((id, _), _, _) => after.replays(before, id))
+    kept_replays = tx.keeps_rule("a convoy changes by just what's logged or planned", replays)
+    proved require kept_replays
+
     // A request may break the rest. Each has a message, so it gets a 409 and not a 500.
     has_planner = crew.all_changes(before.crew, ((id, _), _, _) => {
       crew.all().under(id).values().any(seat => seat.roles.has(:planner))
@@ -135,6 +140,22 @@ fn State.log_explains(self, before: State, id: Str) -> Bool {
   @log.count_under(id) == count + 1
     and @log.get((id, count + 1)) is some(entry)
     and stored.traverse.books.totals() == earlier.plus(entry.liters)
+}
+
+// Whether a traverse is just what its new entry makes of the one in `before`. With no new entry, it
+// has to be as it was, or just what its new plan makes of that.
+fn State.replays(self, before: State, id: Str) -> Bool {
+  later = @traverses.get(id)?.traverse else return false
+  var replayed = before.traverses.get(id)?.traverse else Traverse.new(later.plan)
+  number = before.log.count_under(id) + 1
+  if @log.count_under(id) >= number {
+    entry = @log.get((id, number)) else return false
+    _ = replayed.apply(entry.event, entry.number, time.date(entry.time)) catch _ { return false }
+  } else if replayed != later {
+    replayed.replan(later.plan) catch _ { return false }
+  }
+
+  replayed == later
 }
 
 // Returns the id of a new traverse, whose creator is its first planner.

@@ -1,14 +1,18 @@
 // These tests break each rule in `State.rules` on purpose. The routes never do, so nothing else
 // would notice if a rule were weakened or removed.
-import ./events { Burn, Heating, Supply, Turn }
+import ./events { Burn, Supply, Turn }
 import ./samples { sample_plan, today }
 
-// Returns whether the rules let `user_id` make this edit to `before`.
-fn is_allowed(before: State, user_id: Str, make_edit: fn(edit State, edit Tx)) -> Bool {
+// Returns the first rule that `user_id` would break by making this edit to `before`.
+fn broken_rule(before: State, user_id: Str, make_edit: fn(edit State, edit Tx)) -> Text? {
   var after = copy before, tx = saved_state.fake_tx(user_id, Moment.epoch())
   make_edit(edit after, edit tx)
   saved_state.run_rules(before, after, edit tx)
-  tx.broken_rule is none
+  tx.broken_rule.map(broken => "{broken.text()}")
+}
+
+fn is_allowed(before: State, user_id: Str, make_edit: fn(edit State, edit Tx)) -> Bool {
+  broken_rule(before, user_id, make_edit) is none
 }
 
 fn add_traverse(edit state: State, id: Str) {
@@ -94,10 +98,11 @@ test "an event is logged by someone whose job it is" {
 }
 
 test "the books change by just what's logged" {
-  expect not is_allowed(crewed(), "pat", (state, _) => supply_books(edit state))
-  expect not is_allowed(crewed(), "pat", (state, _) => log_supply(edit state, 1))
-  expect not is_allowed(crewed(), "pat", (state, _) => state.traverses.remove("t"))
-  expect not is_allowed(crewed(), "pat", (state, _) => {
+  rule = "the books change by just what's logged"
+  expect rule == broken_rule(crewed(), "pat", (state, _) => supply_books(edit state))
+  expect rule == broken_rule(crewed(), "pat", (state, _) => log_supply(edit state, 1))
+  expect rule == broken_rule(crewed(), "pat", (state, _) => state.traverses.remove("t"))
+  expect rule == broken_rule(crewed(), "pat", (state, _) => {
     supply_books(edit state)
     log_supply(edit state, 1, liters: 99)
   })
@@ -205,19 +210,12 @@ test "only a planner changes the plan" {
 }
 
 test "only a leader approves a use" {
-  var before = crewed()
-  _ = before.traverses.update("t", stored => {
-    _ = stored.traverse.apply(:supply(Supply { liters: 6_000 }), 1, today)
-  })
-
   user = each("pat", "max", "lee", "stranger")
-  allowed = is_allowed(before, user, (state, _) => {
-    _ = state.traverses.update("t", stored => {
-      _ = stored.traverse.apply(:heating(Heating { hours: 1 }), 2, today)
-    })
+  broken = broken_rule(under_way(), user, (state, _) => {
+    apply_and_log(edit state, `{"type":"heating","hours":1}`)
   })
 
-  expect allowed == (user == "lee")
+  expect if user == "lee" { broken is none } else { broken == "only a leader approves a use" }
 }
 
 test "each event is the job of the roles that README.md lists" {
@@ -249,6 +247,10 @@ test "a log has at most a million events" {
   number = each(1_000_000, 1_000_001)
   var before = crewed()
   for earlier in 1..number { log_supply(edit before, earlier, liters: 0) }
-  allowed = is_allowed(before, "pat", (state, _) => log_supply(edit state, number, liters: 0))
+  allowed = is_allowed(before, "pat", (state, _) => {
+    supply_books(edit state)
+    log_supply(edit state, number)
+  })
+
   expect allowed == (number == 1_000_000)
 }
