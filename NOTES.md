@@ -1,12 +1,7 @@
 # Notes
 
 ## Open questions about the spec
-1. **May the way to a refuge lie ahead?** The spec reserves fuel for "retreat", but refuses a use only if a waypoint can't reach "a refuge". Here each waypoint's reserve is for whichever way takes less fuel, back or onward. So where the route ends at a refuge, a convoy may pass a point of no return. A planner who doesn't accept that marks a leg `may_close`, and no refuge beyond that leg is then counted on.
-2. **Is any of the delivery protected?** The spec calls the whole remainder the team's allowance, and names no least delivery. So only safety refuses a use, and the leader is told what it takes from the delivery. Nor is fuel held for the trip home from a destination that's a refuge.
-3. **Is the daily allowance a cap?** Here it's advice: the spare fuel, shared over the days that are left. A use that's over it but safe is allowed.
-4. **Is the burn formula the right one?** The spec gives none. The one in README.md is linear in distance and load, with the planner's rates. Someone who knows the tractors should check it, and the default snow percentages, before a crew relies on it.
-5. **Should a leader say where a use will be burned?** Here they don't, so for safety its fuel is judged as hauled all the way. That refuses some uses that would be safe if burned at once. On example/traverse.json with 105,000 liters aboard, 8,752 are spare, though 11,333 could be burned at the Coast. The gap is widest before a depot that has to fill the tanks. The alternative is a use that's tied to a waypoint, and lapses when the convoy leaves it.
-6. **Who may sign up?** Here anyone who can reach the server may. All data is in memory and none is ever deleted, so one account within the limits below can use several gigabytes, and then every crew's writes get 507. A planner can also put anyone on a crew unasked, and a password can't be changed. That suits a private network. A public one needs invitations, and a way to remove accounts and traverses.
+None.
 
 ## Rules that must always hold
 1. We're never allowed a detour or extra heating that leaves us, here or at any waypoint ahead, without the fuel to reach a refuge and sit out the storm days on the way. That's judged with the load and rates that we have when we ask.
@@ -21,6 +16,11 @@
 
 ## Other rules
 **The forecast**
+- A waypoint's reserve is for whichever way to a refuge takes less fuel, back or onward, so a convoy may pass a point of no return. A planner who doesn't accept that marks a leg `may_close`, and no refuge beyond that leg is then counted on.
+- None of the delivery is protected. Only safety refuses a use, and the leader is told what it takes from the delivery. No fuel is held for the trip home from a destination that's a refuge.
+- The daily allowance is advice. A use that's over it but safe is allowed.
+- A drive's burn is linear in distance and load, by README.md's formula and the planner's rates.
+- A leader doesn't say where a use will be burned, so its fuel is judged as hauled all the way. That refuses some uses that would be safe if burned at once.
 - The storm reserve stays aboard everywhere, even at a refuge and on reaching a depot. So it isn't part of the expected delivery.
 - A depot ahead is taken to be loaded as far as the tanks hold. What wouldn't fit isn't counted on for a retreat until the convoy has reached that depot.
 - The depot where the convoy stands counts for the way on only once a `pick_up` is logged, since the crew may mean to leave it. Depots here and behind count for a retreat.
@@ -43,7 +43,7 @@
 - Waypoints have different names, as do sleds, and at least one waypoint is a refuge.
 - A new plan has to keep the convoy's waypoint and each depot that has fuel, and hold what's aboard. Changes of plan aren't in the log, so no entry's `set_aside_liters` has the rise or fall that one causes.
 - A leg whose `km`, `days` or `may_close` changes is still the same leg, and keeps its report. A report that a new plan drops is gone, so going back to the old plan doesn't restore it.
-- Anyone who can reach the server may sign up. A planner may put any member on the crew, in any roles, including themselves. A crew always has a planner, and an account can't be deleted.
+- Anyone who can reach the server may sign up. A planner may put any member on the crew unasked, in any roles, including themselves. A crew always has a planner. A password can't be changed, and no account or traverse can be deleted.
 - Once a member is taken off a crew, their retry of any earlier write, to any traverse, gets 409 `already_done` in place of its first answer.
 
 **Limits**

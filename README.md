@@ -1,12 +1,14 @@
 # Traverse Fuel Allowance
 
-An HTTP service that gives an Antarctic tractor convoy its daily spare fuel, after setting aside enough to reach safety from every point ahead. Planners enter the route, mechanics log what happens, and the leader learns what a detour or extra heating would take from the delivery. NOTES.md has the open questions and the finer rules.
+An HTTP service that gives an Antarctic tractor convoy its daily spare fuel, after setting aside enough to reach safety from every point ahead. Planners enter the route, mechanics log what happens, and the leader learns what a detour or extra heating would take from the delivery. NOTES.md has the finer rules.
 
 ## Running it
     stet build
     tmp/main
 
 It listens on `HOST` and `PORT` (127.0.0.1:8080), and saves its data in the folder `DATA` (data/). Set `HOSTS` to the names that it's called by.
+
+**The service is for a private network.** Anyone who can reach it may sign up. All data is in memory and none is ever deleted, so one account can use several gigabytes, and then every crew's writes get 507.
 
 In another shell, Ann signs up, plans a traverse, takes all three roles, and logs the fuel:
 
