@@ -5,14 +5,15 @@ import json { Json }
 import settings
 import web
 import /src/allowance { Allowance }
-import /src/events { Arrival, Event, Heating, Supply }
-import /src/plan { Leg, Name, Plan, Rates, Sled, Waypoint }
+import /src/events { Arrival, Event, Heating, SnowReport, Supply }
+import /src/plan { Leg, Name, Plan, Rates, Sled, Snow, Waypoint }
 
 data Login is Json { name: Text, password: Text }
 data Joined is Json { token: Text }
 data NewTraverse is Json { name: Text, plan: Plan }
 data Listed is Json { id: Text }
 data Logged is Json { number: Int }
+data Reported is Json { snow_reports: Map<Text, Snow> }
 data Quoted is Json { is_safe: Bool }
 
 // The longest name there is, at four bytes a character.
@@ -77,16 +78,26 @@ fn main() {
   log(api, id, :supply(Supply { liters: 4_000_000 }))
   for number in 1..=500 {
     log(api, id, :supply(Supply { liters: 100, depot: long_name(number) }))
+    log(api, id, :snow(SnowReport { leg_to: long_name(number), snow: :sastrugi }))
   }
 
   for _ in 0..1_000 { log(api, id, :heating(Heating { hours: 1 })) }
+
+  // Every leg changes and is covered by a report, and every use gets dearer.
+  var plan = largest_plan()
+  for i in 0..500 by 2 { plan.legs.swap(i, i + 1) }
+  plan.rates.heater_liters_per_hour = 6
+  put(api, "/traverses/{id}/plan", json.encode(plan))
+  if api.get_json<Reported>("/traverses/{id}").snow_reports.size != 500 {
+    panic("a snow report was lost")
+  }
 
   quoted =
     api.post_json<Quoted>("/traverses/{id}/quote", `{"type":"detour","km":1000,"snow":"deep"}`)
   if not quoted.is_safe { panic("the detour was refused") }
 
   before = api.get_json<Allowance>("/traverses/{id}/allowance")
-  if before.waypoints.size != 501 or before.set_aside_liters != 5_000 {
+  if before.waypoints.size != 501 or before.set_aside_liters != 6_000 {
     panic("the allowance is wrong")
   }
 
@@ -98,9 +109,7 @@ fn main() {
     panic("the allowance changed")
   }
 
-  for number in 1..=500 {
-    log(api, id, :arrival(Arrival { waypoint: long_name(number) }))
-  }
+  for leg in plan.legs { log(api, id, :arrival(Arrival { waypoint: leg.to.name })) }
 
   _ = api.get("/traverses/{id}")
   _ = api.get("/traverses/{id}/books")
