@@ -4,19 +4,21 @@
 None.
 
 ## Rules that must always hold
-1. We're never allowed a detour or extra heating that leaves us, here or at any waypoint ahead, without the fuel to reach a refuge and sit out the storm days on the way. That's judged with the load and rates that we have when we ask.
-2. We never count on fuel in a depot that we can't get to, and never count on the same liter twice.
-3. The spare fuel that we're shown is exactly what we can safely use, wherever on the way we burn it: a use that fits in it is allowed. It doesn't foresee that a use may get dearer.
+1. We're never allowed a detour or extra heating that leaves us, here or at any waypoint ahead, without the fuel to reach a refuge and sit out the storm days on the way. "Here" may be between waypoints. That's judged with the load and rates that we have when we ask.
+2. We never count on fuel in a depot that we can't get to, and never count on the same liter twice, at a waypoint or between two.
+3. The spare fuel that we're shown is exactly what we can safely use, wherever on the way we burn it: a use that fits in it is allowed. It doesn't foresee that a use may get dearer, or what rule 10 lets progress cost.
 4. Every liter is carried, cached, burned, delivered or an explicit measuring difference, and the log shows how it got there.
 5. What we've logged is never lost or rewritten, and a retry with the same key within 365 days doesn't log it twice.
 6. Only our crew can see our traverse, and only our leader can approve a use.
 7. The fuel held for an open use is never less than it would take now, and only a leader opens one.
 8. A new plan that changes a leg never counts on better snow there than the planner entered, or than a report that covers it.
 9. Our position, heading, depots and open uses never change behind the log's back. Snow reports and unhitched sleds change only by a logged event or a new plan.
+10. Progress toward the next waypoint, with no tank level, never costs us more than one liter of spare fuel, unless we're outbound on a leg that may close.
 
 ## Other rules
 **The forecast**
 - A waypoint's reserve is for whichever way to a refuge takes less fuel, back or onward, so a convoy may pass a point of no return. A planner who doesn't accept that marks a leg `may_close`, and no refuge beyond that leg is then counted on.
+- Between waypoints, "back", "onward", "behind" and "ahead" go by the heading, and not by the way that the convoy last moved. The depot at the end behind counts only for a retreat.
 - None of the delivery is protected. Only safety refuses a use, and the leader is told what it takes from the delivery. No fuel is held for the trip home from a destination that's a refuge.
 - The daily allowance is advice. A use that's over it but safe is allowed.
 - A drive's burn is linear in distance and load, by README.md's formula and the planner's rates.
@@ -29,19 +31,19 @@ None.
 - After a `turn` homeward, the route ahead runs back to the start, and the expected delivery is 0. To stop at a nearer refuge, a planner shortens the route.
 - The expected delivery is what the convoy hauls to the last waypoint, less the reserve there. It leaves out what has been delivered already. A depot that's already there isn't part of it, but can supply the reserve.
 - The expected delivery and a quote's cost to it take uses as burned before the convoy drives on. Hauled further, a use can take up to all its liters. Each waypoint's fuel and reserve, and `needed_liters`, include what's set aside.
-- A day is a UTC day. Today's allowance is the spare fuel plus what was approved today, divided by the days of the legs ahead (rounded up, and at least 1). It's 0 while the convoy isn't safe. A use counts on the day that it was approved: at its approved liters while it's open, at what it really burned once that's logged, and not at all if it's canceled.
+- A day is a UTC day. Today's allowance is the spare fuel plus what was approved today, divided by the days of the legs and the part of a leg ahead (rounded up, and at least 1). It's 0 while the convoy isn't safe. A use counts on the day that it was approved: at its approved liters while it's open, at what it really burned once that's logged, and not at all if it's canceled.
 
 **The books**
 - An approved use is set aside, and stays in the books as carried until it's logged as burned. Log that before the next tank level, or its fuel is taken off twice until the level after.
 - A use can come to hold more than is aboard. `use_burned` then needs its `liters`.
-- An arrival books the leg's calculated burn. Anything else that a measurement shows is a difference, which is positive for missing fuel.
-- A convoy is always at a waypoint, and arrives only at the next or the previous one.
-- A burn, a cache or a delivery has already happened, so it's recorded even if it leaves the convoy unsafe. It's refused only if the books don't have that fuel, or it doesn't fit. Fuel is delivered only at the last waypoint.
+- An arrival or progress books the calculated burn of what was driven. Anything else that a measurement shows is a difference, which is positive for missing fuel. A `tank_level` doesn't move the convoy, so a level that's read after a drive belongs in its `progress` or `arrival`.
+- A convoy is at a waypoint, or at a whole km inside a leg. From a waypoint it arrives only at the next or the previous one, and from inside a leg only at that leg's ends.
+- A burn, a cache or a delivery has already happened, so it's recorded even if it leaves the convoy unsafe. It's refused only if the books don't have that fuel, or it doesn't fit. Fuel is picked up or cached only at a waypoint, and delivered only at the last one.
 - An entry can't be undone. A wrong amount is put right by a measurement, and shows as a difference.
 
 **Plans and crews**
 - Waypoints have different names, as do sleds, and at least one waypoint is a refuge.
-- A new plan has to keep the convoy's waypoint and each depot that has fuel, and hold what's aboard. Changes of plan aren't in the log, so no entry's `set_aside_liters` has the rise or fall that one causes.
+- A new plan has to keep the convoy's waypoint, or its leg if it's between two, and each depot that has fuel, and hold what's aboard. Changes of plan aren't in the log, so no entry's `set_aside_liters` has the rise or fall that one causes.
 - A leg whose `km`, `days` or `may_close` changes is still the same leg, and keeps its report. A report that a new plan drops is gone, so going back to the old plan doesn't restore it.
 - Anyone who can reach the server may sign up. A planner may put any member on the crew unasked, in any roles, including themselves. A crew always has a planner. A password can't be changed, and no account or traverse can be deleted.
 - Once a member is taken off a crew, their retry of any earlier write, to any traverse, gets 409 `already_done` in place of its first answer.
