@@ -1,10 +1,12 @@
 // What a convoy that follows its course will have at each waypoint, and what it can deliver.
 import ./burn { burn, fuel_after }
 import ./plan { Liters }
-import ./safety { Course, Way, a_loss_never_grows, can_reach_refuge, is_safe_from, loaded }
+import ./safety {
+  Course, Way, a_loss_never_grows, can_reach_refuge, is_safe_from, loaded, partway_at, rest_of,
+}
 
-// One waypoint of a forecast. The fuel is none if the convoy would run dry before it got there, and
-// the reserve is none if not even full tanks would reach a refuge.
+// The convoy's place, or a waypoint ahead. The fuel is none if the convoy would run dry before it
+// got there, and the reserve is none if not even full tanks would reach a refuge.
 pub data Stop {
   name: Text,
   fuel: Fuel?,
@@ -31,7 +33,7 @@ spec fn arrives_with(course: Course, at: Int, aboard: Int) -> Int {
 
 spec fn after_stretch(course: Course, from: Int, fuel: Int) -> Int {
   if fuel < 0 { return fuel }
-  fuel_after(course.rates, course.stretches[from].drive, course.points[from].sled_kg, fuel)
+  fuel_after(course.rates, rest_of(course, from), course.points[from].sled_kg, fuel)
 }
 
 spec fn is_fuel_at(fuel: Fuel?, course: Course, at: Int, aboard: Int) -> Bool {
@@ -48,7 +50,7 @@ spec fn is_safe_at(course: Course, at: Int, aboard: Int, floor: Size) -> Bool {
 }
 
 spec fn is_stop_at(stop: Stop, course: Course, at: Size, aboard: Int, floor: Size) -> Bool {
-  stop.name == course.points[at].name
+  stop.name == (partway_at(course, at)?.name else course.points[at].name)
     and is_fuel_at(stop.fuel, course, at, aboard)
     and stop.reserve_liters == course.reserve_at(at, floor)?.liters
     and stop.way_to_refuge == course.reserve_at(at, floor)?.way
@@ -75,7 +77,7 @@ pub fn forecast(course: Course, aboard: Int, floor: Size) -> List<Stop> {
 
     reserve = course.reserve_at(at, floor)
     stops.push(Stop {
-      name: course.points[at].name,
+      name: name_at(course, at),
       fuel,
       reserve_liters: reserve?.liters,
       way_to_refuge: reserve?.way,
@@ -104,12 +106,17 @@ pub proof fn safe_means_safe_at_each(course: Course, from: Size, aboard: Int, fl
   if from < course.stretches.size { safe_means_safe_at_each(course, from + 1, aboard, floor) }
 }
 
+fn name_at(course: Course, at: Size) -> Text {
+  if at == course.here and course.partway is some(partway) { return partway.name }
+  course.points[at].name
+}
+
 fn fuel_now(aboard: Int) -> Fuel? {
   Liters.of(aboard).map(liters => Fuel { on_arrival: liters, on_leaving: liters })
 }
 
 fn drive_on(course: Course, from: Int, aboard: Liters) -> Fuel? {
-  burned = burn(course.rates, course.stretches[from].drive, course.points[from].sled_kg, aboard)
+  burned = burn(course.rates, course.drive_from(from), course.points[from].sled_kg, aboard)
   on_arrival = try Liters.of(aboard - burned)
   on_leaving = min(on_arrival + course.points[from + 1].depot, course.capacity)
   Fuel { burned, on_arrival, from_depot: on_leaving - on_arrival, on_leaving }

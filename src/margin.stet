@@ -48,12 +48,38 @@ fn Course.lowest_on_way_on(self, at: Size, fuel: Liters) -> Liters? {
   min(left, try @lowest_on_way_on(at + 1, min(left + @points[at + 1].depot, @capacity)))
 }
 
+fn higher(back: Liters?, onward: Liters?) -> Liters? {
+  level = back else return onward
+  max(level, onward else level)
+}
+
+fn Course.lowest_either_way(self, at: Size, fuel: Liters) -> Liters? {
+  higher(@lowest_on_retreat(at, @points[at].sled_kg, fuel), @lowest_on_way_on(at, fuel))
+}
+
+fn Course.lowest_on_turning_back(self, partway: Partway, fuel: Liters) -> Liters? {
+  if @stretches[@here].may_close_back { return none }
+
+  point = @points[@here]
+  left = try @left_after(partway.behind, point.sled_kg, fuel)
+  min(left, try @lowest_on_retreat(@here, point.sled_kg, min(left + point.depot, @capacity)))
+}
+
+fn Course.lowest_on_finishing_stretch(self, partway: Partway, fuel: Liters) -> Liters? {
+  if @stretches[@here].may_close_onward { return none }
+
+  left = try @left_after(partway.ahead, @points[@here].sled_kg, fuel)
+  min(left, try @lowest_either_way(@here + 1, min(left + @points[@here + 1].depot, @capacity)))
+}
+
 fn Course.lowest_to_refuge(self, at: Size, fuel: Liters) -> Liters? {
   require at < @points.size
 
-  onward = @lowest_on_way_on(at, fuel)
-  back = @lowest_on_retreat(at, @points[at].sled_kg, fuel) else return onward
-  max(back, onward else back)
+  if at == @here and @partway is some(partway) {
+    higher(@lowest_on_turning_back(partway, fuel), @lowest_on_finishing_stretch(partway, fuel))
+  } else {
+    @lowest_either_way(at, fuel)
+  }
 }
 
 // The lowest level on the rest of the course, or on the better way to a refuge from any point.
@@ -69,7 +95,7 @@ pub fn Course.lowest_from(self, at: Size, fuel: Liters) -> Liters? {
   to_refuge = try @lowest_to_refuge(at, fuel)
   if at == @stretches.size { return to_refuge }
 
-  left = try @left_after(@stretches[at].drive, @points[at].sled_kg, fuel)
+  left = try @left_after(@drive_from(at), @points[at].sled_kg, fuel)
 
   // allow(deep-input): it goes one level down for each leg, and a plan has at most 500.
   later = try @lowest_from(at + 1, min(left + @points[at + 1].depot, @capacity))

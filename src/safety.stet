@@ -16,7 +16,13 @@ pub data Point { name: Text, is_refuge: Bool, depot: Liters, sled_kg: Kg }
 // An escape doesn't count on a stretch in a direction in which it may be closed.
 pub data Stretch { drive: Drive, may_close_onward: Bool = false, may_close_back: Bool = false }
 
+// A place inside a stretch, and the drives from it to that stretch's two ends.
+pub data Partway { name: Text, behind: Drive, ahead: Drive }
+
 // The whole route, in the direction that the convoy is heading. Stretch i joins points i and i + 1.
+//
+// The convoy is at point `here`, or else `partway` along stretch `here`. Its place then stands in
+// for that point, as where it sets out from. A retreat still comes back to the point itself.
 pub data Course {
   rates: Rates,
   capacity: Liters,
@@ -24,9 +30,23 @@ pub data Course {
   points: List<Point>,
   stretches: List<Stretch>,
   here: Size,
-} where points.size == stretches.size + 1 and here <= stretches.size
+  partway: Partway? = none,
+}
+  where points.size == stretches.size + 1
+    and here <= stretches.size
+    and (partway is none or here < stretches.size)
 
 // ## The rule
+
+// The convoy's place, if it stands in for point `at`.
+pub spec fn partway_at(course: Course, at: Int) -> Partway? {
+  if at == course.here { course.partway } else { none }
+}
+
+// What the convoy has yet to drive of stretch `at`.
+pub spec fn rest_of(course: Course, at: Int) -> Drive {
+  partway_at(course, at)?.ahead else course.stretches[at].drive
+}
 
 // A depot is loaded only after the drive to it, and only as far as the tanks hold.
 pub spec fn loaded(course: Course, on_arrival: Int, depot: Int) -> Int {
@@ -58,10 +78,33 @@ spec fn can_press_on(course: Course, at: Int, fuel: Int, floor: Int) -> Bool {
     and can_press_on(course, at + 1, loaded(course, left, course.points[at + 1].depot), floor)
 }
 
-pub spec fn can_reach_refuge(course: Course, at: Int, fuel: Int, floor: Int) -> Bool {
+spec fn can_go_either_way(course: Course, at: Int, fuel: Int, floor: Int) -> Bool {
   0 <= at < course.points.size
     and (can_retreat(course, at, course.points[at].sled_kg, fuel, floor)
       or can_press_on(course, at, fuel, floor))
+}
+
+// From partway, the way back is to the point behind, and then the retreat from there.
+spec fn can_turn_back(course: Course, partway: Partway, fuel: Int, floor: Int) -> Bool {
+  (at, point) = (course.here, course.points[course.here])
+  left = fuel_after(course.rates, partway.behind, point.sled_kg, fuel)
+  not course.stretches[at].may_close_back
+    and min(fuel, left) >= floor
+    and can_retreat(course, at, point.sled_kg, loaded(course, left, point.depot), floor)
+}
+
+// The way onward is to the point ahead, and then either way from there.
+spec fn can_finish_stretch(course: Course, partway: Partway, fuel: Int, floor: Int) -> Bool {
+  at = course.here
+  left = fuel_after(course.rates, partway.ahead, course.points[at].sled_kg, fuel)
+  not course.stretches[at].may_close_onward
+    and min(fuel, left) >= floor
+    and can_go_either_way(course, at + 1, loaded(course, left, course.points[at + 1].depot), floor)
+}
+
+pub spec fn can_reach_refuge(course: Course, at: Int, fuel: Int, floor: Int) -> Bool {
+  partway = partway_at(course, at) else return can_go_either_way(course, at, fuel, floor)
+  can_turn_back(course, partway, fuel, floor) or can_finish_stretch(course, partway, fuel, floor)
 }
 
 // Whether a convoy that leaves point `at` with `fuel` gets to the end of the course, and could
@@ -73,7 +116,7 @@ pub spec fn is_safe_from(course: Course, at: Int, fuel: Int, floor: Int) -> Bool
   if not can_reach_refuge(course, at, fuel, floor) { return false }
   if at == course.stretches.size { return true }
 
-  left = fuel_after(course.rates, course.stretches[at].drive, course.points[at].sled_kg, fuel)
+  left = fuel_after(course.rates, rest_of(course, at), course.points[at].sled_kg, fuel)
   left >= floor
     and is_safe_from(course, at + 1, loaded(course, left, course.points[at + 1].depot), floor)
 }
@@ -82,6 +125,13 @@ pub spec fn is_safe_from(course: Course, at: Int, fuel: Int, floor: Int) -> Bool
 
 // A need is none if even full tanks wouldn't meet it.
 pub spec fn meets(fuel: Int, need: Liters?) -> Bool { need is some(least) and fuel >= least }
+
+pub fn Course.drive_from(self, at: Size) -> Drive {
+  require at < @stretches.size
+  claim result == rest_of(self, at)
+
+  if at == @here and @partway is some(partway) { partway.ahead } else { @stretches[at].drive }
+}
 
 fn Course.if_it_fits(self, liters: Int) -> Liters? {
   if liters <= @capacity { Liters(liters) } else { none }
@@ -145,11 +195,34 @@ fn Course.need_to_press_on(self, at: Size, floor: Size) -> Liters? {
   @need_before(@stretches[at].drive, @points[at].sled_kg, @points[at + 1].depot, later, floor)
 }
 
+fn Course.need_to_turn_back(self, partway: Partway, floor: Size) -> Liters? {
+  if @stretches[@here].may_close_back { return none }
+
+  point = @points[@here]
+  from_there = @need_to_retreat(@here, point.sled_kg, floor)
+  @need_before(partway.behind, point.sled_kg, point.depot, from_there, floor)
+}
+
+fn Course.need_to_finish_stretch(self, partway: Partway, floor: Size) -> Liters? {
+  if @stretches[@here].may_close_onward { return none }
+
+  later = @reserve_at_point(@here + 1, floor)?.liters
+  @need_before(partway.ahead, @points[@here].sled_kg, @points[@here + 1].depot, later, floor)
+}
+
 pub type Way = stay | back | onward
 pub data Reserve { liters: Liters, way: Way }
 
 // Whether a reserve is enough for the way that it names.
 pub spec fn leads_to_refuge(course: Course, at: Int, reserve: Reserve, floor: Int) -> Bool {
+  if partway_at(course, at) is some(partway) {
+    return match reserve.way {
+      :stay => false
+      :back => can_turn_back(course, partway, reserve.liters, floor)
+      :onward => can_finish_stretch(course, partway, reserve.liters, floor)
+    }
+  }
+
   match reserve.way {
     :stay => course.points[at].is_refuge
     :back => can_retreat(course, at, course.points[at].sled_kg, reserve.liters, floor)
@@ -169,10 +242,24 @@ pub fn Course.reserve_at(self, at: Size, floor: Size) -> Reserve? {
 
   claim if result is some(reserve) { leads_to_refuge(self, at, reserve, floor) }
 
-  back = @need_to_retreat(at, @points[at].sled_kg, floor)
-  match (back, @need_to_press_on(at, floor)) {
-    (some(liters), _) if @points[at].is_refuge => Reserve { liters, way: :stay }
-    (some(liters), some(onward)) if liters <= onward => Reserve { liters, way: :back }
+  if at == @here and @partway is some(partway) {
+    lesser_way(@need_to_turn_back(partway, floor), @need_to_finish_stretch(partway, floor))
+  } else {
+    @reserve_at_point(at, floor)
+  }
+}
+
+fn Course.reserve_at_point(self, at: Size, floor: Size) -> Reserve? {
+  if @points[at].is_refuge {
+    return Reserve { liters: try @if_it_fits(floor), way: :stay }
+  }
+
+  lesser_way(@need_to_retreat(at, @points[at].sled_kg, floor), @need_to_press_on(at, floor))
+}
+
+fn lesser_way(back: Liters?, onward: Liters?) -> Reserve? {
+  match (back, onward) {
+    (some(liters), some(other)) if liters <= other => Reserve { liters, way: :back }
     (_, some(liters)) => Reserve { liters, way: :onward }
     (some(liters), none) => Reserve { liters, way: :back }
     (none, none) => none
@@ -193,7 +280,6 @@ pub fn Course.need_from(self, at: Size, floor: Size) -> Liters? {
 
   // allow(deep-input): it goes one level down for each leg, and a plan has at most 500.
   later = @need_from(at + 1, floor)
-  to_go_on =
-    @need_before(@stretches[at].drive, @points[at].sled_kg, @points[at + 1].depot, later, floor)
+  to_go_on = @need_before(@drive_from(at), @points[at].sled_kg, @points[at + 1].depot, later, floor)
   max(reserve.liters, try to_go_on)
 }

@@ -54,3 +54,43 @@ test "a depot gives only what the tanks hold" {
   expect course_of("R........R", [(1, 5_000_000)]).need_from(0, storm) == 1_602
   expect course_of("R.........R", [(1, 5_000_000)]).need_from(0, storm) is none
 }
+
+// The same course, for a convoy that's `km` along stretch `here`. Neither part has a day in camp.
+fn partway_on(layout: Str, here: Size, km: Int, depots: [(Int, Liters)] = []) -> Course {
+  behind = Drive { km, days: 0, snow_percent: 100 }
+  partway = Partway { name: "partway", behind, ahead: Drive { ..behind, km: 100 - km } }
+  Course { ..course_of(layout, depots, here), partway }
+}
+
+test "partway along a stretch, the reserve is for the lesser way, even just outside a refuge" {
+  expect partway_on("RR", 0, 1).reserve_at(0, storm) == Reserve { liters: 511, way: :back }
+  expect partway_on("RR", 0, 50).reserve_at(0, storm) == Reserve { liters: 1_001, way: :back }
+  expect partway_on("RR", 0, 51).reserve_at(0, storm) == Reserve { liters: 991, way: :onward }
+}
+
+test "the way onward may be to a depot that pays for the retreat, but not for the drive to it" {
+  course = partway_on("R.", 0, 90, [(1, each(1_102, 5_000_000))])
+  expect course.reserve_at(0, storm) == Reserve { liters: 601, way: :onward }
+  expect course.need_from(0, storm) == 601
+  expect course.lowest_from(0, 601) == storm and course.lowest_from(0, 100) is none
+  expect partway_on("R.", 0, 90, [(1, 1_101)]).need_from(0, storm) == 602
+}
+
+test "the depot behind counts for a retreat, once the convoy has driven back to it" {
+  course = partway_on("R..", 1, 10, [(1, 5_000_000)])
+  expect course.reserve_at(1, storm) == Reserve { liters: 601, way: :back }
+}
+
+test "a retreat from a point ahead drives the convoy's stretch whole" {
+  expect partway_on("R..", 0, each(1, 99)).reserve_at(1, storm)?.liters == 1_602
+}
+
+test "a way that may close isn't counted on, however little of it is left" {
+  var outbound = partway_on("RR", 0, 99), homeward = partway_on("RR", 0, 1)
+  outbound.stretches[0].may_close_onward = true
+  expect outbound.reserve_at(0, storm) == Reserve { liters: 1_492, way: :back }
+  expect outbound.need_from(0, storm) == 1_492 and outbound.lowest_from(0, 1_492) == storm
+
+  homeward.stretches[0].may_close_back = true
+  expect homeward.reserve_at(0, storm) == Reserve { liters: 1_492, way: :onward }
+}
