@@ -24,7 +24,7 @@ fn is_job_of(role: Role, event: Event) -> Bool {
     :supply(_) => role == :planner
     :depot_level(_) => role is :planner | :mechanic
     :tank_level(_) | :pick_up(_) | :cache(_) | :burn(_) | :delivery(_) => role == :mechanic
-    :arrival(_) | :snow(_) | :sled(_) => role == :mechanic
+    :arrival(_) | :progress(_) | :snow(_) | :sled(_) => role == :mechanic
     :turn(_) | :heating(_) | :detour(_) | :use_canceled(_) => role == :leader
     :use_burned(_) => role is :mechanic | :leader
   }

@@ -4,12 +4,13 @@ import time
 import ./events { Heading }
 import ./forecast { Stop, can_deliver, deliverable, forecast, is_forecast }
 import ./plan { Liters }
-import ./safety { Course, is_safe_from, meets }
-import ./traverse { HeldUse, Traverse }
+import ./safety { Course, is_safe_from, meets, rest_of }
+import ./traverse { HeldUse, OnLeg, Traverse }
 
 // `needed_liters` and `shortfall_liters` are none if not even full tanks would be enough.
 pub data Allowance {
   position: Text,
+  on_leg: OnLeg?,
   heading: Heading,
   is_safe: Bool,
   carried_liters: Liters,
@@ -83,8 +84,7 @@ pub fn allowance(traverse: Traverse, today: time.Date) -> Allowance {
 
   // This can be less than `fuel - needed`, since spare fuel has to be hauled until it's burned.
   spare = course.lowest_from(course.here, fuel).map(lowest => max(lowest - floor, 0)) else 0
-  tenths = course.stretches[course.here..].sum(stretch => stretch.drive.days.units)
-  days_left = max(tenths.ceil_div(10), 1)
+  days_left = max(tenths_left(course).ceil_div(10), 1)
 
   // Today's share is of what was spare before today's uses, so that taking it uses it up.
   approved_today = traverse.approved_on(today)
@@ -93,6 +93,7 @@ pub fn allowance(traverse: Traverse, today: time.Date) -> Allowance {
 
   Allowance {
     position: traverse.position(),
+    on_leg: traverse.on_leg(),
     heading: traverse.heading,
     is_safe,
     carried_liters: traverse.books.carried,
@@ -111,10 +112,17 @@ pub fn allowance(traverse: Traverse, today: time.Date) -> Allowance {
   }
 }
 
-// The days left are the fewest whole days that cover the legs ahead. The daily allowance is the
+fn tenths_left(course: Course) -> Int {
+  if course.here == course.stretches.size { return 0 }
+
+  later = course.stretches[course.here + 1..].sum(stretch => stretch.drive.days.units)
+  course.drive_from(course.here).days.units + later
+}
+
+// The days left are the fewest whole days that cover the drives ahead. The daily allowance is the
 // most that could be taken on each of them, counting what has been approved today.
 spec fn is_daily_share(shown: Allowance, course: Course) -> Bool {
-  tenths = course.stretches[course.here..].sum(stretch => stretch.drive.days.units)
+  tenths = range_list(course.here, course.stretches.size).sum(at => rest_of(course, at).days.units)
   (days, daily) = (shown.days_left, shown.daily_liters)
   to_share = if shown.is_safe { shown.spare_liters + shown.approved_today_liters } else { 0 }
   (days - 1) * 10 < max(tenths, 1) <= days * 10

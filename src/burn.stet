@@ -1,11 +1,26 @@
 // How much fuel one drive takes. The fuel is part of the load, so a convoy burns less as it goes.
-import ./plan { Days, Km, Liters, Percent, Rates, max_sled_kg, max_sleds }
+import ./plan { Days, Km, Liters, Percent, Rates, Tenths, max_sled_kg, max_sleds }
 
 // The weight of all the sleds that are hitched.
 pub type Kg = Int where 0 <= it <= max_sleds * max_sled_kg
 
-// A leg or a detour, on the snow that it's expected to have.
+// A leg, a part of one or a detour, on the snow that it's expected to have.
 pub data Drive { km: Km, days: Days, snow_percent: Percent }
+
+// The part of a leg between two of its km, whichever way it's driven. The days are rounded at each
+// km and not for each part, so that the parts' days add up to the leg's.
+pub fn Drive.between(self, from: Size, to: Size) -> Drive {
+  require from != to and max(from, to) <= @km
+  claim result.km == (to - from).abs() and result.snow_percent == @snow_percent
+  claim result.days.units == (tenths_up_to(self, to) - tenths_up_to(self, from)).abs()
+  claim if result.km == @km { result == self }
+
+  (near, far) = (min(from, to), max(from, to))
+  tenths = @days.units * far / @km - @days.units * near / @km
+  Drive { ..self, km: far - near, days: Tenths.units(tenths) }
+}
+
+spec fn tenths_up_to(leg: Drive, km: Int) -> Int { (leg.days.units * km).floor_div(leg.km) }
 
 // The rates' decimal places and the percentage together make this many parts to a liter.
 const parts_per_liter = 100_000_000_000

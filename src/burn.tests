@@ -33,3 +33,11 @@ test "the largest drive is worked out, and no amount of fuel is enough for it" {
   expect burn(rates, drive, 10_000_000, 5_000_000) == 65_000_000
   expect fuel_to_arrive_with(rates, drive, 10_000_000, 0) is none
 }
+
+test "a part's days are the difference between the rounded days at its ends" {
+  whole = Drive { km: 500, days: 7, snow_percent: 150 }
+  expect whole.between(0, 75) == Drive { km: 75, days: 1, snow_percent: 150 }
+  expect whole.between(75, 150).days == 1.1 and whole.between(1, 2).days == 0
+  expect whole.between(150, 75) == whole.between(75, 150)
+  expect whole.between(500, 0) == whole
+}

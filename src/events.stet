@@ -11,6 +11,7 @@ pub type Event =
   | burn(Burn)
   | delivery(Transfer)
   | arrival(Arrival)
+  | progress(Progress)
   | snow(SnowReport)
   | sled(SledReport)
   | turn(Turn)
@@ -40,6 +41,10 @@ pub data Arrival { waypoint: Name, tank_liters: Liters? = none }
 
 // A leg is known by the waypoint that it leads to in the plan, whichever way it's driven.
 pub data SnowReport { leg_to: Name, snow: Snow }
+
+// `km` is from the leg's start in the plan, whatever the heading. Only that leg's length limits it.
+pub data Progress { leg_to: Name, km: KmAlong, tank_liters: Liters? = none }
+pub type KmAlong = Int where it >= 1
 
 pub data SledReport { name: Name, is_hitched: Bool }
 

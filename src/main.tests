@@ -345,6 +345,114 @@ test "taking a member off the crew leaves the convoy as it was" with scenarios {
   })
 }
 
+fn progress(km: Int, leg_to: Str = "Shelf Depot") -> Text {
+  json.object().put("type", "progress").put("leg_to", leg_to).put("km", km).finish()
+}
+
+fn arrival(waypoint: Str) -> Text {
+  json.object().put("type", "arrival").put("waypoint", waypoint).finish()
+}
+
+// The status and the code with which an event is refused.
+fn Trip.refusal(self, event: Str) -> Text {
+  reply = @ann.post("{@path}/events", event)
+  "{reply.status()} {reply.text_at("error")}"
+}
+
+// The reserve at the convoy's own place, and the way that it's for.
+fn Trip.reserve(self) -> (Int, Text) {
+  shown = @allowance()
+  (shown.int_at("waypoints.0.reserve_liters"), shown.text_at("waypoints.0.way_to_refuge"))
+}
+
+test "progress books the part that was driven, and the allowance starts from there" with scenarios {
+  with_server(() => {
+    (trip, place) = (example_trip(150_000), "km 75 of the leg to Shelf Depot")
+    entry = trip.log(progress(75))
+    expect entry.int_at("liters.burned") == 5_006 and entry.text_at("at") == place
+
+    shown = trip.allowance()
+    expect shown.text_at("position") == place and shown.text_at("waypoints.0.name") == place
+    expect shown.json_at("on_leg") == `{"leg_to":"Shelf Depot","km":75}`
+    expect shown.int_at("spare_liters") == 43_767 and shown.int_at("delivery_liters") == 65_556
+    expect shown.int_at("days_left") == 24 and shown.int_at("daily_liters") == 1_823
+    expect trip.reserve() == (6_214, "back")
+
+    measured = trip.log(`{"type":"progress","leg_to":"Shelf Depot","km":150,"tank_liters":139900}`)
+    expect measured.int_at("liters.burned") == 4_966 and measured.int_at("liters.difference") == 128
+
+    expect trip.log(arrival("Shelf Depot")).int_at("liters.burned") == 22_873
+    there = trip.allowance()
+    expect there.int_at("carried_liters") == 117_027 and there.int_at("spare_liters") == 43_878
+    expect there.json_at("on_leg") == "null"
+  })
+}
+
+test "a convoy turns back partway along a leg" with scenarios {
+  with_server(() => {
+    trip = example_trip(150_000)
+    expect trip.log(progress(300)).int_at("liters.burned") == 20_052
+    expect trip.reserve() == (16_962, "back")
+
+    _ = trip.log(`{"type":"turn","heading":"homeward"}`)
+    shown = trip.allowance()
+    expect shown.text_at("waypoints.0.name") == "km 300 of the leg to Shelf Depot"
+    expect shown.text_at("waypoints.1.name") == "Coast" and shown.int_at("waypoints.size") == 2
+    expect shown.int_at("spare_liters") == 107_983 and shown.int_at("days_left") == 5
+    expect trip.reserve() == (16_962, "onward")
+
+    expect trip.log(progress(100)).int_at("liters.burned") == 12_777
+    expect trip.log(arrival("Coast")).int_at("liters.burned") == 6_200
+    expect trip.allowance().int_at("carried_liters") == 110_971
+  })
+}
+
+test "the depot behind counts for a retreat, and is loaded only back at its waypoint"
+    with scenarios {
+  with_server(() => {
+    trip = example_trip(150_000)
+    _ = trip.log(`{"type":"supply","liters":10000,"depot":"Shelf Depot"}`)
+    _ = trip.log(arrival("Shelf Depot"))
+    _ = trip.log(progress(20, "Glacier Foot"))
+    shown = trip.allowance()
+    expect shown.int_at("spare_liters") == 52_804 and shown.int_at("delivery_liters") == 65_318
+    expect trip.reserve() == (17_788, "back")
+    for kind in ["pick_up", "cache", "delivery"] {
+      expect trip.refusal("\{\"type\":\"{kind}\",\"liters\":1}") == "409 between_waypoints"
+    }
+
+    expect trip.log(arrival("Shelf Depot")).int_at("liters.burned") == 826
+    expect trip.allowance().text_at("heading") == "outbound"
+    _ = trip.log(`{"type":"pick_up","liters":10000}`)
+    expect trip.allowance().int_at("carried_liters") == 124_926
+  })
+}
+
+test "progress is a mechanic's, to a new km inside a leg that's in reach" with scenarios {
+  with_server(() => {
+    trip = example_trip(150_000)
+    for km in [500, 1_001, Int.max_value()] {
+      expect trip.refusal(progress(km)) == "400 beyond_leg"
+    }
+
+    expect trip.refusal(progress(0)) == "400 bad_request"
+    expect trip.refusal(progress(10, "Coast")) == "400 unknown_leg"
+    expect trip.refusal(progress(10, "Vostok")) == "400 unknown_waypoint"
+    expect trip.refusal(progress(520, "Glacier Foot")) == "400 beyond_leg"
+    expect trip.refusal(progress(10, "Glacier Foot")) == "409 not_adjacent"
+    expect trip.add_member("leader").post("{trip.path}/events", progress(75)).status() == 403
+
+    _ = trip.log(progress(75))
+    for event in [progress(75), progress(10, "Glacier Foot"), arrival("Glacier Foot")] {
+      expect trip.refusal(event) == "409 not_adjacent"
+    }
+
+    _ = trip.log(`{"type":"tank_level","liters":100}`)
+    expect trip.refusal(progress(150)) == "409 not_enough_aboard"
+    expect trip.allowance().int_at("on_leg.km") == 75
+  })
+}
+
 fn add_liter(convoy: Convoy, i: Int) -> Reply {
   convoy.log(
     convoy.planner.with_header("idempotency-key", "key-{i}"),
@@ -479,6 +587,7 @@ fn set_up_customer(name: Str) -> Customer {
     (mechanic, `{"type":"use_burned","use":3,"liters":12}`),
     (leader, `{"type":"use_canceled","use":4}`),
     (mechanic, `{"type":"snow","leg_to":"Pole","snow":"deep"}`),
+    (mechanic, `{"type":"progress","leg_to":"NAME","km":40,"tank_liters":8400}`),
     (mechanic, `{"type":"arrival","waypoint":"NAME","tank_liters":7000}`),
     (mechanic, `{"type":"depot_level","depot":"NAME","liters":800}`),
     (mechanic, `{"type":"pick_up","liters":300}`),

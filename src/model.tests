@@ -222,6 +222,7 @@ fn Model.change(edit self, event: Event, number: Int) -> Bool {
       @at = to
       if arrival.tank_liters is some(measured) { @tanks = measured }
     }
+    :progress(_) => panic("the trips log no progress yet")
     :snow(report) => {
       leg = @plan.legs.find_where(leg => leg.to.name == report.leg_to) else return false
       @reports[leg] = report.snow

@@ -40,13 +40,14 @@ spec fn gain(account: Account, before: Traverse, event: Event) -> Int {
     :cache(transfer) => moved(account, transfer.liters, :tanks, depot_here)
     :burn(spent) => moved(account, spent.liters, :tanks, :burned)
     :delivery(transfer) => moved(account, transfer.liters, :tanks, :delivered)
-    :arrival(arrival) => {
-      leg = leg_to(before, arrival.waypoint) else return 0
-      burned = burn_now(before, drive_for(before, leg))
-      left = before.books.carried - burned
-      missing = if arrival.tank_liters is some(measured) { left - measured } else { 0 }
-      moved(account, burned, :tanks, :burned) + moved(account, missing, :tanks, :difference)
-    }
+    :arrival(arrival) => gain_by_drive(
+      account,
+      before,
+      drive_to_waypoint(before, arrival.waypoint),
+      arrival.tank_liters,
+    )
+    :progress(progress) =>
+      gain_by_drive(account, before, drive_to_km(before, progress), progress.tank_liters)
     :use_burned(done) => {
       open = before.open_uses.first_where(open => open.number == done.use) else return 0
       moved(account, done.liters else before.held_for(open), :tanks, :burned)
@@ -55,21 +56,59 @@ spec fn gain(account: Account, before: Traverse, event: Event) -> Int {
   }
 }
 
-// The leg that joins the convoy's waypoint to this one, if they're neighbors.
-spec fn leg_to(traverse: Traverse, waypoint: Text) -> Leg? {
-  (plan, here) = (traverse.plan, traverse.here)
-  if here < plan.legs.size and plan.legs[here].to.name == waypoint { return plan.legs[here] }
-  if here > 0 and plan.waypoint(here - 1).name == waypoint { return plan.legs[here - 1] }
+spec fn gain_by_drive(
+  account: Account,
+  before: Traverse,
+  drive: Drive?,
+  tank_liters: Liters?,
+) -> Int {
+  driven = drive else return 0
+  burned = burn_now(before, driven)
+  left = before.books.carried - burned
+  missing = if tank_liters is some(measured) { left - measured } else { 0 }
+  moved(account, burned, :tanks, :burned) + moved(account, missing, :tanks, :difference)
+}
+
+// The drive to a waypoint, if it's at an end of the convoy's leg, or is next to its waypoint.
+spec fn drive_to_waypoint(traverse: Traverse, waypoint: Text) -> Drive? {
+  (plan, here, km) = (traverse.plan, traverse.here, traverse.km)
+  is_next = here < plan.legs.size and plan.legs[here].to.name == waypoint
+  if km > 0 {
+    if is_next { return part_for(traverse, here, km, plan.legs[here].km) }
+    if plan.waypoint(here).name == waypoint { return part_for(traverse, here, km, 0) }
+    return none
+  }
+
+  if is_next { return drive_for(traverse, plan.legs[here]) }
+  if here > 0 and plan.waypoint(here - 1).name == waypoint {
+    return drive_for(traverse, plan.legs[here - 1])
+  }
+
+  none
+}
+
+// The drive to another km inside a leg, if the convoy is on that leg or at one of its ends.
+spec fn drive_to_km(traverse: Traverse, to: Progress) -> Drive? {
+  (legs, here) = (traverse.plan.legs, traverse.here)
+  if here < legs.size and legs[here].to.name == to.leg_to and to.km < legs[here].km {
+    return part_for(traverse, here, traverse.km, to.km)
+  }
+
+  if traverse.km == 0 and here > 0 and legs[here - 1].to.name == to.leg_to {
+    return part_for(traverse, here - 1, legs[here - 1].km, to.km)
+  }
+
   none
 }
 
 // ## What else it changes
 
 spec fn is_position_after(after: Traverse, before: Traverse, event: Event) -> Bool {
-  if event is :arrival(arrival) {
-    after.plan.waypoint(after.here).name == arrival.waypoint
-  } else {
-    after.here == before.here
+  match event {
+    :arrival(arrival) => after.km == 0 and after.plan.waypoint(after.here).name == arrival.waypoint
+    :progress(progress) =>
+      after.km == progress.km and after.plan.legs[after.here].to.name == progress.leg_to
+    else => after.here == before.here and after.km == before.km
   }
 }
 
@@ -140,12 +179,14 @@ spec fn makes_sense(before: Traverse, event: Event) -> Bool {
     :supply(supply) => if supply.depot is some(name) { is_on_route(plan, name) } else { true }
     :depot_level(level) => is_on_route(plan, level.depot)
     :delivery(_) => before.here == plan.legs.size
-    :arrival(arrival) => leg_to(before, arrival.waypoint) is not none
+    :pick_up(_) | :cache(_) => before.km == 0
+    :arrival(arrival) => drive_to_waypoint(before, arrival.waypoint) is not none
+    :progress(progress) => drive_to_km(before, progress) is not none
     :snow(report) => plan.legs.any(leg => leg.to.name == report.leg_to)
     :sled(report) => plan.sleds.any(sled => sled.name == report.name)
     :use_burned(done) => before.open_uses.any(open => open.number == done.use)
     :use_canceled(canceled) => before.open_uses.any(open => open.number == canceled.use)
-    :tank_level(_) | :pick_up(_) | :cache(_) | :burn(_) | :turn(_) => true
+    :tank_level(_) | :burn(_) | :turn(_) => true
     :heating(_) | :detour(_) => true
   }
 }

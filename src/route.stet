@@ -9,6 +9,12 @@ spec fn place_of(traverse: Traverse, waypoint: Int) -> Int {
   if traverse.heading == :outbound { waypoint } else { traverse.plan.legs.size - waypoint }
 }
 
+// The place of the convoy's waypoint, or of the one that its heading leaves behind.
+spec fn place_behind(traverse: Traverse) -> Int {
+  start = place_of(traverse, traverse.here)
+  if traverse.km == 0 { start } else { min(start, place_of(traverse, traverse.here + 1)) }
+}
+
 spec fn percent_for(rates: Rates, snow: Snow) -> Percent {
   percents = rates.snow_percent
   [percents.firm, percents.sastrugi, percents.soft, percents.deep][Int(snow)]
@@ -18,6 +24,24 @@ spec fn percent_for(rates: Rates, snow: Snow) -> Percent {
 spec fn drive_for(traverse: Traverse, leg: Leg) -> Drive {
   snow = if traverse.snow.get(leg.to.name) is some(reported) { reported } else { leg.snow }
   Drive { km: leg.km, days: leg.days, snow_percent: percent_for(traverse.plan.rates, snow) }
+}
+
+// The part of a leg between two km, if they're different and both on it.
+spec fn part_for(traverse: Traverse, index: Int, from: Int, to: Int) -> Drive? {
+  leg = try traverse.plan.legs.get(index)
+  if from == to or min(from, to) < 0 or max(from, to) > leg.km { return none }
+  drive_for(traverse, leg).between(from, to)
+}
+
+spec fn is_partway_of(partway: Partway?, traverse: Traverse) -> Bool {
+  (index, km) = (traverse.here, traverse.km)
+  if km == 0 { return partway is none }
+
+  to_start = part_for(traverse, index, km, 0)
+  to_end = part_for(traverse, index, km, traverse.plan.legs[index].km)
+  partway?.name == traverse.position()
+    and (partway?.behind, partway?.ahead)
+      == if traverse.heading == :outbound { (to_start, to_end) } else { (to_end, to_start) }
 }
 
 // A leg may close only in the plan's direction, which is the way back for a convoy heading home.
@@ -42,7 +66,7 @@ spec fn burn_now(traverse: Traverse, drive: Drive) -> Int {
 // A sled that's hitched now is hauled from `place`, unless the convoy comes to its `drop_at` first.
 spec fn is_hauled_from(traverse: Traverse, sled: Sled, place: Int) -> Bool {
   not traverse.unhitched.has(sled.name) and every i in 0..=traverse.plan.legs.size {
-    if place_of(traverse, traverse.here) < place_of(traverse, i) <= place {
+    if place_behind(traverse) < place_of(traverse, i) <= place {
       sled.drop_at != traverse.plan.waypoint(i).name
     }
   }
@@ -80,13 +104,14 @@ pub fn Traverse.course(self) -> Course {
   claim never panics
   claim result.rates == @plan.rates and result.capacity == @plan.capacity_liters
   claim result.storm == @plan.storm_days * @plan.rates.storm_liters_per_day
-  claim result.stretches.size == @plan.legs.size and result.here == place_of(self, @here)
+  claim result.stretches.size == @plan.legs.size and result.here == place_behind(self)
+  claim is_partway_of(result.partway, self)
   claim every i in 0..@plan.legs.size { is_leg_of(result, self, i) }
   claim every place, point in result.points { is_waypoint_at(point, self, place) }
 
   last = @plan.legs.size
   is_outbound = @heading == :outbound
-  here = if is_outbound { @here } else { last - @here }
+  here = if is_outbound { @here } else if @km == 0 { last - @here } else { last - @here - 1 }
 
   var points = List<Point>(), sled_kg = @hitched_kg()
   for at in 0..last + 1 {
@@ -115,7 +140,17 @@ pub fn Traverse.course(self) -> Course {
     points,
     stretches,
     here,
+    partway: @partway(),
   }
+}
+
+fn Traverse.partway(self) -> Partway? {
+  if @km == 0 { return none }
+
+  leg = @drive_over(@plan.legs[@here])
+  (to_start, to_end) = (leg.between(@km, 0), leg.between(@km, leg.km))
+  (behind, ahead) = if @heading == :outbound { (to_start, to_end) } else { (to_end, to_start) }
+  Partway { name: @position(), behind, ahead }
 }
 
 fn Traverse.kg_to_drop_at(self, waypoint: Str) -> Kg {
@@ -129,7 +164,7 @@ proof fn what_is_dropped(traverse: Traverse, place: Size) {
   require place <= traverse.plan.legs.size
 
   spec name = traverse.plan.waypoint(place_of(traverse, place)).name
-  spec is_ahead = place > place_of(traverse, traverse.here)
+  spec is_ahead = place > place_behind(traverse)
   claim kg_from(traverse, place - 1) - kg_from(traverse, place)
     == if is_ahead { traverse.kg_to_drop_at(name) } else { 0 }
 

@@ -224,6 +224,7 @@ test "each event is the job of the roles that README.md lists" {
     (`{"type":"depot_level","depot":"A","liters":1}`, "planner mechanic"),
     (`{"type":"tank_level","liters":1}`, "mechanic"),
     (`{"type":"arrival","waypoint":"A"}`, "mechanic"),
+    (`{"type":"progress","leg_to":"A","km":1}`, "mechanic"),
     (`{"type":"snow","leg_to":"A","snow":"firm"}`, "mechanic"),
     (`{"type":"sled","name":"A","is_hitched":true}`, "mechanic"),
     (`{"type":"pick_up","liters":1}`, "mechanic"),

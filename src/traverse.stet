@@ -1,19 +1,20 @@
 // One convoy's trip: its plan, where it stands, and its books. Only an event moves its fuel.
-part moves, route, snow, uses
+part moves, place, route, snow, uses
 
 import time
 import server/store
 import ./books { Books, Line }
 import ./burn { Drive, Kg, burn, fuel_after }
-import ./events { Arrival, Event, Heading, Use, UseBurned }
+import ./events { Arrival, Event, Heading, Progress, Use, UseBurned }
 import ./plan { Leg, Liters, Percent, Plan, Rates, Sled, Snow, max_liters }
 import ./refusal { Refusal }
-import ./safety { Course, Point, Stretch, is_safe_from }
+import ./safety { Course, Partway, Point, Stretch, is_safe_from }
 
 pub type Traverse {
   pub readonly plan: Plan,
   pub readonly books: Books,
-  here: Size = 0,  // the number of the waypoint where the convoy was last logged
+  here: Size = 0,  // the number of the convoy's waypoint, or of the one where its leg starts
+  km: Size = 0,    // how far it is past that waypoint, in the plan's direction
   pub readonly heading: Heading = :outbound,
   // the latest report on each leg, which overrides the plan
   pub readonly snow: Map<Text, Snow> = Map(),
@@ -22,6 +23,7 @@ pub type Traverse {
   approved_by_day: Map<time.Date, Size> = Map(),  // liters burned, or approved and still open
 }
   claim @here <= @plan.legs.size
+  claim @km == 0 or (@here < @plan.legs.size and @km < @plan.legs[@here].km)
   claim @plan.has_distinct_waypoints()
   claim @books.carried <= @plan.capacity_liters
   claim @open_uses.size <= max_open_uses
@@ -38,10 +40,12 @@ pub fn Traverse.new(take plan: Plan) -> Traverse {
   Traverse { plan, books: Books.new() }
 }
 
-pub fn Traverse.position(self) -> Text { @plan.waypoint(@here).name }
-
 fn Traverse.index_of(self, waypoint: Str) -> Int {
   @plan.index_of(waypoint) else fail Refusal.unknown_waypoint
+}
+
+fn Traverse.index_of_leg(self, leg_to: Str) -> Size {
+  Size.of(@index_of(leg_to) - 1) else fail Refusal.unknown_leg
 }
 
 // Replaces the plan, as when the route or the rates change on the way.
@@ -60,6 +64,7 @@ pub fn Traverse.replan(edit self, take plan: Plan) {
     }
   }
 
+  if @km > 0 { fail Refusal.convoy_off_route }
   here = plan.index_of(@position()) else fail Refusal.convoy_off_route
   if @books.depots.any((name, _) => plan.index_of(name) is none) { fail Refusal.depot_off_route }
   if @books.carried > plan.capacity_liters { fail Refusal.over_capacity }
@@ -135,16 +140,14 @@ pub fn Traverse.apply(edit self, event: Event, number: Int, today: time.Date) ->
       missing = @books.stock_at(level.depot) - level.liters
       @post_at(level.depot, Line { cached: -missing, difference: missing })
     }
-    :pick_up(moved) => @post(Line { carried: moved.liters, cached: -moved.liters })
-    :cache(moved) => @post(Line { carried: -moved.liters, cached: moved.liters })
+    :pick_up(moved) => @transfer(Line { carried: moved.liters, cached: -moved.liters })
+    :cache(moved) => @transfer(Line { carried: -moved.liters, cached: moved.liters })
     :burn(spent) => @post(Line { carried: -spent.liters, burned: spent.liters })
-    :delivery(moved) => {
-      if @here != @plan.legs.size { fail Refusal.not_at_destination }
-      @post(Line { carried: -moved.liters, delivered: moved.liters })
-    }
+    :delivery(moved) => @transfer(Line { carried: -moved.liters, delivered: moved.liters })
     :arrival(arrival) => @arrive(arrival)
+    :progress(progress) => @make_progress(progress)
     :snow(report) => {
-      if @index_of(report.leg_to) == 0 { fail Refusal.unknown_leg }
+      _ = @index_of_leg(report.leg_to)
       @snow[report.leg_to] = report.snow
       Line {}
     }
@@ -178,25 +181,20 @@ pub fn Traverse.apply(edit self, event: Event, number: Int, today: time.Date) ->
   }
 }
 
-// The leg's calculated burn is booked as burned. Whatever else the tanks show is a difference.
-fn Traverse.arrive(edit self, arrival: Arrival) -> Line {
-  there = @index_of(arrival.waypoint)
-  if (there - @here).abs() != 1 { fail Refusal.not_adjacent }
-
-  drive = @drive_over(@plan.legs[min(there, @here)])
-  burned = burn(@plan.rates, drive, @hitched_kg(), @books.carried)
-  expected = @books.carried - burned
-  missing = if arrival.tank_liters is some(measured) { expected - measured } else { 0 }
-  line = @post(Line { carried: -burned - missing, burned, difference: missing })
-  @here = there
-  line
-}
-
-// Posts a line where the convoy stands.
-fn Traverse.post(edit self, line: Line) -> Line {
+// Posts a pick-up, a cache or a delivery.
+fn Traverse.transfer(edit self, line: Line) -> Line {
   proved require line.is_balanced()
 
-  @books.post(line, @position(), @plan.capacity_liters)
+  if @km > 0 { fail Refusal.between_waypoints }
+  if line.delivered > 0 and @here != @plan.legs.size { fail Refusal.not_at_destination }
+  @post(line)
+}
+
+// Posts a line where the convoy stands. There's no depot between waypoints.
+fn Traverse.post(edit self, line: Line) -> Line {
+  proved require line.is_balanced() and (@km == 0 or line.cached == 0)
+
+  @books.post(line, @plan.waypoint(@here).name, @plan.capacity_liters)
   line
 }
 
