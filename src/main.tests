@@ -453,6 +453,80 @@ test "progress is a mechanic's, to a new km inside a leg that's in reach" with s
   })
 }
 
+test "near a depot, the reserve is for the way onward, while the depot has fuel" with scenarios {
+  with_server(() => {
+    trip = example_trip(40_000)
+    _ = trip.log(`{"type":"supply","liters":100000,"depot":"Shelf Depot"}`)
+    expect trip.allowance().int_at("spare_liters") == 11_898
+
+    _ = trip.log(progress(450))
+    shown = trip.allowance()
+    expect shown.int_at("carried_liters") == 17_228 and shown.int_at("spare_liters") == 12_065
+    expect trip.reserve() == (5_073, "onward")
+
+    _ = trip.log(`{"type":"tank_level","liters":5000}`)
+    short = trip.allowance()
+    expect short.json_at("is_safe") == "false" and short.int_at("shortfall_liters") == 73
+
+    _ = trip.log(`{"type":"depot_level","depot":"Shelf Depot","liters":0}`)
+    expect trip.reserve() == (24_546, "back")
+  })
+}
+
+test "outbound on a leg that may close, a use has to leave the way back" with scenarios {
+  with_server(() => {
+    trip = example_trip(150_000)
+    for waypoint in ["Shelf Depot", "Glacier Foot"] { _ = trip.log(arrival(waypoint)) }
+    expect trip.allowance().int_at("spare_liters") == 43_506
+
+    _ = trip.log(progress(120, "Glacier Top"))
+    expect trip.reserve() == (49_690, "back") and trip.allowance().int_at("spare_liters") == 34_887
+
+    detour = `{"type":"detour","km":500,"snow":"deep"}`
+    quoted = trip.ann.post("{trip.path}/quote", detour)
+    expect quoted.int_at("liters") == 37_243
+    expect quoted.text_at("first_unsafe_waypoint") == "km 120 of the leg to Glacier Top"
+    expect trip.refusal(detour) == "409 unsafe"
+
+    expect trip.log(arrival("Glacier Top")).int_at("liters.burned") == 418
+    expect trip.allowance().int_at("spare_liters") == 63_124
+  })
+}
+
+test "all that's spare between waypoints may be used, and the next one is still safe"
+    with scenarios {
+  with_server(() => {
+    trip = example_trip(150_000)
+    _ = trip.log(progress(250))
+    shown = trip.allowance()
+    expect shown.int_at("spare_liters") == 44_020
+    expect shown.int_at("waypoints.1.reserve_liters") == 27_154
+    expect shown.int_at("waypoints.2.reserve_liters") == 45_290
+
+    for hours in ["2400", "2400", "1972.3"] {
+      _ = trip.log("\{\"type\":\"heating\",\"hours\":{hours}}")
+    }
+
+    expect trip.allowance().int_at("spare_liters") == 0
+    expect trip.refusal(`{"type":"heating","hours":0.1}`) == "409 unsafe"
+
+    _ = trip.log(arrival("Shelf Depot"))
+    there = trip.allowance()
+    expect there.int_at("carried_liters") == 117_196
+    expect there.json_at("is_safe") == "true" and there.int_at("spare_liters") == 0
+  })
+}
+
+test "the same progress, logged twice at once, is booked once" with scenarios {
+  with_server(() => {
+    trip = example_trip(150_000)
+    path = "{trip.path}/events"
+    replies = simulate(only: [], () => tasks.map_index(2, _ => trip.ann.post(path, progress(75))))
+    expect replies.map(reply => reply.status()).sorted() == [201, 409]
+    expect trip.ann.get("{trip.path}/books").int_at("liters.burned") == 5_006
+  })
+}
+
 fn add_liter(convoy: Convoy, i: Int) -> Reply {
   convoy.log(
     convoy.planner.with_header("idempotency-key", "key-{i}"),
