@@ -527,6 +527,36 @@ test "the same progress, logged twice at once, is booked once" with scenarios {
   })
 }
 
+test "a new plan has to keep the convoy's leg, and the convoy keeps its km" with scenarios {
+  with_server(() => {
+    trip = example_trip(150_000)
+    _ = trip.log(progress(300))
+    var shorter = example_plan(), split = example_plan(), longer = example_plan()
+    shorter.legs[0].km = 300
+    split.legs[0].km = 100
+    split.legs.insert(0, Leg { to: Waypoint { name: "Midway" }, km: 400, days: 5 })
+    for plan in [shorter, split] {
+      refused = trip.ann.put("{trip.path}/plan", json.encode(plan))
+      expect refused.status() == 409 and refused.text_at("error") == "convoy_off_route"
+    }
+
+    longer.legs[0].km = 600
+    trip.replan(longer)
+    shown = trip.allowance()
+    expect shown.int_at("on_leg.km") == 300
+    expect shown.int_at("spare_liters") == 33_482 and shown.int_at("days_left") == 22
+
+    _ = trip.log(`{"type":"snow","leg_to":"Shelf Depot","snow":"deep"}`)
+    deep = trip.allowance()
+    expect deep.int_at("spare_liters") == 18_019 and trip.reserve().0 == 21_643
+    expect trip.ann.get("{trip.path}/books").int_at("liters.burned") == 20_052
+
+    kill()
+    start([])
+    expect trip.allowance().body == deep.body
+  })
+}
+
 fn add_liter(convoy: Convoy, i: Int) -> Reply {
   convoy.log(
     convoy.planner.with_header("idempotency-key", "key-{i}"),

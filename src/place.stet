@@ -14,6 +14,14 @@ pub fn Traverse.position(self) -> Text {
   "km {place.km} of the leg to {place.leg_to}"
 }
 
+// What `here` would be in a new plan, or none if that plan doesn't have the convoy's place.
+fn Traverse.here_in(self, plan: Plan) -> Int? {
+  here = try plan.index_of(@plan.waypoint(@here).name)
+  place = @on_leg() else return here
+  leg = try plan.legs.get(here)
+  if leg.to.name == place.leg_to and leg.km > place.km { here } else { none }
+}
+
 // How far along a leg the convoy is, if it's on that leg or at one of its ends.
 fn Traverse.km_along(self, leg: Size) -> Size? {
   if leg == @here { return @km }

@@ -11,7 +11,7 @@ pub table Refusal     | status: u16 | message: Literal {
   use_not_open        | 409         | "No approved use with that number is waiting to be burned."
   not_adjacent        | 409         | "That isn't a drive along one leg from where the convoy was last logged."
   between_waypoints   | 409         | "Fuel is picked up, cached or delivered only at a waypoint."
-  convoy_off_route    | 409         | "The plan has to keep the waypoint where the convoy stands."
+  convoy_off_route    | 409         | "The plan has to keep the convoy's waypoint, or its leg to beyond its km."
   depot_off_route     | 409         | "The plan has to keep each waypoint that has fuel cached."
   not_at_destination  | 409         | "Fuel is delivered at the route's last waypoint. Elsewhere, cache it."
   not_enough_aboard   | 409         | "The books show less fuel aboard than that. Log the tank level."

@@ -55,6 +55,10 @@ pub fn Traverse.replan(edit self, take plan: Plan) {
   claim @position() == (old self).position() and @heading == old @heading
   claim if succeeds { @plan == old plan } else { identical(self, old self) }
 
+  // Between waypoints, the convoy keeps its km, on a leg with the same start and end.
+  claim @plan.waypoint(@here).name == (old self).plan.waypoint(old @here).name
+    and @on_leg() == (old self).on_leg()
+
   claim if succeeds { are_reports_for(@snow, old self, @plan) }
 
   // A leg that's changed never counts on better snow than was planned or reported there.
@@ -64,8 +68,7 @@ pub fn Traverse.replan(edit self, take plan: Plan) {
     }
   }
 
-  if @km > 0 { fail Refusal.convoy_off_route }
-  here = plan.index_of(@position()) else fail Refusal.convoy_off_route
+  here = @here_in(plan) else fail Refusal.convoy_off_route
   if @books.depots.any((name, _) => plan.index_of(name) is none) { fail Refusal.depot_off_route }
   if @books.carried > plan.capacity_liters { fail Refusal.over_capacity }
 

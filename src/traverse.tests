@@ -196,3 +196,29 @@ test "the worst snow is by the new plan's percents, and a tie goes to the plan o
   traverse.replan(plan)
   expect (traverse.snow.get("Shelf")?.name else "no report") == worst
 }
+
+test "the convoy's leg may move in a new plan, but can't be reversed or get another start" {
+  var traverse = fueled()
+  _ = traverse.drive_to("Shelf")
+  _ = traverse.log(:progress(Progress { leg_to: "Glacier", km: 40 }))
+  var reversed = sample_plan(), cut_short = sample_plan()
+  reversed.legs.swap(0, 1)
+  cut_short.legs.truncate(1)
+  for plan in [reversed, cut_short, plan_with("Shelf", "Ridge")] {
+    expect traverse.replan(plan) fails Refusal.convoy_off_route
+  }
+
+  traverse.replan(plan_with(`"legs": [`, `"legs": [{"to": {"name": "Ridge"}, "km": 9, "days": 1},`))
+  expect traverse.on_leg() == OnLeg { leg_to: "Glacier", km: 40 }
+}
+
+test "a waypoint that's named like the convoy's place isn't taken for it" {
+  place = "km 40 of the leg to Shelf"
+  var traverse = fueled()
+  _ = traverse.log(:progress(Progress { leg_to: "Shelf", km: 40 }))
+  expect traverse.replan(plan_with("Coast", place)) fails Refusal.convoy_off_route
+
+  traverse.replan(plan_with("Pole", place))
+  expect traverse.on_leg() == OnLeg { leg_to: "Shelf", km: 40 }
+  expect traverse.drive_to(place) fails :not_adjacent
+}
