@@ -11,6 +11,7 @@ pub data Approval { number: Int, use: Use, day: time.Date, liters: Int }
 pub data Model {
   plan: Plan,
   at: Int = 0,
+  km: Int = 0,    // past waypoint `at`
   step: Int = 1,  // -1 when it's heading home
   tanks: Int = 0,
   depots: List<Int>,                // by waypoint
@@ -37,7 +38,20 @@ pub fn waypoint_names(plan: Plan) -> List<Text> {
   [plan.start.name] + plan.legs.map(leg => leg.to.name)
 }
 
-pub fn Model.position(self) -> Text { waypoint_names(@plan)[@at] }
+pub fn Model.position(self) -> Text {
+  names = waypoint_names(@plan)
+  if @km == 0 { names[@at] } else { "km {@km} of the leg to {names[@at + 1]}" }
+}
+
+// The km from the route's start to a waypoint.
+fn Model.km_to(self, waypoint: Int) -> Int { @plan.legs[..waypoint].sum(leg => leg.km) }
+
+pub fn Model.next_waypoint(self, step: Int) -> Int {
+  if @km > 0 and step == -1 { @at } else { @at + step }
+}
+
+// The convoy's km from the start of a leg, which it may be nowhere near.
+pub fn Model.km_on(self, leg: Int) -> Int { @km_to(@at) + @km - @km_to(leg) }
 
 fn Model.find(self, waypoint: Str) -> Int? {
   waypoint_names(@plan).find_where(name => name == waypoint)
@@ -46,6 +60,7 @@ fn Model.find(self, waypoint: Str) -> Int? {
 fn Model.find_sled(self, name: Str) -> Int? { @plan.sleds.find_where(sled => sled.name == name) }
 
 fn Model.is_refuge(self) -> Bool {
+  if @km > 0 { return false }
   if @at == 0 { @plan.start.is_refuge } else { @plan.legs[@at - 1].to.is_refuge }
 }
 
@@ -72,14 +87,21 @@ fn Model.cost(self, km: Int, tenths_of_days: Int, snow: Snow) -> Int {
   (km * nanoliters_per_km * percent + camp_nanoliters * 100).ceil_div(100 * 1_000_000_000)
 }
 
+fn Model.cost_along(self, index: Int, to_km: Int) -> Int {
+  (leg, from_km) = (@plan.legs[index], @km_on(index))
+  tenths = leg.days.units * to_km / leg.km - leg.days.units * from_km / leg.km
+  @cost((to_km - from_km).abs(), tenths.abs(), @reports[index] else leg.snow)
+}
+
 fn Model.leg_cost(self, to: Int) -> Int {
-  (leg, report) = (@plan.legs[min(@at, to)], @reports[min(@at, to)])
-  @cost(leg.km, leg.days.units, report else leg.snow)
+  leg = min(@at, to)
+  @cost_along(leg, @km_to(to) - @km_to(leg))
 }
 
 fn Model.haul(edit self, step: Int) {
-  @tanks -= @leg_cost(@at + step)
-  @at += step
+  @tanks -= @leg_cost(@next_waypoint(step))
+  @at = @next_waypoint(step)
+  @km = 0
 }
 
 fn Model.load_and_drop(edit self, step: Int) {
@@ -101,9 +123,9 @@ fn Model.drive(edit self, step: Int) -> Bool {
   true
 }
 
-fn Model.has_leg(self, step: Int) -> Bool { 0 <= @at + step <= @plan.legs.size }
+pub fn Model.has_leg(self, step: Int) -> Bool { 0 <= @next_waypoint(step) <= @plan.legs.size }
 
-fn Model.escapes(self, step: Int) -> Bool {
+pub fn Model.escapes(self, step: Int) -> Bool {
   var convoy = copy self
   while not convoy.is_refuge() {
     if not convoy.has_leg(step) { return false }
@@ -114,7 +136,15 @@ fn Model.escapes(self, step: Int) -> Bool {
   true
 }
 
-fn Model.holds_reserve(self) -> Bool { @tanks >= @kept() and (@escapes(1) or @escapes(-1)) }
+pub fn Model.holds_reserve(self) -> Bool {
+  if @tanks < @kept() { return false }
+  if @escapes(-@step) { return true }
+  if @km == 0 { return @escapes(@step) }
+  if @step == 1 and @plan.legs[@at].may_close { return false }
+
+  var convoy = copy self
+  convoy.drive(@step) and convoy.holds_reserve()
+}
 
 // The convoy once it has burned `liters`, and all that it has promised.
 fn Model.after_using(self, liters: Int) -> Model {
@@ -156,8 +186,14 @@ pub fn Model.delivery_after(self, liters: Int) -> Int {
 }
 
 pub fn Model.days_left(self) -> Int {
-  ahead = if @step == 1 { @plan.legs[@at..] } else { @plan.legs[..@at] }
-  max((ahead.sum(leg => leg.days.units) + 9) / 10, 1)
+  var from_start = @plan.legs[..@at].sum(leg => leg.days.units)
+  if @km > 0 {
+    from_start += @plan.legs[@at].days.units * @km / @plan.legs[@at].km
+  }
+
+  to_end = @plan.legs.sum(leg => leg.days.units) - from_start
+  ahead = if @step == 1 { to_end } else { from_start }
+  max((ahead + 9) / 10, 1)
 }
 
 pub fn Model.approved_today(self) -> Int {
@@ -196,6 +232,8 @@ fn Model.price_promises(edit self) {
 }
 
 fn Model.change(edit self, event: Event, number: Int) -> Bool {
+  if @km > 0 and event is :pick_up(_) | :cache(_) | :delivery(_) { return false }
+
   match event {
     :supply(supply) => {
       @supplied += supply.liters
@@ -217,12 +255,21 @@ fn Model.change(edit self, event: Event, number: Int) -> Bool {
     }
     :arrival(arrival) => {
       to = @find(arrival.waypoint) else return false
-      if to != @at + 1 and to != @at - 1 { return false }
+      if to != @next_waypoint(1) and to != @next_waypoint(-1) { return false }
       @spend(@leg_cost(to))
       @at = to
+      @km = 0
       if arrival.tank_liters is some(measured) { @tanks = measured }
     }
-    :progress(_) => panic("the trips log no progress yet")
+    :progress(progress) => {
+      leg = @plan.legs.find_where(leg => leg.to.name == progress.leg_to) else return false
+      (from, length) = (@km_on(leg), @plan.legs[leg].km)
+      if progress.km >= length or progress.km == from or from < 0 or from > length { return false }
+      @spend(@cost_along(leg, progress.km))
+      @at = leg
+      @km = progress.km
+      if progress.tank_liters is some(measured) { @tanks = measured }
+    }
     :snow(report) => {
       leg = @plan.legs.find_where(leg => leg.to.name == report.leg_to) else return false
       @reports[leg] = report.snow
@@ -258,10 +305,12 @@ pub fn Model.replan(edit self, plan: Plan) -> Bool {
     hitched: fresh.hitched,
   }
 
-  next.at = next.find(@position()) else return false
+  names = waypoint_names(@plan)
+  next.at = next.find(names[@at]) else return false
+  if @km > 0 and next.find(names[@at + 1]) != next.at + 1 { return false }
+  if @km > 0 and plan.legs[next.at].km <= @km { return false }
   if @tanks > plan.capacity_liters { return false }
 
-  names = waypoint_names(@plan)
   for i, name in names {
     if @depots[i] > 0 { next.depots[next.find(name) else return false] = @depots[i] }
   }

@@ -4,8 +4,8 @@ import time
 import ./allowance { allowance }
 import ./books { Line }
 import ./events {
-  Arrival, Burn, DepotLevel, Detour, Event, Heating, SledReport, SnowReport, Supply, TankLevel,
-  Transfer, Turn, Use, UseBurned, UseCanceled,
+  Arrival, Burn, DepotLevel, Detour, Event, Heating, Progress, SledReport, SnowReport, Supply,
+  TankLevel, Transfer, Turn, Use, UseBurned, UseCanceled,
 }
 import ./forecast { Stop }
 import ./model { Approval, Model, waypoint_names }
@@ -101,6 +101,13 @@ fn any_use(edit rng: Rng) -> Use {
   if rng.below(2) == 0 { :heating(any_heating(edit rng)) } else { :detour(any_detour(edit rng)) }
 }
 
+// It's on a leg at or next to the convoy, and now and then just off the leg's end.
+fn any_progress(edit rng: Rng, model: Model) -> Progress {
+  legs = model.plan.legs
+  leg = legs[(model.at - 1 + rng.below(3)).clamp(0, legs.size - 1)]
+  Progress { leg_to: leg.to.name, km: 1 + rng.below(leg.km + 1) }
+}
+
 fn any_event(edit rng: Rng, model: Model, number: Int) -> Event {
   (route, liters) = (waypoint_names(model.plan), 1 + rng.below(3_000))
   waypoint = if rng.below(10) == 0 {
@@ -110,7 +117,7 @@ fn any_event(edit rng: Rng, model: Model, number: Int) -> Event {
   }
 
   use = rng.choice(model.promised.keys() + [number]) else panic("it isn't empty")
-  match rng.below(18) {
+  match rng.below(22) {
     0 => :supply(Supply { liters })
     1 | 2 => :supply(Supply { liters, depot: waypoint })
     3 => :tank_level(TankLevel { liters: liters * 4 })
@@ -127,6 +134,9 @@ fn any_event(edit rng: Rng, model: Model, number: Int) -> Event {
     14 => :heating(any_heating(edit rng))
     15 => :detour(any_detour(edit rng))
     16 => :use_burned(UseBurned { use, liters: if rng.below(2) == 0 { none } else { liters } })
+    17 | 18 => :progress(any_progress(edit rng, model))
+    19 => :progress(Progress { leg_to: waypoint, km: 1 + rng.below(50), tank_liters: liters * 3 })
+    20 => :arrival(Arrival { waypoint: route[model.at] })
     else => :use_canceled(UseCanceled { use })
   }
 }
@@ -142,13 +152,13 @@ fn accepts_plan(edit traverse: Traverse, plan: Plan) -> Bool {
   true
 }
 
-// Sets out with full tanks, and calls `check` after each of 40 random events. Now and then the plan
+// Sets out with full tanks, and calls `check` after each of 50 random events. Now and then the plan
 // changes too, or a new day begins.
 fn take_trip(seed: u64, check: fn(Traverse, Model)) {
   var rng = random.new(seed)
   first_plan = any_plan(edit rng, place_names[..2 + rng.below(6)])
   var traverse = Traverse.new(first_plan), model = Model.new(first_plan)
-  for number in 0..40 {
+  for number in 0..50 {
     fill_up = Event.supply(Supply { liters: first_plan.capacity_liters })
     event = if number == 0 { fill_up } else { any_event(edit rng, model, number) }
     if rng.below(10) == 0 {
@@ -258,6 +268,39 @@ test "a quote says what a plain convoy would lose from its delivery" (seed: u64)
       takes_from_delivery_liters: without - with_use,
       delivery_after_liters: with_use,
     }
+  })
+}
+
+test "the convoy's own reserve is the least that a plain convoy needs, and a tie goes back" (
+  seed: u64,
+) {
+  take_trip(seed, (traverse, model) => {
+    place = allowance(traverse, today).waypoints[0]
+    expect place.name == model.position()
+    tanks = place.reserve_liters else {
+      expect not Model { ..model, tanks: model.plan.capacity_liters }.holds_reserve()
+      return
+    }
+
+    expect Model { ..model, tanks }.holds_reserve()
+    expect not Model { ..model, tanks: tanks - 1 }.holds_reserve()
+    expect (place.way_to_refuge != :onward) == Model { ..model, tanks }.escapes(-model.step)
+  })
+}
+
+test "progress toward the next waypoint costs at most a liter of spare fuel" (seed: u64) {
+  var rng = random.new(~seed)
+  take_trip(seed, (start, model) => {
+    if not model.has_leg(model.step) or not model.can_spare(0) { return }
+
+    index = min(model.at, model.next_waypoint(model.step))
+    leg = model.plan.legs[index]
+    km = model.km_on(index) + model.step * (1 + rng.below(30))
+    if km <= 0 or km >= leg.km or (leg.may_close and model.step == 1) { return }
+
+    var traverse = copy start
+    expect accepts(edit traverse, :progress(Progress { leg_to: leg.to.name, km }), 0)
+    expect allowance(traverse, today).spare_liters >= allowance(start, today).spare_liters - 1
   })
 }
 
@@ -379,6 +422,23 @@ test "the trips reach safe and unsafe states, in both directions" {
   }
 
   expect seen.size == 4 and seen.all((_, count) => count >= 100)
+}
+
+test "the trips are between waypoints in both directions, safe or not, on both kinds of leg" {
+  var seen = Map<(Bool, Int, Bool), Int>(), new_plans = 0
+  for seed in 0..100 {
+    var last: Plan? = none
+    take_trip(u64(seed), (_, model) => {
+      if model.km > 0 {
+        seen.increment((model.can_spare(0), model.step, model.plan.legs[model.at].may_close))
+        if last != model.plan { new_plans += 1 }
+      }
+
+      last = model.plan
+    })
+  }
+
+  expect seen.size == 8 and seen.all((_, count) => count >= 20) and new_plans >= 20
 }
 
 test "the trips change plans that have depots, snow reports and open uses" {
