@@ -5,7 +5,7 @@ import json { Json }
 import settings
 import web
 import /src/allowance { Allowance }
-import /src/events { Arrival, Event, Heating, SnowReport, Supply }
+import /src/events { Arrival, Event, Heating, Progress, SnowReport, Supply }
 import /src/plan { Leg, Name, Plan, Rates, Sled, Snow, Waypoint }
 
 data Login is Json { name: Text, password: Text }
@@ -92,6 +92,9 @@ fn main() {
     panic("a snow report was lost")
   }
 
+  // From here on, the convoy is partway along each leg before it arrives.
+  log(api, id, :progress(Progress { leg_to: plan.legs[0].to.name, km: 1 }))
+  put(api, "/traverses/{id}/plan", json.encode(Plan { ..plan, storm_days: 11 }))
   quoted =
     api.post_json<Quoted>("/traverses/{id}/quote", `{"type":"detour","km":1000,"snow":"deep"}`)
   if not quoted.is_safe { panic("the detour was refused") }
@@ -109,7 +112,10 @@ fn main() {
     panic("the allowance changed")
   }
 
-  for leg in plan.legs { log(api, id, :arrival(Arrival { waypoint: leg.to.name })) }
+  for leg in plan.legs {
+    log(api, id, :progress(Progress { leg_to: leg.to.name, km: 9 }))
+    log(api, id, :arrival(Arrival { waypoint: leg.to.name }))
+  }
 
   _ = api.get("/traverses/{id}")
   _ = api.get("/traverses/{id}/books")
