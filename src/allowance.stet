@@ -112,17 +112,22 @@ pub fn allowance(traverse: Traverse, today: time.Date) -> Allowance {
   }
 }
 
-fn tenths_left(course: Course) -> Int {
-  if course.here == course.stretches.size { return 0 }
+spec fn tenths_ahead(course: Course) -> Int {
+  range_list(course.here, course.stretches.size).sum(at => rest_of(course, at).days.units)
+}
 
-  later = course.stretches[course.here + 1..].sum(stretch => stretch.drive.days.units)
-  course.drive_from(course.here).days.units + later
+fn tenths_left(course: Course) -> Int {
+  claim result == tenths_ahead(course)
+
+  var tenths = 0
+  for at in course.here..course.stretches.size { tenths += course.drive_from(at).days.units }
+  tenths
 }
 
 // The days left are the fewest whole days that cover the drives ahead. The daily allowance is the
 // most that could be taken on each of them, counting what has been approved today.
 spec fn is_daily_share(shown: Allowance, course: Course) -> Bool {
-  tenths = range_list(course.here, course.stretches.size).sum(at => rest_of(course, at).days.units)
+  tenths = tenths_ahead(course)
   (days, daily) = (shown.days_left, shown.daily_liters)
   to_share = if shown.is_safe { shown.spare_liters + shown.approved_today_liters } else { 0 }
   (days - 1) * 10 < max(tenths, 1) <= days * 10

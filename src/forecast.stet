@@ -163,7 +163,7 @@ pub proof fn a_use_costs_at_most_itself(course: Course, at: Size, aboard: Int, l
     a_use_costs_at_most_itself(course, at - 1, aboard, less)
     a_loss_never_grows(
       course.rates,
-      course.stretches[at - 1].drive,
+      rest_of(course, at - 1),
       course.points[at - 1].sled_kg,
       leaves_with(course, at - 1, aboard),
       leaves_with(course, at - 1, less),

@@ -7,16 +7,7 @@ pub proof fn a_storm_never_strands_the_convoy(course: Course, at: Size, fuel: In
   require can_reach_refuge(course, at, fuel, course.storm)
   claim can_reach_refuge(course, at, fuel - course.storm, 0)
 
-  retreat_outlasts_loss(
-    course,
-    at,
-    course.points[at].sled_kg,
-    fuel,
-    course.storm,
-    fuel - course.storm,
-    0,
-  )
-  way_on_outlasts_loss(course, at, fuel, course.storm, fuel - course.storm, 0)
+  refuge_outlasts_loss(course, at, fuel, course.storm, fuel - course.storm, 0)
 }
 
 // Whether a convoy that burns `burns[0]` at point `at`, `burns[1]` at the next, and so on, is safe
@@ -28,7 +19,7 @@ spec fn stays_safe(course: Course, at: Int, fuel: Int, burns: [Liters]) -> Bool 
   if at < 0 or not is_safe_from(course, at, aboard, course.storm) { return false }
   if burns.is_empty() or at >= course.stretches.size { return true }
 
-  left = fuel_after(course.rates, course.stretches[at].drive, course.points[at].sled_kg, aboard)
+  left = fuel_after(course.rates, rest_of(course, at), course.points[at].sled_kg, aboard)
   stays_safe(course, at + 1, loaded(course, left, course.points[at + 1].depot), burns[1..])
 }
 
@@ -49,7 +40,7 @@ pub proof fn uses_are_safe_wherever_burned(
   safety_outlasts_loss(course, at, fuel, floor, aboard, course.storm)
   safety_outlasts_loss(course, at, fuel, floor, aboard, floor - burned)
   if not burns.is_empty() and at < course.stretches.size {
-    left = fuel_after(course.rates, course.stretches[at].drive, course.points[at].sled_kg, aboard)
+    left = fuel_after(course.rates, rest_of(course, at), course.points[at].sled_kg, aboard)
     next = loaded(course, left, course.points[at + 1].depot)
     uses_are_safe_wherever_burned(course, at + 1, next, set_aside - burned, burns[1..])
   }
@@ -70,14 +61,41 @@ pub proof fn safety_outlasts_loss(
   decreases course.points.size - at
 
   sled_kg = course.points[at].sled_kg
-  retreat_outlasts_loss(course, at, sled_kg, fuel, floor, less, lower)
-  way_on_outlasts_loss(course, at, fuel, floor, less, lower)
+  refuge_outlasts_loss(course, at, fuel, floor, less, lower)
   if at < course.stretches.size {
-    (drive, depot) = (course.stretches[at].drive, course.points[at + 1].depot)
+    (drive, depot) = (rest_of(course, at), course.points[at + 1].depot)
     a_loss_never_grows(course.rates, drive, sled_kg, fuel, less)
     next = loaded(course, fuel_after(course.rates, drive, sled_kg, fuel), depot)
     less_next = loaded(course, fuel_after(course.rates, drive, sled_kg, less), depot)
     safety_outlasts_loss(course, at + 1, next, floor, less_next, lower)
+  }
+}
+
+proof fn refuge_outlasts_loss(
+  course: Course,
+  at: Size,
+  fuel: Int,
+  floor: Int,
+  less: Int,
+  lower: Int,
+) {
+  require can_reach_refuge(course, at, fuel, floor)
+  require lower >= 0 and 0 <= fuel - less <= floor - lower
+  claim can_reach_refuge(course, at, less, lower)
+
+  sled_kg = course.points[at].sled_kg
+  if partway_at(course, at) is some(partway) {
+    is_back = can_turn_back(course, partway, fuel, floor)
+    (drive, end) = if is_back { (partway.behind, at) } else { (partway.ahead, at + 1) }
+    point = course.points[end]
+    a_loss_never_grows(course.rates, drive, sled_kg, fuel, less)
+    next = loaded(course, fuel_after(course.rates, drive, sled_kg, fuel), point.depot)
+    less_next = loaded(course, fuel_after(course.rates, drive, sled_kg, less), point.depot)
+    retreat_outlasts_loss(course, end, point.sled_kg, next, floor, less_next, lower)
+    way_on_outlasts_loss(course, end, next, floor, less_next, lower)
+  } else {
+    retreat_outlasts_loss(course, at, sled_kg, fuel, floor, less, lower)
+    way_on_outlasts_loss(course, at, fuel, floor, less, lower)
   }
 }
 
@@ -166,17 +184,17 @@ pub proof fn a_loss_never_grows(rates: Rates, drive: Drive, sled_kg: Kg, fuel: I
 // ## Only real fuel counts
 // These claims add up fuel and burns, where the rule drives one stretch at a time.
 
-// The least that a stretch can burn: with these sleds, and nothing aboard but the storm reserve.
-spec fn least_burn(course: Course, stretch: Stretch, sled_kg: Int) -> Int {
-  course.storm - fuel_after(course.rates, stretch.drive, sled_kg, course.storm)
+// The least that a drive can burn: with these sleds, and nothing aboard but the storm reserve.
+spec fn least_burn(course: Course, drive: Drive, sled_kg: Int) -> Int {
+  course.storm - fuel_after(course.rates, drive, sled_kg, course.storm)
 }
 
 spec fn burn_onward(course: Course, from: Int, to: Int) -> Int {
-  range_list(from, to).sum(i => least_burn(course, course.stretches[i], course.points[i].sled_kg))
+  range_list(from, to).sum(i => least_burn(course, rest_of(course, i), course.points[i].sled_kg))
 }
 
 spec fn burn_back(course: Course, from: Int, to: Int, sled_kg: Int) -> Int {
-  course.stretches[to..from].sum(stretch => least_burn(course, stretch, sled_kg))
+  course.stretches[to..from].sum(stretch => least_burn(course, stretch.drive, sled_kg))
 }
 
 // The fuel in the depots between two points, and not at either.
@@ -192,14 +210,9 @@ pub proof fn only_real_fuel_counts(course: Course, at: Size, to: Size, fuel: Int
   claim fuel + stock_between(course, at, to) >= burn_onward(course, at, to) + course.storm
   decreases to - at
 
-  left = fuel_after(course.rates, course.stretches[at].drive, course.points[at].sled_kg, fuel)
-  a_loss_never_grows(
-    course.rates,
-    course.stretches[at].drive,
-    course.points[at].sled_kg,
-    fuel,
-    course.storm,
-  )
+  (drive, sled_kg) = (rest_of(course, at), course.points[at].sled_kg)
+  left = fuel_after(course.rates, drive, sled_kg, fuel)
+  a_loss_never_grows(course.rates, drive, sled_kg, fuel, course.storm)
   if at + 1 < to {
     only_real_fuel_counts(course, at + 1, to, loaded(course, left, course.points[at + 1].depot))
   }
@@ -251,8 +264,14 @@ spec fn is_real_way_on(course: Course, at: Int, fuel: Int) -> Bool {
     }
 }
 
+// Whether the convoy's course has no part of a stretch from point `at` on.
+spec fn is_whole_from(course: Course, at: Int) -> Bool {
+  course.partway is none or at > course.here
+}
+
 proof fn a_way_on_is_real(course: Course, at: Size, fuel: Int, floor: Int) {
   require can_press_on(course, at, fuel, floor) and floor >= course.storm
+  require is_whole_from(course, at)
   claim is_real_way_on(course, at, fuel)
   decreases course.points.size - at
 
@@ -266,7 +285,7 @@ proof fn a_way_on_is_real(course: Course, at: Size, fuel: Int, floor: Int) {
 
 // A crew that holds the reserve that it's shown, and goes the way that it's shown, finds a refuge.
 pub proof fn the_reserve_pays_for_its_way(course: Course, at: Size, floor: Size) {
-  require at < course.points.size and floor >= course.storm
+  require at < course.points.size and floor >= course.storm and is_whole_from(course, at)
 
   spec point = course.points[at]
   claim if course.reserve_at(at, floor) is some(reserve) {
@@ -286,6 +305,50 @@ pub proof fn the_reserve_pays_for_its_way(course: Course, at: Size, floor: Size)
   }
 }
 
+// From partway, the stretch is open that way, and what's aboard pays for the drive to its end. Only
+// then does the depot there count, once, toward a real way to a refuge.
+spec fn is_real_way_from(course: Course, partway: Partway, way: Way, fuel: Int) -> Bool {
+  at = course.here
+  (stretch, behind, ahead) = (course.stretches[at], course.points[at], course.points[at + 1])
+  match way {
+    :stay => false
+    :back => {
+      left = fuel - least_burn(course, partway.behind, behind.sled_kg)
+      not stretch.may_close_back
+        and left >= course.storm
+        and is_real_way_back(course, at, behind.sled_kg, left + behind.depot)
+    }
+    :onward => {
+      left = fuel - least_burn(course, partway.ahead, behind.sled_kg)
+      not stretch.may_close_onward
+        and left >= course.storm
+        and (is_real_way_back(course, at + 1, ahead.sled_kg, left + ahead.depot)
+          or is_real_way_on(course, at + 1, left + ahead.depot))
+    }
+  }
+}
+
+// The reserve that's shown between waypoints pays for its way too.
+pub proof fn the_reserve_pays_from_partway(course: Course, partway: Partway, floor: Size) {
+  require course.partway == partway and floor >= course.storm
+  claim if course.reserve_at(course.here, floor) is some(reserve) {
+    is_real_way_from(course, partway, reserve.way, reserve.liters)
+  }
+
+  if course.reserve_at(course.here, floor) is some(reserve) {
+    (at, sled_kg) = (course.here, course.points[course.here].sled_kg)
+    (drive, end) = if reserve.way == :back { (partway.behind, at) } else { (partway.ahead, at + 1) }
+    point = course.points[end]
+    a_loss_never_grows(course.rates, drive, sled_kg, reserve.liters, course.storm)
+    next = loaded(course, fuel_after(course.rates, drive, sled_kg, reserve.liters), point.depot)
+    if can_retreat(course, end, point.sled_kg, next, floor) {
+      a_retreat_is_real(course, end, point.sled_kg, next, floor)
+    } else {
+      a_way_on_is_real(course, end, next, floor)
+    }
+  }
+}
+
 spec fn has_open_way_on(course: Course, at: Int) -> Bool {
   any refuge in at..course.points.size {
     course.points[refuge].is_refuge
@@ -296,7 +359,7 @@ spec fn has_open_way_on(course: Course, at: Int) -> Bool {
 // Where the only way to a refuge is back, a safe convoy can pay for the drive out to that point
 // and for the whole retreat from it. A depot that it passes twice counts once.
 pub proof fn no_depot_counts_twice(course: Course, turn: Size, to: Size, fuel: Int) {
-  require course.here <= turn < course.points.size
+  require course.here <= turn < course.points.size and is_whole_from(course, turn)
   require is_safe_from(course, course.here, fuel, course.storm)
   require not has_open_way_on(course, turn) and is_on_way_back(course, turn, to)
   claim fuel + stock_between(course, min(to, course.here), turn + 1)
@@ -310,6 +373,7 @@ pub proof fn no_depot_counts_twice(course: Course, turn: Size, to: Size, fuel: I
 proof fn out_and_back(course: Course, at: Size, turn: Size, to: Size, fuel: Int) {
   require at <= turn < course.points.size and is_safe_from(course, at, fuel, course.storm)
   require not has_open_way_on(course, turn) and is_on_way_back(course, turn, to)
+  require is_whole_from(course, turn)
   claim fuel
       + stock_between(course, at, turn + 1)
       + stock_between(course, to, min(turn, course.here + 1))
@@ -323,7 +387,7 @@ proof fn out_and_back(course: Course, at: Size, turn: Size, to: Size, fuel: Int)
     pressing_on_needs_an_open_way(course, at, fuel)
     a_retreat_is_real(course, at, sled_kg, fuel, course.storm)
   } else {
-    drive = course.stretches[at].drive
+    drive = rest_of(course, at)
     left = fuel_after(course.rates, drive, sled_kg, fuel)
     a_loss_never_grows(course.rates, drive, sled_kg, fuel, course.storm)
     out_and_back(course, at + 1, turn, to, loaded(course, left, course.points[at + 1].depot))
