@@ -5,7 +5,7 @@
 //
 // A `floor` is fuel that has to stay aboard all the way: the storm reserve, and any that's set
 // aside for uses. It's hauled and takes up room like the rest, but no drive may burn it.
-part harms, margin
+part harms, margin, splitting
 
 import ./burn { Drive, Kg, burn, exact_burn, fuel_after, fuel_to_arrive_with }
 import ./plan { Liters, Rates }
