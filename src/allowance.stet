@@ -1,11 +1,11 @@
 // The fuel that's spare once the rest of the course and its reserves are paid for.
 import json { Json }
 import time
-import ./events { Heading }
+import ./events { Heading, Progress }
 import ./forecast { Stop, can_deliver, deliverable, forecast, is_forecast }
 import ./plan { Liters }
 import ./safety { Course, is_safe_from, meets, rest_of }
-import ./traverse { HeldUse, OnLeg, Traverse }
+import ./traverse { HeldUse, OnLeg, Traverse, headway_keeps_the_spare, is_headway }
 
 // `needed_liters` and `shortfall_liters` are none if not even full tanks would be enough.
 pub data Allowance {
@@ -150,4 +150,26 @@ pub fn delivery(heading: Heading, course: Course, aboard: Int) -> Liters {
   proved require aboard <= course.capacity
 
   if heading == :homeward { 0 } else { deliverable(course, aboard) }
+}
+
+// Nothing calls this, as it's only here to be proved.
+pub fn progress_costs_at_most_a_liter(
+  edit traverse: Traverse,
+  progress: Progress,
+  number: Int,
+  today: time.Date,
+) -> ProofOnly<Bool> fails nothing {
+  claim result
+
+  spec before = traverse
+  was_spare = allowance(traverse, today).spare_liters
+  _ = traverse.apply(:progress(progress), number, today) catch _ { return proof_only(true) }
+  spare = allowance(traverse, today).spare_liters
+  prove if is_headway(progress, before) and was_spare > 1 {
+    traverse.can_spare(traverse.course(), was_spare - 1)
+  } by {
+    headway_keeps_the_spare(before, traverse, progress, was_spare - 1)
+  }
+
+  proof_only(not is_headway(progress, before) or spare >= was_spare - 1)
 }

@@ -1,6 +1,6 @@
 import ./events {
-  Arrival, Detour, Event, Heating, SledReport, Supply, TankLevel, Transfer, Turn, UseBurned,
-  UseCanceled,
+  Arrival, Detour, Event, Heating, Progress, SledReport, Supply, TankLevel, Transfer, Turn,
+  UseBurned, UseCanceled,
 }
 import ./forecast { Fuel }
 import ./plan { Plan }
@@ -131,6 +131,12 @@ test "a use that's hauled to the end leaves just the storm reserve, as the forec
 fn shortfall_after(take traverse: Traverse, events: [Event]) -> Int? {
   for event in events { _ = traverse.apply(event, 0, today) }
   allowance(traverse, today).shortfall_liters
+}
+
+test "progress may cost a liter in rounding, and is logged even if that was the last to spare" {
+  first_km = Event.progress(Progress { leg_to: "Shelf", km: 1 })
+  expect allowance(after(6_000, [first_km]), today).spare_liters == 1_985 - 1
+  expect shortfall_after(after(6_000), [:heating(Heating { hours: 794 }), first_km]) == 1
 }
 
 test "the example's largest use is safe whether it's burned before the drive or after" {

@@ -1,5 +1,5 @@
 // One convoy's trip: its plan, where it stands, and its books. Only an event moves its fuel.
-part moves, place, route, snow, uses
+part headway, moves, place, route, snow, uses
 
 import time
 import server/store
@@ -8,7 +8,10 @@ import ./burn { Drive, Kg, burn, fuel_after }
 import ./events { Arrival, Event, Heading, Progress, Use, UseBurned }
 import ./plan { Leg, Liters, Percent, Plan, Rates, Sled, Snow, max_liters }
 import ./refusal { Refusal }
-import ./safety { Course, Partway, Point, Stretch, is_safe_from }
+import ./safety {
+  Course, Partway, Point, Stretch, adds_up_to, is_safe_from, is_same_route, rest_of,
+  safety_outlasts_loss, safety_outlasts_progress,
+}
 
 pub type Traverse {
   pub readonly plan: Plan,
