@@ -6,7 +6,7 @@ None.
 ## Rules that must always hold
 1. We're never allowed a detour or extra heating that leaves us, here or at any waypoint ahead, without the fuel to reach a refuge and sit out the storm days on the way. "Here" may be between waypoints. That's judged with the load and rates that we have when we ask.
 2. We never count on fuel in a depot that we can't get to, and never count on the same liter twice, at a waypoint or between two.
-3. The spare fuel that we're shown is exactly what we can safely use, wherever on the way we burn it: a use that fits in it is allowed. It doesn't foresee that a use may get dearer, or what rule 10 lets progress cost.
+3. The spare fuel that we're shown is exactly what we can safely use, wherever on the way we burn it: a use that fits in it is allowed. It doesn't foresee that a use may get dearer, or that progress may cost a liter, or more on a leg that may close (rule 10).
 4. Every liter is carried, cached, burned, delivered or an explicit measuring difference, and the log shows how it got there.
 5. What we've logged is never lost or rewritten, and a retry with the same key within 365 days doesn't log it twice.
 6. Only our crew can see our traverse, and only our leader can approve a use.
@@ -36,7 +36,7 @@ None.
 **The books**
 - An approved use is set aside, and stays in the books as carried until it's logged as burned. Log that before the next tank level, or its fuel is taken off twice until the level after.
 - A use can come to hold more than is aboard. `use_burned` then needs its `liters`.
-- An arrival or progress books the calculated burn of what was driven. Anything else that a measurement shows is a difference, which is positive for missing fuel. A `tank_level` doesn't move the convoy, so a level that's read after a drive belongs in its `progress` or `arrival`.
+- An arrival or progress books the calculated burn of what was driven. Anything else that a measurement shows is a difference, which is positive for missing fuel.
 - A convoy is at a waypoint, or at a whole km inside a leg. From a waypoint it arrives only at the next or the previous one, and from inside a leg only at that leg's ends.
 - A burn, a cache or a delivery has already happened, so it's recorded even if it leaves the convoy unsafe. It's refused only if the books don't have that fuel, or it doesn't fit. Fuel is picked up or cached only at a waypoint, and delivered only at the last one.
 - An entry can't be undone. A wrong amount is put right by a measurement, and shows as a difference.

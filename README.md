@@ -21,6 +21,7 @@ trip=$api/traverses/$(call $api/traverses --json @example/traverse.json | cut -d
 call -X PUT $trip/crew/ann --json '{"roles": ["planner", "mechanic", "leader"]}'
 call $trip/events --json '{"type": "supply", "liters": 150000}'
 call $trip/events --json '{"type": "supply", "liters": 10000, "depot": "Shelf Depot"}'
+call $trip/events --json '{"type": "progress", "leg_to": "Shelf Depot", "km": 75}'
 call $trip/allowance
 
 call $trip/quote --json '{"type": "detour", "km": 40, "snow": "soft", "days": 1}'
@@ -30,7 +31,7 @@ call $trip/books
 ```
 
 ## The calculation
-A leg or a detour burns this much, rounded up to a liter:
+A leg, a part of one or a detour burns this much, rounded up to a liter:
 
     km × snow percent / 100 × (liters_per_km + liters_per_tonne_km × tonnes) + days × camp_liters_per_day
 
@@ -39,6 +40,21 @@ A leg or a detour burns this much, rounded up to a liter:
 The convoy is *safe* if it can drive the rest of its route, holding the reserve here and at every waypoint ahead. Its *spare* fuel is the most that it could set aside and still be safe. That allows for its weight and its room in the tanks, so it may be burned anywhere on the way. The *daily allowance* shares that over the days that are left.
 
 An approved use is *open* until it's logged as burned or canceled. It *holds* the greater of its approved liters and what it would be quoted now, with the present fuel, sleds and rates, and that's what is set aside. In the allowance's `open_uses`, `liters` is what's held and `approved_liters` is what was approved. An entry's `set_aside_liters` is the change in all that's held. Nothing is refused for making a use dearer, and the forecast doesn't predict it, so a pick-up or a new plan can leave the convoy unsafe.
+
+### Between waypoints
+A mechanic logs `progress` to a whole km of a leg, counted from that leg's start in the plan, whatever the heading. The convoy has to be on that leg or at one of its ends, and may move forward or back. Progress books the drive and any tank level as an arrival does, so **give each evening's level in a `progress`.** A `tank_level` alone would book the day's drive as missing.
+
+A part of a leg burns by the formula above. The days up to a km are the leg's days × km ÷ the leg's km, rounded down to a tenth, and a part has the difference between those at its ends.
+
+The allowance, quotes and approvals start from the convoy's place, which has a name such as "km 75 of the leg to Shelf Depot". The allowance's `on_leg` has its `leg_to` and `km`, and is null at a waypoint. The reserve there is the lesser of two ways, and `back` wins a tie:
+- `back` is the usual retreat, beginning with the part behind.
+- `onward` is to reach the next waypoint, and hold its reserve once its depot is loaded.
+
+A retreat from a waypoint ahead drives the convoy's leg whole. An `arrival` is at either end of the leg. A `pick_up`, `cache` or `delivery` gets 409 `between_waypoints`. A new plan has to keep the leg, with the same start and end in the same order, and longer than the convoy's km, or it gets 409 `convoy_off_route`.
+
+**The spare fuel can fall on a leg that `may_close`, and the forecast doesn't foresee this.** On such a leg, the way in the outbound direction doesn't count, however little of it is left. The forecast judges only the convoy's place and the waypoints ahead, so an outbound convoy that's safe at both ends may be unsafe in between.
+
+Anywhere else, progress toward the next waypoint with no tank level costs at most one liter of spare fuel each time, since each part's burn is rounded up. A convoy with none to spare may then be shown as short.
 
 ### Snow reports and new plans
 A mechanic's report overrides the plan's snow, for better or worse. When the plan is replaced:
@@ -59,7 +75,7 @@ Bodies are JSON, and amounts are whole liters. An error has a code and a message
 | `PUT /traverses/:id/plan` | planner | Replaces the plan |
 | `GET /traverses/:id/crew` | crew | Lists the crew |
 | `PUT`, `DELETE /traverses/:id/crew/:name` | planner | Sets a member's `roles`, or removes them |
-| `GET /traverses/:id/allowance` | crew | The spare fuel, today's allowance, the expected delivery, and each waypoint's fuel and reserve |
+| `GET /traverses/:id/allowance` | crew | The spare fuel, today's allowance, the expected delivery, and the fuel and reserve here and at each waypoint ahead |
 | `POST /traverses/:id/quote` | crew | What a `heating` or `detour` would burn and take from the delivery, and whether it's safe. It saves nothing |
 | `POST /traverses/:id/events` | see below | Logs an event, and returns its `number` and what it added to the books |
 | `GET /traverses/:id/events` | crew | The log, oldest first |
@@ -71,6 +87,7 @@ Bodies are JSON, and amounts are whole liters. An error has a code and a message
 | `depot_level` | planner, mechanic | `depot`, `liters` as measured |
 | `tank_level` | mechanic | `liters` as measured |
 | `arrival` | mechanic | `waypoint`, `tank_liters?` as measured before any depot is loaded |
+| `progress` | mechanic | `leg_to` (a waypoint), `km` of at least 1, `tank_liters?`. Gets 400 `beyond_leg` at or past the leg's end, and 409 `not_adjacent` if the convoy is elsewhere or at that km already |
 | `snow` | mechanic | `leg_to` (a waypoint), `snow`: `firm`, `sastrugi`, `soft` or `deep` |
 | `sled` | mechanic | `name`, `is_hitched` |
 | `pick_up`, `cache`, `delivery` | mechanic | `liters`, where the convoy stands |
@@ -84,26 +101,27 @@ Bodies are JSON, and amounts are whole liters. An error has a code and a message
 A plan's `rates` may also set `fuel_kg_per_liter` (0.82) and `snow_percent` (`{"firm": 100, "sastrugi": 120, "soft": 150, "deep": 200}`).
 
 ## What's proved, and what isn't
-**Proved about safety,** for every route, load and amount of fuel:
-- A leg or a detour burns what the formula above says, and heating burns its hours at the heater's rate, rounded up.
-- The route that's judged has the plan's rates, storm reserve, refuges and legs, in the direction that the convoy is heading. It has the latest snow reports, the books' depots, and the sleds that are hauled from each waypoint. No waypoint is on it twice.
+**Proved about safety,** for every route, load and amount of fuel, at a waypoint or between two:
+- A leg, a part of one or a detour burns what the formula above says, and heating burns its hours at the heater's rate, rounded up.
+- The route that's judged has the plan's rates, storm reserve, refuges and legs, in the direction that the convoy is heading. It has the latest snow reports, the books' depots, and the sleds that are hauled from each waypoint. No waypoint is on it twice. Between waypoints, it has the km and days of the parts behind and ahead.
 - A new plan has just the snow reports that the rules above give it. So a leg that it changes is never judged on better snow than the planner entered, or than a report that covers it.
 - A use is approved exactly when the convoy is safe with its fuel set aside, unless 1,000 are already open. Nothing else opens a use.
 - Each open use holds the greater of its approved liters and what it would be quoted now. The allowance, quotes and approvals count that, and `use_burned` without `liters` books it.
-- On its route, a safe convoy may burn what's set aside here, at later waypoints, a little at each or never, and still reach a refuge from each with its whole storm reserve. That covers just the liters that are held now, and not a later rise.
+- On its route, a safe convoy may burn what's set aside here, at later waypoints, a little at each or never, and still reach a refuge from each with its whole storm reserve. That covers just the liters that are held now, and not a later rise, or the places between the waypoints ahead.
 - The spare fuel that's shown is exactly the most that's safe to set aside, and what's left for today is never more than that. A quote calls a use safe by the same rule.
-- A convoy that holds a waypoint's reserve, and then burns its whole storm reserve there, still reaches a refuge.
-- A safe convoy can pay for hauling its sleds to each waypoint ahead from what's aboard and the depots before it. Where the only way to a refuge is back, it can pay for the retreat as well. Each depot counts once, even if it's passed twice.
-- The way to a refuge that's shown leads to one, is paid for by the reserve that's shown, and crosses no `may_close` leg in the outbound direction.
+- Progress toward the next waypoint, with no tank level, lowers the spare fuel that's shown by at most a liter, unless the convoy is outbound on a leg that may close.
+- A convoy that holds a place's reserve, and then burns its whole storm reserve there, still reaches a refuge.
+- A safe convoy can pay for hauling its sleds to each waypoint ahead from what's aboard and the depots before it. Where a waypoint's only way to a refuge is back, it can pay for the retreat as well. Each depot counts once, even if it's passed twice.
+- The way to a refuge that's shown leads to one, is paid for by the reserve that's shown, and crosses no `may_close` leg in the outbound direction. Between waypoints, the reserve alone pays for the drive to the leg's end, before any depot counts.
 
 **Proved about the forecast:**
-- It shows the fuel that the convoy will have at each waypoint, and the least reserve there. Its waypoints are all safe exactly when the convoy is.
+- It shows the fuel that the convoy has here and will have at each waypoint ahead, and the least reserve there. Its waypoints are all safe exactly when the convoy is.
 - An outbound convoy's expected delivery is the most of what it hauls to the last waypoint that it could hand over, and still hold the reserve there, if its approved uses are burned before it drives on.
 - A quote shows how much less that would be after a use. That's never negative, and for a safe use it's at most what the use burns. Approving the use leaves the delivery that was quoted, and takes just its liters from the spare fuel.
 - A safe convoy's daily allowance is the spare fuel, plus today's uses, shared over the days that are left. An event changes a day's total by just what that day's uses burn or are approved at.
 
 **Proved about the books and the crew:**
-- The liters supplied always equal those carried, cached, burned and delivered, plus the measuring difference. A refused event changes nothing, and a new plan moves no fuel.
+- The liters supplied always equal those carried, cached, burned and delivered, plus the measuring difference. A refused event changes nothing, and a new plan moves no fuel. It leaves the convoy at the same waypoint, or at the same km between the same two.
 - Each event moves the right number of liters between the right accounts, and touches no other account or depot. It changes the convoy's position, heading, snow reports, sleds and open uses just as it says.
 - The books take any event but a use exactly when what it names exists and is in reach, and the fuel is there and fits.
 - No route rewrites the log, or changes the books' totals by anything but the liters that it logs.
@@ -118,7 +136,8 @@ The rules about the log and the roles are proved for every route, and checked at
 **Only tested:**
 - Each route passes on the right caller, date and event, and sends back the answer.
 - A convoy that follows its forecast is still judged safe after each arrival, and after each use is logged as burned or canceled, unless a pick-up has made a detour dearer.
-- An entry's `at` and `set_aside_liters`.
+- An entry's `at` and `set_aside_liters`, the allowance's `position` and `on_leg`, and what a place between waypoints is called.
+- Which error a refused event gets, and that `back` wins a tie.
 - Which sled reports a new plan keeps, that it keeps each day's total, and when a plan is refused.
 - Which waypoint a quote names as the first unsafe one, and whether the use is within today's allowance.
 - Writes, retries and the list of traverses reveal nothing outside a crew.
