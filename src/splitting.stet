@@ -67,8 +67,6 @@ proof fn two_parts_cost_at_most_a_liter_more(
 
   prove exact_burn(rates, whole, sled_kg, fuel)
     == exact_burn(rates, first, sled_kg, fuel) + exact_burn(rates, second, sled_kg, fuel)
-  prove left <= fuel
-  prove exact_burn(rates, second, sled_kg, left) <= exact_burn(rates, second, sled_kg, fuel)
 }
 
 proof fn more_fuel_is_as_safe(course: Course, at: Size, fuel: Int, more: Int, floor: Size) {
@@ -78,8 +76,7 @@ proof fn more_fuel_is_as_safe(course: Course, at: Size, fuel: Int, more: Int, fl
   prove meets(fuel, course.need_from(at, floor))
 }
 
-// ## Where the convoy is on its stretch makes no difference at the points ahead
-
+// Where the convoy is on its stretch makes no difference at the points ahead.
 proof fn same_safety_ahead(a: Course, b: Course, at: Size, floor: Size) {
   require is_same_route(a, b) and a.here < at < a.points.size
   claim every fuel: Int {
@@ -88,27 +85,5 @@ proof fn same_safety_ahead(a: Course, b: Course, at: Size, floor: Size) {
 
   decreases a.points.size - at
 
-  same_retreat(a, b, at, a.points[at].sled_kg, floor)
-  same_way_on(a, b, at, floor)
   if at < a.stretches.size { same_safety_ahead(a, b, at + 1, floor) }
-}
-
-proof fn same_retreat(a: Course, b: Course, at: Size, sled_kg: Kg, floor: Size) {
-  require is_same_route(a, b)
-  claim every fuel: Int {
-    can_retreat(a, at, sled_kg, fuel, floor) == can_retreat(b, at, sled_kg, fuel, floor)
-  }
-
-  if at > 0 { same_retreat(a, b, at - 1, sled_kg, floor) }
-}
-
-proof fn same_way_on(a: Course, b: Course, at: Size, floor: Size) {
-  require is_same_route(a, b)
-  claim every fuel: Int {
-    can_press_on(a, at, fuel, floor) == can_press_on(b, at, fuel, floor)
-  }
-
-  decreases a.points.size - at
-
-  if at < a.stretches.size { same_way_on(a, b, at + 1, floor) }
 }
