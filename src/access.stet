@@ -22,7 +22,7 @@ fn State.has_role(self, member_id: Str, id: Str, role: Role) -> Bool {
 fn is_job_of(role: Role, event: Event) -> Bool {
   match event {
     :supply(_) => role == :planner
-    :depot_level(_) => role is :planner | :mechanic
+    :depot_level(_) | :reversal(_) => role is :planner | :mechanic
     :tank_level(_) | :pick_up(_) | :cache(_) | :burn(_) | :delivery(_) => role == :mechanic
     :arrival(_) | :progress(_) | :snow(_) | :sled(_) => role == :mechanic
     :turn(_) | :heating(_) | :detour(_) | :use_canceled(_) => role == :leader

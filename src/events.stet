@@ -19,6 +19,7 @@ pub type Event =
   | detour(Detour)
   | use_burned(UseBurned)
   | use_canceled(UseCanceled)
+  | reversal(Reversal)
 
 pub Event is Json { tag = :member("type") }
 
@@ -64,3 +65,6 @@ pub data Detour { km: Km, snow: Snow, days: Days = 0 }
 // `use` is the number of the event that approved it. `liters` is for when it took more or less.
 pub data UseBurned { use: Int, liters: Amount? = none }
 pub data UseCanceled { use: Int }
+
+// `entry` is the number of the supply, burn or delivery that was mistyped.
+pub data Reversal { entry: Int }

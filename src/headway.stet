@@ -28,7 +28,8 @@ pub spec fn is_after(after: Traverse, before: Traverse, progress: Progress) -> B
         and after.unhitched.has(name) == before.unhitched.has(name)
     })
     and every account: Account {
-      balance(after.books, account) == balance(before.books, account) + gain(account, before, event)
+      balance(after.books, account)
+        == balance(before.books, account) + own_gain(account, before, event)
     }
 }
 

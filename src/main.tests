@@ -1,10 +1,11 @@
 // These tests run the real server on a simulated network, disk and clock.
-import json
+import json { Json }
 import tasks
 import server/access_test { Customer }
 import server/request_search
 import server/scenarios { Reply, TestClient, anonymous, as_user, day, kill, start, wait }
 import server/two_worlds
+import ./books { Line }
 import ./plan { Leg, Plan, Snow, Waypoint }
 import ./samples { example_plan, plan_json }
 
@@ -557,6 +558,169 @@ test "a new plan has to keep the convoy's leg, and the convoy keeps its km" with
   })
 }
 
+fn reversal(entry: Int) -> Text {
+  json.object().put("type", "reversal").put("entry", entry).finish()
+}
+
+fn storm_burn(liters: Int) -> Text {
+  json.object().put("type", "burn").put("liters", liters).put("reason", "storm").finish()
+}
+
+data ShownBooks is Json { liters: Line }
+
+fn Trip.books(self) -> Line {
+  json.decode<ShownBooks>(@ann.get("{@path}/books").body).liters
+}
+
+fn Trip.spare(self) -> Int { @allowance().int_at("spare_liters") }
+
+test "a mistyped supply is reversed, and the right one leaves no difference" with scenarios {
+  with_server(() => {
+    trip = example_trip(150_000)
+    before = (trip.ann.get("{trip.path}/books").body, trip.allowance().body)
+    _ = trip.log(`{"type":"supply","liters":100000,"depot":"Shelf Depot"}`)
+    expect trip.spare() == 113_065
+
+    entry = trip.log(reversal(2))
+    expect entry.int_at("number") == 3 and entry.json_at("event") == reversal(2)
+    expect entry.int_at("liters.supplied") == -100_000 and entry.int_at("liters.cached") == -100_000
+    expect trip.spare() == 43_506
+    expect (trip.ann.get("{trip.path}/books").body, trip.allowance().body) == before
+
+    _ = trip.log(`{"type":"supply","liters":10000,"depot":"Shelf Depot"}`)
+    expect trip.books() == Line { supplied: 160_000, carried: 150_000, cached: 10_000 }
+    expect trip.spare() == 51_845
+  })
+}
+
+test "a drive keeps its burn when an earlier burn is reversed" with scenarios {
+  with_server(() => {
+    trip = example_trip(150_000)
+    for event in [storm_burn(10_000), progress(75), reversal(2)] { _ = trip.log(event) }
+    expect trip.books() == Line { supplied: 150_000, carried: 145_105, burned: 4_895 }
+    expect trip.spare() == 43_854 and trip.allowance().int_at("on_leg.km") == 75
+  })
+}
+
+// The convoy is at the Pole, and entry 6 is its delivery.
+fn delivered_trip() -> Trip {
+  trip = example_trip(150_000)
+  for leg in example_plan().legs { _ = trip.log(arrival(leg.to.name)) }
+  expect trip.log(`{"type":"delivery","liters":60000}`).int_at("number") == 6
+  trip
+}
+
+test "a delivery is reversed just once, even after a restart" with scenarios {
+  with_server(() => {
+    trip = delivered_trip()
+    _ = trip.log(reversal(6))
+    expect trip.books().carried == 65_920 and trip.books().delivered == 0
+
+    kill()
+    start([])
+    for entry in [5, 6, 7] { expect trip.refusal(reversal(entry)) == "409 not_reversible" }
+    for entry in [8, 0, -1, Int.min_value(), Int.max_value()] {
+      expect trip.refusal(reversal(entry)) == "400 unknown_entry"
+    }
+  })
+}
+
+test "a delivery is reversed after the convoy has left" with scenarios {
+  with_server(() => {
+    trip = delivered_trip()
+    _ = trip.log(progress(490, "Pole"))
+    entry = trip.log(reversal(6))
+    expect entry.int_at("liters.carried") == 60_000 and entry.int_at("liters.delivered") == -60_000
+    expect entry.text_at("at") == "km 490 of the leg to Pole"
+  })
+}
+
+test "a reversal prices the open uses on the new load" with scenarios {
+  with_server(() => {
+    trip = example_trip(150_000)
+    _ = trip.log(storm_burn(30_000))
+    approval = trip.log(`{"type":"detour","km":40,"snow":"soft","days":1}`)
+    expect approval.int_at("set_aside_liters") == 2_563
+
+    expect trip.log(reversal(2)).int_at("set_aside_liters") == 177
+    expect trip.allowance().int_at("open_uses.0.liters") == 2_740 and trip.spare() == 40_766
+    expect trip.refusal(reversal(3)) == "409 not_reversible"
+  })
+}
+
+test "a mechanic reverses a planner's supply, even if the convoy is then unsafe" with scenarios {
+  with_server(() => {
+    trip = example_trip(150_000)
+    _ = trip.log(`{"type":"supply","liters":15000}`)
+    bo = trip.add_member("leader")
+    expect bo.post("{trip.path}/events", reversal(1)).status() == 403
+
+    expect trip.ann.put("{trip.path}/crew/bo", `{"roles":["mechanic"]}`).status() == 204
+    expect bo.post("{trip.path}/events", reversal(1)).status() == 201
+    expect trip.books() == Line { supplied: 15_000, carried: 15_000 }
+    shown = trip.allowance()
+    expect shown.json_at("is_safe") == "false" and shown.int_at("shortfall_liters") == 78_667
+  })
+}
+
+test "a reversal needs the fuel aboard, or the room for it" with scenarios {
+  with_server(() => {
+    trip = example_trip(150_000)
+    _ = trip.log(progress(75))
+    expect trip.refusal(reversal(1)) == "409 not_enough_aboard"
+
+    _ = trip.log(storm_burn(10_000))
+    _ = trip.log(`{"type":"supply","liters":60000}`)
+    expect trip.refusal(reversal(3)) == "409 over_capacity" and trip.books().carried == 194_994
+
+    for entry in [4, 3] { _ = trip.log(reversal(entry)) }
+    expect trip.books().carried == 144_994
+  })
+}
+
+test "a depot's supply is reversed from anywhere, if the depot has all of it" with scenarios {
+  with_server(() => {
+    trip = example_trip(150_000)
+    _ = trip.log(`{"type":"supply","liters":10000,"depot":"Shelf Depot"}`)
+    _ = trip.log(arrival("Shelf Depot"))
+    _ = trip.log(`{"type":"pick_up","liters":1}`)
+    expect trip.refusal(reversal(2)) == "409 not_enough_in_depot"
+
+    _ = trip.log(`{"type":"cache","liters":1}`)
+    _ = trip.log(progress(20, "Glacier Foot"))
+    _ = trip.log(reversal(2))
+    expect trip.books().cached == 0 and trip.books().carried == 115_752 and trip.spare() == 43_542
+    expect trip.refusal(reversal(2)) == "409 not_reversible"
+  })
+}
+
+test "a depot that has left the route has no fuel for a reversal" with scenarios {
+  with_server(() => {
+    trip = example_trip(150_000)
+    _ = trip.log(`{"type":"supply","liters":10000,"depot":"Shelf Depot"}`)
+    _ = trip.log(`{"type":"depot_level","depot":"Shelf Depot","liters":0}`)
+    var plan = example_plan()
+    plan.legs[0].to.name = "Ridge"
+    trip.replan(plan)
+    expect trip.refusal(reversal(2)) == "409 not_enough_in_depot"
+  })
+}
+
+test "two people who reverse an entry at once reverse it once, in their own log" with scenarios {
+  with_server(() => {
+    (convoy, other) = (crewed(), crewed("bo"))
+    for i in 0..2 { _ = add_liter(convoy, i) }
+    people = [convoy.planner, convoy.mechanic]
+    replies = simulate(only: [], () => tasks.map_index(2, i => convoy.log(people[i], reversal(1))))
+    expect replies.map(reply => reply.status()).sorted() == [201, 409]
+    expect convoy.leader.get("{convoy.path}/books").int_at("liters.supplied") == 1
+
+    expect other.log(other.planner, reversal(1)).text_at("error") == "unknown_entry"
+    _ = add_liter(other, 0)
+    expect other.log(other.planner, reversal(1)).status() == 201
+  })
+}
+
 fn add_liter(convoy: Convoy, i: Int) -> Reply {
   convoy.log(
     convoy.planner.with_header("idempotency-key", "key-{i}"),
@@ -702,6 +866,7 @@ fn set_up_customer(name: Str) -> Customer {
     (mechanic, `{"type":"arrival","waypoint":"Pole"}`),
     (mechanic, `{"type":"tank_level","liters":4500}`),
     (mechanic, `{"type":"delivery","liters":100}`),
+    (mechanic, `{"type":"reversal","entry":18}`),
     (leader, `{"type":"turn","heading":"homeward"}`),
   ] {
     expect by.post("{path}/events", event.replace("NAME", name)).status() == 201

@@ -14,11 +14,12 @@ pub data Model {
   km: Int = 0,    // past waypoint `at`
   step: Int = 1,  // -1 when it's heading home
   tanks: Int = 0,
-  depots: List<Int>,                // by waypoint
-  reports: List<Snow?>,             // by leg
-  hitched: List<Bool>,              // by sled
-  promised: Map<Int, Int> = Map(),  // the liters that are held, by the number of the event
-  approvals: List<Approval> = [],   // all but those that were canceled
+  depots: List<Int>,                    // by waypoint
+  reports: List<Snow?>,                 // by leg
+  hitched: List<Bool>,                  // by sled
+  promised: Map<Int, Int> = Map(),      // the liters that are held, by the number of the event
+  approvals: List<Approval> = [],       // all but those that were canceled
+  reversible: Map<Int, Event> = Map(),  // by number
   today: time.Date = samples.today,
   supplied: Int = 0,
   burned: Int = 0,
@@ -233,6 +234,7 @@ fn Model.price_promises(edit self) {
 
 fn Model.change(edit self, event: Event, number: Int) -> Bool {
   if @km > 0 and event is :pick_up(_) | :cache(_) | :delivery(_) { return false }
+  if event is :supply(_) | :burn(_) | :delivery(_) { @reversible[number] = event }
 
   match event {
     :supply(supply) => {
@@ -289,6 +291,29 @@ fn Model.change(edit self, event: Event, number: Int) -> Bool {
       _ = @promised.swap_remove(canceled.use) else return false
       @approvals.retain(approval => approval.number != canceled.use)
     }
+    :reversal(reversal) => return @take_back(reversal.entry)
+  }
+
+  true
+}
+
+fn Model.take_back(edit self, number: Int) -> Bool {
+  earlier = @reversible.swap_remove(number) else return false
+  match earlier {
+    :supply(supply) => {
+      @supplied -= supply.liters
+      if supply.depot is some(name) {
+        @depots[@find(name) else return false] -= supply.liters
+      } else {
+        @tanks -= supply.liters
+      }
+    }
+    :burn(spent) => @spend(-spent.liters)
+    :delivery(moved) => {
+      @tanks += moved.liters
+      @delivered -= moved.liters
+    }
+    else => panic("nothing else is reversible")
   }
 
   true

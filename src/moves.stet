@@ -23,8 +23,16 @@ spec fn moved(account: Account, liters: Int, from: Account, to: Account) -> Int 
   (if account == to { liters } else { 0 }) - (if account == from { liters } else { 0 })
 }
 
-// What `account` gains by an event.
-spec fn gain(account: Account, before: Traverse, event: Event) -> Int {
+// What `account` gains by an event. For a reversal, `undone` is the event that it names.
+spec fn gain(account: Account, before: Traverse, event: Event, undone: Event?) -> Int {
+  if event is :reversal(_) and undone is some(earlier) {
+    -own_gain(account, before, earlier)
+  } else {
+    own_gain(account, before, event)
+  }
+}
+
+spec fn own_gain(account: Account, before: Traverse, event: Event) -> Int {
   depot_here = Account.depot(before.plan.waypoint(before.here).name)
   match event {
     :supply(supply) => {
@@ -53,6 +61,7 @@ spec fn gain(account: Account, before: Traverse, event: Event) -> Int {
       moved(account, done.liters else before.held_for(open), :tanks, :burned)
     }
     :snow(_) | :sled(_) | :turn(_) | :heating(_) | :detour(_) | :use_canceled(_) => 0
+    :reversal(_) => 0
   }
 }
 
@@ -173,7 +182,7 @@ spec fn is_on_route(plan: Plan, waypoint: Text) -> Bool {
 }
 
 // Whether the event is about something that exists, and could happen where the convoy stands.
-spec fn makes_sense(before: Traverse, event: Event) -> Bool {
+spec fn makes_sense(before: Traverse, event: Event, undone: Event?) -> Bool {
   plan = before.plan
   match event {
     :supply(supply) => if supply.depot is some(name) { is_on_route(plan, name) } else { true }
@@ -186,15 +195,26 @@ spec fn makes_sense(before: Traverse, event: Event) -> Bool {
     :sled(report) => plan.sleds.any(sled => sled.name == report.name)
     :use_burned(done) => before.open_uses.any(open => open.number == done.use)
     :use_canceled(canceled) => before.open_uses.any(open => open.number == canceled.use)
+    :reversal(_) => match undone {
+      some(:supply(supply)) => if supply.depot is some(name) {
+        is_on_route(plan, name)
+      } else {
+        true
+      }
+      some(:burn(_)) | some(:delivery(_)) => true
+      else => false
+    }
     :tank_level(_) | :burn(_) | :turn(_) => true
     :heating(_) | :detour(_) => true
   }
 }
 
 // Whether the books have the fuel that the event takes, and room for what it adds.
-spec fn fits(before: Traverse, event: Event) -> Bool {
-  0 <= before.books.carried + gain(:tanks, before, event) <= before.plan.capacity_liters
+spec fn fits(before: Traverse, event: Event, undone: Event?) -> Bool {
+  0 <= before.books.carried + gain(:tanks, before, event, undone) <= before.plan.capacity_liters
     and every name: Text {
-      0 <= balance(before.books, :depot(name)) + gain(:depot(name), before, event) <= max_liters
+      0
+        <= balance(before.books, :depot(name)) + gain(:depot(name), before, event, undone)
+        <= max_liters
     }
 }

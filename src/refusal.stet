@@ -5,10 +5,12 @@ pub table Refusal     | status: u16 | message: Literal {
   unknown_waypoint    | 400         | "The route has no such waypoint."
   unknown_leg         | 400         | "No leg of the plan leads to that waypoint."
   unknown_sled        | 400         | "The plan has no such sled."
+  unknown_entry       | 400         | "The log has no entry with that number."
   beyond_leg          | 400         | "That km is at or past the leg's end. At its end, log an arrival."
   unsafe              | 409         | "That would leave a waypoint without the fuel to reach a refuge."
   too_many_open_uses  | 409         | "Log the earlier uses as burned or canceled first."
   use_not_open        | 409         | "No approved use with that number is waiting to be burned."
+  not_reversible      | 409         | "Only a supply, burn or delivery can be reversed, and only once."
   not_adjacent        | 409         | "That isn't a drive along one leg from where the convoy was last logged."
   between_waypoints   | 409         | "Fuel is picked up, cached or delivered only at a waypoint."
   convoy_off_route    | 409         | "The plan has to keep the convoy's waypoint, or its leg to beyond its km."

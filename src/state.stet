@@ -1,5 +1,5 @@
 // The stored data, and the rules that every change to it has to follow.
-part access, privacy
+part access, privacy, reversals
 
 import error
 import json { Json }
@@ -10,6 +10,7 @@ import server/store
 import ./books { Line }
 import ./events { Event }
 import ./plan { Name, Plan }
+import ./refusal { Refusal }
 import ./traverse { Traverse }
 
 pub data Stored { name: Name, creator: Text, traverse: Traverse }
@@ -39,7 +40,7 @@ pub type State {
   // by traverse and member
   crew: store.Table<(Text, Text), Seat, store.InMemory, SeatIndexes> = store.Table(),
   // by traverse and number, from 1
-  log: store.Table<(Text, Int), Entry> = store.Table(),
+  log: store.Table<(Text, Int), Entry, store.InMemory, EntryIndexes> = store.Table(),
 }
 
 pub State is store.Tables
@@ -87,6 +88,14 @@ pub State is saved_state.Stored {
     log_is_fixed = log.all_old_rows(before.log, _ => false)
     kept_log_is_fixed = tx.keeps_rule("the log is never rewritten", log_is_fixed)
     proved require kept_log_is_fixed
+
+    reversed_once = log.all_changes(before.log, ((id, _), _, entry) => match entry?.event {
+      some(:reversal(reversal)) => after.times_reversed(id, reversal.entry) == 1
+      else => true
+    })
+
+    kept_reversed_once = tx.keeps_rule("no entry is reversed twice", reversed_once)
+    proved require kept_reversed_once
 
     explained = traverses.all_changes(
       before.traverses,
@@ -150,7 +159,10 @@ fn State.replays(self, before: State, id: Str) -> Bool {
   number = before.log.count_under(id) + 1
   if @log.count_under(id) >= number {
     entry = @log.get((id, number)) else return false
-    _ = replayed.apply(entry.event, entry.number, time.date(entry.time)) catch _ { return false }
+    undone = before.undone_by(id, entry.event) catch _ { return false }
+    _ = replayed.apply(entry.event, entry.number, time.date(entry.time), undone) catch _ {
+      return false
+    }
   } else if replayed != later {
     replayed.replan(later.plan) catch _ { return false }
   }
@@ -186,7 +198,8 @@ pub fn State.record(edit self, edit tx: Tx, id: Str, event: Event) -> Entry {
   var stored = @traverses.get(id) else panic("a crew has a traverse")
   number = @log.count_under(id) + 1
   was_set_aside = stored.traverse.set_aside()
-  liters = stored.traverse.apply(event, number, time.date(tx.now)) catch refusal {
+  undone = @undone_by(id, event) catch refusal { fail refusal.error() }
+  liters = stored.traverse.apply(event, number, time.date(tx.now), undone) catch refusal {
     fail refusal.error()
   }
 

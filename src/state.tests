@@ -1,6 +1,6 @@
 // These tests break each rule in `State.rules` on purpose. The routes never do, so nothing else
 // would notice if a rule were weakened or removed.
-import ./events { Burn, Supply, Turn }
+import ./events { Burn, Reversal, Supply, Turn }
 import ./samples { sample_plan, today }
 
 // Returns the first rule that `user_id` would break by making this edit to `before`.
@@ -122,7 +122,7 @@ fn apply_and_log(edit state: State, event_json: Str) {
   (event, number) = (json.decode<Event>(event_json), state.log.count_under("t") + 1)
   var stored = state.traverses.get("t") else panic("there's a traverse")
   was_set_aside = stored.traverse.set_aside()
-  liters = stored.traverse.apply(event, number, today)
+  liters = stored.traverse.apply(event, number, today, state.undone_by("t", event))
   (at, set_aside_liters) = (stored.traverse.position(), stored.traverse.set_aside() - was_set_aside)
   entry = Entry { number, time: Moment.epoch(), by: "ann", at, event, liters, set_aside_liters }
   state.traverses.put("t", stored)
@@ -189,6 +189,31 @@ test "a convoy doesn't move by an entry that only says that the same liters were
   expect not allowed
 }
 
+// Logs a reversal as if its entry were `undone`, without asking the log.
+fn force_reversal(edit state: State, entry: Int, undone: Event) {
+  (event, number) = (Event.reversal(Reversal { entry }), state.log.count_under("t") + 1)
+  var stored = state.traverses.get("t") else panic("there's a traverse")
+  liters = stored.traverse.apply(event, number, today, undone)
+  state.traverses.put("t", stored)
+  logged = Entry { number, time: Moment.epoch(), by: "ann", at: "Coast", event, liters }
+  state.log.put(("t", number), logged)
+}
+
+test "no entry is reversed twice" {
+  var before = under_way()
+  apply_and_log(edit before, json.encode(supply))
+  expect is_allowed(before, "ann", (state, _) => force_reversal(edit state, 4, supply))
+
+  force_reversal(edit before, 4, supply)
+  expect broken_rule(before, "ann", (state, _) => force_reversal(edit state, 4, supply))
+    == "no entry is reversed twice"
+}
+
+test "a reversal undoes nothing but the entry that it names" {
+  entry = each(0..=4)
+  expect not is_allowed(under_way(), "ann", (state, _) => force_reversal(edit state, entry, supply))
+}
+
 test "nothing has happened to a new traverse" {
   expect not is_allowed(State {}, "pat", (state, _) => {
     add_traverse(edit state, "t")
@@ -222,6 +247,7 @@ test "each event is the job of the roles that README.md lists" {
   (event, roles) = each(
     (`{"type":"supply","liters":1}`, "planner"),
     (`{"type":"depot_level","depot":"A","liters":1}`, "planner mechanic"),
+    (`{"type":"reversal","entry":1}`, "planner mechanic"),
     (`{"type":"tank_level","liters":1}`, "mechanic"),
     (`{"type":"arrival","waypoint":"A"}`, "mechanic"),
     (`{"type":"progress","leg_to":"A","km":1}`, "mechanic"),

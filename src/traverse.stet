@@ -82,14 +82,22 @@ pub fn Traverse.replan(edit self, take plan: Plan) {
 }
 
 // Carries out an event, and returns what it added to the books. `number` is its place in the log.
-pub fn Traverse.apply(edit self, event: Event, number: Int, today: time.Date) -> Line {
+// A traverse doesn't have its log, so a reversal comes with the event that it undoes, as `undone`.
+pub fn Traverse.apply(
+  edit self,
+  event: Event,
+  number: Int,
+  today: time.Date,
+  undone: Event? = none,
+) -> Line {
   claim if succeeds { @books.totals() == (old self).books.totals().plus(result) }
   claim if fails { identical(self, old self) }
 
   // Fuel moves between the right accounts, and no other account or depot changes.
   claim if succeeds {
     every account: Account {
-      balance(@books, account) == balance(old @books, account) + gain(account, old self, event)
+      balance(@books, account)
+        == balance(old @books, account) + gain(account, old self, event, undone)
     }
   }
 
@@ -116,7 +124,7 @@ pub fn Traverse.apply(edit self, event: Event, number: Int, today: time.Date) ->
 
   // What has happened is recorded if it's possible, whether or not it was safe.
   claim if event is not :heating(_) | :detour(_) {
-    succeeds == (makes_sense(old self, event) and fits(old self, event))
+    succeeds == (makes_sense(old self, event, undone) and fits(old self, event, undone))
   }
 
   // Whatever the event, it adds a use only if the convoy is then safe.
@@ -184,6 +192,24 @@ pub fn Traverse.apply(edit self, event: Event, number: Int, today: time.Date) ->
       @cancel_use(canceled.use)
       Line {}
     }
+    :reversal(_) => @undo(undone else fail Refusal.unknown_entry)
+  }
+}
+
+// Posts the opposite of a supply, a burn or a delivery, wherever the convoy is now.
+fn Traverse.undo(edit self, event: Event) -> Line {
+  match event {
+    :supply(supply) => match supply.depot {
+      some(depot) => {
+        // A depot that has left the route has no fuel.
+        if @plan.index_of(depot) is none { fail Refusal.not_enough_in_depot }
+        @post_at(depot, Line { supplied: -supply.liters, cached: -supply.liters })
+      }
+      none => @post(Line { supplied: -supply.liters, carried: -supply.liters })
+    }
+    :burn(spent) => @post(Line { carried: spent.liters, burned: -spent.liters })
+    :delivery(moved) => @post(Line { carried: moved.liters, delivered: -moved.liters })
+    else => fail Refusal.not_reversible
   }
 }
 
