@@ -706,6 +706,51 @@ test "a depot that has left the route has no fuel for a reversal" with scenarios
   })
 }
 
+test "fuel that a tank level has found isn't put back again by a reversal" with scenarios {
+  level = each(
+    `{"type":"tank_level","liters":102000}`,
+    `{"type":"progress","leg_to":"Shelf Depot","km":75,"tank_liters":97500}`,
+    `{"type":"arrival","waypoint":"Shelf Depot","tank_liters":72000}`,
+  )
+
+  with_server(() => {
+    trip = example_trip(105_000)
+    _ = trip.log(storm_burn(30_000))  // It was really 3,000.
+    _ = trip.log(level)
+    _ = trip.log(storm_burn(100))
+
+    kill()
+    start([])
+    _ = trip.log(reversal(4))
+    reply = trip.ann.post("{trip.path}/events", reversal(2))
+    expect trip.refusal(`{"type":"detour","km":400,"snow":"firm"}`) == "409 unsafe"
+    expect reply.status() == 409 and reply.text_at("error") == "not_reversible"
+  })
+}
+
+test "a tank level settles a delivery, but not a supply" with scenarios {
+  with_server(() => {
+    trip = delivered_trip()
+    _ = trip.log(`{"type":"supply","liters":100}`)
+    _ = trip.log(`{"type":"tank_level","liters":60000}`)
+    expect trip.refusal(reversal(6)) == "409 not_reversible"
+    expect trip.log(reversal(7)).int_at("liters.carried") == -100
+  })
+}
+
+test "a depot's level doesn't settle a burn, nor does another convoy's tank level" with scenarios {
+  with_server(() => {
+    (trip, other) = (example_trip(150_000), crewed("bo"))
+    _ = trip.log(storm_burn(30_000))
+    _ = trip.log(`{"type":"depot_level","depot":"Coast","liters":5}`)
+    for _ in 0..4 {
+      expect other.log(other.mechanic, `{"type":"tank_level","liters":5}`).status() == 201
+    }
+
+    expect trip.log(reversal(2)).int_at("liters.carried") == 30_000
+  })
+}
+
 test "two people who reverse an entry at once reverse it once, in their own log" with scenarios {
   with_server(() => {
     (convoy, other) = (crewed(), crewed("bo"))

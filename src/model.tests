@@ -245,7 +245,7 @@ fn Model.change(edit self, event: Event, number: Int) -> Bool {
         @tanks += supply.liters
       }
     }
-    :tank_level(level) => @tanks = level.liters
+    :tank_level(level) => @measure(level.liters)
     :depot_level(level) => @depots[@find(level.depot) else return false] = level.liters
     :pick_up(moved) => @load(moved.liters)
     :cache(moved) => @load(-moved.liters)
@@ -261,7 +261,7 @@ fn Model.change(edit self, event: Event, number: Int) -> Bool {
       @spend(@leg_cost(to))
       @at = to
       @km = 0
-      if arrival.tank_liters is some(measured) { @tanks = measured }
+      if arrival.tank_liters is some(measured) { @measure(measured) }
     }
     :progress(progress) => {
       leg = @plan.legs.find_where(leg => leg.to.name == progress.leg_to) else return false
@@ -270,7 +270,7 @@ fn Model.change(edit self, event: Event, number: Int) -> Bool {
       @spend(@cost_along(leg, progress.km))
       @at = leg
       @km = progress.km
-      if progress.tank_liters is some(measured) { @tanks = measured }
+      if progress.tank_liters is some(measured) { @measure(measured) }
     }
     :snow(report) => {
       leg = @plan.legs.find_where(leg => leg.to.name == report.leg_to) else return false
@@ -295,6 +295,11 @@ fn Model.change(edit self, event: Event, number: Int) -> Bool {
   }
 
   true
+}
+
+fn Model.measure(edit self, liters: Int) {
+  @tanks = liters
+  @reversible.retain((_, event) => event is :supply(_))
 }
 
 fn Model.take_back(edit self, number: Int) -> Bool {
