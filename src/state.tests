@@ -1,6 +1,8 @@
 // These tests break each rule in `State.rules` on purpose. The routes never do, so nothing else
 // would notice if a rule were weakened or removed.
-import ./events { Burn, Reversal, Supply, Turn }
+import random
+import ./events { Arrival, Burn, Reversal, Supply, Turn }
+import ./model { Model }
 import ./samples { sample_plan, today }
 
 // Returns the first rule that `user_id` would break by making this edit to `before`.
@@ -212,6 +214,44 @@ test "no entry is reversed twice" {
 test "a reversal undoes nothing but the entry that it names" {
   entry = each(0..=4)
   expect not is_allowed(under_way(), "ann", (state, _) => force_reversal(edit state, entry, supply))
+}
+
+const fuel_events: List<Text> = [
+  `{"type":"supply","liters":2500}`,
+  `{"type":"supply","liters":700,"depot":"Pole"}`,
+  `{"type":"burn","liters":900,"reason":"storm"}`,
+  `{"type":"delivery","liters":800}`,
+  `{"type":"pick_up","liters":300}`,
+  `{"type":"depot_level","depot":"Pole","liters":1000}`,
+  `{"type":"tank_level","liters":9000}`,
+  `{"type":"progress","leg_to":"Pole","km":99}`,
+  `{"type":"progress","leg_to":"Pole","km":99,"tank_liters":2000}`,
+  `{"type":"arrival","waypoint":"Pole"}`,
+  `{"type":"arrival","waypoint":"Pole","tank_liters":5000}`,
+]
+
+fn is_logged(edit state: State, event_json: Str) -> Bool {
+  apply_and_log(edit state, event_json) catch _ { return false }
+  true
+}
+
+test "the log allows just the reversals that a plain convoy does" (seed: u64) {
+  var rng = random.new(seed), state = crewed(), model = Model.new(sample_plan())
+  to_pole = sample_plan().legs.map(leg => Arrival { waypoint: leg.to.name, tank_liters: 5_000 })
+  for number in 1..=40 {
+    while state.log.count_under("t") < number {
+      event: Event = if number <= to_pole.size {
+        :arrival(to_pole[number - 1])
+      } else if rng.below(2) == 0 {
+        :reversal(Reversal { entry: number - rng.below(8) })
+      } else {
+        json.decode<Event>(fuel_events[rng.below(fuel_events.size)])
+      }
+
+      expect is_logged(edit state, json.encode(event)) == model.log(event, number)
+      expect state.traverses.get("t")?.traverse.books.totals().carried == model.tanks
+    }
+  }
 }
 
 test "nothing has happened to a new traverse" {

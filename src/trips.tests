@@ -4,8 +4,8 @@ import time
 import ./allowance { allowance }
 import ./books { Line }
 import ./events {
-  Arrival, Burn, DepotLevel, Detour, Event, Heating, Progress, SledReport, SnowReport, Supply,
-  TankLevel, Transfer, Turn, Use, UseBurned, UseCanceled,
+  Arrival, Burn, DepotLevel, Detour, Event, Heating, Progress, Reversal, SledReport, SnowReport,
+  Supply, TankLevel, Transfer, Turn, Use, UseBurned, UseCanceled,
 }
 import ./forecast { Stop }
 import ./model { Approval, Model, waypoint_names }
@@ -117,7 +117,8 @@ fn any_event(edit rng: Rng, model: Model, number: Int) -> Event {
   }
 
   use = rng.choice(model.promised.keys() + [number]) else panic("it isn't empty")
-  match rng.below(22) {
+  entry = rng.choice(model.reversible.keys() + [number]) else panic("it isn't empty")
+  match rng.below(24) {
     0 => :supply(Supply { liters })
     1 | 2 => :supply(Supply { liters, depot: waypoint })
     3 => :tank_level(TankLevel { liters: liters * 4 })
@@ -137,12 +138,19 @@ fn any_event(edit rng: Rng, model: Model, number: Int) -> Event {
     17 | 18 => :progress(any_progress(edit rng, model))
     19 => :progress(Progress { leg_to: waypoint, km: 1 + rng.below(50), tank_liters: liters * 3 })
     20 => :arrival(Arrival { waypoint: route[model.at] })
+    21 | 22 => :reversal(Reversal { entry })
     else => :use_canceled(UseCanceled { use })
   }
 }
 
-fn accepts(edit traverse: Traverse, event: Event, number: Int, day: time.Date = today) -> Bool {
-  _ = traverse.apply(event, number, day) catch _ { return false }
+fn accepts(
+  edit traverse: Traverse,
+  event: Event,
+  number: Int,
+  day: time.Date = today,
+  undone: Event? = none,
+) -> Bool {
+  _ = traverse.apply(event, number, day, undone) catch _ { return false }
   true
 }
 
@@ -165,7 +173,9 @@ fn take_trip(seed: u64, check: fn(Traverse, Model)) {
       model.today = model.today.plus_days(1) else panic("there's always tomorrow")
     }
 
-    expect accepts(edit traverse, event, number, model.today) == model.log(event, number)
+    // A trip has no log. state.tests compares the real one with the model.
+    undone = if event is :reversal(reversal) { model.reversible.get(reversal.entry) } else { none }
+    expect accepts(edit traverse, event, number, model.today, undone) == model.log(event, number)
     check(traverse, model)
 
     if rng.below(8) == 0 {
@@ -301,6 +311,18 @@ test "progress toward the next waypoint costs at most a liter of spare fuel" (se
     var traverse = copy start
     expect accepts(edit traverse, :progress(Progress { leg_to: leg.to.name, km }), 0)
     expect allowance(traverse, today).spare_liters >= allowance(start, today).spare_liters - 1
+  })
+}
+
+test "an entry that's reversed at once leaves the traverse as it was" (seed: u64) {
+  var rng = random.new(~seed)
+  take_trip(seed, (start, model) => {
+    var traverse = copy start
+    event = any_event(edit rng, model, 50)
+    if event is :supply(_) | :burn(_) | :delivery(_) and accepts(edit traverse, event, 50) {
+      expect accepts(edit traverse, :reversal(Reversal { entry: 50 }), 51, undone: event)
+      expect traverse == start and traverse.books.depots.keys() == start.books.depots.keys()
+    }
   })
 }
 
