@@ -5,7 +5,7 @@ import json { Json }
 import settings
 import web
 import /src/allowance { Allowance }
-import /src/events { Arrival, Event, Heating, Progress, SnowReport, Supply }
+import /src/events { Arrival, Event, Heating, Progress, Reversal, SnowReport, Supply }
 import /src/plan { Leg, Name, Plan, Rates, Sled, Snow, Waypoint }
 
 data Login is Json { name: Text, password: Text }
@@ -14,6 +14,7 @@ data NewTraverse is Json { name: Text, plan: Plan }
 data Listed is Json { id: Text }
 data Logged is Json { number: Int }
 data Reported is Json { snow_reports: Map<Text, Snow> }
+data Booked is Json { depots: Map<Text, Int> }
 data Quoted is Json { is_safe: Bool }
 
 // The longest name there is, at four bytes a character.
@@ -117,8 +118,13 @@ fn main() {
     log(api, id, :arrival(Arrival { waypoint: leg.to.name }))
   }
 
+  // These are the depots' supplies, from before the restart.
+  for entry in 2..=1_000 by 2 { log(api, id, :reversal(Reversal { entry })) }
+  if not api.get_json<Booked>("/traverses/{id}/books").depots.is_empty() {
+    panic("a supply wasn't reversed")
+  }
+
   _ = api.get("/traverses/{id}")
-  _ = api.get("/traverses/{id}/books")
   _ = api.get("/traverses/{id}/events?limit=200")
 
   if exec.stop(server, :term, 10s) is not :exited(0) { panic("the server didn't stop cleanly") }
