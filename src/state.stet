@@ -159,8 +159,7 @@ fn State.replays(self, before: State, id: Str) -> Bool {
   number = before.log.count_under(id) + 1
   if @log.count_under(id) >= number {
     entry = @log.get((id, number)) else return false
-    undone = before.undone_by(id, entry.event) catch _ { return false }
-    _ = replayed.apply(entry.event, entry.number, time.date(entry.time), undone) catch _ {
+    _ = before.carry_out(id, edit replayed, entry.event, entry.number, entry.time) catch _ {
       return false
     }
   } else if replayed != later {
@@ -168,6 +167,18 @@ fn State.replays(self, before: State, id: Str) -> Bool {
   }
 
   replayed == later
+}
+
+// Applies an event to a copy of the traverse `id`, given its log so far.
+fn State.carry_out(
+  self,
+  id: Str,
+  edit traverse: Traverse,
+  event: Event,
+  number: Int,
+  now: Moment,
+) -> Line {
+  traverse.apply(event, number, time.date(now), @undone_by(id, event))
 }
 
 // Returns the id of a new traverse, whose creator is its first planner.
@@ -198,8 +209,7 @@ pub fn State.record(edit self, edit tx: Tx, id: Str, event: Event) -> Entry {
   var stored = @traverses.get(id) else panic("a crew has a traverse")
   number = @log.count_under(id) + 1
   was_set_aside = stored.traverse.set_aside()
-  undone = @undone_by(id, event) catch refusal { fail refusal.error() }
-  liters = stored.traverse.apply(event, number, time.date(tx.now), undone) catch refusal {
+  liters = @carry_out(id, edit stored.traverse, event, number, tx.now) catch refusal {
     fail refusal.error()
   }
 
