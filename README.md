@@ -64,6 +64,18 @@ A mechanic's report overrides the plan's snow, for better or worse. When the pla
 
 **A report is dropped if either of its ends leaves the route,** as when a waypoint is renamed or two legs are joined. The spare fuel may then be too high, until the planner enters that snow or a mechanic reports it again.
 
+## Reversing a mistyped entry
+To take back a wrong `supply`, `burn` or `delivery`, log `{"type": "reversal", "entry": 2}` with its number, and then log the right amount as usual. The old entry stays in the log, and the reversal is a new one with the opposite liters. A supply to a depot comes out of that depot. The others go into or out of the tanks, wherever the convoy is now. Drives logged since keep their burn, and open uses are priced on the new load. A reversal is recorded even if it leaves the convoy unsafe.
+
+It's refused, in this order, with:
+1. 400 `unknown_entry`, if the number isn't in this traverse's log.
+2. 409 `not_reversible`, if the entry is of another type, or has been reversed already. **So is a burn or a delivery once the tanks have been measured after it,** by a `tank_level` or a drive's `tank_liters`. That level has already put the tanks right, and a reversal would count the same fuel twice.
+3. 409 `not_enough_aboard`, `not_enough_in_depot` or `over_capacity`, if the fuel isn't there or doesn't fit. A depot that has left the route has no fuel.
+
+In two cases, **log a new level once you've made the correction,** or the books may show fuel that isn't there:
+- The supply's tanks or depot have been measured since. That level put the mistake right, and the correction does so again.
+- A delivery is reversed away from the last waypoint, where the right amount can't be logged.
+
 ## The API
 Bodies are JSON, and amounts are whole liters. An error has a code and a message, as in `{"error": "unsafe", "message": "…"}`. Send an `Idempotency-Key` header to make a write safe to retry for 365 days. Lists take `?limit=` and `?from=`, which is the last page's `next`.
 
@@ -92,6 +104,7 @@ Bodies are JSON, and amounts are whole liters. An error has a code and a message
 | `sled` | mechanic | `name`, `is_hitched` |
 | `pick_up`, `cache`, `delivery` | mechanic | `liters`, where the convoy stands |
 | `burn` | mechanic | `liters` that had to be burned, `reason`: `storm`, `camp` or `recovery` |
+| `reversal` | planner, mechanic | `entry`, the number of the `supply`, `burn` or `delivery` to take back, whoever logged it |
 | `heating` | leader | `hours`. Approves it, or gets 409 `unsafe` |
 | `detour` | leader | `km` there and back, `snow`, `days?`. Approves it, or gets 409 `unsafe` |
 | `use_burned` | mechanic, leader | `use` (the approval's number), `liters?` if it took more or less than it holds |
@@ -123,7 +136,9 @@ A plan's `rates` may also set `fuel_kg_per_liter` (0.82) and `snow_percent` (`{"
 **Proved about the books and the crew:**
 - The liters supplied always equal those carried, cached, burned and delivered, plus the measuring difference. A refused event changes nothing, and a new plan moves no fuel. It leaves the convoy at the same waypoint, or at the same km between the same two.
 - Each event moves the right number of liters between the right accounts, and touches no other account or depot. It changes the convoy's position, heading, snow reports, sleds and open uses just as it says.
-- The books take any event but a use exactly when what it names exists and is in reach, and the fuel is there and fits.
+- The books take any event but a use exactly when what it names exists and is in reach, and the fuel is there and fits. A reversal also has to name a supply, or a burn or delivery with no tank level since, that hasn't been reversed.
+- A reversal moves just the opposite of what its entry's event does, and no route reverses an entry twice.
+- The books always take the reversal of a supply, burn or delivery that they've just taken. Their totals, each depot and the whole allowance are then exactly as they were. That the log finds the new entry and allows this is only tested.
 - No route rewrites the log, or changes the books' totals by anything but the liters that it logs.
 - No route changes the convoy's position, heading, depots or which uses are open, except as the one event that it logs says. Snow reports and unhitched sleds change only by that event, or by a new plan.
 - Only a leader opens a use, and only a planner changes a plan or an existing crew. No event is logged by a role that may not. That those roles are the ones in the table above is only tested.
@@ -141,8 +156,8 @@ The rules about the log and the roles are proved for every route, and checked at
 - Which sled reports a new plan keeps, that it keeps each day's total, and when a plan is refused.
 - Which waypoint a quote names as the first unsafe one, and whether the use is within today's allowance.
 - Writes, retries and the list of traverses reveal nothing outside a crew.
-- Crashes and retries neither lose nor repeat an event, and requests at the same time don't spend the same fuel.
+- Crashes and retries neither lose nor repeat an event, and requests at the same time don't spend the same fuel or reverse the same entry.
 
-Random trips, with their own rates, changes of plan, days and quotes, are compared with a separate, plain model of a convoy.
+Random trips, with their own rates, changes of plan, days, quotes and reversals, are compared with a separate, plain model of a convoy.
 
 None of this shows that the planner's rates are true of real tractors.
