@@ -114,43 +114,49 @@ Bodies are JSON, and amounts are whole liters. An error has a code and a message
 A plan's `rates` may also set `fuel_kg_per_liter` (0.82) and `snow_percent` (`{"firm": 100, "sastrugi": 120, "soft": 150, "deep": 200}`).
 
 ## What's proved, and what isn't
-**Proved about safety,** for every route, load and amount of fuel, at a waypoint or between two:
+The proofs about safety and the forecast share these limits:
+- They go by the fuel in the books. After a typo or a reversal, that may be more than is really there, until a new level is logged.
+- They judge the convoy's place and each waypoint ahead, but not the places between those.
+- They take it that the crew loads each depot ahead and drops each sled as planned, and that no open use gets dearer.
+- At a waypoint, the convoy's own reserve leaves out the depot there. So it can be shown as short while it stands beside the fuel, until a `pick_up` is logged.
+
+**Proved about safety,** for every route, load and amount of fuel, wherever the convoy is:
 - A leg, a part of one or a detour burns what the formula above says, and heating burns its hours at the heater's rate, rounded up.
 - The route that's judged has the plan's rates, storm reserve, refuges and legs, in the direction that the convoy is heading. It has the latest snow reports, the books' depots, and the sleds that are hauled from each waypoint. No waypoint is on it twice. Between waypoints, it has the km and days of the parts behind and ahead.
-- A new plan has just the snow reports that the rules above give it. So a leg that it changes is never judged on better snow than the planner entered, or than a report that covers it.
+- A new plan has just the snow reports that the rules above give it. So a leg with a new start, end or planned snow is never judged on better snow than the planner entered, or than a report that covers it. Any other leg keeps its report, even a good one on a leg that's now longer.
 - A use is approved exactly when the convoy is safe with its fuel set aside, unless 1,000 are already open. Nothing else opens a use.
 - Each open use holds the greater of its approved liters and what it would be quoted now. The allowance, quotes and approvals count that, and `use_burned` without `liters` books it.
-- On its route, a safe convoy may burn what's set aside here, at later waypoints, a little at each or never, and still reach a refuge from each with its whole storm reserve. That covers just the liters that are held now, and not a later rise, or the places between the waypoints ahead.
+- A safe convoy may burn what's set aside here or at any waypoints ahead, or never. It can still reach a refuge from each with its whole storm reserve.
 - The spare fuel that's shown is exactly the most that's safe to set aside, and what's left for today is never more than that. A quote calls a use safe by the same rule.
 - Progress toward the next waypoint, with no tank level, lowers the spare fuel that's shown by at most a liter, unless the convoy is outbound on a leg that may close.
 - A convoy that holds a place's reserve, and then burns its whole storm reserve there, still reaches a refuge.
-- A safe convoy can pay for hauling its sleds to each waypoint ahead from what's aboard and the depots before it. Where a waypoint's only way to a refuge is back, it can pay for the retreat as well. Each depot counts once, even if it's passed twice.
-- The way to a refuge that's shown leads to one, is paid for by the reserve that's shown, and crosses no `may_close` leg in the outbound direction. Between waypoints, the reserve alone pays for the drive to the leg's end, before any depot counts.
+- A safe convoy has the fuel to haul its sleds to each waypoint ahead, counting only what's aboard and the depots before that waypoint. Where the only way to a refuge is back, it has the fuel for the retreat as well. Each depot counts once, even if it's passed twice.
+- The reserve that's shown is enough to reach a refuge by the way that's shown, which crosses no `may_close` leg in the outbound direction. Between waypoints, it's enough to reach the leg's end before any depot counts.
 
 **Proved about the forecast:**
 - It shows the fuel that the convoy has here and will have at each waypoint ahead, and the least reserve there. Its waypoints are all safe exactly when the convoy is.
-- An outbound convoy's expected delivery is the most of what it hauls to the last waypoint that it could hand over, and still hold the reserve there, if its approved uses are burned before it drives on.
+- An outbound convoy's expected delivery is the most that it could hand over at the last waypoint and still hold the reserve there. It counts only fuel that's hauled there, and takes approved uses as burned before the convoy drives on.
 - A quote shows how much less that would be after a use. That's never negative, and for a safe use it's at most what the use burns. Approving the use leaves the delivery that was quoted, and takes just its liters from the spare fuel.
-- A safe convoy's daily allowance is the spare fuel, plus today's uses, shared over the days that are left. An event changes a day's total by just what that day's uses burn or are approved at.
+- A safe convoy's daily allowance is the spare fuel, plus today's uses, shared over the days that are left. An approval adds just its liters to today's uses. That burning or canceling it later corrects the right day is only tested.
 
 **Proved about the books and the crew:**
 - The liters supplied always equal those carried, cached, burned and delivered, plus the measuring difference. A refused event changes nothing, and a new plan moves no fuel. It leaves the convoy at the same waypoint, or at the same km between the same two.
 - Each event moves the right number of liters between the right accounts, and touches no other account or depot. It changes the convoy's position, heading, snow reports, sleds and open uses just as it says.
-- The books take any event but a use exactly when what it names exists and is in reach, and the fuel is there and fits. A reversal also has to name a supply, or a burn or delivery with no tank level since, that hasn't been reversed.
-- A reversal moves just the opposite of what its entry's event does, and no route reverses an entry twice.
-- The books always take the reversal of a supply, burn or delivery that they've just taken. Their totals, each depot and the whole allowance are then exactly as they were. That the log finds the new entry and allows this is only tested.
-- No route rewrites the log, or changes the books' totals by anything but the liters that it logs.
-- No route changes the convoy's position, heading, depots or which uses are open, except as the one event that it logs says. Snow reports and unhitched sleds change only by that event, or by a new plan.
+- An event other than a use is accepted exactly when what it names exists and is in reach, and the fuel is there and fits. A reversal also has to name a supply, or a burn or delivery with no tank level since, that hasn't been reversed.
+- A reversal books just the opposite of the event that it undoes, and no request reverses an entry twice.
+- Reversing a supply, burn or delivery at once leaves the totals, each depot and the whole allowance exactly as they were, and is never refused for lack of fuel or room. That the log finds the new entry and allows this is only tested.
+- No request rewrites the log, or changes the books' totals by anything but the liters that it logs.
+- No request changes the convoy's position, heading, depots or which uses are open, except as the one event that it logs says. Snow reports and unhitched sleds change only by that event, or by a new plan.
 - Only a leader opens a use, and only a planner changes a plan or an existing crew. No event is logged by a role that may not. That those roles are the ones in the table above is only tested.
 - Someone outside a crew who asks for its traverse, crew or log gets just the refusal that an unknown id gets.
 
-The rules about the log and the roles are proved for every route, and checked at every save too. The other proofs are about the functions that the routes call. They take the store's word that it returns what was saved.
+The rules about the log and the roles are proved for every request, and checked at every save too. The other proofs are about the functions that a request calls. They all take the store's word that it returns what was saved.
 
 **Checked at every save, and not proved:** a crew has a planner, and the limits on crews, logs and traverses hold.
 
 **Only tested:**
-- Each route passes on the right caller, date and event, and sends back the answer.
-- A convoy that follows its forecast is still judged safe after each arrival, and after each use is logged as burned or canceled, unless a pick-up has made a detour dearer.
+- Each request hands those functions the right caller, date and event, and for a reversal the right earlier event, and sends back their answer.
+- A convoy that follows its forecast is still judged safe at each waypoint, once it has logged the pick-up and the sleds dropped there. It stays safe when a use is burned or canceled. The exception is a pick-up that makes a detour dearer.
 - An entry's `at` and `set_aside_liters`, the allowance's `position` and `on_leg`, and what a place between waypoints is called.
 - Which error a refused event gets, and that `back` wins a tie.
 - Which sled reports a new plan keeps, that it keeps each day's total, and when a plan is refused.
