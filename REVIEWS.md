@@ -44,3 +44,42 @@ README.md or NOTES.md names each of these but the last, so they aren't counted a
 9. **A measured mistake can't be reversed,** which is NOTES.md's open question. A burn of 30,000 typed for 3,000 gets `not_reversible` after a level of 147,000. The ticket's own 100,000 for 10,000 gets `not_enough_in_depot` once the depot is measured.
 10. **A route can't be cut short of a depot that has fuel.** With 100 liters at the Pole, dropping the last leg gets 409 `depot_off_route`. The crew would have to book real fuel as missing.
 11. **A data file that's cut short after a crash still opens.** With half of it gone, 93 of 200 entries were left, and the server's log spoke only of 486 torn bytes. After a clean stop, the same damage is refused. That's the store's way, but README.md says nothing of backups.
+
+## 2027-01-08, at 23f0c59
+One new bug, in who can be put on a crew or taken off it. The code hasn't changed since the review above, so its bug and gaps still stand.
+
+### What I tried
+I looked where that review didn't. Nothing failed but what's below.
+- Data written by five earlier versions, from 78efa3b on, after a clean stop and after a kill. Plans, books, logs, crews and retries were unchanged, old entries could be reversed, and old uses closed.
+- A log filled to its million events, nearly all with keys. It took 610 MB, restarted in 2 s after a kill, paged in order, and refused the next event.
+- 25 odd member names. Each was refused on joining or could be put on a crew, but for the bug below.
+- Misspelled, repeated and misplaced fields, and too many decimal places. Each got 400, and none was skipped or rounded.
+- One key on two traverses, with two bodies, and after a new login.
+- In a simulated scene, uses that stay open over midnight and a restart, and a clock that's set back. Each counted on the right day.
+
+### Bug: a member whose name is an email address can't be put on a crew, or taken off one
+**Input.** Join as `ann`, and as `eva@base.aq`. Both get 200, and can log in.
+1. Ann creates a traverse, and sends `PUT /traverses/:id/crew/eva@base.aq` with `{"roles": ["mechanic"]}`.
+2. Eva creates a traverse, and gives herself all three roles, as in README.md's example.
+3. Eva makes Ann a planner on it, and Ann sends `DELETE /traverses/:id/crew/eva@base.aq`.
+
+**The right answer** is 204 each time, as it is for `Bob Smith`, `O'Neil` or `山田`. NOTES.md says "A planner may put any member on the crew", and README.md that a planner sets a member's roles or removes them. If such a name isn't allowed, joining should refuse it, as it does `a/b`.
+
+**What it did.** All three got 404 `unknown_member`, though the crew's list shows Eva as a planner. So she can never be a mechanic or a leader, and **nobody can remove her or change her roles,** not even Eva. After Ann's attempt, Eva set the storm days to 0 and took Ann off the crew. Writing the @ as `%40` doesn't help, and `eva@pole` fails too. No route changes a name.
+
+### For the owner to decide
+README.md or NOTES.md names each of these, and the review above doesn't list them. The worst come first. Each uses the example's plan, with 150,000 in the tanks unless it says otherwise.
+
+**An unsafe use can be approved**
+1. **Correcting a cache that's been measured.** At Shelf Depot, type a `cache` of 50,000 for 5,000, and log the true level of 111,580. The depot keeps 45,000 liters that aren't there, and the spare is 60,873 where it should be 43,968. Moving them back, as NOTES.md advises, puts them in the tanks, and the spare is 81,491. A detour of 700 km on deep snow is approved, and without the typo it's refused. This needs no reversal, so README.md's warning about those doesn't cover it. Should it?
+2. **Driving home without a `turn`.** Set out with 200,000, reach the Pole, and log progress back to km 400. The convoy is still taken to be outbound, with 94,178 spare in place of 32,914. A detour of 500 km on deep snow is approved, and once the leader logs the turn they're 6,662 short of home. Should a drive against the heading get a warning?
+3. **A planner can get around a refusal, and leave no record of how.** A planner makes Glacier Foot a refuge, sets the storm days to 0, clears `may_close`, makes himself a leader, approves a detour of 700 km on deep snow, and puts it all back. The convoy is 21,906 short, and the log shows only an approved detour. Should changes of plan and crew be logged?
+4. **Undoing a change of plan loses a snow report.** Report the leg to Glacier Foot as deep, plan it as deep too, and then restore the old plan. The report is gone, and the spare goes from 8,097 to 43,506. Should a report that ties with the plan be kept?
+5. **A sled that's been kept is taken to be dropped on the way home.** Set out with 200,000, haul the drill past Glacier Top to the Pole, and turn. The forecast leaves it at Glacier Top, with 32,714 spare where hauling it home gives 27,868. Should `drop_at` apply only outbound?
+
+**The crew can't record what happened**
+
+6. **Strangers can stop every crew's log.** With the server held to 256 MB, new accounts filled it with about 1,140 large plans. Another crew's tank level of 90,000 then got 507 until a restart. They were still shown as safe with 43,506 spare, where that level leaves them 3,667 short. Should sign-up need an invitation?
+7. **A mistyped drive stays in the books as burned.** Type progress to km 450 for 45, and correct it with progress to km 45 and the true level. The books have 55,355 burned and a difference of -52,351, where 3,004 was burned. Should a drive be reversible?
+8. **A convoy between waypoints can't be sent somewhere new.** At km 200 of the first leg, a plan that puts a refuge at km 300 gets 409 `convoy_off_route`. Nor can it cache fuel there. Should a plan be able to split the convoy's leg?
+9. **A stranger can spoil a retry.** Anyone can put a leader on a crew of their own and take her off again. Her retry of an approval on her real traverse then gets 409 `already_done`, which looks like a refusal, though the use is open. Should joining a crew need consent?
