@@ -738,6 +738,42 @@ test "a tank level settles a delivery, but not a supply" with scenarios {
   })
 }
 
+test "a supply to the tanks isn't reversed once they've been measured" with scenarios {
+  with_server(() => {
+    trip = example_trip(8_000)  // It was really 80,000.
+    _ = trip.log(`{"type":"tank_level","liters":80000}`)
+    expect trip.refusal(reversal(1)) == "409 not_reversible"
+    expect trip.books().carried == 80_000 and trip.allowance().int_at("shortfall_liters") == 13_667
+
+    _ = trip.log(`{"type":"supply","liters":5000}`)
+    _ = trip.log(`{"type":"depot_level","depot":"Shelf Depot","liters":0}`)
+    _ = trip.log(reversal(3))
+
+    expect trip.log(`{"type":"supply","liters":5000}`).int_at("number") == 6
+    _ = trip.log(`{"type":"progress","leg_to":"Shelf Depot","km":75,"tank_liters":81000}`)
+    expect trip.refusal(reversal(6)) == "409 not_reversible"
+  })
+}
+
+test "a supply to a depot isn't reversed once that depot has been measured" with scenarios {
+  with_server(() => {
+    trip = example_trip(150_000)
+    _ = trip.log(`{"type":"supply","liters":3000,"depot":"Shelf Depot"}`)  // It was really 30,000.
+    _ = trip.log(`{"type":"supply","liters":500,"depot":"Glacier Foot"}`)
+    _ = trip.log(`{"type":"depot_level","depot":"Shelf Depot","liters":30000}`)
+    _ = trip.log(`{"type":"tank_level","liters":150000}`)
+
+    kill()
+    start([])
+    expect trip.refusal(reversal(2)) == "409 not_reversible"
+    _ = trip.log(reversal(3))
+    expect trip.books().cached == 30_000 and trip.spare() == 68_521
+
+    _ = trip.log(`{"type":"depot_level","depot":"Shelf Depot","liters":0}`)
+    expect trip.refusal(reversal(2)) == "409 not_reversible"
+  })
+}
+
 test "a depot's level doesn't settle a burn, nor does another convoy's tank level" with scenarios {
   with_server(() => {
     (trip, other) = (example_trip(150_000), crewed("bo"))
