@@ -246,7 +246,10 @@ fn Model.change(edit self, event: Event, number: Int) -> Bool {
       }
     }
     :tank_level(level) => @measure(level.liters)
-    :depot_level(level) => @depots[@find(level.depot) else return false] = level.liters
+    :depot_level(level) => {
+      @depots[@find(level.depot) else return false] = level.liters
+      @reversible.retain((_, earlier) => depot_of(earlier) != level.depot)
+    }
     :pick_up(moved) => @load(moved.liters)
     :cache(moved) => @load(-moved.liters)
     :burn(spent) => @spend(spent.liters)
@@ -299,7 +302,12 @@ fn Model.change(edit self, event: Event, number: Int) -> Bool {
 
 fn Model.measure(edit self, liters: Int) {
   @tanks = liters
-  @reversible.retain((_, event) => event is :supply(_))
+  @reversible.retain((_, event) => depot_of(event) is not none)
+}
+
+// The depot whose fuel a reversible event moved, or none if it was the tanks'.
+fn depot_of(event: Event) -> Text? {
+  if event is :supply(supply) { try supply.depot } else { none }
 }
 
 fn Model.take_back(edit self, number: Int) -> Bool {

@@ -55,6 +55,12 @@ spec fn tank_level_in(event: Event) -> Int? {
   }
 }
 
+// What the books have in the tanks or the depot that an event measures, if it measures either.
+spec fn fuel_measured_by(event: Event, traverse: Traverse) -> Int? {
+  if event is :depot_level(level) { return traverse.books.stock_at(level.depot) }
+  if tank_level_in(event) is none { none } else { traverse.books.carried }
+}
+
 // This reads the entries themselves, so it doesn't share a mistake in the indexes.
 spec fn State.allows_reversal(self, id: Str, number: Int) -> Bool {
   earlier = @log.row((id, number)) else return false

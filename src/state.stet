@@ -178,6 +178,15 @@ fn State.carry_out(
   number: Int,
   now: Moment,
 ) -> Line {
+  // A reversal moves no fuel that's been measured since its entry, whatever that entry was.
+  claim every later: Int {
+    if event is :reversal(reversal)
+        and later > reversal.entry
+        and @log.row((id, later)) is some(entry) {
+      fuel_measured_by(entry.event, traverse) == fuel_measured_by(entry.event, old traverse)
+    }
+  }
+
   traverse.apply(event, number, time.date(now), @undone_by(id, event))
 }
 

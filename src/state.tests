@@ -219,10 +219,12 @@ test "a reversal undoes nothing but the entry that it names" {
 const fuel_events: List<Text> = [
   `{"type":"supply","liters":2500}`,
   `{"type":"supply","liters":700,"depot":"Pole"}`,
+  `{"type":"supply","liters":600,"depot":"Shelf"}`,
   `{"type":"burn","liters":900,"reason":"storm"}`,
   `{"type":"delivery","liters":800}`,
   `{"type":"pick_up","liters":300}`,
   `{"type":"depot_level","depot":"Pole","liters":1000}`,
+  `{"type":"depot_level","depot":"Shelf","liters":1000}`,
   `{"type":"tank_level","liters":9000}`,
   `{"type":"progress","leg_to":"Pole","km":99}`,
   `{"type":"progress","leg_to":"Pole","km":99,"tank_liters":2000}`,
