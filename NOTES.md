@@ -1,8 +1,5 @@
 # Notes
 
-## Open questions about the spec
-**What should a reversal do once a measurement has already put the mistake right?** Say that a burn of 3,000 liters is typed as 30,000, and that evening's tank level finds the other 27,000. Putting the burn back in the tanks, as the ticket asks, would count those liters twice, and a detour could be approved on them. Rules 1 and 2 forbid that, so a burn or a delivery gets 409 `not_reversible` once the tanks have been measured after it, and its wrong amount stays in the books. Should such a reversal go against the measuring difference instead, and leave the tanks alone? That would also suit a supply that's been measured since, whose reversal now takes the fuel off a second time, or is refused because it isn't there.
-
 ## Rules that must always hold
 1. We're never allowed a detour or extra heating that leaves us, here or at any waypoint ahead, without the fuel to reach a refuge and sit out the storm days on the way. "Here" may be between waypoints. That's judged with the load and rates that we have when we ask.
 2. We never count on fuel in a depot that we can't get to, and never count on the same liter twice, at a waypoint or between two.
@@ -16,6 +13,7 @@
 10. Progress toward the next waypoint, with no tank level, never costs us more than one liter of spare fuel, unless we're outbound on a leg that may close.
 11. Logging a supply, burn or delivery and reversing it at once leaves the books and the allowance exactly as they were.
 12. No entry is ever reversed twice.
+13. A reversal never moves fuel in tanks or a depot that we've measured since the entry that it undoes.
 
 ## Other rules
 **The forecast**
@@ -42,7 +40,7 @@
 - A convoy is at a waypoint, or at a whole km inside a leg. From a waypoint it arrives only at the next or the previous one, and from inside a leg only at that leg's ends.
 - A burn, a cache or a delivery has already happened, so it's recorded even if it leaves the convoy unsafe. It's refused only if the books don't have that fuel, or it doesn't fit. Fuel is picked up or cached only at a waypoint, and delivered only at the last one.
 - A wrong supply, burn or delivery is put right by a `reversal`, and a wrong pick-up or cache by moving it back. Any other wrong amount is put right by a measurement, and shows as a difference.
-- A reversal knows a depot by its name. If that has left the route and come back, the supply comes out of what it holds now.
+- A reversal knows a depot by its name. If that has left the route and come back, its earlier levels still count, and the supply comes out of what it holds now.
 
 **Plans and crews**
 - Waypoints have different names, as do sleds, and at least one waypoint is a refuge.

@@ -698,11 +698,36 @@ test "a depot that has left the route has no fuel for a reversal" with scenarios
   with_server(() => {
     trip = example_trip(150_000)
     _ = trip.log(`{"type":"supply","liters":10000,"depot":"Shelf Depot"}`)
-    _ = trip.log(`{"type":"depot_level","depot":"Shelf Depot","liters":0}`)
+    _ = trip.log(arrival("Shelf Depot"))
+    _ = trip.log(`{"type":"pick_up","liters":10000}`)
+    _ = trip.log(arrival("Glacier Foot"))
     var plan = example_plan()
     plan.legs[0].to.name = "Ridge"
     trip.replan(plan)
     expect trip.refusal(reversal(2)) == "409 not_enough_in_depot"
+  })
+}
+
+test "a depot's level settles its supply, even once it has left the route" with scenarios {
+  with_server(() => {
+    trip = example_trip(150_000)
+    _ = trip.log(`{"type":"supply","liters":10000,"depot":"Shelf Depot"}`)
+    _ = trip.log(`{"type":"depot_level","depot":"Shelf Depot","liters":0}`)
+    var plan = example_plan()
+    plan.legs[0].to.name = "Ridge"
+    trip.replan(plan)
+    expect trip.refusal(reversal(2)) == "409 not_reversible"
+  })
+}
+
+test "a depot's supply isn't settled by an earlier level, or by another convoy's" with scenarios {
+  with_server(() => {
+    (trip, other) = (example_trip(150_000), crewed("bo"))
+    level = `{"type":"depot_level","depot":"Pole","liters":5}`
+    _ = trip.log(level)
+    _ = trip.log(`{"type":"supply","liters":700,"depot":"Pole"}`)
+    for _ in 0..4 { expect other.log(other.mechanic, level).status() == 201 }
+    expect trip.log(reversal(3)).int_at("liters.cached") == -700
   })
 }
 
@@ -728,13 +753,12 @@ test "fuel that a tank level has found isn't put back again by a reversal" with 
   })
 }
 
-test "a tank level settles a delivery, but not a supply" with scenarios {
+test "a tank level settles both a delivery and a supply" with scenarios {
   with_server(() => {
     trip = delivered_trip()
     _ = trip.log(`{"type":"supply","liters":100}`)
     _ = trip.log(`{"type":"tank_level","liters":60000}`)
-    expect trip.refusal(reversal(6)) == "409 not_reversible"
-    expect trip.log(reversal(7)).int_at("liters.carried") == -100
+    for entry in [6, 7] { expect trip.refusal(reversal(entry)) == "409 not_reversible" }
   })
 }
 
