@@ -635,6 +635,24 @@ test "a delivery is reversed after the convoy has left" with scenarios {
   })
 }
 
+test "a delivery is reversed only back where the right amount can be logged" with scenarios {
+  with_server(() => {
+    trip = example_trip(200_000)
+    for leg in example_plan().legs { _ = trip.log(arrival(leg.to.name)) }
+    expect trip.log(`{"type":"delivery","liters":66000}`).int_at("number") == 6
+    _ = trip.log(`{"type":"turn","heading":"homeward"}`)
+    _ = trip.log(progress(490, "Pole"))
+    expect trip.refusal(reversal(6)) == "409 not_reversible"
+    expect trip.books().carried == 40_319 and trip.allowance().int_at("shortfall_liters") == 25_869
+
+    for event in [arrival("Pole"), reversal(6), `{"type":"delivery","liters":60000}`] {
+      _ = trip.log(event)
+    }
+
+    expect trip.books().carried == 45_900 and trip.books().delivered == 60_000
+  })
+}
+
 test "a reversal prices the open uses on the new load" with scenarios {
   with_server(() => {
     trip = example_trip(150_000)
