@@ -325,6 +325,7 @@ fn Model.take_back(edit self, number: Int) -> Bool {
     :delivery(moved) => {
       @tanks += moved.liters
       @delivered -= moved.liters
+      return @at == @plan.legs.size
     }
     else => panic("nothing else is reversible")
   }

@@ -127,6 +127,11 @@ pub fn Traverse.apply(
     succeeds == (makes_sense(old self, event, undone) and fits(old self, event, undone))
   }
 
+  // An entry is taken back only where it could be logged again, with the right amount.
+  claim if succeeds and event is :reversal(_) {
+    undone is some(earlier) and makes_sense(self, earlier, none)
+  }
+
   // Whatever the event, it adds a use only if the convoy is then safe.
   spec ahead = (old self).course()
   claim if @open_uses.any(open => not (old @open_uses).has(open)) { @can_spare(ahead, 0) }
