@@ -65,14 +65,12 @@ A mechanic's report overrides the plan's snow, for better or worse. When the pla
 **A report is dropped if either of its ends leaves the route,** as when a waypoint is renamed or two legs are joined. The spare fuel may then be too high, until the planner enters that snow or a mechanic reports it again.
 
 ## Reversing a mistyped entry
-To take back a wrong `supply`, `burn` or `delivery`, log `{"type": "reversal", "entry": 2}` with its number, and then log the right amount as usual. The old entry stays in the log, and the reversal is a new one with the opposite liters. A supply to a depot comes out of that depot. The others go into or out of the tanks, wherever the convoy is now. Drives logged since keep their burn, and open uses are priced on the new load. A reversal is recorded even if it leaves the convoy unsafe.
+To take back a wrong `supply`, `burn` or `delivery`, log `{"type": "reversal", "entry": 2}` with its number, and then log the right amount as usual. The old entry stays in the log, and the reversal is a new one with the opposite liters. A supply to a depot comes out of that depot. The others go into or out of the tanks. Drives logged since keep their burn, and open uses are priced on the new load. A reversal is recorded even if it leaves the convoy unsafe.
 
 It's refused, in this order, with:
 1. 400 `unknown_entry`, if the number isn't in this traverse's log.
-2. 409 `not_reversible`, if the entry is of another type, or has been reversed already. **So is an entry whose fuel has been measured after it:** a depot's supply by a `depot_level` of that name, and any other by a `tank_level` or a drive's `tank_liters`. That level has already put the fuel right. The wrong amount stays in the books, and a reversal never goes against the measuring difference.
+2. 409 `not_reversible`, if the entry is of another type, has been reversed already, or is a delivery and the convoy isn't at the present plan's last waypoint. **So is an entry whose fuel has been measured after it:** a depot's supply by a `depot_level` of that name, and any other by a `tank_level` or a drive's `tank_liters`. That level has already put the fuel right. The wrong amount stays in the books, and a reversal never goes against the measuring difference.
 3. 409 `not_enough_aboard`, `not_enough_in_depot` or `over_capacity`, if the fuel isn't there or doesn't fit. A depot that has left the route has no fuel.
-
-If a delivery is reversed away from the last waypoint, where the right amount can't be logged, **log a new level once you've made the correction,** or the books may show fuel that isn't there.
 
 ## The API
 Bodies are JSON, and amounts are whole liters. An error has a code and a message, as in `{"error": "unsafe", "message": "…"}`. Send an `Idempotency-Key` header to make a write safe to retry for 365 days. Lists take `?limit=` and `?from=`, which is the last page's `next`.
@@ -140,7 +138,7 @@ The proofs about safety and the forecast share these limits:
 **Proved about the books and the crew:**
 - The liters supplied always equal those carried, cached, burned and delivered, plus the measuring difference. A refused event changes nothing, and a new plan moves no fuel. It leaves the convoy at the same waypoint, or at the same km between the same two.
 - Each event moves the right number of liters between the right accounts, and touches no other account or depot. It changes the convoy's position, heading, snow reports, sleds and open uses just as it says.
-- An event other than a use is accepted exactly when what it names exists and is in reach, and the fuel is there and fits. A reversal also has to name a supply, burn or delivery that hasn't been reversed, and whose fuel hasn't been measured since.
+- An event other than a use is accepted exactly when what it names exists and is in reach, and the fuel is there and fits. A reversal also has to name a supply, burn or delivery that hasn't been reversed, and whose fuel hasn't been measured since. A delivery is reversed only at the last waypoint, where it can be logged again.
 - A reversal books just the opposite of the event that it undoes, and moves no fuel in tanks or a depot that's been measured since. No request reverses an entry twice.
 - Reversing a supply, burn or delivery at once leaves the totals, each depot and the whole allowance exactly as they were, and is never refused for lack of fuel or room. That the log finds the new entry and allows this is only tested.
 - No request rewrites the log, or changes the books' totals by anything but the liters that it logs.

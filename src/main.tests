@@ -625,13 +625,18 @@ test "a delivery is reversed just once, even after a restart" with scenarios {
   })
 }
 
-test "a delivery is reversed after the convoy has left" with scenarios {
+test "a delivery is reversed at the last waypoint of the present plan" with scenarios {
   with_server(() => {
     trip = delivered_trip()
-    _ = trip.log(progress(490, "Pole"))
+    var plan = example_plan()
+    plan.legs.push(Leg { to: Waypoint { name: "Dome" }, km: 10, days: 1 })
+    trip.replan(plan)
+    expect trip.refusal(reversal(6)) == "409 not_reversible"
+
+    _ = trip.log(arrival("Dome"))
     entry = trip.log(reversal(6))
     expect entry.int_at("liters.carried") == 60_000 and entry.int_at("liters.delivered") == -60_000
-    expect entry.text_at("at") == "km 490 of the leg to Pole"
+    expect entry.text_at("at") == "Dome"
   })
 }
 

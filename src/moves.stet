@@ -201,7 +201,8 @@ spec fn makes_sense(before: Traverse, event: Event, undone: Event?) -> Bool {
       } else {
         true
       }
-      some(:burn(_)) | some(:delivery(_)) => true
+      some(:burn(_)) => true
+      some(:delivery(_)) => before.here == plan.legs.size
       else => false
     }
     :tank_level(_) | :burn(_) | :turn(_) => true

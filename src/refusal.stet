@@ -10,7 +10,7 @@ pub table Refusal     | status: u16 | message: Literal {
   unsafe              | 409         | "That would leave a waypoint without the fuel to reach a refuge."
   too_many_open_uses  | 409         | "Log the earlier uses as burned or canceled first."
   use_not_open        | 409         | "No approved use with that number is waiting to be burned."
-  not_reversible      | 409         | "Only a supply, burn or delivery whose fuel hasn't been measured since can be reversed, and only once."
+  not_reversible      | 409         | "Only a supply, burn or delivery whose fuel hasn't been measured since can be reversed, and only once. A delivery is reversed at the last waypoint."
   not_adjacent        | 409         | "That isn't a drive along one leg from where the convoy was last logged."
   between_waypoints   | 409         | "Fuel is picked up, cached or delivered only at a waypoint."
   convoy_off_route    | 409         | "The plan has to keep the convoy's waypoint, or its leg to beyond its km."

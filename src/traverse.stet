@@ -201,7 +201,7 @@ pub fn Traverse.apply(
   }
 }
 
-// Posts the opposite of a supply, a burn or a delivery, wherever the convoy is now.
+// Posts the opposite of a supply, a burn or a delivery.
 fn Traverse.undo(edit self, event: Event) -> Line {
   match event {
     :supply(supply) => match supply.depot {
@@ -213,7 +213,11 @@ fn Traverse.undo(edit self, event: Event) -> Line {
       none => @post(Line { supplied: -supply.liters, carried: -supply.liters })
     }
     :burn(spent) => @post(Line { carried: spent.liters, burned: -spent.liters })
-    :delivery(moved) => @post(Line { carried: moved.liters, delivered: -moved.liters })
+    :delivery(moved) => {
+      // Anywhere else, the right amount couldn't be logged, and would count as aboard.
+      if @here != @plan.legs.size { fail Refusal.not_reversible }
+      @post(Line { carried: moved.liters, delivered: -moved.liters })
+    }
     else => fail Refusal.not_reversible
   }
 }
