@@ -294,6 +294,27 @@ test "a leg that's newly planned as deep is deep, until a mechanic reports again
   })
 }
 
+test "a leg with a new length keeps a report only if that's worse than the plan" with scenarios {
+  with_server(() => {
+    trip = example_trip(150_000)
+    _ = trip.log(`{"type":"snow","leg_to":"Shelf Depot","snow":"firm"}`)
+    var plan = example_plan()
+    plan.legs[0].days = 8
+    trip.replan(plan)
+    expect trip.snow_reports() == `{"Shelf Depot":"firm"}` and trip.spare() == 61_387
+
+    plan.legs[0] = Leg { ..plan.legs[0], km: 700, days: 7 }
+    trip.replan(plan)
+    expect trip.snow_reports() == `{}` and trip.spare() == 22_346
+    expect trip.refusal(`{"type":"detour","km":500,"snow":"deep"}`) == "409 unsafe"
+
+    _ = trip.log(`{"type":"snow","leg_to":"Shelf Depot","snow":"deep"}`)
+    plan.legs[0].km = 450
+    trip.replan(plan)
+    expect trip.snow_reports() == `{"Shelf Depot":"deep"}` and trip.spare() == 32_840
+  })
+}
+
 test "both halves of a leg that's split have its report" with scenarios {
   with_server(() => {
     trip = example_trip(150_000)
