@@ -366,7 +366,8 @@ pub fn Model.replan(edit self, plan: Plan) -> Bool {
   // Then each leg that hasn't changed gets back what it had.
   for i, leg in @plan.legs {
     start = next.find(names[i]) else continue
-    if next.find(leg.to.name) == start + 1 and plan.legs[start].snow == leg.snow {
+    new = plan.legs.get(start) else continue
+    if (new.to.name, new.km, new.snow) == (leg.to.name, leg.km, leg.snow) {
       next.reports[start] = @reports[i]
     }
   }

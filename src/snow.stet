@@ -3,12 +3,14 @@ part of traverse
 
 // ## What they have to be
 
-// Whether the old plan had a leg with the same start, end and planned snow as this one.
+// Whether the old plan had this leg, between the same two waypoints. This lists what may differ, so
+// that anything else about a leg counts as a change.
 spec fn is_unchanged(before: Traverse, plan: Plan, index: Int) -> Bool {
+  new = plan.legs[index]
   any i, leg in before.plan.legs {
     before.plan.waypoint(i).name == plan.waypoint(index).name
-      and leg.to.name == plan.legs[index].to.name
-      and leg.snow == plan.legs[index].snow
+      and leg.to.name == new.to.name
+      and new == Leg { ..leg, to: new.to, days: new.days, may_close: new.may_close }
   }
 }
 

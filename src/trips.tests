@@ -80,12 +80,13 @@ fn any_change_of(edit rng: Rng, take route: List<Text>) -> List<Text> {
   route
 }
 
-// Many of its legs are planned with the same snow as before, so that they keep their reports.
+// Many of its legs have the same km and snow as before, so that they keep their reports.
 fn any_plan_after(edit rng: Rng, last: Plan) -> Plan {
   var plan = any_plan(edit rng, any_change_of(edit rng, waypoint_names(last)))
   for edit leg in plan.legs {
     was = last.legs.first_where(it => it.to.name == leg.to.name) else continue
-    if rng.below(2) == 0 { leg.snow = was.snow }
+    if rng.below(4) > 0 { leg.km = was.km }
+    if rng.below(4) > 0 { leg.snow = was.snow }
   }
 
   plan
