@@ -45,7 +45,7 @@
 **Plans and crews**
 - Waypoints have different names, as do sleds, and at least one waypoint is a refuge.
 - A new plan has to keep the convoy's waypoint, or its leg if it's between two, and each depot that has fuel, and hold what's aboard. Changes of plan aren't in the log, so no entry's `set_aside_liters` has the rise or fall that one causes.
-- A leg whose `km`, `days` or `may_close` changes is still the same leg, and keeps its report. A report that a new plan drops is gone, so going back to the old plan doesn't restore it.
+- A leg whose `km` changes, up or down, is a changed leg. A change to only its `days` or `may_close` keeps its report. A report that a new plan drops is gone, so going back to the old plan doesn't restore it.
 - Anyone who can reach the server may sign up. A planner may put any member on the crew unasked, in any roles, including themselves. A crew always has a planner. A password can't be changed, and no account or traverse can be deleted.
 - Once a member is taken off a crew, their retry of any earlier write, to any traverse, gets 409 `already_done` in place of its first answer.
 

@@ -58,7 +58,7 @@ Anywhere else, progress toward the next waypoint with no tank level costs at mos
 
 ### Snow reports and new plans
 A mechanic's report overrides the plan's snow, for better or worse. When the plan is replaced:
-- A leg with the same start, end and planned snow as before keeps its report, or its lack of one.
+- A leg with the same start, end, `km` and planned snow as before keeps its report, or its lack of one.
 - Any other leg takes the worst of its planned snow and each old report that covers it. A report covers the legs between its old leg's two ends, in either order.
 - Worst means the highest percent in the new plan. The planned snow wins a tie, and the leg then has no report. Between tied reports, the later of `firm`, `sastrugi`, `soft` and `deep` wins.
 
@@ -119,7 +119,7 @@ The proofs about safety and the forecast share these limits:
 **Proved about safety,** for every route, load and amount of fuel, wherever the convoy is:
 - A leg, a part of one or a detour burns what the formula above says, and heating burns its hours at the heater's rate, rounded up.
 - The route that's judged has the plan's rates, storm reserve, refuges and legs, in the direction that the convoy is heading. It has the latest snow reports, the books' depots, and the sleds that are hauled from each waypoint. No waypoint is on it twice. Between waypoints, it has the km and days of the parts behind and ahead.
-- A new plan has just the snow reports that the rules above give it. So a leg with a new start, end or planned snow is never judged on better snow than the planner entered, or than a report that covers it. Any other leg keeps its report, even a good one on a leg that's now longer.
+- A new plan has just the snow reports that the rules above give it. So a leg with a new start, end, length or planned snow is never judged on better snow than the planner entered, or than a report that covers it. Any other leg keeps its report.
 - A use is approved exactly when the convoy is safe with its fuel set aside, unless 1,000 are already open. Nothing else opens a use.
 - Each open use holds the greater of its approved liters and what it would be quoted now. The allowance, quotes and approvals count that, and `use_burned` without `liters` books it.
 - A safe convoy may burn what's set aside here or at any waypoints ahead, or never. It can still reach a refuge from each with its whole storm reserve.

@@ -89,7 +89,8 @@ fn Traverse.span_of(self, old_index: Size, plan: Plan) -> Span? {
 
 fn Traverse.has_leg(self, start: Str, leg: Leg) -> Bool {
   index = @plan.legs.find_where(it => it.to.name == leg.to.name) else return false
-  @plan.waypoint(index).name == start and @plan.legs[index].snow == leg.snow
+  was = @plan.legs[index]
+  @plan.waypoint(index).name == start and was.km == leg.km and was.snow == leg.snow
 }
 
 fn worst_report(spans: [Span?], plan: Plan, index: Int) -> Snow? {
