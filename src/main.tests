@@ -352,6 +352,46 @@ test "a report that loses one of its ends is dropped" with scenarios {
   })
 }
 
+test "a member who's named by an email address is put on a crew and taken off one" with scenarios {
+  in_path = each("eva@base.aq", "eva%40base.aq", "Eva@Base.aq")
+  with_server(() => {
+    (trip, eva) = (example_trip(150_000), sign_up("eva@base.aq"))
+    (ann, mechanic) = (trip.ann, `{"roles":["mechanic"]}`)
+    expect ann.put("{trip.path}/crew/{in_path}", mechanic).status() == 204
+    expect eva.post("{trip.path}/events", `{"type":"tank_level","liters":5}`).status() == 201
+
+    hers = "/traverses/" + eva.post("/traverses", new_traverse("Dome")).text_at("id")
+    expect eva.delete("{hers}/crew/{in_path}").status() == 409
+    expect eva.put("{hers}/crew/ann", `{"roles":["planner"]}`).status() == 204
+    expect ann.delete("{hers}/crew/{in_path}").status() == 204
+    expect eva.get(hers).status() == 404
+
+    unknown = ann.put("{hers}/crew/nobody@base.aq", mechanic)
+    expect unknown.status() == 404 and unknown.text_at("error") == "unknown_member"
+  })
+}
+
+test "whoever can join can be put on a crew, and taken off it" with scenarios {
+  with_server(() => {
+    trip = example_trip(150_000)
+    for mark in ` !"#$%&'()*+,-./:;<=>?@[\]^_{|}~éİ山`.chars {
+      for name in ["a{mark}b", "a{mark}b@base.aq"] {
+        login = json.object().put("name", name).put("password", "a long password").finish()
+        joined = anonymous().post("/join", login)
+        expect joined.status() == if mark == '/' { 400 } else { 200 }
+        if mark == '/' { continue }
+
+        (member, seat) =
+          (as_user("member").with_login(joined), "{trip.path}/crew/{name.percent_encode()}")
+        expect trip.ann.put(seat, `{"roles":["leader"]}`).status() == 204
+        expect member.get(trip.path).status() == 200
+        expect trip.ann.delete(seat).status() == 204
+        expect member.get(trip.path).status() == 404
+      }
+    }
+  })
+}
+
 test "taking a member off the crew leaves the convoy as it was" with scenarios {
   with_server(() => {
     trip = example_trip(150_000)
