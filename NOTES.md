@@ -14,6 +14,7 @@
 11. Logging a supply, burn or delivery and reversing it at once leaves the books and the allowance exactly as they were.
 12. No entry is ever reversed twice.
 13. A reversal never moves fuel in tanks or a depot that we've measured since the entry that it undoes.
+14. A planner can set the roles of any member who can log in, or remove them, within the crew's limit and so long as it keeps a planner.
 
 ## Other rules
 **The forecast**

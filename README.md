@@ -10,6 +10,8 @@ It listens on `HOST` and `PORT` (127.0.0.1:8080), and saves its data in the fold
 
 **The service is for a private network.** Anyone who can reach it may sign up. All data is in memory and none is ever deleted, so one account can use several gigabytes, and then every crew's writes get 507.
 
+**A name is only a name.** It may be an email address, but nobody checks who owns that address. Ask a person which name they joined with before you put it on a crew.
+
 In another shell, Ann signs up, plans a traverse, takes all three roles, and logs the fuel:
 
 ```sh

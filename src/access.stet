@@ -90,7 +90,9 @@ pub fn State.traverses_for(
 // Gives the member who has this name exactly these roles, or with none takes them off the crew.
 pub fn State.set_roles(edit self, edit tx: Tx, id: Str, name: Str, roles: Roles?) {
   @check_planner(tx.user_id, id)
-  member = tx.members.by_name(name) else fail error.new(404, code: "unknown_member")
+
+  // A name is only a name here. `by_name` would skip one that's an unconfirmed email address.
+  member = tx.members.any_by_name(name) else fail error.new(404, code: "unknown_member")
   match roles {
     some(given) => @crew.put((id, member.id), Seat { name: member.name, roles: given })
     none => if @crew.has((id, member.id)) {
