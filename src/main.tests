@@ -910,6 +910,63 @@ test "two people who reverse an entry at once reverse it once, in their own log"
   })
 }
 
+// The example without its drill, and with `later_legs` after the first.
+fn shelf_trip(later_legs: [Leg]) -> Trip {
+  trip = example_trip(100_000)
+  var plan = example_plan()
+  plan.sleds.retain(sled => sled.name != "drill")
+  plan.legs.truncate(1)
+  plan.legs.extend(later_legs)
+  trip.replan(plan)
+  trip
+}
+
+test "a retreat begins by loading the depot where the convoy stands" with scenarios {
+  with_server(() => {
+    trip = shelf_trip([Leg { to: Waypoint { name: "Camp" }, km: 50, days: 1 }])
+    _ = trip.log(arrival("Shelf Depot"))
+    _ = trip.log(`{"type":"cache","liters":50000}`)
+    shown = trip.allowance()
+    expect shown.json_at("is_safe") == "true" and shown.int_at("carried_liters") == 22_970
+    expect trip.spare() == 17_170 and trip.reserve() == (2_800, "back")
+
+    heating = `{"type":"heating","hours":1}`
+    expect trip.ann.post("{trip.path}/quote", heating).json_at("is_safe") == "true"
+    _ = trip.log(heating)
+    expect trip.reserve() == (2_807, "back")
+
+    _ = trip.log(`{"type":"depot_level","depot":"Shelf Depot","liters":1000}`)
+    expect trip.reserve() == (23_247, "back")
+    expect trip.allowance().int_at("shortfall_liters") == 3_309
+  })
+}
+
+test "a depot at the last waypoint still pays for the retreat on arriving there" with scenarios {
+  with_server(() => {
+    trip = shelf_trip([])
+    _ = trip.log(`{"type":"supply","liters":30000,"depot":"Shelf Depot"}`)
+    expect trip.spare() == 70_170 and trip.allowance().int_at("delivery_liters") == 72_970
+
+    _ = trip.log(arrival("Shelf Depot"))
+    expect trip.spare() == 70_170 and trip.allowance().int_at("delivery_liters") == 70_170
+  })
+}
+
+test "the depot beside the convoy counts for the route ahead only once it's picked up"
+    with scenarios {
+  with_server(() => {
+    trip = example_trip(60_000)
+    _ = trip.log(`{"type":"supply","liters":80000,"depot":"Shelf Depot"}`)
+    _ = trip.log(arrival("Shelf Depot"))
+    expect trip.reserve() == (2_800, "back")
+      and trip.allowance().int_at("shortfall_liters") == 9_293
+    expect trip.refusal(`{"type":"heating","hours":1}`) == "409 unsafe"
+
+    _ = trip.log(`{"type":"pick_up","liters":80000}`)
+    expect trip.reserve() == (27_154, "back") and trip.spare() == 40_706
+  })
+}
+
 fn add_liter(convoy: Convoy, i: Int) -> Reply {
   convoy.log(
     convoy.planner.with_header("idempotency-key", "key-{i}"),
