@@ -403,3 +403,25 @@ proof fn pressing_on_needs_an_open_way(course: Course, at: Size, fuel: Int) {
     pressing_on_needs_an_open_way(course, at + 1, loaded(course, left, course.points[at + 1].depot))
   }
 }
+
+// ## The depot beside the convoy
+
+// Whether `after` is `before` with `liters` taken out of the depot where the convoy stands.
+spec fn is_after_pick_up(after: Course, before: Course, liters: Int) -> Bool {
+  (was, now) = (before.points[before.here], after.points[after.here])
+  (after.rates, after.capacity, after.here) == (before.rates, before.capacity, before.here)
+    and after.stretches == before.stretches
+    and before.partway is none
+    and after.partway is none
+    and (now.is_refuge, now.sled_kg) == (was.is_refuge, was.sled_kg)
+    and now.depot == was.depot - liters
+    and every i in 0..before.points.size { i == before.here or after.points[i] == before.points[i] }
+}
+
+// The way back is just as good whether fuel is aboard or in the depot beside the convoy, so long as
+// the floor is aboard. So that depot is neither left out nor counted twice.
+pub proof fn a_pick_up_changes_no_retreat(before: Course, after: Course, fuel: Liters, more: Liters, floor: Size) {
+  require floor <= fuel <= more <= before.capacity and is_after_pick_up(after, before, more - fuel)
+  claim leads_to_refuge(before, before.here, Reserve { liters: fuel, way: :back }, floor)
+    == leads_to_refuge(after, after.here, Reserve { liters: more, way: :back }, floor)
+}

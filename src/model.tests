@@ -126,7 +126,7 @@ fn Model.drive(edit self, step: Int) -> Bool {
 
 pub fn Model.has_leg(self, step: Int) -> Bool { 0 <= @next_waypoint(step) <= @plan.legs.size }
 
-pub fn Model.escapes(self, step: Int) -> Bool {
+fn Model.escapes(self, step: Int) -> Bool {
   var convoy = copy self
   while not convoy.is_refuge() {
     if not convoy.has_leg(step) { return false }
@@ -137,9 +137,16 @@ pub fn Model.escapes(self, step: Int) -> Bool {
   true
 }
 
+// From a waypoint, the way back begins by loading the depot there.
+pub fn Model.retreats(self) -> Bool {
+  var convoy = copy self
+  if @km == 0 { convoy.load(min(@depots[@at], @plan.capacity_liters - @tanks)) }
+  convoy.escapes(-@step)
+}
+
 pub fn Model.holds_reserve(self) -> Bool {
   if @tanks < @kept() { return false }
-  if @escapes(-@step) { return true }
+  if @retreats() { return true }
   if @km == 0 { return @escapes(@step) }
   if @step == 1 and @plan.legs[@at].may_close { return false }
 

@@ -295,7 +295,7 @@ test "the convoy's own reserve is the least that a plain convoy needs, and a tie
 
     expect Model { ..model, tanks }.holds_reserve()
     expect not Model { ..model, tanks: tanks - 1 }.holds_reserve()
-    expect (place.way_to_refuge != :onward) == Model { ..model, tanks }.escapes(-model.step)
+    expect (place.way_to_refuge != :onward) == Model { ..model, tanks }.retreats()
   })
 }
 
