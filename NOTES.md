@@ -15,18 +15,19 @@
 12. No entry is ever reversed twice.
 13. A reversal never moves fuel in tanks or a depot that we've measured since the entry that it undoes.
 14. A planner can set the roles of any member who can log in, or remove them, within the crew's limit and so long as it keeps a planner.
+15. Our retreat counts the depot beside us, and counts it only once.
 
 ## Other rules
 **The forecast**
 - A waypoint's reserve is for whichever way to a refuge takes less fuel, back or onward, so a convoy may pass a point of no return. A planner who doesn't accept that marks a leg `may_close`, and no refuge beyond that leg is then counted on.
-- Between waypoints, "back", "onward", "behind" and "ahead" go by the heading, and not by the way that the convoy last moved. The depot at the end behind counts only for a retreat.
+- "Back", "onward", "behind" and "ahead" go by the heading, and not by the way that the convoy last moved. Between waypoints, the depot at the end behind counts only for a retreat.
 - None of the delivery is protected. Only safety refuses a use, and the leader is told what it takes from the delivery. No fuel is held for the trip home from a destination that's a refuge.
 - The daily allowance is advice. A use that's over it but safe is allowed.
 - A drive's burn is linear in distance and load, by README.md's formula and the planner's rates.
 - A leader doesn't say where a use will be burned, so its fuel is judged as hauled all the way. That refuses some uses that would be safe if burned at once.
 - The storm reserve stays aboard everywhere, even at a refuge and on reaching a depot. So it isn't part of the expected delivery.
 - A depot ahead is taken to be loaded as far as the tanks hold. What wouldn't fit isn't counted on for a retreat until the convoy has reached that depot.
-- The depot where the convoy stands counts for the way on only once a `pick_up` is logged, since the crew may mean to leave it. Depots here and behind count for a retreat.
+- The depot where the convoy stands counts for the way on only once a `pick_up` is logged, since the crew may mean to leave it. After a `turn` homeward, the way on is the way home. Depots here and behind count for a retreat.
 - A sled is taken to be dropped at a `drop_at` that's ahead. Once the convoy is there, it's hauled until it's logged as unhitched.
 - A leg that `may_close` is still counted on toward the start.
 - After a `turn` homeward, the route ahead runs back to the start, and the expected delivery is 0. To stop at a nearer refuge, a planner shortens the route.

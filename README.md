@@ -39,6 +39,8 @@ A leg, a part of one or a detour burns this much, rounded up to a liter:
 
 `tonnes` is the hitched sleds and the fuel aboard as the drive begins, so each leg costs less as the load lightens. The *storm reserve* is `storm_days × storm_liters_per_day`. A waypoint's *reserve* is the least fuel that gets from there to a refuge, back or onward, with the storm reserve and any fuel that's set aside for approved uses still aboard.
 
+From the waypoint where the convoy stands, the way `back` begins by loading the depot there, as far as the tanks hold. That reserve is the least that must be aboard before loading, and is never less than the storm reserve plus what's set aside. The way `onward` and the route ahead count that depot only after a `pick_up`.
+
 The convoy is *safe* if it can drive the rest of its route, holding the reserve here and at every waypoint ahead. Its *spare* fuel is the most that it could set aside and still be safe. That allows for its weight and its room in the tanks, so it may be burned anywhere on the way. The *daily allowance* shares that over the days that are left.
 
 An approved use is *open* until it's logged as burned or canceled. It *holds* the greater of its approved liters and what it would be quoted now, with the present fuel, sleds and rates, and that's what is set aside. In the allowance's `open_uses`, `liters` is what's held and `approved_liters` is what was approved. An entry's `set_aside_liters` is the change in all that's held. Nothing is refused for making a use dearer, and the forecast doesn't predict it, so a pick-up or a new plan can leave the convoy unsafe.
@@ -115,8 +117,7 @@ A plan's `rates` may also set `fuel_kg_per_liter` (0.82) and `snow_percent` (`{"
 The proofs about safety and the forecast share these limits:
 - They go by the fuel in the books. After a typo or a reversal, that may be more than is really there, until a new level is logged.
 - They judge the convoy's place and each waypoint ahead, but not the places between those.
-- They take it that the crew loads each depot ahead and drops each sled as planned, and that no open use gets dearer.
-- At a waypoint, the convoy's own reserve leaves out the depot there. So it can be shown as short while it stands beside the fuel, until a `pick_up` is logged.
+- They take it that the crew loads each depot ahead, loads the one beside it before a retreat, and drops each sled as planned, and that no open use gets dearer.
 
 **Proved about safety,** for every route, load and amount of fuel, wherever the convoy is:
 - A leg, a part of one or a detour burns what the formula above says, and heating burns its hours at the heater's rate, rounded up.
@@ -129,6 +130,7 @@ The proofs about safety and the forecast share these limits:
 - Progress toward the next waypoint, with no tank level, lowers the spare fuel that's shown by at most a liter, unless the convoy is outbound on a leg that may close.
 - A convoy that holds a place's reserve, and then burns its whole storm reserve there, still reaches a refuge.
 - A safe convoy has the fuel to haul its sleds to each waypoint ahead, counting only what's aboard and the depots before that waypoint. Where the only way to a refuge is back, it has the fuel for the retreat as well. Each depot counts once, even if it's passed twice.
+- The way back from the convoy's waypoint counts the depot there just once. With the storm reserve and what's set aside aboard, the convoy can retreat exactly when it could after picking up some or all of that depot.
 - The reserve that's shown is enough to reach a refuge by the way that's shown, which crosses no `may_close` leg in the outbound direction. Between waypoints, it's enough to reach the leg's end before any depot counts.
 
 **Proved about the forecast:**

@@ -46,7 +46,7 @@ test "a depot that's in reach is loaded as far as the tanks hold" {
     == Fuel { burned: 1_202, on_arrival: 595, from_depot: 9_405, on_leaving: 10_000 }
 }
 
-test "the depot where the convoy stands counts once it's loaded" {
+test "the depot where the convoy stands counts for the way on once it's loaded" {
   var traverse = after(2_000, [depot("Shelf", 5_000), arrival("Shelf")])
   expect not allowance(traverse, today).is_safe
   _ = traverse.apply(:pick_up(Transfer { liters: 5_000 }), 3, today)

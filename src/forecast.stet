@@ -62,7 +62,8 @@ pub spec fn is_forecast(stops: [Stop], course: Course, aboard: Int, floor: Size)
     and every i, stop in stops { is_stop_at(stop, course, course.here + i, aboard, floor) }
 }
 
-// The first stop is where the convoy stands, with `aboard`. A depot there counts once it's loaded.
+// The first stop is where the convoy stands, with `aboard`. A depot there counts only for the way
+// back, until it's picked up.
 pub fn forecast(course: Course, aboard: Int, floor: Size) -> List<Stop> {
   proved require aboard <= course.capacity
   claim is_forecast(result, course, aboard, floor)

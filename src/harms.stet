@@ -94,7 +94,9 @@ proof fn refuge_outlasts_loss(
     retreat_outlasts_loss(course, end, point.sled_kg, next, floor, less_next, lower)
     way_on_outlasts_loss(course, end, next, floor, less_next, lower)
   } else {
-    retreat_outlasts_loss(course, at, sled_kg, fuel, floor, less, lower)
+    depot = depot_beside(course, at)
+    (next, less_next) = (loaded(course, fuel, depot), loaded(course, less, depot))
+    retreat_outlasts_loss(course, at, sled_kg, next, floor, less_next, lower)
     way_on_outlasts_loss(course, at, fuel, floor, less, lower)
   }
 }
@@ -284,21 +286,24 @@ proof fn a_way_on_is_real(course: Course, at: Size, fuel: Int, floor: Int) {
 }
 
 // A crew that holds the reserve that it's shown, and goes the way that it's shown, finds a refuge.
+// The depot where it stands now helps only on the way back, and only as far as the tanks hold.
 pub proof fn the_reserve_pays_for_its_way(course: Course, at: Size, floor: Size) {
   require at < course.points.size and floor >= course.storm and is_whole_from(course, at)
 
   spec point = course.points[at]
+  spec beside = if at == course.here { point.depot } else { 0 }
   claim if course.reserve_at(at, floor) is some(reserve) {
     match reserve.way {
       :stay => point.is_refuge
-      :back => is_real_way_back(course, at, point.sled_kg, reserve.liters)
+      :back =>
+        is_real_way_back(course, at, point.sled_kg, min(reserve.liters + beside, course.capacity))
       :onward => is_real_way_on(course, at, reserve.liters)
     }
   }
 
   if course.reserve_at(at, floor) is some(reserve) {
     if reserve.way == :back {
-      a_retreat_is_real(course, at, point.sled_kg, reserve.liters, floor)
+      a_retreat_is_real(course, at, point.sled_kg, loaded(course, reserve.liters, beside), floor)
     }
 
     if reserve.way == :onward { a_way_on_is_real(course, at, reserve.liters, floor) }
@@ -376,6 +381,7 @@ proof fn out_and_back(course: Course, at: Size, turn: Size, to: Size, fuel: Int)
   require is_whole_from(course, turn)
   claim fuel
       + stock_between(course, at, turn + 1)
+      + depot_beside(course, turn)
       + stock_between(course, to, min(turn, course.here + 1))
     >= burn_onward(course, at, turn)
       + burn_back(course, turn, to, course.points[turn].sled_kg)
@@ -385,7 +391,8 @@ proof fn out_and_back(course: Course, at: Size, turn: Size, to: Size, fuel: Int)
   sled_kg = course.points[at].sled_kg
   if at == turn {
     pressing_on_needs_an_open_way(course, at, fuel)
-    a_retreat_is_real(course, at, sled_kg, fuel, course.storm)
+    aboard = loaded(course, fuel, depot_beside(course, at))
+    a_retreat_is_real(course, at, sled_kg, aboard, course.storm)
   } else {
     drive = rest_of(course, at)
     left = fuel_after(course.rates, drive, sled_kg, fuel)
@@ -420,8 +427,27 @@ spec fn is_after_pick_up(after: Course, before: Course, liters: Int) -> Bool {
 
 // The way back is just as good whether fuel is aboard or in the depot beside the convoy, so long as
 // the floor is aboard. So that depot is neither left out nor counted twice.
-pub proof fn a_pick_up_changes_no_retreat(before: Course, after: Course, fuel: Liters, more: Liters, floor: Size) {
+pub proof fn a_pick_up_changes_no_retreat(
+  before: Course,
+  after: Course,
+  fuel: Liters,
+  more: Liters,
+  floor: Size,
+) {
   require floor <= fuel <= more <= before.capacity and is_after_pick_up(after, before, more - fuel)
   claim leads_to_refuge(before, before.here, Reserve { liters: fuel, way: :back }, floor)
     == leads_to_refuge(after, after.here, Reserve { liters: more, way: :back }, floor)
+
+  same_retreat_behind(before, after, more - fuel, before.here, floor)
+}
+
+proof fn same_retreat_behind(before: Course, after: Course, liters: Int, at: Size, floor: Size) {
+  require is_after_pick_up(after, before, liters) and at <= before.here
+
+  spec sled_kg = before.points[before.here].sled_kg
+  claim every fuel: Int {
+    can_retreat(before, at, sled_kg, fuel, floor) == can_retreat(after, at, sled_kg, fuel, floor)
+  }
+
+  if at > 0 { same_retreat_behind(before, after, liters, at - 1, floor) }
 }

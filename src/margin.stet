@@ -53,8 +53,20 @@ fn higher(back: Liters?, onward: Liters?) -> Liters? {
   max(level, onward else level)
 }
 
+fn Course.lowest_on_going_back(self, at: Size, fuel: Liters) -> Liters? {
+  require at < @points.size
+  claim every floor: Int {
+    if floor >= 0 {
+      is_under(floor, result) == can_go_back(self, at, fuel, floor)
+    }
+  }
+
+  depot = if at == @here { @points[at].depot } else { 0 }
+  min(fuel, try @lowest_on_retreat(at, @points[at].sled_kg, min(fuel + depot, @capacity)))
+}
+
 fn Course.lowest_either_way(self, at: Size, fuel: Liters) -> Liters? {
-  higher(@lowest_on_retreat(at, @points[at].sled_kg, fuel), @lowest_on_way_on(at, fuel))
+  higher(@lowest_on_going_back(at, fuel), @lowest_on_way_on(at, fuel))
 }
 
 fn Course.lowest_on_turning_back(self, partway: Partway, fuel: Liters) -> Liters? {

@@ -140,7 +140,10 @@ fn Model.escapes(self, step: Int) -> Bool {
 // From a waypoint, the way back begins by loading the depot there.
 pub fn Model.retreats(self) -> Bool {
   var convoy = copy self
-  if @km == 0 { convoy.load(min(@depots[@at], @plan.capacity_liters - @tanks)) }
+  if @km == 0 {
+    convoy.load(min(@depots[@at], @plan.capacity_liters - @tanks))
+  }
+
   convoy.escapes(-@step)
 }
 

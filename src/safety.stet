@@ -78,10 +78,21 @@ spec fn can_press_on(course: Course, at: Int, fuel: Int, floor: Int) -> Bool {
     and can_press_on(course, at + 1, loaded(course, left, course.points[at + 1].depot), floor)
 }
 
+// What's left in the depot at point `at` as the convoy stands there. One that's ahead has been
+// loaded by then.
+spec fn depot_beside(course: Course, at: Int) -> Int {
+  if at == course.here { course.points[at].depot } else { 0 }
+}
+
+// The way back from a point begins by loading that. The floor has to be aboard already.
+spec fn can_go_back(course: Course, at: Int, fuel: Int, floor: Int) -> Bool {
+  aboard = loaded(course, fuel, depot_beside(course, at))
+  fuel >= floor and can_retreat(course, at, course.points[at].sled_kg, aboard, floor)
+}
+
 spec fn can_go_either_way(course: Course, at: Int, fuel: Int, floor: Int) -> Bool {
   0 <= at < course.points.size
-    and (can_retreat(course, at, course.points[at].sled_kg, fuel, floor)
-      or can_press_on(course, at, fuel, floor))
+    and (can_go_back(course, at, fuel, floor) or can_press_on(course, at, fuel, floor))
 }
 
 // From partway, the way back is to the point behind, and then the retreat from there.
@@ -195,6 +206,18 @@ fn Course.need_to_press_on(self, at: Size, floor: Size) -> Liters? {
   @need_before(@stretches[at].drive, @points[at].sled_kg, @points[at + 1].depot, later, floor)
 }
 
+fn Course.need_to_go_back(self, at: Size, floor: Size) -> Liters? {
+  require at < @points.size
+  claim if result is some(least) { floor <= least <= @capacity }
+  claim every fuel: Int {
+    if fuel <= @capacity { meets(fuel, result) == can_go_back(self, at, fuel, floor) }
+  }
+
+  depot = if at == @here { @points[at].depot } else { 0 }
+  once_loaded = try @need_to_retreat(at, @points[at].sled_kg, floor)
+  max(once_loaded - depot, floor)
+}
+
 fn Course.need_to_turn_back(self, partway: Partway, floor: Size) -> Liters? {
   if @stretches[@here].may_close_back { return none }
 
@@ -225,7 +248,7 @@ pub spec fn leads_to_refuge(course: Course, at: Int, reserve: Reserve, floor: In
 
   match reserve.way {
     :stay => course.points[at].is_refuge
-    :back => can_retreat(course, at, course.points[at].sled_kg, reserve.liters, floor)
+    :back => can_go_back(course, at, reserve.liters, floor)
     :onward => can_press_on(course, at, reserve.liters, floor)
   }
 }
@@ -254,7 +277,7 @@ fn Course.reserve_at_point(self, at: Size, floor: Size) -> Reserve? {
     return Reserve { liters: try @if_it_fits(floor), way: :stay }
   }
 
-  lesser_way(@need_to_retreat(at, @points[at].sled_kg, floor), @need_to_press_on(at, floor))
+  lesser_way(@need_to_go_back(at, floor), @need_to_press_on(at, floor))
 }
 
 fn lesser_way(back: Liters?, onward: Liters?) -> Reserve? {

@@ -55,6 +55,21 @@ test "a depot gives only what the tanks hold" {
   expect course_of("R.........R", [(1, 5_000_000)]).need_from(0, storm) is none
 }
 
+test "the depot beside the convoy pays for the way back, but for neither the storm nor the way on" {
+  expect course_of("R..", [(1, 1_000)], here: 1).reserve_at(1, storm)?.liters == 1_602 - 1_000
+  expect course_of("R..R", [(2, 1_000)], here: 2).reserve_at(2, storm)
+    == Reserve { liters: 1_602, way: :onward }
+
+  course = course_of("R.", [(1, 5_000_000)], here: 1)
+  expect course.reserve_at(1, storm) == Reserve { liters: storm, way: :back }
+  expect course.lowest_from(1, 499) == 499
+}
+
+test "the depot beside the convoy gives only what the tanks hold" {
+  expect course_of("R........", [(8, 5_000_000)], here: 8).need_from(8, storm) == storm
+  expect course_of("R.........", [(9, 5_000_000)], here: 9).need_from(9, storm) is none
+}
+
 // The same course, for a convoy that's `km` along stretch `here`. Neither part has a day in camp.
 fn partway_on(layout: Str, here: Size, km: Int, depots: [(Int, Liters)] = []) -> Course {
   behind = Drive { km, days: 0, snow_percent: 100 }
