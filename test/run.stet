@@ -5,7 +5,7 @@ import json { Json }
 import settings
 import web
 import /src/allowance { Allowance }
-import /src/events { Arrival, Event, Heating, Progress, Reversal, SnowReport, Supply }
+import /src/events { Arrival, DepotLevel, Event, Heating, Progress, Reversal, SnowReport, Supply }
 import /src/plan { Leg, Name, Plan, Rates, Sled, Snow, Waypoint }
 
 data Login is Json { name: Text, password: Text }
@@ -122,6 +122,18 @@ fn main() {
   for entry in 2..=1_000 by 2 { log(api, id, :reversal(Reversal { entry })) }
   if not api.get_json<Booked>("/traverses/{id}/books").depots.is_empty() {
     panic("a supply wasn't reversed")
+  }
+
+  // Every depot is measured, and the only refuge is now 500 legs back.
+  for leg in plan.legs {
+    log(api, id, :depot_level(DepotLevel { depot: leg.to.name, liters: 5_000_000 }))
+  }
+
+  plan.legs[498].to.is_refuge = false
+  put(api, "/traverses/{id}/plan", json.encode(plan))
+  at_end = api.get_json<Allowance>("/traverses/{id}/allowance")
+  if at_end.needed_liters != at_end.storm_reserve_liters + at_end.set_aside_liters {
+    panic("the depot beside the convoy doesn't pay for its retreat")
   }
 
   _ = api.get("/traverses/{id}")
