@@ -1,5 +1,8 @@
 # Notes
 
+## Open questions about the spec
+**Should the way home count the depot beside us after a `turn` homeward?** The way home is then `onward`, and the route ahead, so it counts that depot only after a `pick_up`. A convoy that turns beside fuel which it cached for the way home can be shown as short until it logs one.
+
 ## Rules that must always hold
 1. We're never allowed a detour or extra heating that leaves us, here or at any waypoint ahead, without the fuel to reach a refuge and sit out the storm days on the way. "Here" may be between waypoints. That's judged with the load and rates that we have when we ask.
 2. We never count on fuel in a depot that we can't get to, and never count on the same liter twice, at a waypoint or between two.
@@ -41,7 +44,7 @@
 - An arrival or progress books the calculated burn of what was driven. Anything else that a measurement shows is a difference, which is positive for missing fuel.
 - A convoy is at a waypoint, or at a whole km inside a leg. From a waypoint it arrives only at the next or the previous one, and from inside a leg only at that leg's ends.
 - A burn, a cache or a delivery has already happened, so it's recorded even if it leaves the convoy unsafe. It's refused only if the books don't have that fuel, or it doesn't fit. Fuel is picked up or cached only at a waypoint, and delivered only at the last one.
-- A wrong supply, burn or delivery is put right by a `reversal`, and a wrong pick-up or cache by moving it back. Any other wrong amount is put right by a measurement, and shows as a difference.
+- A wrong supply, burn or delivery is put right by a `reversal`, and a wrong pick-up or cache by moving it back, so long as none of that fuel has been measured since. Any other wrong amount is put right by a measurement, and shows as a difference.
 - A reversal knows a depot by its name. If that has left the route and come back, its earlier levels still count, and the supply comes out of what it holds now.
 
 **Plans and crews**

@@ -76,6 +76,8 @@ It's refused, in this order, with:
 2. 409 `not_reversible`, if the entry is of another type, has been reversed already, or is a delivery and the convoy isn't at the present plan's last waypoint. **So is an entry whose fuel has been measured after it:** a depot's supply by a `depot_level` of that name, and any other by a `tank_level` or a drive's `tank_liters`. That level has already put the fuel right. The wrong amount stays in the books, and a reversal never goes against the measuring difference.
 3. 409 `not_enough_aboard`, `not_enough_in_depot` or `over_capacity`, if the fuel isn't there or doesn't fit. A depot that has left the route has no fuel.
 
+A wrong `pick_up` or `cache` can't be reversed. **Don't move it back once the tanks or the depot have been measured,** since that corrects the measured one twice, and nothing refuses it. Measure the other one instead.
+
 ## The API
 Bodies are JSON, and amounts are whole liters. An error has a code and a message, as in `{"error": "unsafe", "message": "…"}`. Send an `Idempotency-Key` header to make a write safe to retry for 365 days. Lists take `?limit=` and `?from=`, which is the last page's `next`.
 
