@@ -163,6 +163,7 @@ The rules about the log and the roles are proved for every request, and checked 
 - Which error a refused event gets, and that `back` wins a tie.
 - Which sled reports a new plan keeps, that it keeps each day's total, and when a plan is refused.
 - Which waypoint a quote names as the first unsafe one, and whether the use is within today's allowance.
+- A planner can set the roles of any member, or remove them, whatever their name.
 - Writes, retries and the list of traverses reveal nothing outside a crew.
 - Crashes and retries neither lose nor repeat an event, and requests at the same time don't spend the same fuel or reverse the same entry.
 
