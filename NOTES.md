@@ -1,24 +1,16 @@
 # Notes
 
-## Open questions about the spec
-**Should the way home count the depot beside us after a `turn` homeward?** The way home is then `onward`, and the route ahead, so it counts that depot only after a `pick_up`. A convoy that turns beside fuel which it cached for the way home can be shown as short until it logs one.
-
 ## Rules that must always hold
 1. We're never allowed a detour or extra heating that leaves us, here or at any waypoint ahead, without the fuel to reach a refuge and sit out the storm days on the way. "Here" may be between waypoints. That's judged with the load and rates that we have when we ask.
-2. We never count on fuel in a depot that we can't get to, and never count on the same liter twice, at a waypoint or between two.
-3. The spare fuel that we're shown is exactly what we can safely use, wherever on the way we burn it: a use that fits in it is allowed. It doesn't foresee that a use may get dearer, or that progress may cost a liter, or more on a leg that may close (rule 10).
-4. Every liter is carried, cached, burned, delivered or an explicit measuring difference, and the log shows how it got there.
-5. What we've logged is never lost or rewritten, and a retry with the same key within 365 days doesn't log it twice.
-6. Only our crew can see our traverse, and only our leader can approve a use.
-7. The fuel held for an open use is never less than it would take now, and only a leader opens one.
-8. A new plan that changes a leg never counts on better snow there than the planner entered, or than a report that covers it.
-9. Our position, heading, depots and open uses never change behind the log's back. Snow reports and unhitched sleds change only by a logged event or a new plan.
-10. Progress toward the next waypoint, with no tank level, never costs us more than one liter of spare fuel, unless we're outbound on a leg that may close.
-11. Logging a supply, burn or delivery and reversing it at once leaves the books and the allowance exactly as they were.
-12. No entry is ever reversed twice.
-13. A reversal never moves fuel in tanks or a depot that we've measured since the entry that it undoes.
-14. A planner can set the roles of any member who can log in, or remove them, within the crew's limit and so long as it keeps a planner.
-15. Our retreat counts the depot beside us, and counts it only once.
+2. We never count on fuel in a depot that we can't get to, and never count on the same liter twice, at a waypoint or between two. Our retreat does count the depot beside us, once.
+3. The spare fuel that we're shown is exactly what we can safely use, wherever on the way we burn it: a use that fits in it is allowed. It doesn't foresee that a use may get dearer, or what progress may cost. Progress toward the next waypoint, with no tank level, never costs more than one liter of it, unless we're outbound on a leg that may close.
+4. The fuel held for an open use is never less than it would take now.
+5. A new plan that changes a leg never counts on better snow there than the planner entered, or than a report that covers it.
+6. Every liter is carried, cached, burned, delivered or an explicit measuring difference, and the log shows how it got there. Nor do our position, heading, depots and open uses change behind the log's back. Snow reports and unhitched sleds change only by a logged event or a new plan.
+7. What we've logged is never lost or rewritten, and a retry with the same key within 365 days doesn't log it twice.
+8. Logging a supply, burn or delivery and reversing it at once leaves the books and the allowance exactly as they were. No entry is ever reversed twice, and a reversal never moves fuel in tanks or a depot that we've measured since the entry that it undoes.
+9. Only our crew can see our traverse, and only our leader can approve a use, which is the only way to open one.
+10. A planner can set the roles of any member who can log in, or remove them, within the crew's limit and so long as it keeps a planner.
 
 ## Other rules
 **The forecast**

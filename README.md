@@ -39,7 +39,7 @@ A leg, a part of one or a detour burns this much, rounded up to a liter:
 
 `tonnes` is the hitched sleds and the fuel aboard as the drive begins, so each leg costs less as the load lightens. The *storm reserve* is `storm_days × storm_liters_per_day`. A waypoint's *reserve* is the least fuel that gets from there to a refuge, back or onward, with the storm reserve and any fuel that's set aside for approved uses still aboard.
 
-From the waypoint where the convoy stands, the way `back` begins by loading the depot there, as far as the tanks hold. That reserve is the least that must be aboard before loading, and is never less than the storm reserve plus what's set aside. The way `onward` and the route ahead count that depot only after a `pick_up`.
+From the waypoint where the convoy stands, the way `back` begins by loading the depot there, as far as the tanks hold. That reserve is the least that must be aboard before loading, and is never less than the storm reserve plus what's set aside. The way `onward` and the route ahead count that depot only after a `pick_up`. **After a `turn` homeward, so does the way home,** and until then the convoy may be shown as short.
 
 The convoy is *safe* if it can drive the rest of its route, holding the reserve here and at every waypoint ahead. Its *spare* fuel is the most that it could set aside and still be safe. That allows for its weight and its room in the tanks, so it may be burned anywhere on the way. The *daily allowance* shares that over the days that are left.
 
