@@ -9,7 +9,7 @@ import ./books { Line }
 import ./plan { Leg, Plan, Snow, Waypoint }
 import ./samples { example_plan, plan_json }
 
-fn with_server(scenario: fn()) { scenarios.run(main, scenario) }
+pub fn with_server(scenario: fn()) { scenarios.run(main, scenario) }
 
 fn sign_up(name: Str) -> TestClient {
   as_user(name).with_login(anonymous().post("/join", "name={name}&password={name}+password", :form))
@@ -17,18 +17,6 @@ fn sign_up(name: Str) -> TestClient {
 
 fn new_traverse(name: Str, plan: Str = plan_json) -> Text {
   "\{\"name\": \"{name}\", \"plan\": {plan}}"
-}
-
-test "a member creates a traverse from a sound plan" with scenarios {
-  with_server(() => {
-    ann = sign_up("ann")
-    expect ann.post("/traverses", new_traverse("Pole")).text_at("name") == "Pole"
-    expect ann.post("/traverses", new_traverse(" ")).status() == 400
-    expect anonymous().post("/traverses", new_traverse("Pole")).status() == 401
-
-    no_refuge = new_traverse("Pole", plan_json.replace("true", "false"))
-    expect ann.post("/traverses", no_refuge).text_at("error") == "no_refuge"
-  })
 }
 
 data Convoy { path: Text, planner: TestClient, mechanic: TestClient, leader: TestClient }
@@ -41,22 +29,6 @@ fn crewed(name: Str = "ann") -> Convoy {
   expect planner.put("{path}/crew/{name}-mechanic", `{"roles":["mechanic"]}`).status() == 204
   expect planner.put("{path}/crew/{name}-leader", `{"roles":["leader"]}`).status() == 204
   Convoy { path, planner, mechanic, leader }
-}
-
-test "a planner chooses the crew, and only the crew sees the traverse" with scenarios {
-  with_server(() => {
-    Convoy { path, planner, mechanic, leader } = crewed()
-    expect mechanic.get(path).text_at("plan.start.name") == "Coast"
-    expect mechanic.get("/traverses").int_at("traverses.size") == 1
-    expect leader.get("{path}/crew").text_at("crew.2.roles.0") == "mechanic"
-    expect leader.delete("{path}/crew/ann-mechanic").status() == 403
-    expect planner.delete("{path}/crew/nobody").text_at("error") == "unknown_member"
-    expect planner.delete("{path}/crew/ann").status() == 409
-
-    expect planner.delete("{path}/crew/ann-mechanic").status() == 204
-    expect mechanic.get(path).status() == 404
-    expect mechanic.get("/traverses").int_at("traverses.size") == 0
-  })
 }
 
 fn Convoy.log(self, by: TestClient, event: Str) -> Reply { by.post("{@path}/events", event) }
@@ -349,61 +321,6 @@ test "a report that loses one of its ends is dropped" with scenarios {
     plan.legs[1].to.name = "East Ramp"
     trip.replan(plan)
     expect trip.snow_reports() == `{}` and trip.allowance().int_at("spare_liters") == 43_506
-  })
-}
-
-test "a member who's named by an email address is put on a crew and taken off one" with scenarios {
-  in_path = each("eva@base.aq", "eva%40base.aq", "Eva@Base.aq")
-  with_server(() => {
-    (trip, eva) = (example_trip(150_000), sign_up("eva@base.aq"))
-    (ann, mechanic) = (trip.ann, `{"roles":["mechanic"]}`)
-    expect ann.put("{trip.path}/crew/{in_path}", mechanic).status() == 204
-    expect eva.post("{trip.path}/events", `{"type":"tank_level","liters":5}`).status() == 201
-
-    hers = "/traverses/" + eva.post("/traverses", new_traverse("Dome")).text_at("id")
-    expect eva.delete("{hers}/crew/{in_path}").status() == 409
-    expect eva.put("{hers}/crew/ann", `{"roles":["planner"]}`).status() == 204
-    expect ann.delete("{hers}/crew/{in_path}").status() == 204
-    expect eva.get(hers).status() == 404
-
-    unknown = ann.put("{hers}/crew/nobody@base.aq", mechanic)
-    expect unknown.status() == 404 and unknown.text_at("error") == "unknown_member"
-  })
-}
-
-test "whoever can join can be put on a crew, and taken off it" with scenarios {
-  with_server(() => {
-    trip = example_trip(150_000)
-    for mark in ` !"#$%&'()*+,-./:;<=>?@[\]^_{|}~éİ山`.chars {
-      for name in ["a{mark}b", "a{mark}b@base.aq"] {
-        login = json.object().put("name", name).put("password", "a long password").finish()
-        joined = anonymous().post("/join", login)
-        expect joined.status() == if mark == '/' { 400 } else { 200 }
-        if mark == '/' { continue }
-
-        (member, seat) =
-          (as_user("member").with_login(joined), "{trip.path}/crew/{name.percent_encode()}")
-        expect trip.ann.put(seat, `{"roles":["leader"]}`).status() == 204
-        expect member.get(trip.path).status() == 200
-        expect trip.ann.delete(seat).status() == 204
-        expect member.get(trip.path).status() == 404
-      }
-    }
-  })
-}
-
-test "taking a member off the crew leaves the convoy as it was" with scenarios {
-  with_server(() => {
-    trip = example_trip(150_000)
-    _ = trip.log(`{"type":"arrival","waypoint":"Shelf Depot"}`)
-    _ = trip.log(`{"type":"turn","heading":"homeward"}`)
-    before = trip.allowance()
-    _ = trip.add_member("mechanic")
-    expect trip.ann.delete("{trip.path}/crew/bo").status() == 204
-
-    after = trip.allowance()
-    expect after.text_at("heading") == "homeward" and after.body == before.body
-    expect trip.ann.get("{trip.path}/events").int_at("events.size") == 3
   })
 }
 
