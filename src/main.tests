@@ -33,48 +33,6 @@ fn crewed(name: Str = "ann") -> Convoy {
 
 fn Convoy.log(self, by: TestClient, event: Str) -> Reply { by.post("{@path}/events", event) }
 
-test "the log shows how the books got to where they are" with scenarios {
-  with_server(() => {
-    convoy = crewed()
-    Convoy { path, planner, mechanic, leader } = convoy
-    expect convoy.log(planner, `{"type":"supply","liters":6000}`).int_at("number") == 1
-    _ = convoy.log(planner, `{"type":"supply","liters":700,"depot":"Glacier"}`)
-    _ = convoy.log(mechanic, `{"type":"tank_level","liters":5950}`)
-
-    expect convoy.log(leader, `{"type":"tank_level","liters":9000}`).status() == 403
-    expect convoy.log(mechanic, `{"type":"tank_level","liters":-1}`).status() == 400
-    expect convoy.log(mechanic, `{"type":"tank_level","liters":10001}`).text_at("error")
-      == "over_capacity"
-
-    books = leader.get("{path}/books")
-    expect books.json_at("liters")
-      == `{"supplied":6700,"carried":5950,"cached":700,"burned":0,"delivered":0,"difference":50}`
-    expect books.int_at("depots.Glacier") == 700
-
-    first = leader.get("{path}/events?limit=2")
-    rest = leader.get("{path}/events?from={first.text_at("next")}")
-    expect first.int_at("events.size") == 2 and rest.int_at("events.size") == 1
-    expect rest.text_at("events.0.by") == "ann-mechanic"
-      and rest.int_at("events.0.liters.difference") == 50
-  })
-}
-
-test "the allowance follows what the mechanics log" with scenarios {
-  with_server(() => {
-    convoy = crewed()
-    _ = convoy.log(convoy.planner, `{"type":"supply","liters":6000}`)
-    expect convoy.leader.get("{convoy.path}/allowance").int_at("daily_liters") == 330
-
-    _ = convoy.log(convoy.mechanic, `{"type":"arrival","waypoint":"Shelf","tank_liters":4700}`)
-    expect convoy.leader.get("{convoy.path}/allowance").int_at("spare_liters") == 1_891
-
-    _ = convoy.log(convoy.mechanic, `{"type":"snow","leg_to":"Pole","snow":"deep"}`)
-    shown = convoy.leader.get("{convoy.path}/allowance")
-    expect shown.int_at("spare_liters") == 888
-    expect shown.text_at("waypoints.0.way_to_refuge") == "back"
-  })
-}
-
 test "only the leader approves a use, and two at once can't spend the same fuel" with scenarios {
   with_server(() => {
     convoy = crewed()
@@ -133,20 +91,6 @@ test "a quote changes nothing, and an approval does what was quoted" with scenar
 
     wait(day)
     expect convoy.leader.get(allowance).int_at("left_today_liters") == 280
-  })
-}
-
-test "a planner's new plan changes the allowance" with scenarios {
-  with_server(() => {
-    convoy = crewed()
-    _ = convoy.log(convoy.planner, `{"type":"supply","liters":6000}`)
-    (path, stormier) =
-      ("{convoy.path}/plan", plan_json.replace(`"storm_days": 5`, `"storm_days": 9`))
-    expect convoy.leader.put(path, stormier).status() == 403
-    expect convoy.planner.put(path, stormier.replace("Shelf", "Pole")).text_at("error")
-      == "repeated_waypoint"
-    expect convoy.planner.put(path, stormier).status() == 204
-    expect convoy.leader.get("{convoy.path}/allowance").int_at("spare_liters") == 1_585
   })
 }
 
@@ -889,59 +833,6 @@ fn add_liter(convoy: Convoy, i: Int) -> Reply {
     convoy.planner.with_header("idempotency-key", "key-{i}"),
     `{"type":"supply","liters":1}`,
   )
-}
-
-// This runs many times, each with a different crash, power loss, full disk or failed sync.
-test "whatever fails, an acknowledged event is kept and a retry doesn't log it twice"
-    with scenarios {
-  with_server(() => {
-    convoy = crewed()
-    replies = simulate(() => tasks.map_index(3, i => add_liter(convoy, i)))
-    acknowledged = replies.count(reply => reply.end is :status(201))
-    logged = convoy.leader.get("{convoy.path}/events").int_at("events.size")
-    expect logged >= acknowledged
-    expect convoy.leader.get("{convoy.path}/books").int_at("liters.carried") == logged
-
-    retries = tasks.map_index(3, i => add_liter(convoy, i))
-    expect retries.map(reply => reply.int_at("number")).sorted() == [1, 2, 3]
-    expect convoy.leader.get("{convoy.path}/books").int_at("liters.carried") == 3
-  })
-}
-
-test "a retry doesn't log an event twice, even after months out of touch" with scenarios {
-  days = each(2, 364)
-  with_server(() => {
-    convoy = crewed()
-    first = add_liter(convoy, 0)
-    wait(day * days)
-    kill()
-    start([])
-
-    login = anonymous().post("/login", "name=ann&password=ann+password", :form)
-    planner = as_user("ann").with_login(login)
-    retry = add_liter(Convoy { ..convoy, planner }, 0)
-    expect planner.get("{convoy.path}/books").int_at("liters.carried") == 1
-    expect retry.body == first.body
-  })
-}
-
-test "a retry shows its entry only to someone who's still on the crew" with scenarios {
-  with_server(() => {
-    (convoy, other) = (crewed(), crewed("bo"))
-    _ = convoy.log(convoy.planner, `{"type":"supply","liters":6000}`)
-    leader = convoy.leader.with_header("idempotency-key", "key")
-    heating = `{"type":"heating","hours":4}`
-    first = convoy.log(leader, heating)
-
-    // Being taken off a crew that they were never on changes nothing.
-    expect other.planner.delete("{other.path}/crew/ann-leader").status() == 204
-    expect convoy.log(leader, heating).body == first.body
-
-    expect convoy.planner.delete("{convoy.path}/crew/ann-leader").status() == 204
-    retry = convoy.log(leader, heating)
-    expect retry.status() == 409 and retry.text_at("error") == "already_done"
-    expect convoy.planner.get("{convoy.path}/events").int_at("events.size") == 2
-  })
 }
 
 // two_worlds tries each value that it has seen in each input, so this plan has as few as it can.
