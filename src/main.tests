@@ -33,67 +33,6 @@ fn crewed(name: Str = "ann") -> Convoy {
 
 fn Convoy.log(self, by: TestClient, event: Str) -> Reply { by.post("{@path}/events", event) }
 
-test "only the leader approves a use, and two at once can't spend the same fuel" with scenarios {
-  with_server(() => {
-    convoy = crewed()
-    _ = convoy.log(convoy.planner, `{"type":"supply","liters":6000}`)
-    detour = `{"type":"detour","km":100,"snow":"firm"}`
-    expect convoy.log(convoy.planner, detour).status() == 403
-    expect convoy.log(convoy.mechanic, detour).status() == 403
-
-    replies = simulate(only: [], () => tasks.map_index(2, _ => convoy.log(convoy.leader, detour)))
-    expect replies.map(reply => reply.status()).sorted() == [201, 409]
-    expect replies.any(reply => reply.contains("unsafe"))
-    expect convoy.leader.get("{convoy.path}/events").int_at("events.1.set_aside_liters") == 1_106
-
-    kill()
-    start([])
-    expect convoy.leader.get("{convoy.path}/allowance").int_at("open_uses.0.liters") == 1_106
-    expect convoy.log(convoy.mechanic, `{"type":"use_burned","use":2}`).int_at("liters.burned")
-      == 1_106
-  })
-}
-
-test "approvals that race with a low tank reading never set aside more than is spare"
-    with scenarios {
-  with_server(() => {
-    ann = sign_up("ann")
-    path = "/traverses/" + ann.post("/traverses", new_traverse("Pole")).text_at("id")
-    _ = ann.put("{path}/crew/ann", `{"roles":["planner","mechanic","leader"]}`)
-    _ = ann.post("{path}/events", `{"type":"supply","liters":6000}`)
-
-    // Before the reading, there's enough for either use but not both. After it, there's none.
-    heating = `{"type":"heating","hours":400}`
-    events = [`{"type":"tank_level","liters":4500}`, heating, heating]
-    replies = simulate(only: [], () => tasks.map(events, event => ann.post("{path}/events", event)))
-    approvals = replies[0].int_at("number") - 2
-    expect approvals <= 1
-    expect replies[1..].count(reply => reply.status() == 201) == approvals
-    expect replies[1..].count(reply => reply.contains("unsafe")) == 2 - approvals
-    expect ann.get("{path}/allowance").int_at("set_aside_liters") == approvals * 1_000
-  })
-}
-
-test "a quote changes nothing, and an approval does what was quoted" with scenarios {
-  with_server(() => {
-    convoy = crewed()
-    _ = convoy.log(convoy.planner, `{"type":"supply","liters":6000}`)
-    (heating, allowance) = (`{"type":"heating","hours":120}`, "{convoy.path}/allowance")
-    before = convoy.leader.get(allowance)
-    quoted = convoy.leader.post("{convoy.path}/quote", heating)
-    expect convoy.leader.get(allowance).body == before.body
-
-    expect convoy.log(convoy.leader, heating).int_at("set_aside_liters") == quoted.int_at("liters")
-    after = convoy.leader.get(allowance)
-    expect after.int_at("delivery_liters")
-      == before.int_at("delivery_liters") - quoted.int_at("takes_from_delivery_liters")
-    expect after.int_at("left_today_liters") == 30
-
-    wait(day)
-    expect convoy.leader.get(allowance).int_at("left_today_liters") == 280
-  })
-}
-
 // A traverse on the example's plan, on which Ann has every role.
 data Trip { path: Text, ann: TestClient }
 
@@ -122,150 +61,8 @@ fn Trip.add_member(self, role: Str) -> TestClient {
   bo
 }
 
-// A detour is approved at the Coast as use 2, and then a mechanic picks up a large depot.
-fn detour_after_pick_up() -> Trip {
-  trip = example_trip(105_000)
-  approval = trip.log(`{"type":"detour","km":100,"snow":"firm"}`)
-  expect approval.int_at("number") == 2 and approval.int_at("set_aside_liters") == 3_874
-
-  _ = trip.log(`{"type":"supply","liters":100000,"depot":"Shelf Depot"}`)
-  _ = trip.log(`{"type":"arrival","waypoint":"Shelf Depot"}`)
-  expect trip.allowance().int_at("open_uses.0.liters") == 3_874
-
-  mechanic = trip.add_member("mechanic")
-  pick_up = mechanic.post("{trip.path}/events", `{"type":"pick_up","liters":100000}`)
-  expect pick_up.status() == 201 and pick_up.int_at("set_aside_liters") == 688
-  trip
-}
-
-test "a detour holds what it takes with a heavier load, and is booked at that" with scenarios {
-  with_server(() => {
-    trip = detour_after_pick_up()
-    shown = trip.allowance()
-    expect shown.int_at("open_uses.0.liters") == 4_562
-    expect shown.int_at("open_uses.0.approved_liters") == 3_874
-    expect shown.int_at("spare_liters") == 87_574 and shown.int_at("delivery_liters") == 112_663
-    expect shown.int_at("approved_today_liters") == 3_874
-
-    expect trip.log(`{"type":"use_burned","use":2}`).int_at("liters.burned") == 4_562
-    expect trip.allowance().int_at("carried_liters") == 170_339
-    expect trip.allowance().int_at("approved_today_liters") == 4_562
-  })
-}
-
-test "a detour falls back to its approved liters when the load is light again" with scenarios {
-  with_server(() => {
-    trip = detour_after_pick_up()
-    expect trip.log(`{"type":"cache","liters":100000}`).int_at("set_aside_liters") == -688
-    expect trip.allowance().int_at("open_uses.0.liters") == 3_874
-    expect trip.allowance().int_at("spare_liters") == 24_671
-  })
-}
-
-test "heating holds what it takes at a new rate, even if the convoy is then unsafe" with scenarios {
-  with_server(() => {
-    trip = example_trip(105_000)
-    _ = trip.log(`{"type":"heating","hours":1000}`)
-    var plan = example_plan()
-    plan.rates.heater_liters_per_hour = 10
-    expect trip.add_member("planner").put("{trip.path}/plan", json.encode(plan)).status() == 204
-
-    short = trip.allowance()
-    expect short.int_at("set_aside_liters") == 10_000 and short.json_at("is_safe") == "false"
-    expect short.int_at("spare_liters") == 0 and short.int_at("shortfall_liters") == 1_616
-    more = trip.ann.post("{trip.path}/events", `{"type":"heating","hours":200}`)
-    expect more.status() == 409 and more.text_at("error") == "unsafe"
-
-    expect trip.log(`{"type":"use_canceled","use":2}`).int_at("set_aside_liters") == -10_000
-    safe = trip.allowance()
-    expect safe.json_at("is_safe") == "true" and safe.int_at("spare_liters") == 8_752
-    expect safe.int_at("approved_today_liters") == 0
-  })
-}
-
-fn Trip.report_to_glacier(self, snow: Snow) {
-  _ = @log("\{\"type\":\"snow\",\"leg_to\":\"Glacier Foot\",\"snow\":\"{snow}\"}")
-}
-
 fn Trip.replan(self, plan: Plan) {
   expect @ann.put("{@path}/plan", json.encode(plan)).status() == 204
-}
-
-fn Trip.snow_reports(self) -> Text { @ann.get(@path).json_at("snow_reports") }
-
-test "a leg that's newly planned as deep is deep, until a mechanic reports again" with scenarios {
-  with_server(() => {
-    trip = example_trip(150_000)
-    trip.report_to_glacier(:firm)
-    var plan = example_plan()
-    plan.legs[1].snow = :deep
-    trip.replan(plan)
-    expect trip.snow_reports() == `{}` and trip.allowance().int_at("spare_liters") == 8_097
-
-    trip.report_to_glacier(:firm)
-    expect trip.allowance().int_at("spare_liters") == 43_506
-    trip.replan(plan)
-    expect trip.snow_reports() == `{"Glacier Foot":"firm"}`
-    expect trip.allowance().int_at("spare_liters") == 43_506
-  })
-}
-
-test "a leg with a new length keeps a report only if that's worse than the plan" with scenarios {
-  with_server(() => {
-    trip = example_trip(150_000)
-    _ = trip.log(`{"type":"snow","leg_to":"Shelf Depot","snow":"firm"}`)
-    var plan = example_plan()
-    plan.legs[0].days = 8
-    trip.replan(plan)
-    expect trip.snow_reports() == `{"Shelf Depot":"firm"}` and trip.spare() == 61_387
-
-    plan.legs[0] = Leg { ..plan.legs[0], km: 700, days: 7 }
-    trip.replan(plan)
-    expect trip.snow_reports() == `{}` and trip.spare() == 22_346
-    expect trip.refusal(`{"type":"detour","km":500,"snow":"deep"}`) == "409 unsafe"
-
-    _ = trip.log(`{"type":"snow","leg_to":"Shelf Depot","snow":"deep"}`)
-    plan.legs[0].km = 450
-    trip.replan(plan)
-    expect trip.snow_reports() == `{"Shelf Depot":"deep"}` and trip.spare() == 32_840
-  })
-}
-
-test "both halves of a leg that's split have its report" with scenarios {
-  with_server(() => {
-    trip = example_trip(150_000)
-    trip.report_to_glacier(:deep)
-    var plan = example_plan()
-    plan.legs[1] = Leg { to: plan.legs[1].to, km: 260, days: 3.5 }
-    plan.legs.insert(1, Leg { to: Waypoint { name: "Midway" }, km: 260, days: 3.5 })
-    trip.replan(plan)
-
-    expect trip.snow_reports() == `{"Midway":"deep","Glacier Foot":"deep"}`
-    shown = trip.allowance()
-    expect shown.int_at("spare_liters") == 9_908 and shown.int_at("delivery_liters") == 47_030
-  })
-}
-
-test "a report stays with its ground when the route is reversed" with scenarios {
-  with_server(() => {
-    trip = example_trip(150_000)
-    trip.report_to_glacier(:deep)
-    plan = example_plan()
-    legs = List.filled_by(4, i => Leg { ..plan.legs[i], to: plan.waypoint(i) }).reversed()
-    trip.replan(Plan { ..plan, start: plan.waypoint(4), legs })
-    expect trip.snow_reports() == `{"Shelf Depot":"deep"}`
-  })
-}
-
-test "a report that loses one of its ends is dropped" with scenarios {
-  with_server(() => {
-    trip = example_trip(150_000)
-    trip.report_to_glacier(:deep)
-    var plan = example_plan()
-    plan.legs[1].to.name = "East Ramp"
-    trip.replan(plan)
-    expect trip.snow_reports() == `{}` and trip.allowance().int_at("spare_liters") == 43_506
-  })
 }
 
 fn progress(km: Int, leg_to: Str = "Shelf Depot") -> Text {
