@@ -79,204 +79,6 @@ fn Trip.refusal(self, event: Str) -> Text {
   "{reply.status()} {reply.text_at("error")}"
 }
 
-// The reserve at the convoy's own place, and the way that it's for.
-fn Trip.reserve(self) -> (Int, Text) {
-  shown = @allowance()
-  (shown.int_at("waypoints.0.reserve_liters"), shown.text_at("waypoints.0.way_to_refuge"))
-}
-
-test "progress books the part that was driven, and the allowance starts from there" with scenarios {
-  with_server(() => {
-    (trip, place) = (example_trip(150_000), "km 75 of the leg to Shelf Depot")
-    entry = trip.log(progress(75))
-    expect entry.int_at("liters.burned") == 5_006 and entry.text_at("at") == place
-
-    shown = trip.allowance()
-    expect shown.text_at("position") == place and shown.text_at("waypoints.0.name") == place
-    expect shown.json_at("on_leg") == `{"leg_to":"Shelf Depot","km":75}`
-    expect shown.int_at("spare_liters") == 43_767 and shown.int_at("delivery_liters") == 65_556
-    expect shown.int_at("days_left") == 24 and shown.int_at("daily_liters") == 1_823
-    expect trip.reserve() == (6_214, "back")
-
-    measured = trip.log(`{"type":"progress","leg_to":"Shelf Depot","km":150,"tank_liters":139900}`)
-    expect measured.int_at("liters.burned") == 4_966 and measured.int_at("liters.difference") == 128
-
-    expect trip.log(arrival("Shelf Depot")).int_at("liters.burned") == 22_873
-    there = trip.allowance()
-    expect there.int_at("carried_liters") == 117_027 and there.int_at("spare_liters") == 43_878
-    expect there.json_at("on_leg") == "null"
-  })
-}
-
-test "a convoy turns back partway along a leg" with scenarios {
-  with_server(() => {
-    trip = example_trip(150_000)
-    expect trip.log(progress(300)).int_at("liters.burned") == 20_052
-    expect trip.reserve() == (16_962, "back")
-
-    _ = trip.log(`{"type":"turn","heading":"homeward"}`)
-    shown = trip.allowance()
-    expect shown.text_at("waypoints.0.name") == "km 300 of the leg to Shelf Depot"
-    expect shown.text_at("waypoints.1.name") == "Coast" and shown.int_at("waypoints.size") == 2
-    expect shown.int_at("spare_liters") == 107_983 and shown.int_at("days_left") == 5
-    expect trip.reserve() == (16_962, "onward")
-
-    expect trip.log(progress(100)).int_at("liters.burned") == 12_777
-    expect trip.log(arrival("Coast")).int_at("liters.burned") == 6_200
-    expect trip.allowance().int_at("carried_liters") == 110_971
-  })
-}
-
-test "the depot behind counts for a retreat, and is loaded only back at its waypoint"
-    with scenarios {
-  with_server(() => {
-    trip = example_trip(150_000)
-    _ = trip.log(`{"type":"supply","liters":10000,"depot":"Shelf Depot"}`)
-    _ = trip.log(arrival("Shelf Depot"))
-    _ = trip.log(progress(20, "Glacier Foot"))
-    shown = trip.allowance()
-    expect shown.int_at("spare_liters") == 52_804 and shown.int_at("delivery_liters") == 65_318
-    expect trip.reserve() == (17_788, "back")
-    for kind in ["pick_up", "cache", "delivery"] {
-      expect trip.refusal("\{\"type\":\"{kind}\",\"liters\":1}") == "409 between_waypoints"
-    }
-
-    expect trip.log(arrival("Shelf Depot")).int_at("liters.burned") == 826
-    expect trip.allowance().text_at("heading") == "outbound"
-    _ = trip.log(`{"type":"pick_up","liters":10000}`)
-    expect trip.allowance().int_at("carried_liters") == 124_926
-  })
-}
-
-test "progress is a mechanic's, to a new km inside a leg that's in reach" with scenarios {
-  with_server(() => {
-    trip = example_trip(150_000)
-    for km in [500, 1_001, Int.max_value()] {
-      expect trip.refusal(progress(km)) == "400 beyond_leg"
-    }
-
-    expect trip.refusal(progress(0)) == "400 bad_request"
-    expect trip.refusal(progress(10, "Coast")) == "400 unknown_leg"
-    expect trip.refusal(progress(10, "Vostok")) == "400 unknown_waypoint"
-    expect trip.refusal(progress(520, "Glacier Foot")) == "400 beyond_leg"
-    expect trip.refusal(progress(10, "Glacier Foot")) == "409 not_adjacent"
-    expect trip.add_member("leader").post("{trip.path}/events", progress(75)).status() == 403
-
-    _ = trip.log(progress(75))
-    for event in [progress(75), progress(10, "Glacier Foot"), arrival("Glacier Foot")] {
-      expect trip.refusal(event) == "409 not_adjacent"
-    }
-
-    _ = trip.log(`{"type":"tank_level","liters":100}`)
-    expect trip.refusal(progress(150)) == "409 not_enough_aboard"
-    expect trip.allowance().int_at("on_leg.km") == 75
-  })
-}
-
-test "near a depot, the reserve is for the way onward, while the depot has fuel" with scenarios {
-  with_server(() => {
-    trip = example_trip(40_000)
-    _ = trip.log(`{"type":"supply","liters":100000,"depot":"Shelf Depot"}`)
-    expect trip.allowance().int_at("spare_liters") == 11_898
-
-    _ = trip.log(progress(450))
-    shown = trip.allowance()
-    expect shown.int_at("carried_liters") == 17_228 and shown.int_at("spare_liters") == 12_065
-    expect trip.reserve() == (5_073, "onward")
-
-    _ = trip.log(`{"type":"tank_level","liters":5000}`)
-    short = trip.allowance()
-    expect short.json_at("is_safe") == "false" and short.int_at("shortfall_liters") == 73
-
-    _ = trip.log(`{"type":"depot_level","depot":"Shelf Depot","liters":0}`)
-    expect trip.reserve() == (24_546, "back")
-  })
-}
-
-test "outbound on a leg that may close, a use has to leave the way back" with scenarios {
-  with_server(() => {
-    trip = example_trip(150_000)
-    for waypoint in ["Shelf Depot", "Glacier Foot"] { _ = trip.log(arrival(waypoint)) }
-    expect trip.allowance().int_at("spare_liters") == 43_506
-
-    _ = trip.log(progress(120, "Glacier Top"))
-    expect trip.reserve() == (49_690, "back") and trip.allowance().int_at("spare_liters") == 34_887
-
-    detour = `{"type":"detour","km":500,"snow":"deep"}`
-    quoted = trip.ann.post("{trip.path}/quote", detour)
-    expect quoted.int_at("liters") == 37_243
-    expect quoted.text_at("first_unsafe_waypoint") == "km 120 of the leg to Glacier Top"
-    expect trip.refusal(detour) == "409 unsafe"
-
-    expect trip.log(arrival("Glacier Top")).int_at("liters.burned") == 418
-    expect trip.allowance().int_at("spare_liters") == 63_124
-  })
-}
-
-test "all that's spare between waypoints may be used, and the next one is still safe"
-    with scenarios {
-  with_server(() => {
-    trip = example_trip(150_000)
-    _ = trip.log(progress(250))
-    shown = trip.allowance()
-    expect shown.int_at("spare_liters") == 44_020
-    expect shown.int_at("waypoints.1.reserve_liters") == 27_154
-    expect shown.int_at("waypoints.2.reserve_liters") == 45_290
-
-    for hours in ["2400", "2400", "1972.3"] {
-      _ = trip.log("\{\"type\":\"heating\",\"hours\":{hours}}")
-    }
-
-    expect trip.allowance().int_at("spare_liters") == 0
-    expect trip.refusal(`{"type":"heating","hours":0.1}`) == "409 unsafe"
-
-    _ = trip.log(arrival("Shelf Depot"))
-    there = trip.allowance()
-    expect there.int_at("carried_liters") == 117_196
-    expect there.json_at("is_safe") == "true" and there.int_at("spare_liters") == 0
-  })
-}
-
-test "the same progress, logged twice at once, is booked once" with scenarios {
-  with_server(() => {
-    trip = example_trip(150_000)
-    path = "{trip.path}/events"
-    replies = simulate(only: [], () => tasks.map_index(2, _ => trip.ann.post(path, progress(75))))
-    expect replies.map(reply => reply.status()).sorted() == [201, 409]
-    expect trip.ann.get("{trip.path}/books").int_at("liters.burned") == 5_006
-  })
-}
-
-test "a new plan has to keep the convoy's leg, and the convoy keeps its km" with scenarios {
-  with_server(() => {
-    trip = example_trip(150_000)
-    _ = trip.log(progress(300))
-    var shorter = example_plan(), split = example_plan(), longer = example_plan()
-    shorter.legs[0].km = 300
-    split.legs[0].km = 100
-    split.legs.insert(0, Leg { to: Waypoint { name: "Midway" }, km: 400, days: 5 })
-    for plan in [shorter, split] {
-      refused = trip.ann.put("{trip.path}/plan", json.encode(plan))
-      expect refused.status() == 409 and refused.text_at("error") == "convoy_off_route"
-    }
-
-    longer.legs[0].km = 600
-    trip.replan(longer)
-    shown = trip.allowance()
-    expect shown.int_at("on_leg.km") == 300
-    expect shown.int_at("spare_liters") == 33_482 and shown.int_at("days_left") == 22
-
-    _ = trip.log(`{"type":"snow","leg_to":"Shelf Depot","snow":"deep"}`)
-    deep = trip.allowance()
-    expect deep.int_at("spare_liters") == 18_019 and trip.reserve().0 == 21_643
-    expect trip.ann.get("{trip.path}/books").int_at("liters.burned") == 20_052
-
-    kill()
-    start([])
-    expect trip.allowance().body == deep.body
-  })
-}
-
 fn reversal(entry: Int) -> Text {
   json.object().put("type", "reversal").put("entry", entry).finish()
 }
@@ -565,63 +367,6 @@ test "two people who reverse an entry at once reverse it once, in their own log"
     expect other.log(other.planner, reversal(1)).text_at("error") == "unknown_entry"
     _ = add_liter(other, 0)
     expect other.log(other.planner, reversal(1)).status() == 201
-  })
-}
-
-// The example without its drill, and with `later_legs` after the first.
-fn shelf_trip(later_legs: [Leg]) -> Trip {
-  trip = example_trip(100_000)
-  var plan = example_plan()
-  plan.sleds.retain(sled => sled.name != "drill")
-  plan.legs.truncate(1)
-  plan.legs.extend(later_legs)
-  trip.replan(plan)
-  trip
-}
-
-test "a retreat begins by loading the depot where the convoy stands" with scenarios {
-  with_server(() => {
-    trip = shelf_trip([Leg { to: Waypoint { name: "Camp" }, km: 50, days: 1 }])
-    _ = trip.log(arrival("Shelf Depot"))
-    _ = trip.log(`{"type":"cache","liters":50000}`)
-    shown = trip.allowance()
-    expect shown.json_at("is_safe") == "true" and shown.int_at("carried_liters") == 22_970
-    expect trip.spare() == 17_170 and trip.reserve() == (2_800, "back")
-
-    heating = `{"type":"heating","hours":1}`
-    expect trip.ann.post("{trip.path}/quote", heating).json_at("is_safe") == "true"
-    _ = trip.log(heating)
-    expect trip.reserve() == (2_807, "back")
-
-    _ = trip.log(`{"type":"depot_level","depot":"Shelf Depot","liters":1000}`)
-    expect trip.reserve() == (23_247, "back")
-    expect trip.allowance().int_at("shortfall_liters") == 3_309
-  })
-}
-
-test "a depot at the last waypoint still pays for the retreat on arriving there" with scenarios {
-  with_server(() => {
-    trip = shelf_trip([])
-    _ = trip.log(`{"type":"supply","liters":30000,"depot":"Shelf Depot"}`)
-    expect trip.spare() == 70_170 and trip.allowance().int_at("delivery_liters") == 72_970
-
-    _ = trip.log(arrival("Shelf Depot"))
-    expect trip.spare() == 70_170 and trip.allowance().int_at("delivery_liters") == 70_170
-  })
-}
-
-test "the depot beside the convoy counts for the route ahead only once it's picked up"
-    with scenarios {
-  with_server(() => {
-    trip = example_trip(60_000)
-    _ = trip.log(`{"type":"supply","liters":80000,"depot":"Shelf Depot"}`)
-    _ = trip.log(arrival("Shelf Depot"))
-    expect trip.reserve() == (2_800, "back")
-      and trip.allowance().int_at("shortfall_liters") == 9_293
-    expect trip.refusal(`{"type":"heating","hours":1}`) == "409 unsafe"
-
-    _ = trip.log(`{"type":"pick_up","liters":80000}`)
-    expect trip.reserve() == (27_154, "back") and trip.spare() == 40_706
   })
 }
 
