@@ -1,12 +1,21 @@
-// Creating a traverse, and choosing its crew.
+// Logging in and out, creating and listing traverses, and choosing a crew.
 import json
 import server/scenarios { anonymous, as_user }
 import ../event_json { arrival, tank_level, turn }
 import ../main { with_server }
 import ../samples { plan_json }
-import ./trip { Trip, create, crewed, post_traverse, refusal, set_out, sign_up }
+import ./trip { Trip, create, crewed, log_in, post_traverse, refusal, set_out, sign_up }
 
 with scenarios
+
+test "logging out ends just the token that it's sent with" {
+  with_server(() => {
+    (first, second) = (sign_up("ann"), log_in("ann"))
+    expect first.post("/logout", "").status() == 204
+    expect first.get("/traverses").status() == 401
+    expect second.get("/traverses").status() == 200
+  })
+}
 
 test "a member creates a traverse from a sound plan" {
   with_server(() => {
@@ -17,6 +26,21 @@ test "a member creates a traverse from a sound plan" {
 
     no_refuge = plan_json.replace("true", "false")
     expect post_traverse(ann, "Pole", no_refuge).text_at("error") == "no_refuge"
+  })
+}
+
+test "a member's traverses are listed in pages of 1 to 200" {
+  with_server(() => {
+    ann = sign_up("ann")
+    ids = ["Pole", "Dome", "Ridge"].map(name => post_traverse(ann, name).text_at("id"))
+    first = ann.get("/traverses?limit=2")
+    rest = ann.get("/traverses?limit=2&from={first.text_at("next")}")
+    expect first.int_at("traverses.size") == 2 and rest.int_at("traverses.size") == 1
+    expect ids.all(id => first.json_at("traverses").contains(id) != rest.contains(id))
+    expect rest.json_at("next") == "null"
+
+    expect ann.get("/traverses?limit=200").status() == 200
+    for limit in [0, 201] { expect ann.get("/traverses?limit={limit}").status() == 400 }
   })
 }
 

@@ -1,6 +1,6 @@
 // When the depot beside the convoy counts.
 import server/scenarios
-import ../event_json { arrival, cache, depot_level, heating, pick_up, supply }
+import ../event_json { arrival, cache, depot_level, heating, pick_up, supply, turn }
 import ../main { with_server }
 import ../plan { Leg, Waypoint }
 import ../samples { example_plan }
@@ -60,5 +60,22 @@ test "the depot beside the convoy counts for the route ahead only once it's pick
 
     _ = trip.log(pick_up(80_000))
     expect trip.reserve() == (27_154, "back") and trip.spare() == 40_706
+  })
+}
+
+test "after a turn, the way home counts the depot beside the convoy only once it's picked up" {
+  with_server(() => {
+    trip = shelf_trip([])
+    _ = trip.log(arrival("Shelf Depot"))
+    _ = trip.log(cache(60_000))
+    expect trip.spare() == 10_170
+
+    _ = trip.log(turn("homeward"))
+    shown = trip.allowance()
+    expect shown.int_at("needed_liters") == 24_239 and shown.int_at("shortfall_liters") == 11_269
+    expect refusal(trip.send(heating(1))) == "409 unsafe"
+
+    _ = trip.log(pick_up(60_000))
+    expect trip.spare() == 45_134
   })
 }

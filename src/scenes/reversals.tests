@@ -193,6 +193,25 @@ test "a depot that has left the route has no fuel for a reversal" {
   })
 }
 
+test "a depot that has left the route and come back gives up a supply from what it holds now" {
+  with_server(() => {
+    trip = set_out(150_000)
+    _ = trip.log(supply(3_000, depot: "Shelf Depot"))
+    _ = trip.log(arrival("Shelf Depot"))
+    _ = trip.log(pick_up(3_000))
+    _ = trip.log(arrival("Glacier Foot"))
+    var renamed = example_plan()
+    renamed.legs[0].to.name = "Ridge"
+    trip.replan(renamed)
+    trip.replan(example_plan())
+    expect refusal(trip.send(reversal(2))) == "409 not_enough_in_depot"
+
+    _ = trip.log(supply(5_000, depot: "Shelf Depot"))
+    _ = trip.log(reversal(2))
+    expect trip.books().cached == 2_000 and trip.spare() == 47_860
+  })
+}
+
 // ## Once the fuel has been measured
 
 test "fuel that a tank level has found isn't put back again by a reversal" {

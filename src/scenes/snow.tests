@@ -82,3 +82,23 @@ test "a report that loses one of its ends is dropped" {
     expect trip.snow_reports() == `{}` and trip.spare() == 43_506
   })
 }
+
+test "a report outlasts a change to may_close, and the old plan doesn't bring a dropped one back" {
+  with_server(() => {
+    trip = set_out(150_000)
+    _ = trip.log(snow("Shelf Depot", "firm"))
+    expect trip.spare() == 61_666
+
+    var closing = example_plan(), longer = example_plan()
+    closing.legs[0].may_close = true
+    trip.replan(closing)
+    expect trip.snow_reports() == `{"Shelf Depot":"firm"}` and trip.spare() == 61_666
+
+    longer.legs[0].km = 501
+    trip.replan(longer)
+    expect trip.snow_reports() == `{}` and trip.spare() == 43_399
+
+    trip.replan(example_plan())
+    expect trip.snow_reports() == `{}` and trip.spare() == 43_506
+  })
+}
