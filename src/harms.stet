@@ -85,23 +85,23 @@ proof fn refuge_outlasts_loss(
 
   sled_kg = course.points[at].sled_kg
   if partway_at(course, at) is some(partway) {
-    is_back = can_turn_back(course, partway, fuel, floor)
+    is_back = can_go_back_from_partway(course, partway, fuel, floor)
     (drive, end) = if is_back { (partway.behind, at) } else { (partway.ahead, at + 1) }
     point = course.points[end]
     a_loss_never_grows(course.rates, drive, sled_kg, fuel, less)
     next = loaded(course, fuel_after(course.rates, drive, sled_kg, fuel), point.depot)
     less_next = loaded(course, fuel_after(course.rates, drive, sled_kg, less), point.depot)
-    retreat_outlasts_loss(course, end, point.sled_kg, next, floor, less_next, lower)
-    way_on_outlasts_loss(course, end, next, floor, less_next, lower)
+    way_back_outlasts_loss(course, end, point.sled_kg, next, floor, less_next, lower)
+    way_onward_outlasts_loss(course, end, next, floor, less_next, lower)
   } else {
     depot = depot_beside(course, at)
     (next, less_next) = (loaded(course, fuel, depot), loaded(course, less, depot))
-    retreat_outlasts_loss(course, at, sled_kg, next, floor, less_next, lower)
-    way_on_outlasts_loss(course, at, fuel, floor, less, lower)
+    way_back_outlasts_loss(course, at, sled_kg, next, floor, less_next, lower)
+    way_onward_outlasts_loss(course, at, fuel, floor, less, lower)
   }
 }
 
-proof fn retreat_outlasts_loss(
+proof fn way_back_outlasts_loss(
   course: Course,
   at: Size,
   sled_kg: Kg,
@@ -111,8 +111,8 @@ proof fn retreat_outlasts_loss(
   lower: Int,
 ) {
   require at < course.points.size and lower >= 0 and 0 <= fuel - less <= floor - lower
-  claim if can_retreat(course, at, sled_kg, fuel, floor) {
-    can_retreat(course, at, sled_kg, less, lower)
+  claim if can_go_back_once_loaded(course, at, sled_kg, fuel, floor) {
+    can_go_back_once_loaded(course, at, sled_kg, less, lower)
   }
 
   if at > 0 and fuel >= floor {
@@ -122,7 +122,7 @@ proof fn retreat_outlasts_loss(
     left = fuel_after(course.rates, drive, sled_kg, fuel)
     less_left = fuel_after(course.rates, drive, sled_kg, less)
     if left >= 0 {
-      retreat_outlasts_loss(
+      way_back_outlasts_loss(
         course,
         at - 1,
         sled_kg,
@@ -135,7 +135,7 @@ proof fn retreat_outlasts_loss(
   }
 }
 
-proof fn way_on_outlasts_loss(
+proof fn way_onward_outlasts_loss(
   course: Course,
   at: Size,
   fuel: Int,
@@ -144,7 +144,10 @@ proof fn way_on_outlasts_loss(
   lower: Int,
 ) {
   require at < course.points.size and lower >= 0 and 0 <= fuel - less <= floor - lower
-  claim if can_press_on(course, at, fuel, floor) { can_press_on(course, at, less, lower) }
+  claim if can_go_onward_from_point(course, at, fuel, floor) {
+    can_go_onward_from_point(course, at, less, lower)
+  }
+
   decreases course.points.size - at
 
   if at < course.stretches.size and fuel >= floor {
@@ -154,7 +157,7 @@ proof fn way_on_outlasts_loss(
     left = fuel_after(course.rates, drive, sled_kg, fuel)
     less_left = fuel_after(course.rates, drive, sled_kg, less)
     if left >= 0 {
-      way_on_outlasts_loss(
+      way_onward_outlasts_loss(
         course,
         at + 1,
         loaded(course, left, depot),
@@ -238,8 +241,8 @@ spec fn is_real_way_back(course: Course, at: Int, sled_kg: Int, fuel: Int) -> Bo
   }
 }
 
-proof fn a_retreat_is_real(course: Course, at: Size, sled_kg: Kg, fuel: Int, floor: Int) {
-  require can_retreat(course, at, sled_kg, fuel, floor) and floor >= course.storm
+proof fn a_way_back_is_real(course: Course, at: Size, sled_kg: Kg, fuel: Int, floor: Int) {
+  require can_go_back_once_loaded(course, at, sled_kg, fuel, floor) and floor >= course.storm
   claim is_real_way_back(course, at, sled_kg, fuel)
 
   if not course.points[at].is_refuge {
@@ -247,19 +250,19 @@ proof fn a_retreat_is_real(course: Course, at: Size, sled_kg: Kg, fuel: Int, flo
     depot = if at - 1 <= course.here { course.points[at - 1].depot } else { 0 }
     left = fuel_after(course.rates, drive, sled_kg, fuel)
     a_loss_never_grows(course.rates, drive, sled_kg, fuel, course.storm)
-    a_retreat_is_real(course, at - 1, sled_kg, loaded(course, left, depot), floor)
+    a_way_back_is_real(course, at - 1, sled_kg, loaded(course, left, depot), floor)
   }
 }
 
-spec fn is_on_way_on(course: Course, from: Int, to: Int) -> Bool {
+spec fn is_on_way_onward(course: Course, from: Int, to: Int) -> Bool {
   from <= to < course.points.size and every i in from..to { not course.points[i].is_refuge }
 }
 
 // The same, for a refuge ahead.
-spec fn is_real_way_on(course: Course, at: Int, fuel: Int) -> Bool {
+spec fn is_real_way_onward(course: Course, at: Int, fuel: Int) -> Bool {
   (any i in at..course.points.size { course.points[i].is_refuge })
     and every to in at..course.points.size {
-      if is_on_way_on(course, at, to) {
+      if is_on_way_onward(course, at, to) {
         (to == at or not course.stretches[to - 1].may_close_onward)
           and fuel + stock_between(course, at, to) >= burn_onward(course, at, to) + course.storm
       }
@@ -271,17 +274,17 @@ spec fn is_whole_from(course: Course, at: Int) -> Bool {
   course.partway is none or at > course.here
 }
 
-proof fn a_way_on_is_real(course: Course, at: Size, fuel: Int, floor: Int) {
-  require can_press_on(course, at, fuel, floor) and floor >= course.storm
+proof fn a_way_onward_is_real(course: Course, at: Size, fuel: Int, floor: Int) {
+  require can_go_onward_from_point(course, at, fuel, floor) and floor >= course.storm
   require is_whole_from(course, at)
-  claim is_real_way_on(course, at, fuel)
+  claim is_real_way_onward(course, at, fuel)
   decreases course.points.size - at
 
   if not course.points[at].is_refuge {
     (drive, sled_kg) = (course.stretches[at].drive, course.points[at].sled_kg)
     left = fuel_after(course.rates, drive, sled_kg, fuel)
     a_loss_never_grows(course.rates, drive, sled_kg, fuel, course.storm)
-    a_way_on_is_real(course, at + 1, loaded(course, left, course.points[at + 1].depot), floor)
+    a_way_onward_is_real(course, at + 1, loaded(course, left, course.points[at + 1].depot), floor)
   }
 }
 
@@ -297,16 +300,16 @@ pub proof fn the_reserve_pays_for_its_way(course: Course, at: Size, floor: Size)
       :stay => point.is_refuge
       :back =>
         is_real_way_back(course, at, point.sled_kg, min(reserve.liters + beside, course.capacity))
-      :onward => is_real_way_on(course, at, reserve.liters)
+      :onward => is_real_way_onward(course, at, reserve.liters)
     }
   }
 
   if course.reserve_at(at, floor) is some(reserve) {
     if reserve.way == :back {
-      a_retreat_is_real(course, at, point.sled_kg, loaded(course, reserve.liters, beside), floor)
+      a_way_back_is_real(course, at, point.sled_kg, loaded(course, reserve.liters, beside), floor)
     }
 
-    if reserve.way == :onward { a_way_on_is_real(course, at, reserve.liters, floor) }
+    if reserve.way == :onward { a_way_onward_is_real(course, at, reserve.liters, floor) }
   }
 }
 
@@ -328,7 +331,7 @@ spec fn is_real_way_from(course: Course, partway: Partway, way: Way, fuel: Int) 
       not stretch.may_close_onward
         and left >= course.storm
         and (is_real_way_back(course, at + 1, ahead.sled_kg, left + ahead.depot)
-          or is_real_way_on(course, at + 1, left + ahead.depot))
+          or is_real_way_onward(course, at + 1, left + ahead.depot))
     }
   }
 }
@@ -346,15 +349,15 @@ pub proof fn the_reserve_pays_from_partway(course: Course, partway: Partway, flo
     point = course.points[end]
     a_loss_never_grows(course.rates, drive, sled_kg, reserve.liters, course.storm)
     next = loaded(course, fuel_after(course.rates, drive, sled_kg, reserve.liters), point.depot)
-    if can_retreat(course, end, point.sled_kg, next, floor) {
-      a_retreat_is_real(course, end, point.sled_kg, next, floor)
+    if can_go_back_once_loaded(course, end, point.sled_kg, next, floor) {
+      a_way_back_is_real(course, end, point.sled_kg, next, floor)
     } else {
-      a_way_on_is_real(course, end, next, floor)
+      a_way_onward_is_real(course, end, next, floor)
     }
   }
 }
 
-spec fn has_open_way_on(course: Course, at: Int) -> Bool {
+spec fn has_open_way_onward(course: Course, at: Int) -> Bool {
   any refuge in at..course.points.size {
     course.points[refuge].is_refuge
       and every i in at..refuge { not course.stretches[i].may_close_onward }
@@ -366,7 +369,7 @@ spec fn has_open_way_on(course: Course, at: Int) -> Bool {
 pub proof fn no_depot_counts_twice(course: Course, turn: Size, to: Size, fuel: Int) {
   require course.here <= turn < course.points.size and is_whole_from(course, turn)
   require is_safe_from(course, course.here, fuel, course.storm)
-  require not has_open_way_on(course, turn) and is_on_way_back(course, turn, to)
+  require not has_open_way_onward(course, turn) and is_on_way_back(course, turn, to)
   claim fuel + stock_between(course, min(to, course.here), turn + 1)
     >= burn_onward(course, course.here, turn)
       + burn_back(course, turn, to, course.points[turn].sled_kg)
@@ -377,7 +380,7 @@ pub proof fn no_depot_counts_twice(course: Course, turn: Size, to: Size, fuel: I
 
 proof fn out_and_back(course: Course, at: Size, turn: Size, to: Size, fuel: Int) {
   require at <= turn < course.points.size and is_safe_from(course, at, fuel, course.storm)
-  require not has_open_way_on(course, turn) and is_on_way_back(course, turn, to)
+  require not has_open_way_onward(course, turn) and is_on_way_back(course, turn, to)
   require is_whole_from(course, turn)
   claim fuel
       + stock_between(course, at, turn + 1)
@@ -390,9 +393,9 @@ proof fn out_and_back(course: Course, at: Size, turn: Size, to: Size, fuel: Int)
 
   sled_kg = course.points[at].sled_kg
   if at == turn {
-    pressing_on_needs_an_open_way(course, at, fuel)
+    going_onward_needs_an_open_way(course, at, fuel)
     aboard = loaded(course, fuel, depot_beside(course, at))
-    a_retreat_is_real(course, at, sled_kg, aboard, course.storm)
+    a_way_back_is_real(course, at, sled_kg, aboard, course.storm)
   } else {
     drive = rest_of(course, at)
     left = fuel_after(course.rates, drive, sled_kg, fuel)
@@ -401,13 +404,20 @@ proof fn out_and_back(course: Course, at: Size, turn: Size, to: Size, fuel: Int)
   }
 }
 
-proof fn pressing_on_needs_an_open_way(course: Course, at: Size, fuel: Int) {
-  claim if can_press_on(course, at, fuel, course.storm) { has_open_way_on(course, at) }
+proof fn going_onward_needs_an_open_way(course: Course, at: Size, fuel: Int) {
+  claim if can_go_onward_from_point(course, at, fuel, course.storm) {
+    has_open_way_onward(course, at)
+  }
+
   decreases course.points.size - at
 
   if at < course.stretches.size {
     left = fuel_after(course.rates, course.stretches[at].drive, course.points[at].sled_kg, fuel)
-    pressing_on_needs_an_open_way(course, at + 1, loaded(course, left, course.points[at + 1].depot))
+    going_onward_needs_an_open_way(
+      course,
+      at + 1,
+      loaded(course, left, course.points[at + 1].depot),
+    )
   }
 }
 
@@ -446,7 +456,8 @@ proof fn same_retreat_behind(before: Course, after: Course, liters: Int, at: Siz
 
   spec sled_kg = before.points[before.here].sled_kg
   claim every fuel: Int {
-    can_retreat(before, at, sled_kg, fuel, floor) == can_retreat(after, at, sled_kg, fuel, floor)
+    can_go_back_once_loaded(before, at, sled_kg, fuel, floor)
+      == can_go_back_once_loaded(after, at, sled_kg, fuel, floor)
   }
 
   if at > 0 { same_retreat_behind(before, after, liters, at - 1, floor) }

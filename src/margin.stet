@@ -11,12 +11,12 @@ fn Course.left_after(self, drive: Drive, sled_kg: Kg, fuel: Liters) -> Liters? {
   Liters.of(fuel - burn(@rates, drive, sled_kg, fuel))
 }
 
-fn Course.lowest_on_retreat(self, at: Size, sled_kg: Kg, fuel: Liters) -> Liters? {
+fn Course.lowest_back_once_loaded(self, at: Size, sled_kg: Kg, fuel: Liters) -> Liters? {
   require at < @points.size
   claim terminates
   claim every floor: Int {
     if floor >= 0 {
-      is_under(floor, result) == can_retreat(self, at, sled_kg, fuel, floor)
+      is_under(floor, result) == can_go_back_once_loaded(self, at, sled_kg, fuel, floor)
     }
   }
 
@@ -27,15 +27,15 @@ fn Course.lowest_on_retreat(self, at: Size, sled_kg: Kg, fuel: Liters) -> Liters
   depot = if at - 1 <= @here { @points[at - 1].depot } else { 0 }
 
   // allow(deep-input): it goes one level down for each leg, and a plan has at most 500.
-  min(left, try @lowest_on_retreat(at - 1, sled_kg, min(left + depot, @capacity)))
+  min(left, try @lowest_back_once_loaded(at - 1, sled_kg, min(left + depot, @capacity)))
 }
 
-fn Course.lowest_on_way_on(self, at: Size, fuel: Liters) -> Liters? {
+fn Course.lowest_onward_from_point(self, at: Size, fuel: Liters) -> Liters? {
   require at < @points.size
   claim terminates
   claim every floor: Int {
     if floor >= 0 {
-      is_under(floor, result) == can_press_on(self, at, fuel, floor)
+      is_under(floor, result) == can_go_onward_from_point(self, at, fuel, floor)
     }
   }
 
@@ -45,7 +45,7 @@ fn Course.lowest_on_way_on(self, at: Size, fuel: Liters) -> Liters? {
   left = try @left_after(@stretches[at].drive, @points[at].sled_kg, fuel)
 
   // allow(deep-input): it goes one level down for each leg, and a plan has at most 500.
-  min(left, try @lowest_on_way_on(at + 1, min(left + @points[at + 1].depot, @capacity)))
+  min(left, try @lowest_onward_from_point(at + 1, min(left + @points[at + 1].depot, @capacity)))
 }
 
 fn higher(back: Liters?, onward: Liters?) -> Liters? {
@@ -53,44 +53,47 @@ fn higher(back: Liters?, onward: Liters?) -> Liters? {
   max(level, onward else level)
 }
 
-fn Course.lowest_on_going_back(self, at: Size, fuel: Liters) -> Liters? {
+fn Course.lowest_back_from_point(self, at: Size, fuel: Liters) -> Liters? {
   require at < @points.size
   claim every floor: Int {
     if floor >= 0 {
-      is_under(floor, result) == can_go_back(self, at, fuel, floor)
+      is_under(floor, result) == can_go_back_from_point(self, at, fuel, floor)
     }
   }
 
   depot = if at == @here { @points[at].depot } else { 0 }
-  min(fuel, try @lowest_on_retreat(at, @points[at].sled_kg, min(fuel + depot, @capacity)))
+  min(fuel, try @lowest_back_once_loaded(at, @points[at].sled_kg, min(fuel + depot, @capacity)))
 }
 
-fn Course.lowest_either_way(self, at: Size, fuel: Liters) -> Liters? {
-  higher(@lowest_on_going_back(at, fuel), @lowest_on_way_on(at, fuel))
+fn Course.lowest_either_way_from_point(self, at: Size, fuel: Liters) -> Liters? {
+  higher(@lowest_back_from_point(at, fuel), @lowest_onward_from_point(at, fuel))
 }
 
-fn Course.lowest_on_turning_back(self, partway: Partway, fuel: Liters) -> Liters? {
+fn Course.lowest_back_from_partway(self, partway: Partway, fuel: Liters) -> Liters? {
   if @stretches[@here].may_close_back { return none }
 
   point = @points[@here]
   left = try @left_after(partway.behind, point.sled_kg, fuel)
-  min(left, try @lowest_on_retreat(@here, point.sled_kg, min(left + point.depot, @capacity)))
+  min(left, try @lowest_back_once_loaded(@here, point.sled_kg, min(left + point.depot, @capacity)))
 }
 
-fn Course.lowest_on_finishing_stretch(self, partway: Partway, fuel: Liters) -> Liters? {
+fn Course.lowest_onward_from_partway(self, partway: Partway, fuel: Liters) -> Liters? {
   if @stretches[@here].may_close_onward { return none }
 
   left = try @left_after(partway.ahead, @points[@here].sled_kg, fuel)
-  min(left, try @lowest_either_way(@here + 1, min(left + @points[@here + 1].depot, @capacity)))
+  min(
+    left,
+    try @lowest_either_way_from_point(@here + 1, min(left + @points[@here + 1].depot, @capacity)),
+  )
 }
 
 fn Course.lowest_to_refuge(self, at: Size, fuel: Liters) -> Liters? {
   require at < @points.size
 
   if at == @here and @partway is some(partway) {
-    higher(@lowest_on_turning_back(partway, fuel), @lowest_on_finishing_stretch(partway, fuel))
+    higher(@lowest_back_from_partway(partway, fuel), @lowest_onward_from_partway(partway, fuel))
   } else {
-    @lowest_either_way(at, fuel)
+    @lowest_either_way_from_point(at, fuel)
   }
 }
 

@@ -5,6 +5,14 @@
 //
 // A `floor` is fuel that has to stay aboard all the way: the storm reserve, and any that's set
 // aside for uses. It's hauled and takes up room like the rest, but no drive may burn it.
+//
+// Each way to a refuge is named for its direction and where it starts:
+// - `back_from_point` and `onward_from_point` start at a waypoint.
+// - `back_from_partway` and `onward_from_partway` start between two.
+// - `back_once_loaded` is the rest of either way back, once the first depot on it has been loaded.
+//
+// Each has three functions. `can_go_…` is the rule, `need_…` is the least fuel that meets it, and
+// margin.stet's `lowest_…` is the highest floor that some fuel meets it with.
 part harms, margin, splitting
 
 import ./burn { Drive, Kg, burn, exact_burn, fuel_after, fuel_to_arrive_with }
@@ -54,19 +62,27 @@ pub spec fn loaded(course: Course, on_arrival: Int, depot: Int) -> Int {
 }
 
 // Whether `fuel` takes the convoy back from point `at` to a refuge, with `floor` aboard throughout.
-// The depots between here and `at` were loaded on the way out, so they don't count again.
-spec fn can_retreat(course: Course, at: Int, sled_kg: Int, fuel: Int, floor: Int) -> Bool {
+// The depot at `at` is in `fuel` already. Those between here and `at` were loaded on the way out,
+// so they don't count again.
+spec fn can_go_back_once_loaded(
+  course: Course,
+  at: Int,
+  sled_kg: Int,
+  fuel: Int,
+  floor: Int,
+) -> Bool {
   if at < 0 or at >= course.points.size or fuel < floor { return false }
   if course.points[at].is_refuge { return true }
   if at == 0 or course.stretches[at - 1].may_close_back { return false }
 
   left = fuel_after(course.rates, course.stretches[at - 1].drive, sled_kg, fuel)
   depot = if at - 1 <= course.here { course.points[at - 1].depot } else { 0 }
-  left >= floor and can_retreat(course, at - 1, sled_kg, loaded(course, left, depot), floor)
+  left >= floor
+    and can_go_back_once_loaded(course, at - 1, sled_kg, loaded(course, left, depot), floor)
 }
 
-// The same, to a refuge further on.
-spec fn can_press_on(course: Course, at: Int, fuel: Int, floor: Int) -> Bool {
+// Whether `fuel` takes the convoy from point `at` to a refuge further on, with `floor` aboard.
+spec fn can_go_onward_from_point(course: Course, at: Int, fuel: Int, floor: Int) -> Bool {
   decreases course.points.size - at
 
   if at < 0 or at >= course.points.size or fuel < floor { return false }
@@ -75,7 +91,12 @@ spec fn can_press_on(course: Course, at: Int, fuel: Int, floor: Int) -> Bool {
 
   left = fuel_after(course.rates, course.stretches[at].drive, course.points[at].sled_kg, fuel)
   left >= floor
-    and can_press_on(course, at + 1, loaded(course, left, course.points[at + 1].depot), floor)
+    and can_go_onward_from_point(
+      course,
+      at + 1,
+      loaded(course, left, course.points[at + 1].depot),
+      floor,
+    )
 }
 
 // What's left in the depot at point `at` as the convoy stands there. One that's ahead has been
@@ -85,37 +106,49 @@ spec fn depot_beside(course: Course, at: Int) -> Int {
 }
 
 // The way back from a point begins by loading that. The floor has to be aboard already.
-spec fn can_go_back(course: Course, at: Int, fuel: Int, floor: Int) -> Bool {
+spec fn can_go_back_from_point(course: Course, at: Int, fuel: Int, floor: Int) -> Bool {
   aboard = loaded(course, fuel, depot_beside(course, at))
-  fuel >= floor and can_retreat(course, at, course.points[at].sled_kg, aboard, floor)
+  fuel >= floor and can_go_back_once_loaded(course, at, course.points[at].sled_kg, aboard, floor)
 }
 
-spec fn can_go_either_way(course: Course, at: Int, fuel: Int, floor: Int) -> Bool {
+spec fn can_go_either_way_from_point(course: Course, at: Int, fuel: Int, floor: Int) -> Bool {
   0 <= at < course.points.size
-    and (can_go_back(course, at, fuel, floor) or can_press_on(course, at, fuel, floor))
+    and (can_go_back_from_point(course, at, fuel, floor)
+      or can_go_onward_from_point(course, at, fuel, floor))
 }
 
 // From partway, the way back is to the point behind, and then the retreat from there.
-spec fn can_turn_back(course: Course, partway: Partway, fuel: Int, floor: Int) -> Bool {
+spec fn can_go_back_from_partway(course: Course, partway: Partway, fuel: Int, floor: Int) -> Bool {
   (at, point) = (course.here, course.points[course.here])
   left = fuel_after(course.rates, partway.behind, point.sled_kg, fuel)
   not course.stretches[at].may_close_back
     and min(fuel, left) >= floor
-    and can_retreat(course, at, point.sled_kg, loaded(course, left, point.depot), floor)
+    and can_go_back_once_loaded(course, at, point.sled_kg, loaded(course, left, point.depot), floor)
 }
 
 // The way onward is to the point ahead, and then either way from there.
-spec fn can_finish_stretch(course: Course, partway: Partway, fuel: Int, floor: Int) -> Bool {
+spec fn can_go_onward_from_partway(
+  course: Course,
+  partway: Partway,
+  fuel: Int,
+  floor: Int,
+) -> Bool {
   at = course.here
   left = fuel_after(course.rates, partway.ahead, course.points[at].sled_kg, fuel)
   not course.stretches[at].may_close_onward
     and min(fuel, left) >= floor
-    and can_go_either_way(course, at + 1, loaded(course, left, course.points[at + 1].depot), floor)
+    and can_go_either_way_from_point(
+      course,
+      at + 1,
+      loaded(course, left, course.points[at + 1].depot),
+      floor,
+    )
 }
 
 pub spec fn can_reach_refuge(course: Course, at: Int, fuel: Int, floor: Int) -> Bool {
-  partway = partway_at(course, at) else return can_go_either_way(course, at, fuel, floor)
-  can_turn_back(course, partway, fuel, floor) or can_finish_stretch(course, partway, fuel, floor)
+  partway = partway_at(course, at) else return can_go_either_way_from_point(course, at, fuel, floor)
+  can_go_back_from_partway(course, partway, fuel, floor)
+    or can_go_onward_from_partway(course, partway, fuel, floor)
 }
 
 // Whether a convoy that leaves point `at` with `fuel` gets to the end of the course, and could
@@ -170,13 +203,13 @@ fn Course.need_before(
   @if_it_fits(try fuel_to_arrive_with(@rates, drive, sled_kg, on_arrival))
 }
 
-fn Course.need_to_retreat(self, at: Size, sled_kg: Kg, floor: Size) -> Liters? {
+fn Course.need_back_once_loaded(self, at: Size, sled_kg: Kg, floor: Size) -> Liters? {
   require at < @points.size
   claim terminates
   claim if result is some(least) { floor <= least <= @capacity }
   claim every fuel: Int {
     if fuel <= @capacity {
-      meets(fuel, result) == can_retreat(self, at, sled_kg, fuel, floor)
+      meets(fuel, result) == can_go_back_once_loaded(self, at, sled_kg, fuel, floor)
     }
   }
 
@@ -186,47 +219,51 @@ fn Course.need_to_retreat(self, at: Size, sled_kg: Kg, floor: Size) -> Liters? {
   depot = if at - 1 <= @here { @points[at - 1].depot } else { 0 }
 
   // allow(deep-input): it goes one level down for each leg, and a plan has at most 500.
-  from_there = @need_to_retreat(at - 1, sled_kg, floor)
+  from_there = @need_back_once_loaded(at - 1, sled_kg, floor)
   @need_before(@stretches[at - 1].drive, sled_kg, depot, from_there, floor)
 }
 
-fn Course.need_to_press_on(self, at: Size, floor: Size) -> Liters? {
+fn Course.need_onward_from_point(self, at: Size, floor: Size) -> Liters? {
   require at < @points.size
   claim terminates
   claim if result is some(least) { floor <= least <= @capacity }
   claim every fuel: Int {
-    if fuel <= @capacity { meets(fuel, result) == can_press_on(self, at, fuel, floor) }
+    if fuel <= @capacity {
+      meets(fuel, result) == can_go_onward_from_point(self, at, fuel, floor)
+    }
   }
 
   if @points[at].is_refuge { return @if_it_fits(floor) }
   if at == @stretches.size or @stretches[at].may_close_onward { return none }
 
   // allow(deep-input): it goes one level down for each leg, and a plan has at most 500.
-  later = @need_to_press_on(at + 1, floor)
+  later = @need_onward_from_point(at + 1, floor)
   @need_before(@stretches[at].drive, @points[at].sled_kg, @points[at + 1].depot, later, floor)
 }
 
-fn Course.need_to_go_back(self, at: Size, floor: Size) -> Liters? {
+fn Course.need_back_from_point(self, at: Size, floor: Size) -> Liters? {
   require at < @points.size
   claim if result is some(least) { floor <= least <= @capacity }
   claim every fuel: Int {
-    if fuel <= @capacity { meets(fuel, result) == can_go_back(self, at, fuel, floor) }
+    if fuel <= @capacity {
+      meets(fuel, result) == can_go_back_from_point(self, at, fuel, floor)
+    }
   }
 
   depot = if at == @here { @points[at].depot } else { 0 }
-  once_loaded = try @need_to_retreat(at, @points[at].sled_kg, floor)
+  once_loaded = try @need_back_once_loaded(at, @points[at].sled_kg, floor)
   max(once_loaded - depot, floor)
 }
 
-fn Course.need_to_turn_back(self, partway: Partway, floor: Size) -> Liters? {
+fn Course.need_back_from_partway(self, partway: Partway, floor: Size) -> Liters? {
   if @stretches[@here].may_close_back { return none }
 
   point = @points[@here]
-  from_there = @need_to_retreat(@here, point.sled_kg, floor)
+  from_there = @need_back_once_loaded(@here, point.sled_kg, floor)
   @need_before(partway.behind, point.sled_kg, point.depot, from_there, floor)
 }
 
-fn Course.need_to_finish_stretch(self, partway: Partway, floor: Size) -> Liters? {
+fn Course.need_onward_from_partway(self, partway: Partway, floor: Size) -> Liters? {
   if @stretches[@here].may_close_onward { return none }
 
   later = @reserve_at_point(@here + 1, floor)?.liters
@@ -241,15 +278,15 @@ pub spec fn leads_to_refuge(course: Course, at: Int, reserve: Reserve, floor: In
   if partway_at(course, at) is some(partway) {
     return match reserve.way {
       :stay => false
-      :back => can_turn_back(course, partway, reserve.liters, floor)
-      :onward => can_finish_stretch(course, partway, reserve.liters, floor)
+      :back => can_go_back_from_partway(course, partway, reserve.liters, floor)
+      :onward => can_go_onward_from_partway(course, partway, reserve.liters, floor)
     }
   }
 
   match reserve.way {
     :stay => course.points[at].is_refuge
-    :back => can_go_back(course, at, reserve.liters, floor)
-    :onward => can_press_on(course, at, reserve.liters, floor)
+    :back => can_go_back_from_point(course, at, reserve.liters, floor)
+    :onward => can_go_onward_from_point(course, at, reserve.liters, floor)
   }
 }
 
@@ -266,7 +303,7 @@ pub fn Course.reserve_at(self, at: Size, floor: Size) -> Reserve? {
   claim if result is some(reserve) { leads_to_refuge(self, at, reserve, floor) }
 
   if at == @here and @partway is some(partway) {
-    lesser_way(@need_to_turn_back(partway, floor), @need_to_finish_stretch(partway, floor))
+    lesser_way(@need_back_from_partway(partway, floor), @need_onward_from_partway(partway, floor))
   } else {
     @reserve_at_point(at, floor)
   }
@@ -277,7 +314,7 @@ fn Course.reserve_at_point(self, at: Size, floor: Size) -> Reserve? {
     return Reserve { liters: try @if_it_fits(floor), way: :stay }
   }
 
-  lesser_way(@need_to_go_back(at, floor), @need_to_press_on(at, floor))
+  lesser_way(@need_back_from_point(at, floor), @need_onward_from_point(at, floor))
 }
 
 fn lesser_way(back: Liters?, onward: Liters?) -> Reserve? {
