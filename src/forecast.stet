@@ -119,7 +119,7 @@ fn fuel_now(aboard: Int) -> Fuel? {
 fn drive_on(course: Course, from: Int, aboard: Liters) -> Fuel? {
   burned = burn(course.rates, course.drive_from(from), course.points[from].sled_kg, aboard)
   on_arrival = try Liters.of(aboard - burned)
-  on_leaving = min(on_arrival + course.points[from + 1].depot, course.capacity)
+  on_leaving = course.load(on_arrival, course.points[from + 1].depot)
   Fuel { burned, on_arrival, from_depot: on_leaving - on_arrival, on_leaving }
 }
 

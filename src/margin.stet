@@ -24,10 +24,10 @@ fn Course.lowest_back_once_loaded(self, at: Size, sled_kg: Kg, fuel: Liters) -> 
   if at == 0 or @stretches[at - 1].may_close_back { return none }
 
   left = try @left_after(@stretches[at - 1].drive, sled_kg, fuel)
-  depot = if at - 1 <= @here { @points[at - 1].depot } else { 0 }
+  aboard = @load(left, @depot_on_retreat(at - 1))
 
   // allow(deep-input): it goes one level down for each leg, and a plan has at most 500.
-  min(left, try @lowest_back_once_loaded(at - 1, sled_kg, min(left + depot, @capacity)))
+  min(left, try @lowest_back_once_loaded(at - 1, sled_kg, aboard))
 }
 
 fn Course.lowest_onward_from_point(self, at: Size, fuel: Liters) -> Liters? {
@@ -45,7 +45,7 @@ fn Course.lowest_onward_from_point(self, at: Size, fuel: Liters) -> Liters? {
   left = try @left_after(@stretches[at].drive, @points[at].sled_kg, fuel)
 
   // allow(deep-input): it goes one level down for each leg, and a plan has at most 500.
-  min(left, try @lowest_onward_from_point(at + 1, min(left + @points[at + 1].depot, @capacity)))
+  min(left, try @lowest_onward_from_point(at + 1, @load(left, @points[at + 1].depot)))
 }
 
 fn higher(back: Liters?, onward: Liters?) -> Liters? {
@@ -61,8 +61,8 @@ fn Course.lowest_back_from_point(self, at: Size, fuel: Liters) -> Liters? {
     }
   }
 
-  depot = if at == @here { @points[at].depot } else { 0 }
-  min(fuel, try @lowest_back_once_loaded(at, @points[at].sled_kg, min(fuel + depot, @capacity)))
+  aboard = @load(fuel, @depot_at_start_of_retreat(at))
+  min(fuel, try @lowest_back_once_loaded(at, @points[at].sled_kg, aboard))
 }
 
 fn Course.lowest_either_way_from_point(self, at: Size, fuel: Liters) -> Liters? {
@@ -72,19 +72,16 @@ fn Course.lowest_either_way_from_point(self, at: Size, fuel: Liters) -> Liters? 
 fn Course.lowest_back_from_partway(self, partway: Partway, fuel: Liters) -> Liters? {
   if @stretches[@here].may_close_back { return none }
 
-  point = @points[@here]
-  left = try @left_after(partway.behind, point.sled_kg, fuel)
-  min(left, try @lowest_back_once_loaded(@here, point.sled_kg, min(left + point.depot, @capacity)))
+  sled_kg = @points[@here].sled_kg
+  left = try @left_after(partway.behind, sled_kg, fuel)
+  min(left, try @lowest_back_once_loaded(@here, sled_kg, @load(left, @depot_on_retreat(@here))))
 }
 
 fn Course.lowest_onward_from_partway(self, partway: Partway, fuel: Liters) -> Liters? {
   if @stretches[@here].may_close_onward { return none }
 
   left = try @left_after(partway.ahead, @points[@here].sled_kg, fuel)
-  min(
-    left,
-    try @lowest_either_way_from_point(@here + 1, min(left + @points[@here + 1].depot, @capacity)),
-  )
+  min(left, try @lowest_either_way_from_point(@here + 1, @load(left, @points[@here + 1].depot)))
 }
 
 fn Course.lowest_to_refuge(self, at: Size, fuel: Liters) -> Liters? {
@@ -113,6 +110,6 @@ pub fn Course.lowest_from(self, at: Size, fuel: Liters) -> Liters? {
   left = try @left_after(@drive_from(at), @points[at].sled_kg, fuel)
 
   // allow(deep-input): it goes one level down for each leg, and a plan has at most 500.
-  later = try @lowest_from(at + 1, min(left + @points[at + 1].depot, @capacity))
+  later = try @lowest_from(at + 1, @load(left, @points[at + 1].depot))
   min(to_refuge, min(left, later))
 }

@@ -90,13 +90,8 @@ spec fn can_go_onward_from_point(course: Course, at: Int, fuel: Int, floor: Int)
   if at == course.stretches.size or course.stretches[at].may_close_onward { return false }
 
   left = fuel_after(course.rates, course.stretches[at].drive, course.points[at].sled_kg, fuel)
-  left >= floor
-    and can_go_onward_from_point(
-      course,
-      at + 1,
-      loaded(course, left, course.points[at + 1].depot),
-      floor,
-    )
+  aboard = loaded(course, left, course.points[at + 1].depot)
+  left >= floor and can_go_onward_from_point(course, at + 1, aboard, floor)
 }
 
 // What's left in the depot at point `at` as the convoy stands there. One that's ahead has been
@@ -135,14 +130,10 @@ spec fn can_go_onward_from_partway(
 ) -> Bool {
   at = course.here
   left = fuel_after(course.rates, partway.ahead, course.points[at].sled_kg, fuel)
+  aboard = loaded(course, left, course.points[at + 1].depot)
   not course.stretches[at].may_close_onward
     and min(fuel, left) >= floor
-    and can_go_either_way_from_point(
-      course,
-      at + 1,
-      loaded(course, left, course.points[at + 1].depot),
-      floor,
-    )
+    and can_go_either_way_from_point(course, at + 1, aboard, floor)
 }
 
 pub spec fn can_reach_refuge(course: Course, at: Int, fuel: Int, floor: Int) -> Bool {
@@ -175,6 +166,25 @@ pub fn Course.drive_from(self, at: Size) -> Drive {
   claim result == rest_of(self, at)
 
   if at == @here and @partway is some(partway) { partway.ahead } else { @stretches[at].drive }
+}
+
+// What's aboard once a depot has been loaded, as far as the tanks hold.
+pub fn Course.load(self, aboard: Liters, depot: Liters) -> Liters { min(aboard + depot, @capacity) }
+
+// What a retreat may load at point `at` as it sets out from there. Only the convoy's own depot is
+// left to load, since it loads one that's ahead on arriving there.
+fn Course.depot_at_start_of_retreat(self, at: Size) -> Liters {
+  require at < @points.size
+
+  if at == @here { @points[at].depot } else { 0 }
+}
+
+// What a retreat may load at point `at` once it has driven back there. A depot that's ahead of the
+// convoy now will have been loaded on the way out.
+fn Course.depot_on_retreat(self, at: Size) -> Liters {
+  require at < @points.size
+
+  if at <= @here { @points[at].depot } else { 0 }
 }
 
 fn Course.if_it_fits(self, liters: Int) -> Liters? {
@@ -216,11 +226,9 @@ fn Course.need_back_once_loaded(self, at: Size, sled_kg: Kg, floor: Size) -> Lit
   if @points[at].is_refuge { return @if_it_fits(floor) }
   if at == 0 or @stretches[at - 1].may_close_back { return none }
 
-  depot = if at - 1 <= @here { @points[at - 1].depot } else { 0 }
-
   // allow(deep-input): it goes one level down for each leg, and a plan has at most 500.
   from_there = @need_back_once_loaded(at - 1, sled_kg, floor)
-  @need_before(@stretches[at - 1].drive, sled_kg, depot, from_there, floor)
+  @need_before(@stretches[at - 1].drive, sled_kg, @depot_on_retreat(at - 1), from_there, floor)
 }
 
 fn Course.need_onward_from_point(self, at: Size, floor: Size) -> Liters? {
@@ -250,17 +258,16 @@ fn Course.need_back_from_point(self, at: Size, floor: Size) -> Liters? {
     }
   }
 
-  depot = if at == @here { @points[at].depot } else { 0 }
   once_loaded = try @need_back_once_loaded(at, @points[at].sled_kg, floor)
-  max(once_loaded - depot, floor)
+  max(once_loaded - @depot_at_start_of_retreat(at), floor)
 }
 
 fn Course.need_back_from_partway(self, partway: Partway, floor: Size) -> Liters? {
   if @stretches[@here].may_close_back { return none }
 
-  point = @points[@here]
-  from_there = @need_back_once_loaded(@here, point.sled_kg, floor)
-  @need_before(partway.behind, point.sled_kg, point.depot, from_there, floor)
+  sled_kg = @points[@here].sled_kg
+  from_there = @need_back_once_loaded(@here, sled_kg, floor)
+  @need_before(partway.behind, sled_kg, @depot_on_retreat(@here), from_there, floor)
 }
 
 fn Course.need_onward_from_partway(self, partway: Partway, floor: Size) -> Liters? {
