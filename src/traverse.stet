@@ -1,12 +1,12 @@
 // One convoy's trip: its plan, where it stands, and its books. Only an event moves its fuel.
-part headway, moves, place, route, snow, uses
+part fuel, headway, moves, place, route, snow, uses
 
 import time
 import server/store
 import ./books { Books, Line }
 import ./burn { Drive, Kg, burn, fuel_after }
-import ./events { Arrival, Event, Heading, Progress, Use, UseBurned }
-import ./plan { Leg, Liters, Percent, Plan, Rates, Sled, Snow, max_liters }
+import ./events { Arrival, Event, Heading, Progress, SledReport, SnowReport, Use, UseBurned }
+import ./plan { Leg, Liters, Name, Percent, Plan, Rates, Sled, Snow, max_liters }
 import ./refusal { Refusal }
 import ./safety {
   Course, Partway, Point, Stretch, adds_up_to, is_safe_from, is_same_route, rest_of,
@@ -147,103 +147,43 @@ pub fn Traverse.apply(
   }
 
   match event {
-    :supply(supply) => match supply.depot {
-      some(depot) => @post_at(depot, Line { supplied: supply.liters, cached: supply.liters })
-      none => @post(Line { supplied: supply.liters, carried: supply.liters })
-    }
-    :tank_level(level) => {
-      missing = @books.carried - level.liters
-      @post(Line { carried: -missing, difference: missing })
-    }
-    :depot_level(level) => {
-      missing = @books.stock_at(level.depot) - level.liters
-      @post_at(level.depot, Line { cached: -missing, difference: missing })
-    }
-    :pick_up(moved) => @transfer(Line { carried: moved.liters, cached: -moved.liters })
-    :cache(moved) => @transfer(Line { carried: -moved.liters, cached: moved.liters })
-    :burn(spent) => @post(Line { carried: -spent.liters, burned: spent.liters })
-    :delivery(moved) => @transfer(Line { carried: -moved.liters, delivered: moved.liters })
-    :arrival(arrival) => @arrive(arrival)
-    :progress(progress) => @make_progress(progress)
-    :snow(report) => {
-      _ = @index_of_leg(report.leg_to)
-      @snow[report.leg_to] = report.snow
-      Line {}
-    }
-    :sled(report) => {
-      if not @plan.sleds.any(sled => sled.name == report.name) { fail Refusal.unknown_sled }
-      if report.is_hitched {
-        _ = @unhitched.swap_remove(report.name)
-      } else {
-        @unhitched.add(report.name)
-      }
+    // These return what they add to the books.
+    :supply(supply) => return @post_supply(supply.liters, supply.depot)
+    :tank_level(level) => return @measure_tanks(level.liters)
+    :depot_level(level) => return @measure_depot(level.depot, level.liters)
+    :pick_up(moved) => return @post_cache(-moved.liters)
+    :cache(moved) => return @post_cache(moved.liters)
+    :burn(spent) => return @post_burn(spent.liters)
+    :delivery(moved) => return @post_delivery(moved.liters)
+    :arrival(arrival) => return @arrive(arrival)
+    :progress(progress) => return @make_progress(progress)
+    :use_burned(burned) => return @burn_use(burned)
+    :reversal(_) => return @undo(undone else fail Refusal.unknown_entry)
 
-      Line {}
-    }
-    :turn(turn) => {
-      @heading = turn.heading
-      Line {}
-    }
-    :heating(heating) => {
-      @approve(:heating(heating), number, today)
-      Line {}
-    }
-    :detour(detour) => {
-      @approve(:detour(detour), number, today)
-      Line {}
-    }
-    :use_burned(burned) => @burn_use(burned)
-    :use_canceled(canceled) => {
-      @cancel_use(canceled.use)
-      Line {}
-    }
-    :reversal(_) => @undo(undone else fail Refusal.unknown_entry)
+    // These add nothing.
+    :snow(report) => @report_snow(report)
+    :sled(report) => @report_sled(report)
+    :turn(turn) => @turn_to(turn.heading)
+    :heating(heating) => @approve(:heating(heating), number, today)
+    :detour(detour) => @approve(:detour(detour), number, today)
+    :use_canceled(canceled) => @cancel_use(canceled.use)
+  }
+
+  Line {}
+}
+
+fn Traverse.report_snow(edit self, report: SnowReport) {
+  _ = @index_of_leg(report.leg_to)
+  @snow[report.leg_to] = report.snow
+}
+
+fn Traverse.report_sled(edit self, report: SledReport) {
+  if not @plan.sleds.any(sled => sled.name == report.name) { fail Refusal.unknown_sled }
+  if report.is_hitched {
+    _ = @unhitched.swap_remove(report.name)
+  } else {
+    @unhitched.add(report.name)
   }
 }
 
-// Posts the opposite of a supply, a burn or a delivery.
-fn Traverse.undo(edit self, event: Event) -> Line {
-  match event {
-    :supply(supply) => match supply.depot {
-      some(depot) => {
-        // A depot that has left the route has no fuel.
-        if @plan.index_of(depot) is none { fail Refusal.not_enough_in_depot }
-        @post_at(depot, Line { supplied: -supply.liters, cached: -supply.liters })
-      }
-      none => @post(Line { supplied: -supply.liters, carried: -supply.liters })
-    }
-    :burn(spent) => @post(Line { carried: spent.liters, burned: -spent.liters })
-    :delivery(moved) => {
-      // Anywhere else, the right amount couldn't be logged, and would count as aboard.
-      if @here != @plan.legs.size { fail Refusal.not_reversible }
-      @post(Line { carried: moved.liters, delivered: -moved.liters })
-    }
-    else => fail Refusal.not_reversible
-  }
-}
-
-// Posts a pick-up, a cache or a delivery.
-fn Traverse.transfer(edit self, line: Line) -> Line {
-  proved require line.is_balanced()
-
-  if @km > 0 { fail Refusal.between_waypoints }
-  if line.delivered > 0 and @here != @plan.legs.size { fail Refusal.not_at_destination }
-  @post(line)
-}
-
-// Posts a line where the convoy stands. There's no depot between waypoints.
-fn Traverse.post(edit self, line: Line) -> Line {
-  proved require line.is_balanced() and (@km == 0 or line.cached == 0)
-
-  @books.post(line, @plan.waypoint(@here).name, @plan.capacity_liters)
-  line
-}
-
-// Posts a line about any depot on the route. It can't touch the tanks, since they may be elsewhere.
-fn Traverse.post_at(edit self, depot: Str, line: Line) -> Line {
-  proved require line.is_balanced() and line.carried == 0
-
-  _ = @index_of(depot)
-  @books.post(line, depot, @plan.capacity_liters)
-  line
-}
+fn Traverse.turn_to(edit self, heading: Heading) { @heading = heading }

@@ -136,7 +136,7 @@ fn Traverse.burn_use(edit self, burned: UseBurned) -> Line {
   index = @find_use(burned.use)
   liters: Int =
     burned.liters else @open_uses[index].held(@plan.rates, @hitched_kg(), @books.carried)
-  line = @post(Line { carried: -liters, burned: liters })
+  line = @post_burn(liters)
   closed = @open_uses.remove(index)
   @approved_by_day[closed.approved_on] =
     @approved_on(closed.approved_on) - closed.approved_liters + liters
