@@ -18,6 +18,19 @@ spec fn balance(books: Books, account: Account) -> Int {
   }
 }
 
+// Fuel moves between the right accounts, and no other account or depot changes.
+spec fn are_balances_after(
+  after: Traverse,
+  before: Traverse,
+  event: Event,
+  undone: Event?,
+) -> Bool {
+  every account: Account {
+    balance(after.books, account)
+      == balance(before.books, account) + gain(account, before, event, undone)
+  }
+}
+
 // What `account` gains when `liters` go from one account to another.
 spec fn moved(account: Account, liters: Int, from: Account, to: Account) -> Int {
   (if account == to { liters } else { 0 }) - (if account == from { liters } else { 0 })
@@ -125,6 +138,13 @@ spec fn heading_after(before: Traverse, event: Event) -> Heading {
   if event is :turn(turn) { turn.heading } else { before.heading }
 }
 
+spec fn are_snow_and_sleds_after(after: Traverse, before: Traverse, event: Event) -> Bool {
+  every name: Text {
+    after.snow.get(name) == snow_after(before, event, name)
+      and after.unhitched.has(name) == is_unhitched_after(before, event, name)
+  }
+}
+
 spec fn snow_after(before: Traverse, event: Event, leg: Text) -> Snow? {
   if event is :snow(report) and report.leg_to == leg { report.snow } else { before.snow.get(leg) }
 }
@@ -159,6 +179,20 @@ spec fn has_closed(uses: [OpenUse], before: Traverse, number: Int) -> Bool {
 }
 
 // ## What each day is charged
+
+// A day is charged just what its uses have burned, or were approved at if they're open.
+spec fn are_days_charged_after(
+  after: Traverse,
+  before: Traverse,
+  event: Event,
+  today: time.Date,
+) -> Bool {
+  taken = burned_or_approved(after) - burned_or_approved(before)
+  every day: time.Date {
+    after.approved_on(day) - before.approved_on(day)
+      == if day_of_use(before, event, today) == day { taken } else { 0 }
+  }
+}
 
 // The day on which the use that an event is about was approved.
 spec fn day_of_use(before: Traverse, event: Event, today: time.Date) -> time.Date? {

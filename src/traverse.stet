@@ -93,34 +93,14 @@ pub fn Traverse.apply(
   claim if succeeds { @books.totals() == (old self).books.totals().plus(result) }
   claim if fails { identical(self, old self) }
 
-  // Fuel moves between the right accounts, and no other account or depot changes.
-  claim if succeeds {
-    every account: Account {
-      balance(@books, account)
-        == balance(old @books, account) + gain(account, old self, event, undone)
-    }
-  }
-
-  // What was reported is what the next course is built from.
+  // It does just what moves.stet says. The next course is built from what was reported.
   claim @plan == old @plan
+  claim if succeeds { are_balances_after(self, old self, event, undone) }
   claim if succeeds { is_position_after(self, old self, event) }
   claim if succeeds { @heading == heading_after(old self, event) }
   claim if succeeds { are_uses_after(@open_uses, old self, event, number) }
-  claim if succeeds {
-    every name: Text {
-      @snow.get(name) == snow_after(old self, event, name)
-        and @unhitched.has(name) == is_unhitched_after(old self, event, name)
-    }
-  }
-
-  // A day is charged just what its uses have burned, or were approved at if they're open.
-  claim if succeeds {
-    every day: time.Date {
-      taken = burned_or_approved(self) - burned_or_approved(old self)
-      @approved_on(day) - (old self).approved_on(day)
-        == if day_of_use(old self, event, today) == day { taken } else { 0 }
-    }
-  }
+  claim if succeeds { are_snow_and_sleds_after(self, old self, event) }
+  claim if succeeds { are_days_charged_after(self, old self, event, today) }
 
   // What has happened is recorded if it's possible, whether or not it was safe.
   claim if event is not :heating(_) | :detour(_) {
