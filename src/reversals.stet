@@ -1,5 +1,44 @@
-// What the log says about a reversal. `Traverse.apply` judges the entry's type and its fuel.
+// What the log says about a reversal. `Traverse.undo` judges the entry's type and its fuel.
 part of state
+
+// ## What it has to say
+
+spec fn tank_level_in(event: Event) -> Int? {
+  match event {
+    :tank_level(level) => level.liters
+    :arrival(arrival) => try arrival.tank_liters
+    :progress(progress) => try progress.tank_liters
+    else => none
+  }
+}
+
+// What the books have in the tanks or the depot that an event measures, if it measures either.
+spec fn fuel_measured_by(event: Event, traverse: Traverse) -> Int? {
+  if event is :depot_level(level) { return traverse.books.stock_at(level.depot) }
+  if tank_level_in(event) is none { none } else { traverse.books.carried }
+}
+
+// Whether `later` measures the fuel that `earlier` supplied, burned or delivered.
+spec fn settles(later: Event, earlier: Event) -> Bool {
+  if earlier is :supply(supply) and supply.depot is some(depot) {
+    later is :depot_level(level) and level.depot == depot
+  } else {
+    earlier is :supply(_) | :burn(_) | :delivery(_) and tank_level_in(later) is not none
+  }
+}
+
+// This reads the entries themselves, so it doesn't share a mistake in the indexes.
+spec fn State.allows_reversal(self, id: Str, number: Int) -> Bool {
+  earlier = @log.row((id, number)) else return false
+  every other: Int {
+    if @log.row((id, other)) is some(entry) {
+      not (entry.event is :reversal(reversal) and reversal.entry == number)
+        and not (other > number and settles(entry.event, earlier.event))
+    }
+  }
+}
+
+// ## Looking it up
 
 // A log may have a million entries, so a reversal doesn't search it.
 data EntryIndexes {
@@ -49,41 +88,6 @@ fn State.is_depot_measured_after(self, id: Str, depot: Str, number: Int) -> Bool
 
 fn State.times_reversed(self, id: Str, number: Int) -> Int {
   @log.count_by(it => it.reversed, (id, number))
-}
-
-spec fn tank_level_in(event: Event) -> Int? {
-  match event {
-    :tank_level(level) => level.liters
-    :arrival(arrival) => try arrival.tank_liters
-    :progress(progress) => try progress.tank_liters
-    else => none
-  }
-}
-
-// What the books have in the tanks or the depot that an event measures, if it measures either.
-spec fn fuel_measured_by(event: Event, traverse: Traverse) -> Int? {
-  if event is :depot_level(level) { return traverse.books.stock_at(level.depot) }
-  if tank_level_in(event) is none { none } else { traverse.books.carried }
-}
-
-// Whether `later` measures the fuel that `earlier` supplied, burned or delivered.
-spec fn settles(later: Event, earlier: Event) -> Bool {
-  if earlier is :supply(supply) and supply.depot is some(depot) {
-    later is :depot_level(level) and level.depot == depot
-  } else {
-    earlier is :supply(_) | :burn(_) | :delivery(_) and tank_level_in(later) is not none
-  }
-}
-
-// This reads the entries themselves, so it doesn't share a mistake in the indexes.
-spec fn State.allows_reversal(self, id: Str, number: Int) -> Bool {
-  earlier = @log.row((id, number)) else return false
-  every other: Int {
-    if @log.row((id, other)) is some(entry) {
-      not (entry.event is :reversal(reversal) and reversal.entry == number)
-        and not (other > number and settles(entry.event, earlier.event))
-    }
-  }
 }
 
 // The earlier event that a reversal would undo, or none for any other event.
