@@ -1,5 +1,5 @@
-// The stored data, and the rules that every change to it has to follow.
-part access, privacy, reversals
+// The stored data, and the changes that routes make to it. Each has to pass rules.stet.
+part access, privacy, reversals, rules
 
 import error
 import json { Json }
@@ -46,128 +46,6 @@ pub type State {
 pub State is store.Tables
 
 pub const database = saved_state.Database<State>.new()
-
-pub State is saved_state.Stored {
-  keeps_members = true
-
-  fn rules(before: State, after: State, edit tx: Tx) {
-    State { traverses, crew, log } = after  // A new table won't compile until it's listed here.
-
-    planner_chose = crew.all_changes(before.crew, ((id, _), _, _) => {
-      before.has_role(tx.user_id, id, :planner) or not before.traverses.has(id)
-    })
-
-    kept_planner_chose = tx.keeps_rule("only a planner changes the crew", planner_chose)
-    proved require kept_planner_chose
-
-    planner_planned = traverses.all_changes(before.traverses, (id, earlier, later) => {
-      earlier is none
-        or earlier?.traverse.plan == later?.traverse.plan
-        or before.has_role(tx.user_id, id, :planner)
-    })
-
-    kept_planner_planned = tx.keeps_rule("only a planner changes the plan", planner_planned)
-    proved require kept_planner_planned
-
-    // This looks at the open uses, so it holds whatever `is_job_of` says. Anyone may make one
-    // dearer.
-    leader_approved = traverses.all_changes(before.traverses, (id, earlier, later) => {
-      approved_liters(later) <= approved_liters(earlier) or before.has_role(tx.user_id, id, :leader)
-    })
-
-    kept_leader_approved = tx.keeps_rule("only a leader approves a use", leader_approved)
-    proved require kept_leader_approved
-
-    right_author = log.all_changes(before.log, ((id, _), _, entry) => {
-      entry is some(added) and before.may_log(tx.user_id, id, added.event)
-    })
-
-    kept_right_author = tx.keeps_rule("an event is logged by someone whose job it is", right_author)
-    proved require kept_right_author
-
-    log_is_fixed = log.all_old_rows(before.log, _ => false)
-    kept_log_is_fixed = tx.keeps_rule("the log is never rewritten", log_is_fixed)
-    proved require kept_log_is_fixed
-
-    reversed_once = log.all_changes(before.log, ((id, _), _, entry) => match entry?.event {
-      some(:reversal(reversal)) => after.times_reversed(id, reversal.entry) == 1
-      else => true
-    })
-
-    kept_reversed_once = tx.keeps_rule("no entry is reversed twice", reversed_once)
-    proved require kept_reversed_once
-
-    explained = traverses.all_changes(
-      before.traverses,
-      (id, _, _) => after.log_explains(before, id),
-    ) and log.all_changes(before.log, ((id, _), _, _) => after.log_explains(before, id))
-    kept_explained = tx.keeps_rule("the books change by just what's logged", explained)
-    proved require kept_explained
-
-    replays = traverses.all_changes(before.traverses, (id, _, _) => after.replays(before, id))
-      and log.all_changes(before.log, ((id, _), _, _) => after.replays(before, id))
-    kept_replays = tx.keeps_rule("a convoy changes by just what's logged or planned", replays)
-    proved require kept_replays
-
-    // A request may break the rest. Each has a message, so it gets a 409 and not a 500.
-    has_planner = crew.all_changes(before.crew, ((id, _), _, _) => {
-      crew.all().under(id).values().any(seat => seat.roles.has(:planner))
-    })
-
-    tx.guard_rule("a crew has a planner", has_planner, message: "A crew needs a planner.")
-
-    crew_fits = crew.all_changes(before.crew, ((id, _), _, _) => crew.count_under(id) <= 100)
-    tx.guard_rule("a crew has at most 100 members", crew_fits, message: "The crew is full.")
-
-    log_fits = log.all_changes(before.log, ((_, number), _, _) => number <= 1_000_000)
-    tx.guard_rule("a log has at most a million events", log_fits, message: "The log is full.")
-
-    within_quota = traverses.all_new_values(
-      before.traverses,
-      stored => stored.creator,
-      creator => traverses.count_by(it => it.creator, creator) <= 100,
-    )
-    tx.guard_rule(
-      "a member creates at most 100 traverses",
-      within_quota,
-      message: "You have created too many traverses.",
-    )
-  }
-}
-
-fn approved_liters(stored: Stored?) -> Int {
-  stored.map(it => it.traverse.approved_liters()) else 0
-}
-
-// Whether a traverse's books differ from `before` by the one entry that was added, if any was.
-fn State.log_explains(self, before: State, id: Str) -> Bool {
-  stored = @traverses.get(id) else return false
-  earlier = before.traverses.get(id).map(it => it.traverse.books.totals()) else Line {}
-  count = before.log.count_under(id)
-  if @log.count_under(id) == count { return stored.traverse.books.totals() == earlier }
-
-  @log.count_under(id) == count + 1
-    and @log.get((id, count + 1)) is some(entry)
-    and stored.traverse.books.totals() == earlier.plus(entry.liters)
-}
-
-// Whether a traverse is just what its new entry makes of the one in `before`. With no new entry, it
-// has to be as it was, or just what its new plan makes of that.
-fn State.replays(self, before: State, id: Str) -> Bool {
-  later = @traverses.get(id)?.traverse else return false
-  var replayed = before.traverses.get(id)?.traverse else Traverse.new(later.plan)
-  number = before.log.count_under(id) + 1
-  if @log.count_under(id) >= number {
-    entry = @log.get((id, number)) else return false
-    _ = before.carry_out(id, edit replayed, entry.event, entry.number, entry.time) catch _ {
-      return false
-    }
-  } else if replayed != later {
-    replayed.replan(later.plan) catch _ { return false }
-  }
-
-  replayed == later
-}
 
 // Applies an event to a copy of the traverse `id`, given its log so far.
 fn State.carry_out(

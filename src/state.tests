@@ -174,6 +174,11 @@ test "the books change by just what's logged" {
     _ = apply_unlogged(edit state, supply(100))
     log_supply(edit state, 1, booked: 99)
   })
+
+  expect rule == broken_rule(crewed(), "pat", (state, _) => {
+    apply_and_log(edit state, supply(100))
+    log_supply(edit state, 2, booked: 0)
+  })
 }
 
 test "nothing has happened to a new traverse" {
