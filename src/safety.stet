@@ -13,7 +13,7 @@
 //
 // Each has three functions. `can_go_…` is the rule, `need_…` is the least fuel that meets it, and
 // margin.stet's `lowest_…` is the highest floor that some fuel meets it with.
-part harms, margin, splitting
+part margin, promises/harms, lemmas/losses, lemmas/splitting, lemmas/ways
 
 import ./burn { Drive, Kg, burn, exact_burn, fuel_after, fuel_to_arrive_with }
 import ./plan { Liters, Rates }

@@ -1,5 +1,5 @@
 // The stored data, and the changes that routes make to it. Each has to pass rules.stet.
-part access, privacy, reversals, rules
+part access, reversals, rules, promises/privacy
 
 import error
 import json { Json }

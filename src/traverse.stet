@@ -1,5 +1,5 @@
 // One convoy's trip: its plan, where it stands, and its books. Only an event moves its fuel.
-part fuel, headway, moves, place, route, snow, uses
+part fuel, moves, place, route, snow, uses, lemmas/headway
 
 import time
 import server/store

@@ -1,6 +1,11 @@
 // What must never happen to a crew, proved of the rule in safety.stet. These would catch a mistake
 // in the rule itself, which the code would otherwise faithfully follow.
+//
+// Each `proof fn` here is a promise, and the spec functions before it define its terms. The lemmas
+// that they call are in lemmas/losses.stet and lemmas/ways.stet.
 part of safety
+
+// ## Storms and uses
 
 // A convoy that holds its reserve, and then sits out all of its storm days, still gets to a refuge.
 pub proof fn a_storm_never_strands_the_convoy(course: Course, at: Size, fuel: Int) {
@@ -43,146 +48,6 @@ pub proof fn uses_are_safe_wherever_burned(
     left = fuel_after(course.rates, rest_of(course, at), course.points[at].sled_kg, aboard)
     next = loaded(course, left, course.points[at + 1].depot)
     uses_are_safe_wherever_burned(course, at + 1, next, set_aside - burned, burns[1..])
-  }
-}
-
-// A safe convoy that loses some fuel is still safe, with a floor that's at least that much lower.
-pub proof fn safety_outlasts_loss(
-  course: Course,
-  at: Size,
-  fuel: Int,
-  floor: Int,
-  less: Int,
-  lower: Int,
-) {
-  require is_safe_from(course, at, fuel, floor)
-  require lower >= 0 and 0 <= fuel - less <= floor - lower
-  claim is_safe_from(course, at, less, lower)
-  decreases course.points.size - at
-
-  sled_kg = course.points[at].sled_kg
-  refuge_outlasts_loss(course, at, fuel, floor, less, lower)
-  if at < course.stretches.size {
-    (drive, depot) = (rest_of(course, at), course.points[at + 1].depot)
-    a_loss_never_grows(course.rates, drive, sled_kg, fuel, less)
-    next = loaded(course, fuel_after(course.rates, drive, sled_kg, fuel), depot)
-    less_next = loaded(course, fuel_after(course.rates, drive, sled_kg, less), depot)
-    safety_outlasts_loss(course, at + 1, next, floor, less_next, lower)
-  }
-}
-
-proof fn refuge_outlasts_loss(
-  course: Course,
-  at: Size,
-  fuel: Int,
-  floor: Int,
-  less: Int,
-  lower: Int,
-) {
-  require can_reach_refuge(course, at, fuel, floor)
-  require lower >= 0 and 0 <= fuel - less <= floor - lower
-  claim can_reach_refuge(course, at, less, lower)
-
-  sled_kg = course.points[at].sled_kg
-  if partway_at(course, at) is some(partway) {
-    is_back = can_go_back_from_partway(course, partway, fuel, floor)
-    (drive, end) = if is_back { (partway.behind, at) } else { (partway.ahead, at + 1) }
-    point = course.points[end]
-    a_loss_never_grows(course.rates, drive, sled_kg, fuel, less)
-    next = loaded(course, fuel_after(course.rates, drive, sled_kg, fuel), point.depot)
-    less_next = loaded(course, fuel_after(course.rates, drive, sled_kg, less), point.depot)
-    way_back_outlasts_loss(course, end, point.sled_kg, next, floor, less_next, lower)
-    way_onward_outlasts_loss(course, end, next, floor, less_next, lower)
-  } else {
-    depot = depot_beside(course, at)
-    (next, less_next) = (loaded(course, fuel, depot), loaded(course, less, depot))
-    way_back_outlasts_loss(course, at, sled_kg, next, floor, less_next, lower)
-    way_onward_outlasts_loss(course, at, fuel, floor, less, lower)
-  }
-}
-
-proof fn way_back_outlasts_loss(
-  course: Course,
-  at: Size,
-  sled_kg: Kg,
-  fuel: Int,
-  floor: Int,
-  less: Int,
-  lower: Int,
-) {
-  require at < course.points.size and lower >= 0 and 0 <= fuel - less <= floor - lower
-  claim if can_go_back_once_loaded(course, at, sled_kg, fuel, floor) {
-    can_go_back_once_loaded(course, at, sled_kg, less, lower)
-  }
-
-  if at > 0 and fuel >= floor {
-    drive = course.stretches[at - 1].drive
-    depot = if at - 1 <= course.here { course.points[at - 1].depot } else { 0 }
-    a_loss_never_grows(course.rates, drive, sled_kg, fuel, less)
-    left = fuel_after(course.rates, drive, sled_kg, fuel)
-    less_left = fuel_after(course.rates, drive, sled_kg, less)
-    if left >= 0 {
-      way_back_outlasts_loss(
-        course,
-        at - 1,
-        sled_kg,
-        loaded(course, left, depot),
-        floor,
-        loaded(course, less_left, depot),
-        lower,
-      )
-    }
-  }
-}
-
-proof fn way_onward_outlasts_loss(
-  course: Course,
-  at: Size,
-  fuel: Int,
-  floor: Int,
-  less: Int,
-  lower: Int,
-) {
-  require at < course.points.size and lower >= 0 and 0 <= fuel - less <= floor - lower
-  claim if can_go_onward_from_point(course, at, fuel, floor) {
-    can_go_onward_from_point(course, at, less, lower)
-  }
-
-  decreases course.points.size - at
-
-  if at < course.stretches.size and fuel >= floor {
-    drive = course.stretches[at].drive
-    (sled_kg, depot) = (course.points[at].sled_kg, course.points[at + 1].depot)
-    a_loss_never_grows(course.rates, drive, sled_kg, fuel, less)
-    left = fuel_after(course.rates, drive, sled_kg, fuel)
-    less_left = fuel_after(course.rates, drive, sled_kg, less)
-    if left >= 0 {
-      way_onward_outlasts_loss(
-        course,
-        at + 1,
-        loaded(course, left, depot),
-        floor,
-        loaded(course, less_left, depot),
-        lower,
-      )
-    }
-  }
-}
-
-// Setting out with less fuel means arriving with less, but by no more than that.
-pub proof fn a_loss_never_grows(rates: Rates, drive: Drive, sled_kg: Kg, fuel: Int, less: Int) {
-  require 0 <= less <= fuel
-  claim fuel_after(rates, drive, sled_kg, less)
-    >= fuel_after(rates, drive, sled_kg, fuel) - (fuel - less)
-  claim if max(fuel_after(rates, drive, sled_kg, fuel), fuel_after(rates, drive, sled_kg, less))
-      >= 0 {
-    fuel_after(rates, drive, sled_kg, less) <= fuel_after(rates, drive, sled_kg, fuel)
-  }
-
-  // If any fuel is left, then hauling a liter took less than a liter.
-  per_liter = exact_burn(rates, drive, 0, 1) - exact_burn(rates, drive, 0, 0)
-  prove if per_liter < 100_000_000_000 {
-    per_liter * (fuel - less) <= 100_000_000_000 * (fuel - less)
   }
 }
 
@@ -241,19 +106,6 @@ spec fn is_real_way_back(course: Course, at: Int, sled_kg: Int, fuel: Int) -> Bo
   }
 }
 
-proof fn a_way_back_is_real(course: Course, at: Size, sled_kg: Kg, fuel: Int, floor: Int) {
-  require can_go_back_once_loaded(course, at, sled_kg, fuel, floor) and floor >= course.storm
-  claim is_real_way_back(course, at, sled_kg, fuel)
-
-  if not course.points[at].is_refuge {
-    drive = course.stretches[at - 1].drive
-    depot = if at - 1 <= course.here { course.points[at - 1].depot } else { 0 }
-    left = fuel_after(course.rates, drive, sled_kg, fuel)
-    a_loss_never_grows(course.rates, drive, sled_kg, fuel, course.storm)
-    a_way_back_is_real(course, at - 1, sled_kg, loaded(course, left, depot), floor)
-  }
-}
-
 spec fn is_on_way_onward(course: Course, from: Int, to: Int) -> Bool {
   from <= to < course.points.size and every i in from..to { not course.points[i].is_refuge }
 }
@@ -272,20 +124,6 @@ spec fn is_real_way_onward(course: Course, at: Int, fuel: Int) -> Bool {
 // Whether the convoy's course has no part of a stretch from point `at` on.
 spec fn is_whole_from(course: Course, at: Int) -> Bool {
   course.partway is none or at > course.here
-}
-
-proof fn a_way_onward_is_real(course: Course, at: Size, fuel: Int, floor: Int) {
-  require can_go_onward_from_point(course, at, fuel, floor) and floor >= course.storm
-  require is_whole_from(course, at)
-  claim is_real_way_onward(course, at, fuel)
-  decreases course.points.size - at
-
-  if not course.points[at].is_refuge {
-    (drive, sled_kg) = (course.stretches[at].drive, course.points[at].sled_kg)
-    left = fuel_after(course.rates, drive, sled_kg, fuel)
-    a_loss_never_grows(course.rates, drive, sled_kg, fuel, course.storm)
-    a_way_onward_is_real(course, at + 1, loaded(course, left, course.points[at + 1].depot), floor)
-  }
 }
 
 // A crew that holds the reserve that it's shown, and goes the way that it's shown, finds a refuge.
@@ -378,49 +216,6 @@ pub proof fn no_depot_counts_twice(course: Course, turn: Size, to: Size, fuel: I
   out_and_back(course, course.here, turn, to, fuel)
 }
 
-proof fn out_and_back(course: Course, at: Size, turn: Size, to: Size, fuel: Int) {
-  require at <= turn < course.points.size and is_safe_from(course, at, fuel, course.storm)
-  require not has_open_way_onward(course, turn) and is_on_way_back(course, turn, to)
-  require is_whole_from(course, turn)
-  claim fuel
-      + stock_between(course, at, turn + 1)
-      + depot_beside(course, turn)
-      + stock_between(course, to, min(turn, course.here + 1))
-    >= burn_onward(course, at, turn)
-      + burn_back(course, turn, to, course.points[turn].sled_kg)
-      + course.storm
-  decreases turn - at
-
-  sled_kg = course.points[at].sled_kg
-  if at == turn {
-    going_onward_needs_an_open_way(course, at, fuel)
-    aboard = loaded(course, fuel, depot_beside(course, at))
-    a_way_back_is_real(course, at, sled_kg, aboard, course.storm)
-  } else {
-    drive = rest_of(course, at)
-    left = fuel_after(course.rates, drive, sled_kg, fuel)
-    a_loss_never_grows(course.rates, drive, sled_kg, fuel, course.storm)
-    out_and_back(course, at + 1, turn, to, loaded(course, left, course.points[at + 1].depot))
-  }
-}
-
-proof fn going_onward_needs_an_open_way(course: Course, at: Size, fuel: Int) {
-  claim if can_go_onward_from_point(course, at, fuel, course.storm) {
-    has_open_way_onward(course, at)
-  }
-
-  decreases course.points.size - at
-
-  if at < course.stretches.size {
-    left = fuel_after(course.rates, course.stretches[at].drive, course.points[at].sled_kg, fuel)
-    going_onward_needs_an_open_way(
-      course,
-      at + 1,
-      loaded(course, left, course.points[at + 1].depot),
-    )
-  }
-}
-
 // ## The depot beside the convoy
 
 // Whether `after` is `before` with `liters` taken out of the depot where the convoy stands.
@@ -449,16 +244,4 @@ pub proof fn a_pick_up_changes_no_retreat(
     == leads_to_refuge(after, after.here, Reserve { liters: more, way: :back }, floor)
 
   same_retreat_behind(before, after, more - fuel, before.here, floor)
-}
-
-proof fn same_retreat_behind(before: Course, after: Course, liters: Int, at: Size, floor: Size) {
-  require is_after_pick_up(after, before, liters) and at <= before.here
-
-  spec sled_kg = before.points[before.here].sled_kg
-  claim every fuel: Int {
-    can_go_back_once_loaded(before, at, sled_kg, fuel, floor)
-      == can_go_back_once_loaded(after, at, sled_kg, fuel, floor)
-  }
-
-  if at > 0 { same_retreat_behind(before, after, liters, at - 1, floor) }
 }
