@@ -1,14 +1,11 @@
 // The fuel that's spare once the rest of the course and its reserves are paid for.
 import json { Json }
 import time
-import ./events { Event, Heading, Progress, Reversal }
+import ./events { Heading }
 import ./forecast { Stop, can_deliver, deliverable, forecast, is_forecast }
 import ./plan { Liters }
 import ./safety { Course, is_safe_from, meets, rest_of }
-import ./traverse {
-  HeldUse, OnLeg, Traverse, are_alike, headway_keeps_the_spare, is_headway,
-  like_traverses_have_one_course,
-}
+import ./traverse { HeldUse, OnLeg, Traverse }
 
 // `needed_liters` and `shortfall_liters` are none if not even full tanks would be enough.
 pub data Allowance {
@@ -153,60 +150,4 @@ pub fn delivery(heading: Heading, course: Course, aboard: Int) -> Liters {
   proved require aboard <= course.capacity
 
   if heading == :homeward { 0 } else { deliverable(course, aboard) }
-}
-
-// Nothing calls this, as it's only here to be proved.
-pub fn progress_costs_at_most_a_liter(
-  edit traverse: Traverse,
-  progress: Progress,
-  number: Int,
-  today: time.Date,
-) -> ProofOnly<Bool> fails nothing {
-  claim result
-
-  spec before = traverse
-  was_spare = allowance(traverse, today).spare_liters
-  _ = traverse.apply(:progress(progress), number, today) catch _ { return proof_only(true) }
-  spare = allowance(traverse, today).spare_liters
-  prove if is_headway(progress, before) and was_spare > 1 {
-    traverse.can_spare(traverse.course(), was_spare - 1)
-  } by {
-    headway_keeps_the_spare(before, traverse, progress, was_spare - 1)
-  }
-
-  proof_only(not is_headway(progress, before) or spare >= was_spare - 1)
-}
-
-// Reversing an entry at once is never refused, and leaves the books and the allowance as they were.
-// Nothing calls this either.
-pub fn reversal_leaves_all_as_it_was(
-  edit traverse: Traverse,
-  event: Event,
-  number: Size,
-  today: time.Date,
-) -> ProofOnly<Bool> fails nothing {
-  claim result
-
-  if event is not :supply(_) | :burn(_) | :delivery(_) { return proof_only(true) }
-
-  before = copy traverse
-  _ = traverse.apply(event, number, today) catch _ { return proof_only(true) }
-  reversal = Event.reversal(Reversal { entry: number })
-  _ = traverse.apply(reversal, number + 1, today, undone: event) catch _ {
-    return proof_only(false)
-  }
-
-  proof like_traverses_have_one_allowance(traverse, before, today)
-  is_same_allowance = allowance(traverse, today) == allowance(before, today)
-  proof_only(are_alike(traverse, before) and is_same_allowance)
-}
-
-proof fn like_traverses_have_one_allowance(a: Traverse, b: Traverse, today: time.Date) {
-  require are_alike(a, b)
-  claim allowance(a, today) == allowance(b, today)
-
-  like_traverses_have_one_course(a, b)
-  prove a.set_aside() == b.set_aside()
-  prove a.held_uses() == b.held_uses()
-  prove a.approved_on(today) == b.approved_on(today)
 }

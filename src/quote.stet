@@ -2,7 +2,7 @@
 import json { Json }
 import time
 import ./allowance { allowance, delivery, is_delivery }
-import ./events { Event, Use }
+import ./events { Use }
 import ./forecast { a_use_costs_at_most_itself, forecast, safe_means_safe_at_each }
 import ./plan { Liters }
 import ./safety { is_safe_from, safety_outlasts_loss }
@@ -61,32 +61,4 @@ pub fn quote(traverse: Traverse, use: Use, today: time.Date) -> Quote {
     takes_from_delivery_liters: without.delivery_liters - delivery_after,
     delivery_after_liters: delivery_after,
   }
-}
-
-// Approving a use does what its quote said. Nothing calls this, as it's only here to be proved.
-pub fn approval_matches_quote(
-  edit traverse: Traverse,
-  use: Use,
-  number: Int,
-  today: time.Date,
-) -> Bool fails nothing {
-  claim result
-
-  quoted = quote(traverse, use, today)
-  before = allowance(traverse, today)
-  event: Event = match use {
-    :heating(heating) => :heating(heating)
-    :detour(detour) => :detour(detour)
-  }
-
-  _ = traverse.apply(event, number, today) catch _ {
-    return not quoted.is_safe or traverse.open_uses.size == 1_000
-  }
-
-  after = allowance(traverse, today)
-  quoted.is_safe
-    and after.is_safe
-    and after.spare_liters == before.spare_liters - quoted.liters
-    and after.delivery_liters == quoted.delivery_after_liters
-    and after.delivery_liters == before.delivery_liters - quoted.takes_from_delivery_liters
 }

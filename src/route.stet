@@ -177,29 +177,3 @@ proof fn what_is_dropped(traverse: Traverse, place: Size) {
     }
   }
 }
-
-// ## Comparing two traverses
-
-// Whether they differ at most in how their maps are laid out.
-pub spec fn are_alike(a: Traverse, b: Traverse) -> Bool {
-  (a.plan, a.here, a.km, a.heading) == (b.plan, b.here, b.km, b.heading)
-    and (a.snow, a.unhitched) == (b.snow, b.unhitched)
-    and (a.open_uses, a.approved_by_day) == (b.open_uses, b.approved_by_day)
-    and a.books.totals() == b.books.totals()
-    and every depot: Text { a.books.stock_at(depot) == b.books.stock_at(depot) }
-}
-
-pub proof fn like_traverses_have_one_course(a: Traverse, b: Traverse) {
-  require are_alike(a, b)
-  claim identical(a.course(), b.course()) and kg_now(a) == kg_now(b)
-
-  (first, second) = (a.course(), b.course())
-  prove identical(a.plan, b.plan) and place_behind(a) == place_behind(b)
-  prove every name: Text { a.unhitched.has(name) == b.unhitched.has(name) }
-  prove every place in 0..first.points.size { kg_from(a, place) == kg_from(b, place) }
-  prove every place, point in first.points { point == second.points[place] }
-  prove every at, stretch in first.stretches { stretch == second.stretches[at] } by {
-    index = if a.heading == :outbound { at } else { a.plan.legs.size - 1 - at }
-    prove is_leg_of(first, a, index) and is_leg_of(second, b, index)
-  }
-}

@@ -4,7 +4,7 @@ part of traverse
 
 // Whether this is toward the next waypoint, with no tank level, and not outbound on a leg that may
 // close.
-pub spec fn is_headway(progress: Progress, traverse: Traverse) -> Bool {
+spec fn is_headway(progress: Progress, traverse: Traverse) -> Bool {
   (legs, here, km) = (traverse.plan.legs, traverse.here, traverse.km)
   if progress.tank_liters is not none { return false }
   if traverse.heading == :homeward and km == 0 {
@@ -19,7 +19,7 @@ pub spec fn is_headway(progress: Progress, traverse: Traverse) -> Bool {
 }
 
 // What `Traverse.apply` claims of progress that it accepts.
-pub spec fn is_after(after: Traverse, before: Traverse, progress: Progress) -> Bool {
+spec fn is_after(after: Traverse, before: Traverse, progress: Progress) -> Bool {
   event = Event.progress(progress)
   (after.plan, after.heading, after.open_uses) == (before.plan, before.heading, before.open_uses)
     and is_position_after(after, before, event)
@@ -33,7 +33,7 @@ pub spec fn is_after(after: Traverse, before: Traverse, progress: Progress) -> B
     }
 }
 
-pub proof fn headway_keeps_the_spare(
+proof fn headway_keeps_the_spare(
   before: Traverse,
   after: Traverse,
   progress: Progress,
