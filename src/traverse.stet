@@ -1,5 +1,6 @@
 // One convoy's trip: its plan, where it stands, and its books. Only an event moves its fuel.
-part fuel, moves, place, route, snow, uses, promises/outcomes, lemmas/alike, lemmas/headway
+part fuel, moves, place, route, snow, uses
+part promises/outcomes, lemmas/alike, lemmas/headway, lemmas/sleds
 
 import time
 import server/store

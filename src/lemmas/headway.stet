@@ -1,22 +1,6 @@
 // Proves that a convoy which logs progress toward its next waypoint can still spare all but a liter
-// of what it could before. Only `progress_costs_at_most_a_liter` uses this.
+// of what it could before. This is for promises/outcomes.stet.
 part of traverse
-
-// Whether this is toward the next waypoint, with no tank level, and not outbound on a leg that may
-// close.
-spec fn is_headway(progress: Progress, traverse: Traverse) -> Bool {
-  (legs, here, km) = (traverse.plan.legs, traverse.here, traverse.km)
-  if progress.tank_liters is not none { return false }
-  if traverse.heading == :homeward and km == 0 {
-    return here > 0 and legs[here - 1].to.name == progress.leg_to
-  }
-
-  leg = legs.get(here) else return false
-  leg.to.name == progress.leg_to and match traverse.heading {
-    :outbound => progress.km > km and not leg.may_close
-    :homeward => progress.km < km
-  }
-}
 
 // What `Traverse.apply` claims of progress that it accepts.
 spec fn is_after(after: Traverse, before: Traverse, progress: Progress) -> Bool {

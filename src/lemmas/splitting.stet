@@ -1,5 +1,5 @@
 // Proves that driving part of a stretch lowers the highest safe floor by at most a liter, which is
-// for rounding up two burns in place of one.
+// for rounding up two burns in place of one. This is for headway.stet.
 part of safety
 
 // Whether two courses differ at most in how far along stretch `here` the convoy is.

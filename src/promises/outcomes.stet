@@ -46,8 +46,23 @@ pub fn approval_matches_quote(
   )
 }
 
-// Progress toward the next waypoint lowers the spare fuel by at most a liter. `is_headway` says
-// which progress that covers, and the proof is in lemmas/headway.stet.
+// Whether progress is toward the next waypoint, with no tank level, and not outbound on a leg that
+// may close.
+spec fn is_headway(progress: Progress, traverse: Traverse) -> Bool {
+  (legs, here, km) = (traverse.plan.legs, traverse.here, traverse.km)
+  if progress.tank_liters is not none { return false }
+  if traverse.heading == :homeward and km == 0 {
+    return here > 0 and legs[here - 1].to.name == progress.leg_to
+  }
+
+  leg = legs.get(here) else return false
+  leg.to.name == progress.leg_to and match traverse.heading {
+    :outbound => progress.km > km and not leg.may_close
+    :homeward => progress.km < km
+  }
+}
+
+// Such progress lowers the spare fuel by at most a liter. The proof is in lemmas/headway.stet.
 pub fn progress_costs_at_most_a_liter(
   edit traverse: Traverse,
   progress: Progress,
