@@ -1,4 +1,5 @@
-// What each event does, and when it's accepted. Only `Traverse.apply`'s claims use this.
+// What each event does, and when it's accepted. These are all spec functions, for the claims of
+// `Traverse.apply` and `Traverse.approve`, and for lemmas/headway.stet.
 part of traverse
 
 // ## Where its fuel goes

@@ -87,7 +87,8 @@ fn Traverse.span_of(self, old_index: Size, plan: Plan) -> Span? {
   Span { snow, from: min(start, end), to: max(start, end) }
 }
 
-fn Traverse.has_leg(self, start: Str, leg: Leg) -> Bool {
+// Whether the present plan has a new plan's leg, with the same start, end, km and planned snow.
+fn Traverse.is_leg_unchanged(self, start: Str, leg: Leg) -> Bool {
   index = @plan.legs.find_where(it => it.to.name == leg.to.name) else return false
   was = @plan.legs[index]
   @plan.waypoint(index).name == start and was.km == leg.km and was.snow == leg.snow
@@ -117,8 +118,8 @@ fn Traverse.reports_for(self, plan: Plan) -> Map<Text, Snow> {
     }
 
     prove every j, span in spans { snow_on(span, i) == report_over(self, j, plan, i) }
-    prove @has_leg(plan.waypoint(i).name, leg) == is_unchanged(self, plan, i)
-    report = if @has_leg(plan.waypoint(i).name, leg) {
+    prove @is_leg_unchanged(plan.waypoint(i).name, leg) == is_unchanged(self, plan, i)
+    report = if @is_leg_unchanged(plan.waypoint(i).name, leg) {
       @snow.get(leg.to.name)
     } else {
       worst_report(spans, plan, i)

@@ -20,8 +20,9 @@ StoredIndexes is store.Indexes<Text, Stored> {
   fn add_keys(edit self, _id: Text, stored: Stored) { @creator.add(stored.creator) }
 }
 
-// One event in a traverse's log: when it was logged, by whom, at which waypoint, and what it added
-// to the books. `set_aside_liters` is what it added to all that the open uses hold.
+// One event in a traverse's log: when it was logged, by whom, and what it added to the books. `at`
+// names the convoy's place after the event, which may be between two waypoints. `set_aside_liters`
+// is what the event added to all that the open uses hold.
 pub data Entry {
   number: Int,
   time: Moment,

@@ -9,6 +9,8 @@ part of traverse
 const max_open_uses = 1_000
 
 pub data OpenUse { number: Int, use: Use, approved_liters: Liters, approved_on: time.Date }
+
+// `approved_liters` was called `liters` when uses were first saved, and stored rows have that name.
 pub OpenUse is store.Row { approved_liters as "liters" }
 
 // An open use as the crew sees it. `liters` is what it holds, which may be more than any tanks do.
