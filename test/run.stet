@@ -54,90 +54,134 @@ fn start() -> exec.Child {
   server
 }
 
-fn put(api: web.Client, path: Url, body: Str) {
-  _ = api.request(path, web.Request {
+// A traverse on the running server, and a client who has every role on it.
+data Trip { api: web.Client, id: Text }
+
+fn Trip.put(self, path: Url, body: Str) {
+  _ = @api.request(path, web.Request {
     method: "PUT",
     body: :bytes("application/json", copy body.bytes),
   })
 }
 
-fn log(api: web.Client, id: Str, event: Event) {
-  _ = api.post_json<Logged>("/traverses/{id}/events", json.encode(event))
+fn Trip.replan(self, plan: Plan) { @put("/traverses/{@id}/plan", json.encode(plan)) }
+
+fn Trip.log(self, event: Event) {
+  _ = @api.post_json<Logged>("/traverses/{@id}/events", json.encode(event))
 }
 
+fn Trip.allowance(self) -> Allowance { @api.get_json<Allowance>("/traverses/{@id}/allowance") }
+
+// Each step starts from what the one before it left.
 fn main() {
+  var server = start()
+  trip = create_largest_traverse()
+  fill_depots_and_uses(trip)
+  plan = change_every_leg(trip)
+  quote_between_waypoints(trip, plan)
+  kill_and_restart(trip, edit server)
+  drive_to_the_end(trip, plan)
+  reverse_depot_supplies(trip)
+  retreat_from_the_end(trip, plan)
+  read_plan_and_log(trip)
+
+  if exec.stop(server, :term, 10s) is not :exited(0) { panic("the server didn't stop cleanly") }
+}
+
+fn create_largest_traverse() -> Trip {
   url = settings.url("URL") else panic("URL isn't set")
-  var api = web.Client { site: web.site(url) }, server = start()
+  var api = web.Client { site: web.site(url) }
   login = Login { name: "ann", password: "a long password" }
   token = api.post_json<Joined>("/join", json.encode(login)).token
   api.auth = web.bearer_from_secret(copy token, url)
   new = NewTraverse { name: "Pole", plan: largest_plan() }
   id = api.post_json<Listed>("/traverses", json.encode(new)).id
-  put(api, "/traverses/{id}/crew/ann", `{"roles":["planner","mechanic","leader"]}`)
-  put(api, "/traverses/{id}/plan", json.encode(largest_plan()))
 
-  log(api, id, :supply(Supply { liters: 4_000_000 }))
+  trip = Trip { api, id }
+  trip.put("/traverses/{trip.id}/crew/ann", `{"roles":["planner","mechanic","leader"]}`)
+  trip.replan(largest_plan())
+  trip
+}
+
+// Gives each leg a depot and a snow report, and opens as many uses as a traverse may have.
+fn fill_depots_and_uses(trip: Trip) {
+  trip.log(:supply(Supply { liters: 4_000_000 }))
   for number in 1..=500 {
-    log(api, id, :supply(Supply { liters: 100, depot: long_name(number) }))
-    log(api, id, :snow(SnowReport { leg_to: long_name(number), snow: :sastrugi }))
+    trip.log(:supply(Supply { liters: 100, depot: long_name(number) }))
+    trip.log(:snow(SnowReport { leg_to: long_name(number), snow: :sastrugi }))
   }
 
-  for _ in 0..1_000 { log(api, id, :heating(Heating { hours: 1 })) }
+  for _ in 0..1_000 { trip.log(:heating(Heating { hours: 1 })) }
+}
 
-  // Every leg changes and is covered by a report, and every use gets dearer.
+// Returns the new plan. Every leg changes and is covered by a report, and every use gets dearer.
+fn change_every_leg(trip: Trip) -> Plan {
   var plan = largest_plan()
   for i in 0..500 by 2 { plan.legs.swap(i, i + 1) }
   plan.rates.heater_liters_per_hour = 6
-  put(api, "/traverses/{id}/plan", json.encode(plan))
-  if api.get_json<Reported>("/traverses/{id}").snow_reports.size != 500 {
+  trip.replan(plan)
+  if trip.api.get_json<Reported>("/traverses/{trip.id}").snow_reports.size != 500 {
     panic("a snow report was lost")
   }
 
-  // From here on, the convoy is partway along each leg before it arrives.
-  log(api, id, :progress(Progress { leg_to: plan.legs[0].to.name, km: 1 }))
-  put(api, "/traverses/{id}/plan", json.encode(Plan { ..plan, storm_days: 11 }))
-  quoted =
-    api.post_json<Quoted>("/traverses/{id}/quote", `{"type":"detour","km":1000,"snow":"deep"}`)
-  if not quoted.is_safe { panic("the detour was refused") }
+  plan
+}
 
-  before = api.get_json<Allowance>("/traverses/{id}/allowance")
+fn quote_between_waypoints(trip: Trip, plan: Plan) {
+  trip.log(:progress(Progress { leg_to: plan.legs[0].to.name, km: 1 }))
+  trip.replan(Plan { ..plan, storm_days: 11 })
+  detour = `{"type":"detour","km":1000,"snow":"deep"}`
+  if not trip.api.post_json<Quoted>("/traverses/{trip.id}/quote", detour).is_safe {
+    panic("the detour was refused")
+  }
+}
+
+// Checks that it's all really on the disk.
+fn kill_and_restart(trip: Trip, edit server: exec.Child) {
+  before = trip.allowance()
   if before.waypoints.size != 501 or before.set_aside_liters != 6_000 {
     panic("the allowance is wrong")
   }
 
-  // It's all really on the disk.
   _ = exec.stop(server, :kill, 0s)
   server = start()
-  after = api.get_json<Allowance>("/traverses/{id}/allowance")
+  after = trip.allowance()
   if after.waypoints != before.waypoints or after.open_uses != before.open_uses {
     panic("the allowance changed")
   }
+}
 
+// The convoy is partway along each leg before it arrives.
+fn drive_to_the_end(trip: Trip, plan: Plan) {
   for leg in plan.legs {
-    log(api, id, :progress(Progress { leg_to: leg.to.name, km: 9 }))
-    log(api, id, :arrival(Arrival { waypoint: leg.to.name }))
+    trip.log(:progress(Progress { leg_to: leg.to.name, km: 9 }))
+    trip.log(:arrival(Arrival { waypoint: leg.to.name }))
   }
+}
 
-  // These are the depots' supplies, from before the restart.
-  for entry in 2..=1_000 by 2 { log(api, id, :reversal(Reversal { entry })) }
-  if not api.get_json<Booked>("/traverses/{id}/books").depots.is_empty() {
+// Their entries are from before the restart.
+fn reverse_depot_supplies(trip: Trip) {
+  for entry in 2..=1_000 by 2 { trip.log(:reversal(Reversal { entry })) }
+  if not trip.api.get_json<Booked>("/traverses/{trip.id}/books").depots.is_empty() {
     panic("a supply wasn't reversed")
   }
+}
 
-  // Every depot is measured, and the only refuge is now 500 legs back.
+// Every depot is measured, and the only refuge is now 500 legs back.
+fn retreat_from_the_end(trip: Trip, take plan: Plan) {
   for leg in plan.legs {
-    log(api, id, :depot_level(DepotLevel { depot: leg.to.name, liters: 5_000_000 }))
+    trip.log(:depot_level(DepotLevel { depot: leg.to.name, liters: 5_000_000 }))
   }
 
   plan.legs[498].to.is_refuge = false
-  put(api, "/traverses/{id}/plan", json.encode(plan))
-  at_end = api.get_json<Allowance>("/traverses/{id}/allowance")
+  trip.replan(plan)
+  at_end = trip.allowance()
   if at_end.needed_liters != at_end.storm_reserve_liters + at_end.set_aside_liters {
     panic("the depot beside the convoy doesn't pay for its retreat")
   }
+}
 
-  _ = api.get("/traverses/{id}")
-  _ = api.get("/traverses/{id}/events?limit=200")
-
-  if exec.stop(server, :term, 10s) is not :exited(0) { panic("the server didn't stop cleanly") }
+fn read_plan_and_log(trip: Trip) {
+  _ = trip.api.get("/traverses/{trip.id}")
+  _ = trip.api.get("/traverses/{trip.id}/events?limit=200")
 }
