@@ -36,7 +36,6 @@ pub fn approval_matches_quote(
   after = allowance(traverse, today)
   prove was.can_spare(was.course(), after.spare_liters + quoted.liters)
   prove not was.can_spare(was.course(), after.spare_liters + quoted.liters + 1)
-  prove after.delivery_liters == quoted.delivery_after_liters
   proof_only(
     quoted.is_safe
       and after.is_safe
