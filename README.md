@@ -8,10 +8,6 @@ An HTTP service that gives an Antarctic tractor convoy its daily spare fuel, aft
 
 It listens on `HOST` and `PORT` (127.0.0.1:8080), and saves its data in the folder `DATA` (data/). Set `HOSTS` to the names that it's called by.
 
-**The service is for a private network.** Anyone who can reach it may sign up. All data is in memory and none is ever deleted, so one account can use several gigabytes, and then every crew's writes get 507.
-
-**A name is only a name.** It may be an email address, but nobody checks who owns that address. Ask a person which name they joined with before you put it on a crew.
-
 In another shell, Ann signs up, plans a traverse, takes all three roles, and logs the fuel:
 
 ```sh
@@ -32,6 +28,35 @@ call $trip/events --json '{"type": "detour", "km": 900, "snow": "deep"}'   # ref
 call $trip/books
 ```
 
+## Warnings for a crew
+The service knows only what's been logged and planned. These are the ways in which its answers can mislead you.
+
+**You may be shown more fuel than you can spare.**
+- A drive keeps its burn when an earlier entry is reversed, so too much may be shown aboard. Log a new tank level.
+- Driving home without a `turn` shows the outbound spare fuel. Have the leader log the turn before you set off.
+- The spare fuel and the expected delivery keep nothing back for the trip home from a destination that's a refuge.
+- A sled that's still hitched is taken to be dropped at its `drop_at` on the way home too. If you'll haul it further, take its `drop_at` out of the plan.
+- A wrong `pick_up` or `cache` can't be reversed. Don't move it back once the tanks or the depot have been measured, since that corrects the measured one twice, and nothing refuses it. Measure the other one instead.
+- A snow report is dropped if either end of its leg leaves the route, as when a waypoint is renamed or two legs are joined. Enter that snow in the plan, or report it again.
+
+**A safe convoy can become unsafe by doing just what was forecast.**
+- The spare fuel can fall on a leg that `may_close`. The forecast judges only your place and the waypoints ahead, so an outbound convoy that's safe at both ends of such a leg may be unsafe in between.
+- A pick-up or a new plan can make an approved use dearer. Nothing is refused for that, and the forecast doesn't predict it.
+
+**You may be shown as short when you aren't.**
+- The route ahead counts the depot beside you only once a `pick_up` is logged. After a `turn` homeward, that goes for the way home too, even if you cached the fuel for it.
+- Log a use as burned before the next tank level. Otherwise its fuel is taken off twice, until the level after.
+
+**The records can stay wrong.**
+- Give each evening's tank level in a `progress`. A `tank_level` alone would book the day's drive as missing fuel.
+- A mistyped drive stays in the books as burned. Logging your true place and tank level puts the fuel aboard right, and the mistake shows as a measuring difference.
+- An entry can't be reversed once its fuel has been measured. That level has put the fuel right, but the wrong amount stays in the books.
+
+**Look after the server and the crew.**
+- A data file that's cut short after a crash may open with entries missing, so keep backups of the data folder.
+- The service is for a private network. Anyone who can reach it may sign up. All data is in memory and none is ever deleted, so one account can use several gigabytes, and then every crew's writes get 507.
+- A name is only a name. It may be an email address, but nobody checks who owns that address. Ask a person which name they joined with before you put it on a crew.
+
 ## The calculation
 A leg, a part of one or a detour burns this much, rounded up to a liter:
 
@@ -39,14 +64,14 @@ A leg, a part of one or a detour burns this much, rounded up to a liter:
 
 `tonnes` is the hitched sleds and the fuel aboard as the drive begins, so each leg costs less as the load lightens. The *storm reserve* is `storm_days × storm_liters_per_day`. A waypoint's *reserve* is the least fuel that gets from there to a refuge, back or onward, with the storm reserve and any fuel that's set aside for approved uses still aboard.
 
-From the waypoint where the convoy stands, the way `back` begins by loading the depot there, as far as the tanks hold. That reserve is the least that must be aboard before loading, and is never less than the storm reserve plus what's set aside. The way `onward` and the route ahead count that depot only after a `pick_up`. **After a `turn` homeward, so does the way home,** and until then the convoy may be shown as short.
+From the waypoint where the convoy stands, the way `back` begins by loading the depot there, as far as the tanks hold. That reserve is the least that must be aboard before loading, and is never less than the storm reserve plus what's set aside. The way `onward` and the route ahead count that depot only after a `pick_up`.
 
 The convoy is *safe* if it can drive the rest of its route, holding the reserve here and at every waypoint ahead. Its *spare* fuel is the most that it could set aside and still be safe. That allows for its weight and its room in the tanks, so it may be burned anywhere on the way. The *daily allowance* shares that over the days that are left.
 
-An approved use is *open* until it's logged as burned or canceled. It *holds* the greater of its approved liters and what it would be quoted now, with the present fuel, sleds and rates, and that's what is set aside. In the allowance's `open_uses`, `liters` is what's held and `approved_liters` is what was approved. An entry's `set_aside_liters` is the change in all that's held. Nothing is refused for making a use dearer, and the forecast doesn't predict it, so a pick-up or a new plan can leave the convoy unsafe.
+An approved use is *open* until it's logged as burned or canceled. It *holds* the greater of its approved liters and what it would be quoted now, with the present fuel, sleds and rates, and that's what is set aside. In the allowance's `open_uses`, `liters` is what's held and `approved_liters` is what was approved. An entry's `set_aside_liters` is the change in all that's held.
 
 ### Between waypoints
-A mechanic logs `progress` to a whole km of a leg, counted from that leg's start in the plan, whatever the heading. The convoy has to be on that leg or at one of its ends, and may move forward or back. Progress books the drive and any tank level as an arrival does, so **give each evening's level in a `progress`.** A `tank_level` alone would book the day's drive as missing.
+A mechanic logs `progress` to a whole km of a leg, counted from that leg's start in the plan, whatever the heading. The convoy has to be on that leg or at one of its ends, and may move forward or back. Progress books the drive and any tank level as an arrival does.
 
 A part of a leg burns by the formula above. The days up to a km are the leg's days × km ÷ the leg's km, rounded down to a tenth, and a part has the difference between those at its ends.
 
@@ -56,27 +81,21 @@ The allowance, quotes and approvals start from the convoy's place, which has a n
 
 A retreat from a waypoint ahead drives the convoy's leg whole. An `arrival` is at either end of the leg. A `pick_up`, `cache` or `delivery` gets 409 `between_waypoints`. A new plan has to keep the leg, with the same start and end in the same order, and longer than the convoy's km, or it gets 409 `convoy_off_route`.
 
-**The spare fuel can fall on a leg that `may_close`, and the forecast doesn't foresee this.** On such a leg, the way in the outbound direction doesn't count, however little of it is left. The forecast judges only the convoy's place and the waypoints ahead, so an outbound convoy that's safe at both ends may be unsafe in between.
-
-Anywhere else, progress toward the next waypoint with no tank level costs at most one liter of spare fuel each time, since each part's burn is rounded up. A convoy with none to spare may then be shown as short.
+On a leg that `may_close`, the way in the outbound direction doesn't count, however little of it is left. Unless the convoy is outbound on such a leg, progress toward the next waypoint with no tank level costs at most one liter of spare fuel each time, since each part's burn is rounded up. A convoy with none to spare may then be shown as short.
 
 ### Snow reports and new plans
 A mechanic's report overrides the plan's snow, for better or worse. When the plan is replaced:
 - A leg with the same start, end, `km` and planned snow as before keeps its report, or its lack of one.
-- Any other leg takes the worst of its planned snow and each old report that covers it. A report covers the legs between its old leg's two ends, in either order.
+- Any other leg takes the worst of its planned snow and each old report that covers it. A report covers the legs between its old leg's two ends, in either order, and is dropped if either end leaves the route.
 - Worst means the highest percent in the new plan. The planned snow wins a tie, and the leg then has no report. Between tied reports, the later of `firm`, `sastrugi`, `soft` and `deep` wins.
-
-**A report is dropped if either of its ends leaves the route,** as when a waypoint is renamed or two legs are joined. The spare fuel may then be too high, until the planner enters that snow or a mechanic reports it again.
 
 ## Reversing a mistyped entry
 To take back a wrong `supply`, `burn` or `delivery`, log `{"type": "reversal", "entry": 2}` with its number, and then log the right amount as usual. The old entry stays in the log, and the reversal is a new one with the opposite liters. A supply to a depot comes out of that depot. The others go into or out of the tanks. Drives logged since keep their burn, and open uses are priced on the new load. A reversal is recorded even if it leaves the convoy unsafe.
 
 It's refused, in this order, with:
 1. 400 `unknown_entry`, if the number isn't in this traverse's log.
-2. 409 `not_reversible`, if the entry is of another type, has been reversed already, or is a delivery and the convoy isn't at the present plan's last waypoint. **So is an entry whose fuel has been measured after it:** a depot's supply by a `depot_level` of that name, and any other by a `tank_level` or a drive's `tank_liters`. That level has already put the fuel right. The wrong amount stays in the books, and a reversal never goes against the measuring difference.
+2. 409 `not_reversible`, if the entry is of another type, has been reversed already, or is a delivery and the convoy isn't at the present plan's last waypoint. So is an entry whose fuel has been measured after it: a depot's supply by a `depot_level` of that name, and any other by a `tank_level` or a drive's `tank_liters`. A reversal never goes against the measuring difference.
 3. 409 `not_enough_aboard`, `not_enough_in_depot` or `over_capacity`, if the fuel isn't there or doesn't fit. A depot that has left the route has no fuel.
-
-A wrong `pick_up` or `cache` can't be reversed. **Don't move it back once the tanks or the depot have been measured,** since that corrects the measured one twice, and nothing refuses it. Measure the other one instead.
 
 ## The API
 Bodies are JSON, and amounts are whole liters. An error has a code and a message, as in `{"error": "unsafe", "message": "…"}`. Send an `Idempotency-Key` header to make a write safe to retry for 365 days. Lists take `?limit=` and `?from=`, which is the last page's `next`.
