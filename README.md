@@ -1,14 +1,20 @@
 # Traverse Fuel Allowance
 
-An HTTP service that gives an Antarctic tractor convoy its daily spare fuel, after setting aside enough to reach safety from every point ahead. Planners enter the route, mechanics log what happens, and the leader learns what a detour or extra heating would take from the delivery. NOTES.md has the finer rules.
+A tractor convoy that crosses Antarctica burns the same fuel that it's meant to deliver. This HTTP service tells its crew how much they can spare each day, after setting aside enough to reach a refuge and sit out a storm from every waypoint ahead.
 
-## Running it
+One convoy's trip is a *traverse*, and its crew has three roles. A *planner* enters the route, the sleds and the burn rates, and supplies the fuel. A *mechanic* logs drives, tank levels and snow. The *leader* asks for a *use*, which is a detour or extra heating. The service says what that would take from the delivery, and refuses it if it isn't safe.
+
+Read the [warnings](#warnings-for-a-crew) before you rely on its answers. NOTES.md has the finer rules, and AGENTS.md shows a programmer around the code.
+
+## Getting an allowance
+Build the server and start it, from the top of this project:
+
     stet build
     tmp/main
 
-It listens on `HOST` and `PORT` (127.0.0.1:8080), and saves its data in the folder `DATA` (data/). Set `HOSTS` to the names that it's called by.
+It listens on port 8080 of 127.0.0.1, and saves its data in the folder data/. To change those, set `PORT`, `HOST` and `DATA`. If it's called by a host name, list that name in `HOSTS`.
 
-In another shell, Ann signs up, plans a traverse, takes all three roles, and logs the fuel:
+Run the rest in another shell, in the same folder, with curl 7.82 or later. It needs a server on which nobody has joined as `ann`. Ann signs up, plans the traverse in example/traverse.json, and takes all three roles. She logs the fuel and the first day's drive, and asks for the allowance.
 
 ```sh
 api=http://127.0.0.1:8080
@@ -21,12 +27,24 @@ call $trip/events --json '{"type": "supply", "liters": 150000}'
 call $trip/events --json '{"type": "supply", "liters": 10000, "depot": "Shelf Depot"}'
 call $trip/events --json '{"type": "progress", "leg_to": "Shelf Depot", "km": 75}'
 call $trip/allowance
+```
 
+The last answer is the allowance. It has `is_safe` true, and `carried_liters` shows 144,994 aboard. Of those, `spare_liters` says that 52,106 can be spared. Shared over the 24 `days_left`, that gives 2,171 `daily_liters`, which is the day's allowance. If none of it is used, `delivery_liters` says that 74,371 can be handed over at the Pole.
+
+Next she asks what a detour would cost, approves a day of heating, tries a detour that's far too long, and reads the books.
+
+```sh
 call $trip/quote --json '{"type": "detour", "km": 40, "snow": "soft", "days": 1}'
-call $trip/events --json '{"type": "heating", "hours": 24}'                # approved
-call $trip/events --json '{"type": "detour", "km": 900, "snow": "deep"}'   # refused as unsafe
+call $trip/events --json '{"type": "heating", "hours": 24}'
+call $trip/events --json '{"type": "detour", "km": 900, "snow": "deep"}'
 call $trip/books
 ```
+
+The four answers show this:
+1. The quote is for 2,711 `liters`, and its `takes_from_delivery_liters` is 2,240. It `is_safe`, but `is_within_today` is false, since it's over the day's allowance.
+2. The heating is approved as entry `number` 4, with 156 `set_aside_liters`.
+3. The long detour is refused with the `error` `unsafe`.
+4. In the books, the 160,000 liters `supplied` are 144,994 `carried`, 10,000 `cached` and 5,006 `burned`.
 
 ## Warnings for a crew
 The service knows only what's been logged and planned. These are the ways in which its answers can mislead you.
@@ -57,6 +75,66 @@ The service knows only what's been logged and planned. These are the ways in whi
 - The service is for a private network. Anyone who can reach it may sign up. All data is in memory and none is ever deleted, so one account can use several gigabytes, and then every crew's writes get 507.
 - A name is only a name. It may be an email address, but nobody checks who owns that address. Ask a person which name they joined with before you put it on a crew.
 
+## What's proved, and what's only tested
+The compiler proves these for every route, load and amount of fuel, going by the plan and the fuel in the books:
+- A use is approved only if the convoy could still reach a refuge with its storm reserve, from its own place and from each waypoint ahead.
+- The spare fuel that's shown is exactly the most that's safe to use, and approving a use does what its quote said.
+- No depot is counted on before the convoy can reach it, and none is counted twice.
+- Every liter is carried, cached, burned, delivered or a measuring difference, and no request rewrites the log.
+- Only a leader approves a use, and only a planner changes the plan or an existing crew. Someone outside a crew who asks for its traverse is refused as if it didn't exist.
+
+It's only tested that each request reaches those calculations and sends back their answer, that a refusal has the right error, and that crashes, retries and requests at the same time neither lose nor repeat an event. Nothing shows that the planner's rates are true of real tractors. [The fine print](#the-proofs-and-tests-in-full) has both lists in full.
+
+## Reading the allowance
+`GET /traverses/:id/allowance` always has every one of these fields. Only three can be null.
+
+| Field | What it says |
+|-|-|
+| `position` | This is the convoy's waypoint, or a name such as "km 75 of the leg to Shelf Depot". |
+| `on_leg` | Between waypoints, this has the convoy's `leg_to` and `km`. It's null at a waypoint. |
+| `heading` | This is `outbound`, or `homeward` once the leader has logged that turn. |
+| `is_safe` | This is true if the convoy can drive the rest of its route, and reach a refuge from here and from each waypoint ahead. |
+| `carried_liters` | The books have this much aboard, including what's set aside. |
+| `set_aside_liters` | The approved uses that haven't been burned or canceled hold this much. |
+| `storm_reserve_liters` | This much always stays aboard for storm days. |
+| `needed_liters` | The convoy is safe with this much aboard now, and no less. It includes the storm reserve and what's set aside. It's null if not even full tanks would be enough. |
+| `shortfall_liters` | The convoy needs this much more, which is 0 if it's safe. It's null when `needed_liters` is. |
+| `spare_liters` | This is the most that can still be approved, and is 0 if the convoy isn't safe. It can be less than what's carried minus what's needed, since spare fuel has to be hauled. |
+| `days_left` | These are the planned days of the route ahead, rounded up, and at least 1. |
+| `approved_today_liters` | The uses that were approved on this UTC day come to this much. |
+| `daily_liters` | This is the day's allowance: the spare fuel plus what was approved today, divided by the days left and rounded down. It's 0 if the convoy isn't safe. |
+| `left_today_liters` | This much of the day's allowance hasn't been approved yet. It's never negative. |
+| `delivery_liters` | The convoy can expect to hand over this much at the last waypoint. It's 0 if it's heading home, or wouldn't get there. |
+| `open_uses` | Each open use has its `number`, the `use` itself, the `liters` that it holds now, its `approved_liters` and the date that it was `approved_on`. |
+| `waypoints` | This is the forecast for the convoy's own place, and then for each waypoint ahead. |
+
+In `waypoints`, a field that has no value is missing, and not null.
+
+| Field | What it says |
+|-|-|
+| `name` | This names the waypoint, or the convoy's place. |
+| `fuel` | This has the liters `burned` on the drive there, aboard `on_arrival`, loaded `from_depot` and aboard `on_leaving`. It's missing if the convoy would run dry before it got there. |
+| `reserve_liters` | This is the least that gets from there to a refuge, with the storm reserve and what's set aside still aboard. It's missing if there's no way to one, even with full tanks. |
+| `way_to_refuge` | That way is `back` or `onward`, or `stay` at a refuge. It's missing when `reserve_liters` is. |
+| `is_safe` | This is true if the convoy arrives with the storm reserve and what's set aside, and leaves with the reserve. |
+
+## Reading a quote
+`POST /traverses/:id/quote` takes a `heating` or a `detour`, written just like the event that approves it. Its answer always has every one of these fields.
+
+| Field | What it says |
+|-|-|
+| `liters` | The use would burn this much, with the convoy's present load. |
+| `is_safe` | This is true if it fits in the spare fuel. |
+| `first_unsafe_waypoint` | This names the first waypoint where the convoy wouldn't be safe with the use approved, which may be its own place. It's null if the use is safe. |
+| `is_within_today` | This is true if it fits in what's left of the day's allowance. That's only advice, and a safe use that's over it is still approved. |
+| `takes_from_delivery_liters` | The expected delivery would fall by this much. That can be less than the use burns, since fuel that's gone isn't hauled. |
+| `delivery_after_liters` | The expected delivery would then be this much. |
+
+## The plan
+example/traverse.json shows a whole plan. It gives the tanks' `capacity_liters`, the `storm_days` to keep fuel for, the burn `rates`, the `sleds`, the `start` and the `legs`. Each leg leads `to` a waypoint, and has its `km`, `days` and `snow`, which is `firm` unless it says otherwise. Any waypoint can have a depot, and one that `is_refuge` is a safe place to stop.
+
+A sled has its weight in `kg`, and may name the waypoint to `drop_at`. A leg that `may_close`, such as a crevasse field, isn't counted on as the way to a refuge in the outbound direction. The `rates` may also set `fuel_kg_per_liter`, which is 0.82 by default, and `snow_percent`, which is `{"firm": 100, "sastrugi": 120, "soft": 150, "deep": 200}`.
+
 ## The calculation
 A leg, a part of one or a detour burns this much, rounded up to a liter:
 
@@ -66,16 +144,16 @@ A leg, a part of one or a detour burns this much, rounded up to a liter:
 
 From the waypoint where the convoy stands, the way `back` begins by loading the depot there, as far as the tanks hold. That reserve is the least that must be aboard before loading, and is never less than the storm reserve plus what's set aside. The way `onward` and the route ahead count that depot only after a `pick_up`.
 
-The convoy is *safe* if it can drive the rest of its route, holding the reserve here and at every waypoint ahead. Its *spare* fuel is the most that it could set aside and still be safe. That allows for its weight and its room in the tanks, so it may be burned anywhere on the way. The *daily allowance* shares that over the days that are left.
+The convoy is *safe* if it can drive the rest of its route, holding the reserve here and at every waypoint ahead. Its *spare* fuel is the most that it could set aside and still be safe. That allows for its weight and its room in the tanks, so it may be burned anywhere on the way.
 
-An approved use is *open* until it's logged as burned or canceled. It *holds* the greater of its approved liters and what it would be quoted now, with the present fuel, sleds and rates, and that's what is set aside. In the allowance's `open_uses`, `liters` is what's held and `approved_liters` is what was approved. An entry's `set_aside_liters` is the change in all that's held.
+An approved use is *open* until it's logged as burned or canceled, and stays in the books as carried until then. It *holds* the greater of its approved liters and what it would be quoted now, with the present fuel, sleds and rates, and that's what is set aside. An entry's `set_aside_liters` is the change in all that's held.
 
 ### Between waypoints
 A mechanic logs `progress` to a whole km of a leg, counted from that leg's start in the plan, whatever the heading. The convoy has to be on that leg or at one of its ends, and may move forward or back. Progress books the drive and any tank level as an arrival does.
 
 A part of a leg burns by the formula above. The days up to a km are the leg's days × km ÷ the leg's km, rounded down to a tenth, and a part has the difference between those at its ends.
 
-The allowance, quotes and approvals start from the convoy's place, which has a name such as "km 75 of the leg to Shelf Depot". The allowance's `on_leg` has its `leg_to` and `km`, and is null at a waypoint. The reserve there is the lesser of two ways, and `back` wins a tie:
+The allowance, quotes and approvals start from the convoy's place. The reserve there is the lesser of two ways, and `back` wins a tie:
 - `back` is the usual retreat, beginning with the part behind.
 - `onward` is to reach the next waypoint, and hold its reserve once its depot is loaded.
 
@@ -98,11 +176,11 @@ It's refused, in this order, with:
 3. 409 `not_enough_aboard`, `not_enough_in_depot` or `over_capacity`, if the fuel isn't there or doesn't fit. A depot that has left the route has no fuel.
 
 ## The API
-Bodies are JSON, and amounts are whole liters. An error has a code and a message, as in `{"error": "unsafe", "message": "…"}`. Send an `Idempotency-Key` header to make a write safe to retry for 365 days. Lists take `?limit=` and `?from=`, which is the last page's `next`.
+Bodies are JSON, and amounts are whole liters. An error has a code and a message, as in `{"error": "unsafe", "message": "…"}`. Send an `Idempotency-Key` header to make a write safe to retry for 365 days. The lists of traverses and events come in pages. They take a `?limit=` of 1 to 200, which is 50 by default, and a `?from=`, which is the `next` of the page before. On the last page, `next` is null.
 
 | Route | Who | What it does |
 |-|-|-|
-| `POST /join`, `/login` | anyone | Takes a `name` and `password`, and returns a bearer `token`. `POST /logout` ends it |
+| `POST /join`, `/login` | anyone | Takes a `name` and `password`, and returns a bearer `token`. `POST /logout` ends just that token |
 | `POST /traverses` | any member | Creates one from a `name` and `plan`, as in example/traverse.json. Its creator is its planner |
 | `GET /traverses`, `/traverses/:id` | crew | Lists yours, or shows one's plan, snow reports and unhitched sleds |
 | `PUT /traverses/:id/plan` | planner | Replaces the plan |
@@ -132,9 +210,7 @@ Bodies are JSON, and amounts are whole liters. An error has a code and a message
 | `use_canceled` | leader | `use` |
 | `turn` | leader | `heading`: `outbound` or `homeward` |
 
-A plan's `rates` may also set `fuel_kg_per_liter` (0.82) and `snow_percent` (`{"firm": 100, "sastrugi": 120, "soft": 150, "deep": 200}`).
-
-## What's proved, and what isn't
+## The proofs and tests in full
 The proofs about safety and the forecast share these limits:
 - They go by the fuel in the books. After a typo or a reversal, that may be more than is really there, until a new level is logged.
 - They judge the convoy's place and each waypoint ahead, but not the places between those.
@@ -180,6 +256,7 @@ The rules about the log and the roles are proved for every request, and checked 
 - A convoy that follows its forecast is still judged safe at each waypoint, once it has logged the pick-up and the sleds dropped there. It stays safe when a use is burned or canceled. The exception is a pick-up that makes a detour dearer.
 - An entry's `at` and `set_aside_liters`, the allowance's `position` and `on_leg`, and what a place between waypoints is called.
 - Which error a refused event gets, and that `back` wins a tie.
+- Logging in and out, the pages of a list, and which fields are null or missing.
 - Which sled reports a new plan keeps, that it keeps each day's total, and when a plan is refused.
 - Which waypoint a quote names as the first unsafe one, and whether the use is within today's allowance.
 - A planner can set the roles of any member, or remove them, whatever their name.
@@ -187,5 +264,3 @@ The rules about the log and the roles are proved for every request, and checked 
 - Crashes and retries neither lose nor repeat an event, and requests at the same time don't spend the same fuel or reverse the same entry.
 
 Random trips, with their own rates, changes of plan, days, quotes and reversals, are compared with a separate, plain model of a convoy.
-
-None of this shows that the planner's rates are true of real tractors.
